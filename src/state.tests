@@ -1,0 +1,25 @@
+// These tests break each rule in `State.rules` on purpose. The routes never do, so nothing else
+// would notice if a rule were weakened or removed.
+
+// Returns the name of a rule that refuses this edit, or "" if none does. The user "root" is an
+// administrator.
+fn broken_rule(user_id: Str, make_edit: fn(edit State)) -> Text {
+  before = sample_state()
+  role = if user_id == "root" { admin_role } else { 0 }
+  var after = copy before, tx = saved_state.fake_tx(user_id, Moment.epoch(), role)
+  make_edit(edit after)
+  saved_state.run_rules(before, after, edit tx)
+  if tx.broken_rule is some(rule) { "{rule.text()}" } else { "" }
+}
+
+fn sample_state() -> State {
+  var state = State {}
+  state.teams.put("red", Team { quota_bytes: 100 })
+  state
+}
+
+test "only an administrator changes a team" {
+  expect broken_rule("root", state => state.teams.put("red", Team { quota_bytes: 999 })) == ""
+  expect broken_rule("ann", state => state.teams.put("red", Team { quota_bytes: 999 }))
+    == "only an administrator changes a team"
+}
