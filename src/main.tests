@@ -14,6 +14,14 @@ fn log_in(name: Str) -> TestClient {
     .with_login(anonymous().post("/login", "name={name}&password={name}+password", :form))
 }
 
+// Signs up `name`, and has the administrator put them in `team`, which is created if it's new.
+fn join_team(root: TestClient, name: Str, team: Str) -> TestClient {
+  member = sign_up(name)
+  expect root.put("/admin/teams/{team}", `{"quota_bytes":100000000}`).status() is 200 | 201
+  expect root.put("/admin/teams/{team}/members/{name}", "").status() == 204
+  member
+}
+
 test "only an administrator creates a team or changes its quota" with scenarios {
   with_server(() => {
     root = log_in("root")
@@ -22,6 +30,27 @@ test "only an administrator creates a team or changes its quota" with scenarios 
     expect root.put("/admin/teams/red", `{"quota_bytes":6}`).status() == 200
     expect root.put("/admin/teams/red", `{"quota_bytes":-1}`).status() == 400
     expect root.put("/admin/teams/Red", `{"quota_bytes":5}`).status() == 400
+  })
+}
+
+test "an administrator adds and removes a team's members" with scenarios {
+  with_server(() => {
+    root = log_in("root")
+    (ann, bo) = (join_team(root, "ann", "red"), join_team(root, "bo", "red"))
+    expect ann.get("/teams").body == `{"teams":[{"name":"red","quota_bytes":100000000}]}`
+    expect root.get("/admin/teams/red/members").body == `{"members":["ann","bo"]}`
+    expect root.put("/admin/teams/red/members/nobody", "").status() == 404
+    expect root.put("/admin/teams/blue/members/ann", "").status() == 404
+    expect ann.delete("/admin/teams/red/members/bo").status() == 403
+
+    expect root.delete("/admin/teams/red/members/ann").status() == 204
+    expect root.delete("/admin/teams/red/members/ann").status() == 404
+    expect ann.get("/teams").int_at("teams.size") == 0
+
+    // Someone who takes the name of a closed account doesn't get its teams.
+    expect bo.delete("/me").status() == 204
+    expect sign_up("bo").get("/teams").int_at("teams.size") == 0
+    expect root.get("/admin/teams/red/members").int_at("members.size") == 0
   })
 }
 

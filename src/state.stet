@@ -7,13 +7,34 @@ pub const admin_role = 1
 
 pub data Team { quota_bytes: Size }
 
+pub data Membership {}
+pub data MembershipIndexes { team: store.Index<Text> }
+
+pub MembershipIndexes is store.Indexes<(Text, Text), Membership> {
+  fn add_keys(edit self, key: (Text, Text), _membership: Membership) { @team.add(key.1) }
+}
+
 pub type State {
   pub teams: store.Table<Text, Team> = store.Table(),  // by name
+
+  // by user id and team
+  pub memberships: store.Table<(Text, Text), Membership, store.InMemory, MembershipIndexes> =
+    store.Table(),
 }
 
 pub State is store.Tables
 
 pub const database = saved_state.Database<State>.new()
+
+pub fn State.quota_of(self, team: Str) -> Size {
+  @teams.get(team)?.quota_bytes else panic("a team that has members exists")
+}
+
+// Runs as a user who has closed their account. The files that they uploaded are their team's, and
+// stay.
+pub fn State.remove_member(edit self, edit tx: Tx, _member_id: Str) {
+  _ = @memberships.remove_range(:under(tx.user_id))
+}
 
 pub State is saved_state.Stored {
   keeps_members = true
@@ -21,10 +42,16 @@ pub State is saved_state.Stored {
   // If a rule is broken, nothing is saved. state.tests breaks each one on purpose.
   fn rules(before: State, after: State, edit tx: Tx) {
     // A new table won't compile until it's listed here.
-    State { teams } = after
+    State { teams, memberships } = after
     is_admin = tx.role >= admin_role
 
     teams_by_admin = teams.all_changes(before.teams, (_, _, _) => is_admin)
     tx.guard_rule("only an administrator changes a team", teams_by_admin)
+
+    added_by_admin = memberships.all_changes(before.memberships, ((user_id, _), _, now) => {
+      is_admin or (now is none and user_id == tx.user_id)
+    })
+
+    tx.guard_rule("only an administrator changes a membership, apart from leaving", added_by_admin)
   }
 }

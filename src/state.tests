@@ -15,6 +15,7 @@ fn broken_rule(user_id: Str, make_edit: fn(edit State)) -> Text {
 fn sample_state() -> State {
   var state = State {}
   state.teams.put("red", Team { quota_bytes: 100 })
+  state.memberships.put(("ann", "red"), Membership {})
   state
 }
 
@@ -22,4 +23,12 @@ test "only an administrator changes a team" {
   expect broken_rule("root", state => state.teams.put("red", Team { quota_bytes: 999 })) == ""
   expect broken_rule("ann", state => state.teams.put("red", Team { quota_bytes: 999 }))
     == "only an administrator changes a team"
+}
+
+test "only an administrator changes a membership, apart from leaving" {
+  rule = "only an administrator changes a membership, apart from leaving"
+  expect broken_rule("root", state => state.memberships.put(("bo", "red"), Membership {})) == ""
+  expect broken_rule("bo", state => state.memberships.put(("bo", "red"), Membership {})) == rule
+  expect broken_rule("ann", state => state.memberships.remove(("ann", "red"))) == ""
+  expect broken_rule("bo", state => state.memberships.remove(("ann", "red"))) == rule
 }

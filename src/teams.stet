@@ -1,12 +1,17 @@
-// The routes for teams, which administrators set up.
+// The routes for teams and their members, which administrators set up.
 import error
 import json { Json }
-import server/http { Request, Response, Staff }
+import server/http { Request, Response, SignedIn, Staff }
 import server/verbs { Verbs }
-import ./state { database, Team }
+import ./access
+import ./state { database, Membership, Team }
 
 pub fn add_routes(edit router: http.Router<Text>) {
   router.write("PUT /admin/teams/:team", put_team)
+  router.read("GET /admin/teams/:team/members", list_members)
+  router.write("PUT /admin/teams/:team/members/:name", add_member)
+  router.write("DELETE /admin/teams/:team/members/:name", remove_member)
+  router.read("GET /teams", list_own_teams)
 }
 
 const name_characters = ascii_set("abcdefghijklmnopqrstuvwxyz0123456789-_")
@@ -25,5 +30,50 @@ fn put_team(admin: Staff<Text>, request: Request, team: Str, wanted: TeamSetting
     status: u16 = if state.teams.has(team) { 200 } else { 201 }
     state.teams.put(team, Team { quota_bytes: wanted.quota_bytes })
     http.json_of(status, TeamResponse { name: team, quota_bytes: wanted.quota_bytes })
+  })
+}
+
+data MembersResponse is Json { members: List<Text> }
+
+fn list_members(_: Staff<Text>, request: Request, team: Str) -> MembersResponse {
+  accounts = database.members()
+  keys = database.read(request, state => {
+    _ = error.found(state.teams.get(team))
+    state.memberships.all_with_key(it => it.team, team).keys()
+  })
+
+  // A closed account's memberships are removed a moment after it is.
+  MembersResponse { members: keys.filter_map(((user_id, _)) => accounts.get(user_id)?.name) }
+}
+
+fn add_member(admin: Staff<Text>, request: Request, team: Str, name: Str) -> Response {
+  database.write(request, admin, (state, tx) => {
+    _ = error.found(state.teams.get(team))
+    user = error.found(tx.members.by_name(name))
+    state.memberships.put((user.id, team), Membership {})
+    http.empty(204)
+  })
+}
+
+fn remove_member(admin: Staff<Text>, request: Request, team: Str, name: Str) -> Response {
+  database.write(request, admin, (state, tx) => {
+    user = error.found(tx.members.by_name(name))
+    _ = access.teammate(state, user.id, team)
+    state.memberships.remove((user.id, team))
+    tx.withhold_stored_responses(user.id)
+    http.empty(204)
+  })
+}
+
+data TeamsResponse is Json { teams: List<TeamResponse> }
+
+fn list_own_teams(caller: SignedIn<Text>, request: Request) -> TeamsResponse {
+  database.read(request, state => {
+    teams = state.memberships.all()
+      .under(caller.id)
+      .keys()
+      .map(((_, name)) => { TeamResponse { name, quota_bytes: state.quota_of(name) } })
+
+    TeamsResponse { teams }
   })
 }
