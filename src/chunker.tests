@@ -1,0 +1,75 @@
+fn noise(seed: Int, size: Size) -> List<u8> {
+  var rng = random.new(seed)
+  rng.bytes(size)
+}
+
+// Cuts `bytes` as it arrives in parts of `part_size`.
+fn chunks_of(bytes: [u8], part_size: Int = 1 << 30) -> List<List<u8>> {
+  var pending = List<u8>(), chunks = List<List<u8>>()
+  for part in bytes.chunks(part_size) {
+    pending.extend(part)
+    chunks.append(take_chunks(edit pending, has_ended: false))
+  }
+
+  chunks + take_chunks(edit pending, has_ended: true)
+}
+
+// The plain version, which works out each window's checksum from nothing.
+fn plain_sizes(bytes: [u8]) -> List<Int> {
+  var sizes = List<Int>(), start = 0
+  for end in 1..=bytes.size {
+    var is_boundary = end == bytes.size or end - start == 131_072
+    if end - start >= 4096 {
+      var checksum: u64 = 0
+      for age in 0..64 { checksum = checksum +% (gear[bytes[end - 1 - age]] <<% age) }
+      if checksum < 1 << 50 { is_boundary = true }
+    }
+
+    if is_boundary {
+      sizes.push(end - start)
+      start = end
+    }
+  }
+
+  sizes
+}
+
+fn export_rows(count: Int) -> List<u8> {
+  var rows = ""
+  for id in 0..count {
+    rows.add("{id},customer {id % 977},2027-01-05,{id * 37 % 1000}.00\n")
+  }
+
+  rows.into_bytes()
+}
+
+test "cuts where the plain version does, however the bytes arrive" {
+  bytes = each(noise(1, 300_000), export_rows(8000), List.filled(300_000, u8(0)))
+  chunks = chunks_of(bytes, each(1000, 131_072, 1 << 30))
+  expect chunks.map(chunk => Int(chunk.size)) == plain_sizes(bytes)
+  expect chunks.flat_map(chunk => chunk) == bytes
+}
+
+test "a file of up to the least size is one chunk, and an empty one has none" {
+  expect chunks_of([]).is_empty()
+  bytes = noise(2, each(1, 63, 64, 4095, 4096))
+  expect chunks_of(bytes) == [bytes]
+}
+
+test "an insertion or a removal disturbs only nearby chunks" {
+  original = each(noise(3, 1_000_000), export_rows(30_000))
+  at = each(0, 5000, 500_000, 999_000)
+  inserted = concat([original[..at], "a new row\n", original[at..]])
+  removed = concat([original[..at], original[at + 100..]])
+  known = Set.of(chunks_of(original))
+  expect known.size >= 35
+  for edited in [inserted, removed] {
+    expect 1 <= chunks_of(edited).count(chunk => not known.has(chunk)) <= 2
+  }
+}
+
+// If this changes, new uploads stop sharing chunks with the ones that are already stored.
+test "the boundaries stay where they have been" {
+  expect chunks_of(export_rows(3000)).map(chunk => chunk.size)
+    == [37365, 7510, 17545, 19935, 10549, 13247]
+}
