@@ -1,0 +1,102 @@
+// Keeps one copy of each distinct chunk, for as long as something uses it.
+import sha256
+import server/store
+
+pub type ChunkId = Int
+pub type Checksum = [u8; 32]
+
+// A chunk's bytes, with the checksum that finds the stored chunks which may equal it. It's worked
+// out ahead of the change that stores it, since other writers wait for that.
+pub data Content { checksum: Checksum, bytes: List<u8> }
+
+pub fn Content.of(take bytes: List<u8>) -> Content {
+  Content { checksum: sha256.sha256(bytes), bytes }
+}
+
+// What's known of a chunk, apart from its bytes, which would otherwise be rewritten at each use. A
+// file that has the chunk in three places is three uses.
+data Chunk { size: Size, checksum: Checksum, uses: Int = 0, uses_by_team: Map<Text, Int> = Map() }
+
+fn Chunk.add_use(edit self, team: Str) {
+  @uses += 1
+  @uses_by_team.increment(team)
+}
+
+fn Chunk.remove_use(edit self, team: Str) {
+  left = (@uses_by_team.get(team) else panic("a team only releases what it uses")) - 1
+  @uses -= 1
+  if left == 0 { _ = @uses_by_team.swap_remove(team) } else { @uses_by_team[team] = left }
+}
+
+data ChunkIndexes { checksum: store.Index<Checksum> }
+
+ChunkIndexes is store.Indexes<ChunkId, Chunk> {
+  fn add_keys(edit self, _id: ChunkId, chunk: Chunk) { @checksum.add(chunk.checksum) }
+}
+
+pub type Chunks {
+  records: store.Table<ChunkId, Chunk, store.OnDisk, ChunkIndexes> = store.Table(),
+  contents: store.Table<ChunkId, List<u8>, store.OnDisk> = store.Table(),
+  next_id: ChunkId = 0,
+  pub readonly stored_bytes: Int = 0,
+}
+
+pub Chunks is store.Tables
+
+pub fn Chunks.new() -> Chunks { Chunks {} }
+
+// The checksum only narrows the search. It's the bytes that decide.
+fn Chunks.find(self, content: Content) -> ChunkId? {
+  claim if result is some(id) { @contents.row(id) == some(content.bytes) }
+
+  for id in @records.all_with_key(it => it.checksum, content.checksum).keys() {
+    if @bytes_of(id) == content.bytes { return id }
+  }
+
+  none
+}
+
+// Adds a use of this content by `team`, and returns the chunk that has it.
+pub fn Chunks.add(edit self, team: Str, content: Content) -> ChunkId {
+  // The chunk has exactly these bytes, whatever the checksum says.
+  claim @contents.row(result) == some(content.bytes)
+  claim every id: ChunkId {
+    if (old self).contents.row(id) is some(bytes) { @contents.row(id) == some(bytes) }
+  }
+
+  id = @find(content) else @store_unused(content)
+  var chunk = @record(id)
+  chunk.add_use(team)
+  @records.put(id, chunk)
+  id
+}
+
+fn Chunks.store_unused(edit self, content: Content) -> ChunkId {
+  id = @next_id
+  @next_id += 1
+  @records.insert(id, Chunk { size: content.bytes.size, checksum: content.checksum })
+  @contents.insert(id, content.bytes)
+  @stored_bytes += content.bytes.size
+  id
+}
+
+// Takes away one of `team`'s uses of a chunk, and frees the chunk if that was the last of all.
+pub fn Chunks.release(edit self, team: Str, id: ChunkId) {
+  var chunk = @record(id)
+  chunk.remove_use(team)
+  if chunk.uses == 0 {
+    @records.remove(id)
+    @contents.remove(id)
+    @stored_bytes -= chunk.size
+  } else {
+    @records.put(id, chunk)
+  }
+}
+
+pub fn Chunks.bytes_of(self, id: ChunkId) -> List<u8> {
+  @contents.get(id) else panic("a chunk that's in use has its bytes")
+}
+
+fn Chunks.record(self, id: ChunkId) -> Chunk {
+  @records.get(id) else panic("a chunk that's in use has its record")
+}
