@@ -1,0 +1,31 @@
+const now = Moment.epoch()
+
+fn contents(texts: [Str]) -> List<Content> { texts.map(text => Content.of(copy text.bytes)) }
+
+fn Files.add(edit self, id: Str, team: Str, texts: [Str]) {
+  @begin_upload(id, team)
+  @append(id, contents(texts))
+  _ = @finish_upload(id, "export.csv", "", now)
+}
+
+test "a file is read back in parts, and only once its upload is finished" {
+  var files = Files()
+  files.begin_upload("a", "red")
+  files.append("a", contents(["one ", "two "]))
+  files.append("a", contents(["one ", "three"]))
+  expect files.get("a") is none
+  expect files.finish_upload("a", "export.csv", "", now).size == 17
+
+  expect files.read_part("a", 0, 3) == "one two one ".bytes
+  expect files.read_part("a", 12, 3) == "three".bytes
+  expect files.chunks.stored_bytes == 13
+}
+
+test "files that share chunks keep their own order" {
+  var files = Files()
+  files.add("a", "red", ["one ", "two "])
+  files.add("ab", "blue", ["two ", "one "])
+  expect files.read_part("a", 0, 9) == "one two ".bytes
+  expect files.read_part("ab", 0, 9) == "two one ".bytes
+  expect files.chunks.stored_bytes == 8
+}
