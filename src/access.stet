@@ -1,6 +1,7 @@
 // Who may do what. Administrators' routes take `Staff`, and every other route that touches a team's
 // data gets a `Teammate` from here.
 import error
+import ./files { File }
 import ./state { State }
 
 // Shows that a user belongs to `team`. It can't be saved, so each read or change makes its own, and
@@ -14,4 +15,20 @@ pub fn teammate(state: State, user_id: Str, team: Str) -> Teammate {
 
   if not state.memberships.has((user_id, team)) { fail error.not_found() }
   Teammate { team }
+}
+
+// Another team's file gets 404 too.
+pub fn file(state: State, asker: Teammate, id: Str) -> File {
+  claim if succeeds { result.team == asker.team }
+
+  found = error.found(state.files.get(id))
+  if found.team != asker.team { fail error.not_found() }
+  found
+}
+
+pub fn read_part(state: State, asker: Teammate, id: Str, offset: Int, max_pieces: Int) -> List<u8> {
+  claim if succeeds { state.files.get(id)?.team == some(asker.team) }
+
+  _ = file(state, asker, id)
+  state.files.read_part(id, offset, max_pieces)
 }

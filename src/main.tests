@@ -1,5 +1,8 @@
 // These tests run the real server on a simulated network, disk and clock.
-import server/scenarios { TestClient, anonymous, as_user, day, wait }
+import codec
+import random
+import sha256
+import server/scenarios { Reply, TestClient, power_loss, start, anonymous, as_user, day, wait }
 
 fn with_server(scene: fn()) {
   scenarios.run(main, settings: ["ADMIN_NAME=root", "ADMIN_PASSWORD=root password"], scene)
@@ -20,6 +23,28 @@ fn join_team(root: TestClient, name: Str, team: Str) -> TestClient {
   expect root.put("/admin/teams/{team}", `{"quota_bytes":100000000}`).status() is 200 | 201
   expect root.put("/admin/teams/{team}/members/{name}", "").status() == 204
   member
+}
+
+fn noise(seed: Int, size: Size) -> List<u8> {
+  var rng = random.new(seed)
+  rng.bytes(size)
+}
+
+fn try_upload(member: TestClient, team: Str, bytes: [u8]) -> Reply {
+  member.call_with_bytes("POST", "/teams/{team}/files?name=export.csv", bytes)
+}
+
+// Returns the new file's id.
+fn upload(member: TestClient, team: Str, bytes: [u8]) -> Text {
+  reply = try_upload(member, team, bytes)
+  expect reply.status() == 201
+  reply.text_at("id")
+}
+
+fn download(member: TestClient, team: Str, id: Str) -> List<u8> {
+  reply = member.get("/teams/{team}/files/{id}")
+  expect reply.status() == 200
+  copy reply.bytes()
 }
 
 test "only an administrator creates a team or changes its quota" with scenarios {
@@ -60,5 +85,48 @@ test "an old session needs the password to delete the account" with scenarios {
     wait(day)
     expect ann.delete("/me").status() == 403
     expect ann.call("DELETE", "/me", `{"password":"ann password"}`).status() == 204
+  })
+}
+
+test "a file comes back whole, even after a power failure" with scenarios {
+  with_server(() => {
+    ann = join_team(log_in("root"), "ann", "red")
+    for bytes in [[], noise(1, 1), List.filled(300_000, u8(0)), noise(2, 5_000_000)] {
+      reply = try_upload(ann, "red", bytes)
+      expect reply.int_at("size") == bytes.size
+      expect reply.text_at("sha256") == codec.hex(sha256.sha256(bytes))
+      power_loss()
+      start([])
+      expect download(ann, "red", reply.text_at("id")) == bytes
+    }
+  })
+}
+
+test "an upload needs a name that can be shown" with scenarios {
+  with_server(() => {
+    ann = join_team(log_in("root"), "ann", "red")
+    for query in ["", "?name=", "?name=a%0Ab", "?name={"a".repeat(256)}"] {
+      expect ann.post("/teams/red/files{query}", "text", :text).status() == 400
+    }
+
+    expect ann.post("/teams/red/files?name=caf%C3%A9+1.csv", "text", :text).text_at("name")
+      == "café 1.csv"
+  })
+}
+
+test "only a team's current members upload and download its files" with scenarios {
+  with_server(() => {
+    root = log_in("root")
+    (ann, al) = (join_team(root, "ann", "red"), join_team(root, "al", "red"))
+    bo = join_team(root, "bo", "blue")
+    id = upload(ann, "red", "secret")
+    expect download(al, "red", id) == "secret".bytes
+    expect bo.get("/teams/blue/files/{id}").status() == 404
+
+    expect root.delete("/admin/teams/red/members/ann").status() == 204
+    for outsider in [ann, bo, root] {
+      expect outsider.get("/teams/red/files/{id}").status() == 404
+      expect try_upload(outsider, "red", "more").status() == 404
+    }
   })
 }

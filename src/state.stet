@@ -1,6 +1,7 @@
 // The stored data, and the rules that every change to it follows.
 import server/saved_state { Tx }
 import server/store
+import ./files { Files }
 
 // The role, in server/members, of those who run the service.
 pub const admin_role = 1
@@ -20,6 +21,8 @@ pub type State {
   // by user id and team
   pub memberships: store.Table<(Text, Text), Membership, store.InMemory, MembershipIndexes> =
     store.Table(),
+
+  pub files: Files = Files(),
 }
 
 pub State is store.Tables
@@ -42,7 +45,7 @@ pub State is saved_state.Stored {
   // If a rule is broken, nothing is saved. state.tests breaks each one on purpose.
   fn rules(before: State, after: State, edit tx: Tx) {
     // A new table won't compile until it's listed here.
-    State { teams, memberships } = after
+    State { teams, memberships, files: _ } = after
     is_admin = tx.role >= admin_role
 
     teams_by_admin = teams.all_changes(before.teams, (_, _, _) => is_admin)

@@ -1,0 +1,98 @@
+// The routes that upload and download a file. Both work a batch at a time, so that neither memory
+// nor the length of a change grows with the file, and both check membership again for each batch.
+import codec
+import sha256 { Sha256 }
+import server/http { Created, Reply, Request, SignedIn }
+import server/verbs { Verbs }
+import ./access
+import ./chunker
+import ./chunks { Content }
+import ./files { FileName }
+import ./listing
+import ./state { database }
+
+const max_file_bytes = 16 << 30
+const upload_batch_bytes = 2 << 20
+const download_batch_pieces = 32
+
+pub fn add_routes(edit router: http.Router<Text>) {
+  router.with(http.Options { time_limit: 24h }, group => {
+    group.stream("GET /teams/:team/files/:id", download)
+    group.with(http.Options { max_body: max_file_bytes, stream_body: true }, uploads => {
+      uploads.write_stream("POST /teams/:team/files", upload)
+    })
+  })
+}
+
+data NewFile is http.Query { name: FileName }
+
+fn upload(
+  caller: SignedIn<Text>,
+  edit out: http.Stream,
+  request: Request,
+  team: Str,
+  new: NewFile,
+) {
+  id = database.change(caller, (state, tx) => {
+    new_id = tx.new_id()
+    state.files.begin_upload(new_id, access.teammate(state, tx.user_id, team).team)
+    new_id
+  })
+
+  digest = receive(caller, edit out, request, team, id)
+  out.send(database.write(request, caller, (state, tx) => {
+    _ = access.teammate(state, tx.user_id, team)
+    file = state.files.finish_upload(id, new.name, digest, tx.now)
+    Created(listing.describe(id, file)).respond()
+  }))
+}
+
+// Stores the request's body as the upload's chunks, and returns its SHA-256 in hex.
+fn receive(
+  caller: SignedIn<Text>,
+  edit out: http.Stream,
+  request: Request,
+  team: Str,
+  id: Str,
+) -> Text {
+  var pending = List<u8>(), hash = Sha256.new()
+  out.each_chunk(request, received => {
+    hash.add(received)
+    pending.extend(received)
+    if pending.size >= upload_batch_bytes {
+      save_batch(caller, team, id, chunker.take_chunks(edit pending, has_ended: false))
+    }
+  })
+
+  save_batch(caller, team, id, chunker.take_chunks(edit pending, has_ended: true))
+  codec.hex(hash.digest())
+}
+
+fn save_batch(caller: SignedIn<Text>, team: Str, id: Str, take batch: List<List<u8>>) {
+  var contents = List<Content>()
+  for bytes in take batch { contents.push(Content.of(bytes)) }
+  database.change(caller, (state, tx) => {
+    _ = access.teammate(state, tx.user_id, team)
+    state.files.append(id, contents)
+  })
+}
+
+// If the file is deleted meanwhile, the response breaks off short of its stated length.
+fn download(caller: SignedIn<Text>, edit out: http.Stream, request: Request, team: Str, id: Str) {
+  file = database.read(request, state => {
+    access.file(state, access.teammate(state, caller.id, team), id)
+  })
+
+  if not out.start_download(file.name, file.size) { return }
+  var sent = 0
+  while sent < file.size {
+    part = database.read(request, state => {
+      reader = access.teammate(state, caller.id, team)
+      access.read_part(state, reader, id, sent, download_batch_pieces)
+    })
+
+    if part.is_empty() { panic("a file has pieces up to its size") }
+    if not out.write(part) { return }
+    sent += part.size
+  }
+}
