@@ -1,5 +1,6 @@
 // Teams' files, each of which is a list of chunks. A file may be too large for one change, so it's
-// built up as an upload, which nobody can see until it's finished.
+// built up as an upload, which nobody can see until it's finished. For the same reason, a deleted
+// file goes in the trash, from which its chunks are released a batch at a time.
 import error
 import server/store
 import ./chunks { ChunkId, Chunks, Content }
@@ -22,14 +23,22 @@ UploadIndexes is store.Indexes<Text, Upload> {
   fn add_keys(edit self, _id: Text, upload: Upload) { @team.add_amount(upload.team, upload.size) }
 }
 
+data Discarded { team: Text, sweep_at: Moment }
+data TrashIndexes { sweeps: store.Due }
+
+TrashIndexes is store.Indexes<Text, Discarded> {
+  fn add_keys(edit self, _id: Text, discarded: Discarded) { @sweeps.add(discarded.sweep_at) }
+}
+
 // A piece is one use of a chunk. Its key is a file's id, and the offset in the file where it
 // begins.
 type Pieces = store.Table<(Text, Int), ChunkId, store.OnDisk>
 
-// A file keeps the id that it had as an upload.
+// A file keeps the id that it had as an upload, and keeps it in the trash too.
 pub type Files {
   uploads: store.Table<Text, Upload, store.InMemory, UploadIndexes> = store.Table(),
   finished: store.Table<Text, File, store.InMemory, FileIndexes> = store.Table(),
+  trash: store.Table<Text, Discarded, store.InMemory, TrashIndexes> = store.Table(),
   pieces: Pieces = store.Table(),
   chunks: Chunks = Chunks(),
 }
@@ -64,6 +73,11 @@ fn Files.upload(self, id: Str) -> Upload { error.found(@uploads.get(id)) }
 
 pub fn Files.get(self, id: Str) -> File? { @finished.get(id) }
 
+// Returns a page of a team's files, oldest first.
+pub fn Files.page(self, team: Str, cursor: Str, limit: Int) -> store.Page<(Text, File)> {
+  @finished.all_with_key(it => it.team, team).page(cursor, limit, (id, file) => (id, file))
+}
+
 // Returns the bytes of a file's next `max_pieces` pieces. The first part is at offset 0, and each
 // other begins where the one before it ended.
 pub fn Files.read_part(self, id: Str, offset: Int, max_pieces: Int) -> List<u8> {
@@ -74,4 +88,29 @@ pub fn Files.read_part(self, id: Str, offset: Int, max_pieces: Int) -> List<u8> 
   }
 
   part
+}
+
+pub fn Files.delete(edit self, id: Str, now: Moment) {
+  file = error.found(@finished.get(id))
+  @finished.remove(id)
+  @trash.insert(id, Discarded { team: file.team, sweep_at: now })
+}
+
+pub fn Files.sweep_times(self) -> store.Times<Text> { @trash.times(it => it.sweeps) }
+
+// Releases up to `max_pieces` of a file that's in the trash, and forgets it once it has none left.
+pub fn Files.sweep(edit self, id: Str, max_pieces: Int) {
+  discarded = @trash.get(id) else panic("only what's in the trash is swept")
+  batch = @pieces.all().under(id).limit(max_pieces).to_list()
+  for (key, chunk_id) in batch {
+    @pieces.remove(key)
+    @chunks.release(discarded.team, chunk_id)
+  }
+
+  if batch.size < max_pieces {
+    @trash.remove(id)
+  } else {
+    // A step has to move its time on, to be run again.
+    @trash.put(id, Discarded { ..discarded, sweep_at: discarded.sweep_at + 1ms })
+  }
 }

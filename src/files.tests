@@ -29,3 +29,19 @@ test "files that share chunks keep their own order" {
   expect files.read_part("ab", 0, 9) == "two one ".bytes
   expect files.chunks.stored_bytes == 8
 }
+
+test "a deleted file's chunks are freed in batches, apart from those that are still used" {
+  var files = Files()
+  files.add("a", "red", ["one ", "two ", "one ", "three"])
+  files.add("ab", "blue", ["two "])
+  files.delete("a", now)
+  expect files.get("a") is none and files.chunks.stored_bytes == 13
+
+  for stored in [13, 4, 4] {
+    files.sweep("a", 2)
+    expect files.chunks.stored_bytes == stored
+  }
+
+  expect files.trash.size() == 0 and files.pieces.size() == 1
+  expect files.read_part("ab", 0, 9) == "two ".bytes
+}

@@ -1,6 +1,16 @@
-// How files are described to clients.
+// The routes that list a team's files, and how a file is described to clients.
+import error
 import json { Json }
+import server/http { Request, SignedIn, Staff }
+import server/verbs { Verbs }
+import ./access
 import ./files { File }
+import ./state { database, State }
+
+pub fn add_routes(edit router: http.Router<Text>) {
+  router.read("GET /teams/:team/files", list_for_member)
+  router.read("GET /admin/teams/:team/files", list_for_admin)
+}
 
 // Members are sent this, so it says nothing about chunks.
 pub data FileResponse is Json { id: Text, name: Text, size: Int, sha256: Text, uploaded_at: Moment }
@@ -13,4 +23,31 @@ pub fn describe(id: Str, file: File) -> FileResponse {
     sha256: file.sha256,
     uploaded_at: file.uploaded_at,
   }
+}
+
+type PageSize = Int where 1 <= it <= 1000
+data Paging is http.Query { from: Text = "", limit: PageSize = 100 }
+
+data FilesResponse { files: List<FileResponse>, next: Text? }
+FilesResponse is Json { writes_null = true }
+
+fn list_for_member(
+  caller: SignedIn<Text>,
+  request: Request,
+  team: Str,
+  paging: Paging,
+) -> FilesResponse {
+  database.read(request, state => list(state, access.teammate(state, caller.id, team).team, paging))
+}
+
+fn list_for_admin(_: Staff<Text>, request: Request, team: Str, paging: Paging) -> FilesResponse {
+  database.read(request, state => {
+    _ = error.found(state.teams.get(team))
+    list(state, team, paging)
+  })
+}
+
+fn list(state: State, team: Str, paging: Paging) -> FilesResponse {
+  page = state.files.page(team, paging.from, paging.limit)
+  FilesResponse { files: page.items.map(((id, file)) => describe(id, file)), next: page.next }
 }

@@ -11,6 +11,8 @@ import server/members
 import server/saved_state
 import server/saved_state_disk
 import ./accounts
+import ./deletions
+import ./listing
 import ./state { admin_role, database }
 import ./teams
 import ./transfers
@@ -19,6 +21,8 @@ fn add_routes(edit router: http.Router<Text>) {
   accounts.add_routes(edit router)
   teams.add_routes(edit router)
   transfers.add_routes(edit router)
+  listing.add_routes(edit router)
+  deletions.add_routes(edit router)
   router.health("/healthz", () => true)
 }
 

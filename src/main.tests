@@ -2,7 +2,9 @@
 import codec
 import random
 import sha256
-import server/scenarios { Reply, TestClient, power_loss, start, anonymous, as_user, day, wait }
+import server/scenarios {
+  Reply, TestClient, minute, power_loss, start, anonymous, as_user, day, wait,
+}
 
 fn with_server(scene: fn()) {
   scenarios.run(main, settings: ["ADMIN_NAME=root", "ADMIN_PASSWORD=root password"], scene)
@@ -128,5 +130,42 @@ test "only a team's current members upload and download its files" with scenario
       expect outsider.get("/teams/red/files/{id}").status() == 404
       expect try_upload(outsider, "red", "more").status() == 404
     }
+  })
+}
+
+test "a team's files are listed in pages, for its members and administrators" with scenarios {
+  with_server(() => {
+    root = log_in("root")
+    (ann, bo) = (join_team(root, "ann", "red"), join_team(root, "bo", "red2"))
+    ids = ["a", "b", "c"].map(text => upload(ann, "red", text))
+    _ = upload(bo, "red2", "a")
+
+    first = ann.get("/teams/red/files?limit=2")
+    second = ann.get("/teams/red/files?limit=2&from={first.text_at("next")}")
+    expect [first.text_at("files.0.id"), first.text_at("files.1.id"), second.text_at("files.0.id")]
+      == ids
+    expect second.int_at("files.size") == 1 and second.json_at("next") == "null"
+
+    expect root.get("/admin/teams/red/files").body == ann.get("/teams/red/files").body
+    expect root.get("/admin/teams/green/files").status() == 404
+    expect bo.get("/teams/red/files").status() == 404
+  })
+}
+
+test "deleting a file leaves the others that share its chunks whole" with scenarios {
+  with_server(() => {
+    root = log_in("root")
+    (ann, bo) = (join_team(root, "ann", "red"), join_team(root, "bo", "blue"))
+    bytes = noise(1, 100_000)
+    (anns, bos) = (upload(ann, "red", bytes), upload(bo, "blue", bytes))
+    for team in ["red", "blue"] {
+      expect bo.delete("/teams/{team}/files/{anns}").status() == 404
+    }
+
+    expect ann.delete("/teams/red/files/{anns}").status() == 204
+    expect ann.delete("/teams/red/files/{anns}").status() == 404
+    expect ann.get("/teams/red/files/{anns}").status() == 404
+    wait(minute)
+    expect download(bo, "blue", bos) == bytes
   })
 }
