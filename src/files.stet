@@ -16,11 +16,17 @@ FileIndexes is store.Indexes<Text, File> {
   fn add_keys(edit self, _id: Text, file: File) { @team.add_amount(file.team, file.size) }
 }
 
-data Upload { team: Text, size: Size = 0 }
-data UploadIndexes { team: store.Index<Text> }
+// An upload that isn't added to for this long is abandoned, as after a crash.
+pub const upload_idle_limit = 5m
+
+data Upload { team: Text, size: Size = 0, expires_at: Moment }
+data UploadIndexes { team: store.Index<Text>, expiries: store.Due }
 
 UploadIndexes is store.Indexes<Text, Upload> {
-  fn add_keys(edit self, _id: Text, upload: Upload) { @team.add_amount(upload.team, upload.size) }
+  fn add_keys(edit self, _id: Text, upload: Upload) {
+    @team.add_amount(upload.team, upload.size)
+    @expiries.add(upload.expires_at)
+  }
 }
 
 data Discarded { team: Text, sweep_at: Moment }
@@ -47,17 +53,20 @@ pub Files is store.Tables
 
 pub fn Files.new() -> Files { Files {} }
 
-pub fn Files.begin_upload(edit self, id: Str, team: Str) { @uploads.insert(id, Upload { team }) }
+pub fn Files.begin_upload(edit self, id: Str, team: Str, now: Moment) {
+  @uploads.insert(id, Upload { team, expires_at: now + upload_idle_limit })
+}
 
 // Adds these chunks to the end of an upload. It returns nothing, since a member mustn't learn which
 // of them were already stored.
-pub fn Files.append(edit self, id: Str, contents: [Content]) {
+pub fn Files.append(edit self, id: Str, contents: [Content], now: Moment) {
   var upload = @upload(id)
   for content in contents {
     @pieces.insert((id, upload.size), @chunks.add(upload.team, content))
     upload.size += content.bytes.size
   }
 
+  upload.expires_at = now + upload_idle_limit
   @uploads.put(id, upload)
 }
 
@@ -69,7 +78,18 @@ pub fn Files.finish_upload(edit self, id: Str, name: FileName, sha256: Str, now:
   file
 }
 
-fn Files.upload(self, id: Str) -> Upload { error.found(@uploads.get(id)) }
+fn Files.upload(self, id: Str) -> Upload {
+  @uploads.get(id) else fail error.new(408, "the upload stalled for too long", code: "expired")
+}
+
+pub fn Files.upload_expiry_times(self) -> store.Times<Text> { @uploads.times(it => it.expiries) }
+
+// Does nothing if the upload has already been finished or abandoned.
+pub fn Files.abandon_upload(edit self, id: Str, now: Moment) {
+  upload = @uploads.get(id) else return
+  @uploads.remove(id)
+  @trash.insert(id, Discarded { team: upload.team, sweep_at: now })
+}
 
 pub fn Files.get(self, id: Str) -> File? { @finished.get(id) }
 

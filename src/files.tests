@@ -3,16 +3,16 @@ const now = Moment.epoch()
 fn contents(texts: [Str]) -> List<Content> { texts.map(text => Content.of(copy text.bytes)) }
 
 fn Files.add(edit self, id: Str, team: Str, texts: [Str]) {
-  @begin_upload(id, team)
-  @append(id, contents(texts))
+  @begin_upload(id, team, now)
+  @append(id, contents(texts), now)
   _ = @finish_upload(id, "export.csv", "", now)
 }
 
 test "a file is read back in parts, and only once its upload is finished" {
   var files = Files()
-  files.begin_upload("a", "red")
-  files.append("a", contents(["one ", "two "]))
-  files.append("a", contents(["one ", "three"]))
+  files.begin_upload("a", "red", now)
+  files.append("a", contents(["one ", "two "]), now)
+  files.append("a", contents(["one ", "three"]), now)
   expect files.get("a") is none
   expect files.finish_upload("a", "export.csv", "", now).size == 17
 
@@ -44,4 +44,22 @@ test "a deleted file's chunks are freed in batches, apart from those that are st
 
   expect files.trash.size() == 0 and files.pieces.size() == 1
   expect files.read_part("ab", 0, 9) == "two ".bytes
+}
+
+test "an abandoned upload can't go on, and frees its chunks" {
+  var files = Files()
+  files.begin_upload("a", "red", now)
+  files.append("a", contents(["one "]), now)
+  files.abandon_upload("a", now)
+  expect files.append("a", contents(["two "]), now) fails error.Error { status: 408, .. }
+  expect files.finish_upload("a", "export.csv", "", now) fails error.Error { status: 408, .. }
+  files.sweep("a", 9)
+  expect files.chunks.stored_bytes == 0
+}
+
+test "abandoning an upload that was finished leaves the file" {
+  var files = Files()
+  files.add("a", "red", ["one "])
+  files.abandon_upload("a", now)
+  expect files.get("a") is not none and files.trash.size() == 0
 }

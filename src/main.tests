@@ -2,9 +2,11 @@
 import codec
 import random
 import sha256
+import tasks
 import server/scenarios {
-  Reply, TestClient, minute, power_loss, start, anonymous, as_user, day, wait,
+  Reply, TestClient, kill, minute, power_loss, start, anonymous, as_user, day, wait,
 }
+import server/scenarios_disk
 
 fn with_server(scene: fn()) {
   scenarios.run(main, settings: ["ADMIN_NAME=root", "ADMIN_PASSWORD=root password"], scene)
@@ -47,6 +49,11 @@ fn download(member: TestClient, team: Str, id: Str) -> List<u8> {
   reply = member.get("/teams/{team}/files/{id}")
   expect reply.status() == 200
   copy reply.bytes()
+}
+
+// Counts the rows that the store has for files and their chunks.
+fn file_rows() -> Int {
+  scenarios_disk.disk_store_rows().count(row => row.table.starts_with("files.") and row.key != "")
 }
 
 test "only an administrator creates a team or changes its quota" with scenarios {
@@ -167,5 +174,45 @@ test "deleting a file leaves the others that share its chunks whole" with scenar
     expect ann.get("/teams/red/files/{anns}").status() == 404
     wait(minute)
     expect download(bo, "blue", bos) == bytes
+  })
+}
+
+test "a slow upload doesn't expire" with scenarios {
+  with_server(() => {
+    ann = join_team(log_in("root"), "ann", "red")
+    bytes = noise(1, 200_000)
+    id = upload(ann.with_slow_body(8m).with_timeout(1h), "red", bytes)
+    expect download(ann, "red", id) == bytes
+  })
+}
+
+type Mishap = client_hangs_up | member_is_removed | server_is_killed
+
+test "an upload that breaks off isn't listed, and leaves nothing behind" with scenarios {
+  mishap = each(Mishap.all)
+  with_server(() => {
+    root = log_in("root")
+    ann = join_team(root, "ann", "red")
+    slow = ann.with_slow_body(3m).with_timeout(if mishap is :client_hangs_up { 150s } else { 1h })
+    _ = tasks.map_index(2, task => {
+      if task == 0 {
+        expect try_upload(slow, "red", noise(1, 600_000)).end is not :status(201)
+      } else {
+        wait(100s)
+        expect file_rows() > 3
+        match mishap {
+          :client_hangs_up => {}
+          :member_is_removed => expect root.delete("/admin/teams/red/members/ann").status() == 204
+          :server_is_killed => {
+            kill()
+            start([])
+          }
+        }
+      }
+    })
+
+    expect root.get("/admin/teams/red/files").int_at("files.size") == 0
+    wait(if mishap is :server_is_killed { 6m } else { 40s })
+    expect file_rows() == 0
   })
 }

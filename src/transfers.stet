@@ -3,17 +3,23 @@
 import codec
 import sha256 { Sha256 }
 import server/http { Created, Reply, Request, SignedIn }
+import server/jobs
+import server/rules
+import server/saved_state { Tx }
 import server/verbs { Verbs }
 import ./access
 import ./chunker
 import ./chunks { Content }
 import ./files { FileName }
 import ./listing
-import ./state { database }
+import ./state { database, State }
 
 const max_file_bytes = 16 << 30
 const upload_batch_bytes = 2 << 20
 const download_batch_pieces = 32
+
+// A slow upload saves a batch this often, even an empty one, so that it doesn't expire.
+const save_interval = files.upload_idle_limit / 5
 
 pub fn add_routes(edit router: http.Router<Text>) {
   router.with(http.Options { time_limit: 24h }, group => {
@@ -21,6 +27,10 @@ pub fn add_routes(edit router: http.Router<Text>) {
     group.with(http.Options { max_body: max_file_bytes, stream_body: true }, uploads => {
       uploads.write_stream("POST /teams/:team/files", upload)
     })
+  })
+
+  router.background(() => {
+    jobs.when_due(database, state => state.files.upload_expiry_times(), abandon)
   })
 }
 
@@ -35,16 +45,32 @@ fn upload(
 ) {
   id = database.change(caller, (state, tx) => {
     new_id = tx.new_id()
-    state.files.begin_upload(new_id, access.teammate(state, tx.user_id, team).team)
+    state.files.begin_upload(new_id, access.teammate(state, tx.user_id, team).team, tx.now)
     new_id
   })
 
-  digest = receive(caller, edit out, request, team, id)
-  out.send(database.write(request, caller, (state, tx) => {
-    _ = access.teammate(state, tx.user_id, team)
-    file = state.files.finish_upload(id, new.name, digest, tx.now)
-    Created(listing.describe(id, file)).respond()
-  }))
+  response = {
+    digest = receive(caller, edit out, request, team, id)
+    database.write(request, caller, (state, tx) => {
+      _ = access.teammate(state, tx.user_id, team)
+      file = state.files.finish_upload(id, new.name, digest, tx.now)
+      Created(listing.describe(id, file)).respond()
+    })
+  } catch failure {
+    // If this fails too, the upload is abandoned when it expires. It has no caller, since they may
+    // have just lost their access.
+    as_cleanup(
+      () => database.change(rules.no_caller(), (state, tx) => abandon(edit state, edit tx, id))
+    ) catch _ {}
+    fail failure
+  }
+
+  out.send(response)
+}
+
+fn abandon(edit state: State, edit tx: Tx, id: Str) {
+  tx.allow_when_full()
+  state.files.abandon_upload(id, tx.now)
 }
 
 // Stores the request's body as the upload's chunks, and returns its SHA-256 in hex.
@@ -55,12 +81,13 @@ fn receive(
   team: Str,
   id: Str,
 ) -> Text {
-  var pending = List<u8>(), hash = Sha256.new()
+  var pending = List<u8>(), hash = Sha256.new(), saved_at = Clock.monotonic()
   out.each_chunk(request, received => {
     hash.add(received)
     pending.extend(received)
-    if pending.size >= upload_batch_bytes {
+    if pending.size >= upload_batch_bytes or Clock.monotonic() - saved_at >= save_interval {
       save_batch(caller, team, id, chunker.take_chunks(edit pending, has_ended: false))
+      saved_at = Clock.monotonic()
     }
   })
 
@@ -73,7 +100,7 @@ fn save_batch(caller: SignedIn<Text>, team: Str, id: Str, take batch: List<List<
   for bytes in take batch { contents.push(Content.of(bytes)) }
   database.change(caller, (state, tx) => {
     _ = access.teammate(state, tx.user_id, team)
-    state.files.append(id, contents)
+    state.files.append(id, contents, tx.now)
   })
 }
 
