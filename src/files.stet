@@ -93,6 +93,16 @@ pub fn Files.abandon_upload(edit self, id: Str, now: Moment) {
 
 pub fn Files.get(self, id: Str) -> File? { @finished.get(id) }
 
+// The number and the total size of a team's files, counting its uploads so far.
+pub data Holdings { files: Int, bytes: Int }
+
+pub fn Files.holdings_of(self, team: Str) -> Holdings {
+  Holdings {
+    files: @finished.count_by(it => it.team, team) + @uploads.count_by(it => it.team, team),
+    bytes: @finished.sum_by(it => it.team, team) + @uploads.sum_by(it => it.team, team),
+  }
+}
+
 // Returns a page of a team's files, oldest first.
 pub fn Files.page(self, team: Str, cursor: Str, limit: Int) -> store.Page<(Text, File)> {
   @finished.all_with_key(it => it.team, team).page(cursor, limit, (id, file) => (id, file))

@@ -71,7 +71,8 @@ test "an administrator adds and removes a team's members" with scenarios {
   with_server(() => {
     root = log_in("root")
     (ann, bo) = (join_team(root, "ann", "red"), join_team(root, "bo", "red"))
-    expect ann.get("/teams").body == `{"teams":[{"name":"red","quota_bytes":100000000}]}`
+    expect ann.get("/teams").body
+      == `{"teams":[{"name":"red","quota_bytes":100000000,"used_bytes":0}]}`
     expect root.get("/admin/teams/red/members").body == `{"members":["ann","bo"]}`
     expect root.put("/admin/teams/red/members/nobody", "").status() == 404
     expect root.put("/admin/teams/blue/members/ann", "").status() == 404
@@ -214,5 +215,33 @@ test "an upload that breaks off isn't listed, and leaves nothing behind" with sc
     expect root.get("/admin/teams/red/files").int_at("files.size") == 0
     wait(if mishap is :server_is_killed { 6m } else { 40s })
     expect file_rows() == 0
+  })
+}
+
+test "every file counts in full against the quota, even if its chunks are stored" with scenarios {
+  with_server(() => {
+    root = log_in("root")
+    ann = join_team(root, "ann", "red")
+    expect root.put("/admin/teams/red", `{"quota_bytes":10}`).status() == 200
+    id = upload(ann, "red", "12345")
+    expect try_upload(ann, "red", "123456").text_at("error") == "over_quota"
+    _ = upload(ann, "red", "12345")
+    expect ann.get("/teams").int_at("teams.0.used_bytes") == 10
+    expect try_upload(ann, "red", "12345").status() == 403
+
+    expect ann.delete("/teams/red/files/{id}").status() == 204
+    _ = upload(ann, "red", "12345")
+  })
+}
+
+test "uploads at the same time can't pass the quota between them" with scenarios {
+  with_server(() => {
+    root = log_in("root")
+    ann = join_team(root, "ann", "red")
+    expect root.put("/admin/teams/red", `{"quota_bytes":10}`).status() == 200
+    statuses =
+      simulate(only: [], () => tasks.map_index(3, _ => try_upload(ann, "red", "1234").status()))
+    expect statuses.sorted() == [201, 201, 403]
+    expect ann.get("/teams").int_at("teams.0.used_bytes") == 8
   })
 }

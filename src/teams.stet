@@ -65,14 +65,18 @@ fn remove_member(admin: Staff<Text>, request: Request, team: Str, name: Str) -> 
   })
 }
 
-data TeamsResponse is Json { teams: List<TeamResponse> }
+data OwnTeam is Json { name: Text, quota_bytes: Int, used_bytes: Int }
+data TeamsResponse is Json { teams: List<OwnTeam> }
 
 fn list_own_teams(caller: SignedIn<Text>, request: Request) -> TeamsResponse {
   database.read(request, state => {
-    teams = state.memberships.all()
-      .under(caller.id)
-      .keys()
-      .map(((_, name)) => { TeamResponse { name, quota_bytes: state.quota_of(name) } })
+    teams = state.memberships.all().under(caller.id).keys().map(((_, name)) => {
+      OwnTeam {
+        name,
+        quota_bytes: state.quota_of(name),
+        used_bytes: state.files.holdings_of(name).bytes,
+      }
+    })
 
     TeamsResponse { teams }
   })

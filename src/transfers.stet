@@ -1,6 +1,7 @@
 // The routes that upload and download a file. Both work a batch at a time, so that neither memory
 // nor the length of a change grows with the file, and both check membership again for each batch.
 import codec
+import error
 import sha256 { Sha256 }
 import server/http { Created, Reply, Request, SignedIn }
 import server/jobs
@@ -15,6 +16,7 @@ import ./listing
 import ./state { database, State }
 
 const max_file_bytes = 16 << 30
+const max_files_per_team = 100_000
 const upload_batch_bytes = 2 << 20
 const download_batch_pieces = 32
 
@@ -46,6 +48,7 @@ fn upload(
   id = database.change(caller, (state, tx) => {
     new_id = tx.new_id()
     state.files.begin_upload(new_id, access.teammate(state, tx.user_id, team).team, tx.now)
+    check_quota(state, team)
     new_id
   })
 
@@ -66,6 +69,19 @@ fn upload(
   }
 
   out.send(response)
+}
+
+// Fails if the change has left the team over a limit. Every file counts at its full size, because a
+// discount for stored chunks would tell a member what other teams hold.
+fn check_quota(state: State, team: Str) {
+  holdings = state.files.holdings_of(team)
+  if holdings.bytes > state.quota_of(team) {
+    fail error.forbidden("the team's files would exceed its quota", code: "over_quota")
+  }
+
+  if holdings.files > max_files_per_team {
+    fail error.forbidden("the team has too many files", code: "too_many_files")
+  }
 }
 
 fn abandon(edit state: State, edit tx: Tx, id: Str) {
@@ -101,6 +117,7 @@ fn save_batch(caller: SignedIn<Text>, team: Str, id: Str, take batch: List<List<
   database.change(caller, (state, tx) => {
     _ = access.teammate(state, tx.user_id, team)
     state.files.append(id, contents, tx.now)
+    check_quota(state, team)
   })
 }
 
