@@ -12,15 +12,17 @@ import server/saved_state
 import server/saved_state_disk
 import ./accounts
 import ./deletions
+import ./downloads
 import ./listing
 import ./state { admin_role, database }
 import ./teams
-import ./transfers
+import ./uploads
 
 fn add_routes(edit router: http.Router<Text>) {
   accounts.add_routes(edit router)
   teams.add_routes(edit router)
-  transfers.add_routes(edit router)
+  uploads.add_routes(edit router)
+  downloads.add_routes(edit router)
   listing.add_routes(edit router)
   deletions.add_routes(edit router)
   router.health("/healthz", () => true)

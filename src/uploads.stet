@@ -1,5 +1,5 @@
-// The routes that upload and download a file. Both work a batch at a time, so that neither memory
-// nor the length of a change grows with the file, and both check membership again for each batch.
+// The route that uploads a file. It saves a batch at a time, so that neither memory nor the length
+// of a change grows with the file, and it checks membership again for each batch.
 import codec
 import error
 import sha256 { Sha256 }
@@ -17,19 +17,14 @@ import ./state { database, State }
 
 const max_file_bytes = 16 << 30
 const max_files_per_team = 100_000
-const upload_batch_bytes = 2 << 20
-const download_batch_pieces = 32
+const batch_bytes = 2 << 20
 
 // A slow upload saves a batch this often, even an empty one, so that it doesn't expire.
 const save_interval = files.upload_idle_limit / 5
 
 pub fn add_routes(edit router: http.Router<Text>) {
-  router.with(http.Options { time_limit: 24h }, group => {
-    group.stream("GET /teams/:team/files/:id", download)
-    group.with(http.Options { max_body: max_file_bytes, stream_body: true }, uploads => {
-      uploads.write_stream("POST /teams/:team/files", upload)
-    })
-  })
+  options = http.Options { max_body: max_file_bytes, stream_body: true, time_limit: 24h }
+  router.with(options, group => group.write_stream("POST /teams/:team/files", upload))
 
   router.background(() => {
     jobs.when_due(database, state => state.files.upload_expiry_times(), abandon)
@@ -101,7 +96,7 @@ fn receive(
   out.each_chunk(request, received => {
     hash.add(received)
     pending.extend(received)
-    if pending.size >= upload_batch_bytes or Clock.monotonic() - saved_at >= save_interval {
+    if pending.size >= batch_bytes or Clock.monotonic() - saved_at >= save_interval {
       save_batch(caller, team, id, chunker.take_chunks(edit pending, has_ended: false))
       saved_at = Clock.monotonic()
     }
@@ -119,24 +114,4 @@ fn save_batch(caller: SignedIn<Text>, team: Str, id: Str, take batch: List<List<
     state.files.append(id, contents, tx.now)
     check_quota(state, team)
   })
-}
-
-// If the file is deleted meanwhile, the response breaks off short of its stated length.
-fn download(caller: SignedIn<Text>, edit out: http.Stream, request: Request, team: Str, id: Str) {
-  file = database.read(request, state => {
-    access.file(state, access.teammate(state, caller.id, team), id)
-  })
-
-  if not out.start_download(file.name, file.size) { return }
-  var sent = 0
-  while sent < file.size {
-    part = database.read(request, state => {
-      reader = access.teammate(state, caller.id, team)
-      access.read_part(state, reader, id, sent, download_batch_pieces)
-    })
-
-    if part.is_empty() { panic("a file has pieces up to its size") }
-    if not out.write(part) { return }
-    sent += part.size
-  }
 }

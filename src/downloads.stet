@@ -1,0 +1,34 @@
+// The route that downloads a file. It reads a batch at a time, so that a slow client holds no
+// snapshot of the store, and it checks membership again for each batch.
+import server/http { Request, SignedIn }
+import server/verbs { Verbs }
+import ./access
+import ./state { database }
+
+const batch_pieces = 32
+
+pub fn add_routes(edit router: http.Router<Text>) {
+  router.with(http.Options { time_limit: 24h }, group => {
+    group.stream("GET /teams/:team/files/:id", download)
+  })
+}
+
+// If the file is deleted meanwhile, the response breaks off short of its stated length.
+fn download(caller: SignedIn<Text>, edit out: http.Stream, request: Request, team: Str, id: Str) {
+  file = database.read(request, state => {
+    access.file(state, access.teammate(state, caller.id, team), id)
+  })
+
+  if not out.start_download(file.name, file.size) { return }
+  var sent = 0
+  while sent < file.size {
+    part = database.read(request, state => {
+      reader = access.teammate(state, caller.id, team)
+      access.read_part(state, reader, id, sent, batch_pieces)
+    })
+
+    if part.is_empty() { panic("a file has pieces up to its size") }
+    if not out.write(part) { return }
+    sent += part.size
+  }
+}
