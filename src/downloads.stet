@@ -19,7 +19,7 @@ fn download(caller: SignedIn<Text>, edit out: http.Stream, request: Request, tea
     access.file(state, access.teammate(state, caller.id, team), id)
   })
 
-  if not out.start_download(file.name, file.size) { return }
+  if not out.start_download(file.label.name, file.size) { return }
   var sent = 0
   while sent < file.size {
     part = database.read(request, state => {

@@ -9,11 +9,22 @@ pub type FileName = Text
   where 1 <= it.size <= 255 and not it.chars.any(c => c.is_unsafe_to_print()),
     "must be 1 to 255 bytes of visible text"
 
-pub data File { team: Text, name: FileName, size: Size, sha256: Text, uploaded_at: Moment }
-data FileIndexes { team: store.Index<Text> }
+// A user's id, and the idempotency key that they sent with an upload.
+pub type RetryKey = (Text, Text)
+
+// What's known of a file once all of it has arrived, apart from its chunks.
+pub data Label { name: FileName, sha256: Text, retry_key: RetryKey? = none }
+
+pub data File { team: Text, size: Size, label: Label, uploaded_at: Moment }
+data FileIndexes { team: store.Index<Text>, retry_key: store.Index<(Text, Text, Text)> }
 
 FileIndexes is store.Indexes<Text, File> {
-  fn add_keys(edit self, _id: Text, file: File) { @team.add_amount(file.team, file.size) }
+  fn add_keys(edit self, _id: Text, file: File) {
+    @team.add_amount(file.team, file.size)
+    if file.label.retry_key is some((user_id, key)) {
+      @retry_key.add_unique((file.team, user_id, key))
+    }
+  }
 }
 
 // An upload that isn't added to for this long is abandoned, as after a crash.
@@ -70,9 +81,9 @@ pub fn Files.append(edit self, id: Str, contents: [Content], now: Moment) {
   @uploads.put(id, upload)
 }
 
-pub fn Files.finish_upload(edit self, id: Str, name: FileName, sha256: Str, now: Moment) -> File {
+pub fn Files.finish_upload(edit self, id: Str, label: Label, now: Moment) -> File {
   upload = @upload(id)
-  file = File { team: upload.team, name, size: upload.size, sha256, uploaded_at: now }
+  file = File { team: upload.team, size: upload.size, label, uploaded_at: now }
   @uploads.remove(id)
   @finished.insert(id, file)
   file
@@ -92,6 +103,12 @@ pub fn Files.abandon_upload(edit self, id: Str, now: Moment) {
 }
 
 pub fn Files.get(self, id: Str) -> File? { @finished.get(id) }
+
+// Returns the file that was uploaded with this key, and its id.
+pub fn Files.find_retried(self, team: Str, retry_key: RetryKey?) -> (Text, File)? {
+  (user_id, key) = try retry_key
+  @finished.find(it => it.retry_key, (team, user_id, key))
+}
 
 // The number and the total size of a team's files, counting its uploads so far.
 pub data Holdings { files: Int, bytes: Int }

@@ -1,11 +1,12 @@
 const now = Moment.epoch()
+const label = Label { name: "export.csv", sha256: "" }
 
 fn contents(texts: [Str]) -> List<Content> { texts.map(text => Content.of(copy text.bytes)) }
 
 fn Files.add(edit self, id: Str, team: Str, texts: [Str]) {
   @begin_upload(id, team, now)
   @append(id, contents(texts), now)
-  _ = @finish_upload(id, "export.csv", "", now)
+  _ = @finish_upload(id, label, now)
 }
 
 test "a file is read back in parts, and only once its upload is finished" {
@@ -14,7 +15,7 @@ test "a file is read back in parts, and only once its upload is finished" {
   files.append("a", contents(["one ", "two "]), now)
   files.append("a", contents(["one ", "three"]), now)
   expect files.get("a") is none
-  expect files.finish_upload("a", "export.csv", "", now).size == 17
+  expect files.finish_upload("a", label, now).size == 17
 
   expect files.read_part("a", 0, 3) == "one two one ".bytes
   expect files.read_part("a", 12, 3) == "three".bytes
@@ -52,7 +53,7 @@ test "an abandoned upload can't go on, and frees its chunks" {
   files.append("a", contents(["one "]), now)
   files.abandon_upload("a", now)
   expect files.append("a", contents(["two "]), now) fails error.Error { status: 408, .. }
-  expect files.finish_upload("a", "export.csv", "", now) fails error.Error { status: 408, .. }
+  expect files.finish_upload("a", label, now) fails error.Error { status: 408, .. }
   files.sweep("a", 9)
   expect files.chunks.stored_bytes == 0
 }

@@ -18,9 +18,9 @@ pub data FileResponse is Json { id: Text, name: Text, size: Int, sha256: Text, u
 pub fn describe(id: Str, file: File) -> FileResponse {
   FileResponse {
     id,
-    name: file.name,
+    name: file.label.name,
     size: file.size,
-    sha256: file.sha256,
+    sha256: file.label.sha256,
     uploaded_at: file.uploaded_at,
   }
 }

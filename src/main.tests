@@ -245,3 +245,20 @@ test "uploads at the same time can't pass the quota between them" with scenarios
     expect ann.get("/teams").int_at("teams.0.used_bytes") == 8
   })
 }
+
+test "an upload that's repeated under its idempotency key is saved once" with scenarios {
+  with_server(() => {
+    root = log_in("root")
+    ann = join_team(root, "ann", "red").with_header("idempotency-key", "k")
+    al = join_team(root, "al", "red").with_header("idempotency-key", "k")
+    ids = simulate(only: [], () => tasks.map_index(2, _ => upload(ann, "red", "12345")))
+    expect ids[0] == ids[1]
+    expect upload(al, "red", "12345") != ids[0]
+
+    expect root.put("/admin/teams/red", `{"quota_bytes":10}`).status() == 200
+    expect upload(ann, "red", "12345") == ids[0]
+    expect try_upload(ann, "red", "54321").text_at("error") == "key_reused"
+    expect ann.post("/teams/red/files?name=other", "12345", :text).status() == 409
+    expect ann.get("/teams").int_at("teams.0.used_bytes") == 10
+  })
+}

@@ -11,8 +11,8 @@ import server/verbs { Verbs }
 import ./access
 import ./chunker
 import ./chunks { Content }
-import ./files { FileName }
-import ./listing
+import ./files { File, FileName, Label, RetryKey }
+import ./listing { FileResponse }
 import ./state { database, State }
 
 const max_file_bytes = 16 << 30
@@ -33,27 +33,35 @@ pub fn add_routes(edit router: http.Router<Text>) {
 
 data NewFile is http.Query { name: FileName }
 
+// The library can't compare a streamed body with an earlier one, so this route keeps its own keys.
+data Retry is http.Header { idempotency_key: IdempotencyKey? }
+type IdempotencyKey = Text where it.size <= 255
+
 fn upload(
   caller: SignedIn<Text>,
   edit out: http.Stream,
   request: Request,
   team: Str,
   new: NewFile,
+  retry: Retry,
 ) {
-  id = database.change(caller, (state, tx) => {
-    new_id = tx.new_id()
-    state.files.begin_upload(new_id, access.teammate(state, tx.user_id, team).team, tx.now)
-    check_quota(state, team)
-    new_id
+  retry_key: RetryKey? = retry.idempotency_key.map(key => (caller.id, key))
+  earlier = database.read(request, state => {
+    state.files.find_retried(access.teammate(state, caller.id, team).team, retry_key)
   })
 
-  response = {
+  // A repeat stores nothing, so it needs no room in the quota.
+  if earlier is some((id, file)) {
+    var hash = Sha256.new()
+    out.each_chunk(request, received => hash.add(received))
+    label = Label { name: new.name, sha256: codec.hex(hash.digest()), retry_key }
+    return out.send(Created(answer_repeat(id, file, label)).respond())
+  }
+
+  id = begin(caller, team)
+  saved = {
     digest = receive(caller, edit out, request, team, id)
-    database.write(request, caller, (state, tx) => {
-      _ = access.teammate(state, tx.user_id, team)
-      file = state.files.finish_upload(id, new.name, digest, tx.now)
-      Created(listing.describe(id, file)).respond()
-    })
+    finish(caller, team, id, Label { name: new.name, sha256: digest, retry_key })
   } catch failure {
     // If this fails too, the upload is abandoned when it expires. It has no caller, since they may
     // have just lost their access.
@@ -63,7 +71,39 @@ fn upload(
     fail failure
   }
 
-  out.send(response)
+  out.send(Created(saved).respond())
+}
+
+// Returns the new upload's id.
+fn begin(caller: SignedIn<Text>, team: Str) -> Text {
+  database.change(caller, (state, tx) => {
+    id = tx.new_id()
+    state.files.begin_upload(id, access.teammate(state, tx.user_id, team).team, tx.now)
+    check_quota(state, team)
+    id
+  })
+}
+
+fn finish(caller: SignedIn<Text>, team: Str, id: Str, label: Label) -> FileResponse {
+  database.change(caller, (state, tx) => {
+    _ = access.teammate(state, tx.user_id, team)
+
+    // A request with the same key may have finished while this one was arriving.
+    if state.files.find_retried(team, label.retry_key) is some((first_id, first)) {
+      state.files.abandon_upload(id, tx.now)
+      return answer_repeat(first_id, first, label)
+    }
+
+    listing.describe(id, state.files.finish_upload(id, label, tx.now))
+  })
+}
+
+fn answer_repeat(id: Str, first: File, repeat: Label) -> FileResponse {
+  if repeat != first.label {
+    fail error.conflict("that key was used for a different upload", code: "key_reused")
+  }
+
+  listing.describe(id, first)
 }
 
 // Fails if the change has left the team over a limit. Every file counts at its full size, because a
