@@ -1,5 +1,6 @@
 // Keeps one copy of each distinct chunk, for as long as something uses it.
 import sha256
+import server/saved_state { Tx }
 import server/store
 
 pub type ChunkId = Int
@@ -33,6 +34,8 @@ data ChunkIndexes { checksum: store.Index<Checksum> }
 ChunkIndexes is store.Indexes<ChunkId, Chunk> {
   fn add_keys(edit self, _id: ChunkId, chunk: Chunk) { @checksum.add(chunk.checksum) }
 }
+
+pub type Uses = store.Table<(Text, Int), ChunkId, store.OnDisk>
 
 pub type Chunks {
   records: store.Table<ChunkId, Chunk, store.OnDisk, ChunkIndexes> = store.Table(),
@@ -99,4 +102,37 @@ pub fn Chunks.bytes_of(self, id: ChunkId) -> List<u8> {
 
 fn Chunks.record(self, id: ChunkId) -> Chunk {
   @records.get(id) else panic("a chunk that's in use has its record")
+}
+
+// Part of `State.rules`. Each row of `uses` is one use of the chunk that it names.
+pub fn Chunks.check_rules(self, before: Chunks, uses: Uses, uses_before: Uses, edit tx: Tx) {
+  bytes_fixed = @contents.all_changes(before.contents, (_, was, now) => was is none or now is none)
+  tx.guard_rule("a stored chunk's bytes never change", bytes_fixed)
+
+  paired = @contents.all_changes(
+    before.contents,
+    (id, _, now) => @records.has(id) == (now is not none),
+  )
+    and @records.all_changes(before.records, (id, was, now) => {
+      (was is not none and now is not none) or @contents.has(id) == (now is not none)
+    })
+
+  tx.guard_rule("a chunk's record and its bytes come and go together", paired)
+
+  counted = uses.totals_match(
+    uses_before,
+    key: id => id,
+    amount: _ => 1,
+    totals: @records,
+    totals_before: before.records,
+    total: chunk => chunk.uses,
+  )
+  tx.guard_rule("a chunk counts every use, and isn't freed while it has one", counted)
+
+  all_used = @records.all_new_values(before.records, chunk => chunk.uses, count => count > 0)
+  tx.guard_rule("a chunk that nothing uses is freed", all_used)
+
+  growth = @records.total_change(before.records, chunk => chunk.size)
+  adds_up = growth == i128(@stored_bytes) - i128(before.stored_bytes)
+  tx.guard_rule("the stored bytes are the total of the chunks' sizes", adds_up)
 }

@@ -29,3 +29,27 @@ test "chunks whose checksums collide are shared only if their bytes match" {
   expect chunks.add("red", colliding("app")) == ids[2]
   expect chunks.stored_bytes == 8
 }
+
+// Returns the name of a rule that refuses this edit of a store with one chunk, or "" if none does.
+fn broken_rule(make_edit: fn(edit Chunks)) -> Text {
+  var before = Chunks(), uses: Uses = store.Table()
+  uses.put(("a", 0), before.add("red", content("apple")))
+  var after = copy before, tx = saved_state.fake_tx("ann", Moment.epoch())
+  make_edit(edit after)
+  after.check_rules(before, uses, uses, edit tx)
+  if tx.broken_rule is some(rule) { "{rule.text()}" } else { "" }
+}
+
+test "each rule refuses a bad change" {
+  expect broken_rule(_ => {}) == ""
+  expect broken_rule(chunks => chunks.contents.put(0, copy "apply".bytes))
+    == "a stored chunk's bytes never change"
+  expect broken_rule(chunks => chunks.contents.remove(0))
+    == "a chunk's record and its bytes come and go together"
+  expect broken_rule(chunks => chunks.release("red", 0))
+    == "a chunk counts every use, and isn't freed while it has one"
+  expect broken_rule(chunks => { _ = chunks.store_unused(content("pear")) })
+    == "a chunk that nothing uses is freed"
+  expect broken_rule(chunks => { chunks.stored_bytes += 1 })
+    == "the stored bytes are the total of the chunks' sizes"
+}

@@ -2,8 +2,9 @@
 // built up as an upload, which nobody can see until it's finished. For the same reason, a deleted
 // file goes in the trash, from which its chunks are released a batch at a time.
 import error
+import server/saved_state { Tx }
 import server/store
-import ./chunks { ChunkId, Chunks, Content }
+import ./chunks { Chunks, Content, Uses }
 
 pub type FileName = Text
   where 1 <= it.size <= 255 and not it.chars.any(c => c.is_unsafe_to_print()),
@@ -47,16 +48,14 @@ TrashIndexes is store.Indexes<Text, Discarded> {
   fn add_keys(edit self, _id: Text, discarded: Discarded) { @sweeps.add(discarded.sweep_at) }
 }
 
-// A piece is one use of a chunk. Its key is a file's id, and the offset in the file where it
-// begins.
-type Pieces = store.Table<(Text, Int), ChunkId, store.OnDisk>
-
 // A file keeps the id that it had as an upload, and keeps it in the trash too.
 pub type Files {
   uploads: store.Table<Text, Upload, store.InMemory, UploadIndexes> = store.Table(),
   finished: store.Table<Text, File, store.InMemory, FileIndexes> = store.Table(),
   trash: store.Table<Text, Discarded, store.InMemory, TrashIndexes> = store.Table(),
-  pieces: Pieces = store.Table(),
+
+  // A piece is one use of a chunk. Its key is a file's id, and the offset where it begins.
+  pieces: Uses = store.Table(),
   chunks: Chunks = Chunks(),
 }
 
@@ -160,4 +159,42 @@ pub fn Files.sweep(edit self, id: Str, max_pieces: Int) {
     // A step has to move its time on, to be run again.
     @trash.put(id, Discarded { ..discarded, sweep_at: discarded.sweep_at + 1ms })
   }
+}
+
+// Part of `State.rules`. `is_member` says whether the change is made for a member of a team.
+pub fn Files.check_rules(
+  self,
+  before: Files,
+  edit tx: Tx,
+  is_admin: Bool,
+  is_member: fn(Str) -> Bool,
+) {
+  // A new table won't compile until it's listed here.
+  Files { uploads, finished, trash, pieces, chunks } = self
+  chunks.check_rules(before.chunks, pieces, before.pieces, edit tx)
+
+  by_owners = finished.all_changes(before.finished, (_, was, now) => match (was, now) {
+    (none, some(added)) => is_member(added.team)
+    (some(deleted), none) => is_admin or is_member(deleted.team)
+    else => false
+  })
+
+  tx.guard_rule(
+    "a file is only added by its team, and deleted by it or an administrator",
+    by_owners,
+  )
+
+  files_fixed = pieces.all_changes(before.pieces, ((id, _), _, _) => not finished.has(id))
+  tx.guard_rule("a finished file's pieces never change", files_fixed)
+
+  // An id that's in none of these tables would hold its chunks for ever.
+  none_stranded = uploads.all_changes(before.uploads, (id, _, _) => @is_accounted_for(id))
+    and finished.all_changes(before.finished, (id, _, _) => @is_accounted_for(id))
+    and trash.all_changes(before.trash, (id, _, _) => @is_accounted_for(id))
+    and pieces.all_changes(before.pieces, ((id, _), _, _) => @is_accounted_for(id))
+  tx.guard_rule("every piece is part of an upload, a file or the trash", none_stranded)
+}
+
+fn Files.is_accounted_for(self, id: Str) -> Bool {
+  @uploads.has(id) or @finished.has(id) or @trash.has(id) or @pieces.count_under(id) == 0
 }

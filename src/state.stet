@@ -45,7 +45,7 @@ pub State is saved_state.Stored {
   // If a rule is broken, nothing is saved. state.tests breaks each one on purpose.
   fn rules(before: State, after: State, edit tx: Tx) {
     // A new table won't compile until it's listed here.
-    State { teams, memberships, files: _ } = after
+    State { teams, memberships, files } = after
     is_admin = tx.role >= admin_role
 
     teams_by_admin = teams.all_changes(before.teams, (_, _, _) => is_admin)
@@ -56,5 +56,8 @@ pub State is saved_state.Stored {
     })
 
     tx.guard_rule("only an administrator changes a membership, apart from leaving", added_by_admin)
+
+    user = copy tx.user_id
+    files.check_rules(before.files, edit tx, is_admin, team => before.memberships.has((user, team)))
   }
 }

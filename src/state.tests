@@ -1,5 +1,7 @@
 // These tests break each rule in `State.rules` on purpose. The routes never do, so nothing else
-// would notice if a rule were weakened or removed.
+// would notice if a rule were weakened or removed. The rules on private tables are tested in
+// files.tests and chunks.tests.
+import ./files { Label }
 
 // Returns the name of a rule that refuses this edit, or "" if none does. The user "root" is an
 // administrator.
@@ -16,6 +18,7 @@ fn sample_state() -> State {
   var state = State {}
   state.teams.put("red", Team { quota_bytes: 100 })
   state.memberships.put(("ann", "red"), Membership {})
+  add_file(edit state, "a")
   state
 }
 
@@ -31,4 +34,22 @@ test "only an administrator changes a membership, apart from leaving" {
   expect broken_rule("bo", state => state.memberships.put(("bo", "red"), Membership {})) == rule
   expect broken_rule("ann", state => state.memberships.remove(("ann", "red"))) == ""
   expect broken_rule("bo", state => state.memberships.remove(("ann", "red"))) == rule
+}
+
+fn add_file(edit state: State, id: Str) {
+  state.files.begin_upload(id, "red", Moment.epoch())
+  _ = state.files.finish_upload(id, Label { name: "export.csv", sha256: "" }, Moment.epoch())
+}
+
+test "a file is only added by its team, and deleted by it or an administrator" {
+  rule = "a file is only added by its team, and deleted by it or an administrator"
+  for (user, adding, deleting) in [
+    ("ann", "", ""),
+    ("root", rule, ""),
+    ("bo", rule, rule),
+    ("", rule, rule),
+  ] {
+    expect broken_rule(user, state => add_file(edit state, "b")) == adding
+    expect broken_rule(user, state => state.files.delete("a", Moment.epoch())) == deleting
+  }
 }
