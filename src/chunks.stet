@@ -96,6 +96,18 @@ pub fn Chunks.release(edit self, team: Str, id: ChunkId) {
   }
 }
 
+// Returns the bytes that would be freed by releasing one use for each item of `ids`.
+pub fn Chunks.predict_release(self, ids: [ChunkId]) -> Int {
+  var released = Map<ChunkId, Int>(), freed = 0
+  for id in ids { released.increment(id) }
+  for id, count in released {
+    chunk = @record(id)
+    if count >= chunk.uses { freed += chunk.size }
+  }
+
+  freed
+}
+
 pub fn Chunks.bytes_of(self, id: ChunkId) -> List<u8> {
   @contents.get(id) else panic("a chunk that's in use has its bytes")
 }

@@ -4,7 +4,7 @@
 import error
 import server/saved_state { Tx }
 import server/store
-import ./chunks { Chunks, Content, Uses }
+import ./chunks { ChunkId, Chunks, Content, Uses }
 
 pub type FileName = Text
   where 1 <= it.size <= 255 and not it.chars.any(c => c.is_unsafe_to_print()),
@@ -103,6 +103,8 @@ pub fn Files.abandon_upload(edit self, id: Str, now: Moment) {
 
 pub fn Files.get(self, id: Str) -> File? { @finished.get(id) }
 
+pub fn Files.existing(self, id: Str) -> File { error.found(@get(id)) }
+
 // Returns the file that was uploaded with this key, and its id.
 pub fn Files.find_retried(self, team: Str, retry_key: RetryKey?) -> (Text, File)? {
   (user_id, key) = try retry_key
@@ -137,7 +139,7 @@ pub fn Files.read_part(self, id: Str, offset: Int, max_pieces: Int) -> List<u8> 
 }
 
 pub fn Files.delete(edit self, id: Str, now: Moment) {
-  file = error.found(@finished.get(id))
+  file = @existing(id)
   @finished.remove(id)
   @trash.insert(id, Discarded { team: file.team, sweep_at: now })
 }
@@ -159,6 +161,21 @@ pub fn Files.sweep(edit self, id: Str, max_pieces: Int) {
     // A step has to move its time on, to be run again.
     @trash.put(id, Discarded { ..discarded, sweep_at: discarded.sweep_at + 1ms })
   }
+}
+
+// Returns the chunk bytes that deleting these files would free. What's in the trash is as good as
+// gone, so it doesn't keep a chunk, and what it frees by itself isn't credited to these files.
+pub fn Files.predict_deletion(self, ids: Set<Text>) -> Int {
+  for id in ids { _ = @existing(id) }
+  in_trash = @chunks_of(@trash.all().keys())
+  @chunks.predict_release(in_trash + @chunks_of(ids.keys())) - @chunks.predict_release(in_trash)
+}
+
+// Returns the chunk of each of these files' pieces.
+fn Files.chunks_of(self, ids: [Text]) -> List<ChunkId> {
+  var found = List<ChunkId>()
+  for id in ids { found.append(@pieces.all().under(id).values()) }
+  found
 }
 
 // Part of `State.rules`. `is_member` says whether the change is made for a member of a team.

@@ -98,3 +98,25 @@ test "a chunk's uses are its pieces" {
   expect broken_rule(files => files.chunks.release("red", 0)) == rule
   expect broken_rule(files => files.pieces.remove(("b", 0))) == rule
 }
+
+fn Files.predict(self, ids: [Text]) -> Int { @predict_deletion(Set.of(ids)) }
+
+test "a group frees the chunks that only its files have" {
+  var files = Files()
+  files.add("a", "red", ["1", "22", "22", "4444"])
+  files.add("b", "blue", ["22", "4444", "88888888"])
+  files.add("c", "red", ["4444"])
+  expect files.predict([]) == 0 and files.predict(["c"]) == 0
+  expect files.predict(["a"]) == 1 and files.predict(["b"]) == 8
+  expect files.predict(["a", "b"]) == 11 and files.predict(["a", "b", "c"]) == 15
+
+  // An upload keeps its chunks, and the trash doesn't.
+  files.begin_upload("d", "red", now)
+  files.append("d", contents(["1"]), now)
+  expect files.predict(["a"]) == 0
+  files.delete("b", now)
+  expect files.predict(["a"]) == 2
+  for id in ["b", "d", "e"] {
+    expect files.predict([id]) fails error.Error { status: 404, .. }
+  }
+}

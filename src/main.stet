@@ -14,6 +14,7 @@ import ./accounts
 import ./deletions
 import ./downloads
 import ./listing
+import ./space
 import ./state { admin_role, database }
 import ./teams
 import ./uploads
@@ -25,6 +26,7 @@ fn add_routes(edit router: http.Router<Text>) {
   downloads.add_routes(edit router)
   listing.add_routes(edit router)
   deletions.add_routes(edit router)
+  space.add_routes(edit router)
   router.health("/healthz", () => true)
 }
 

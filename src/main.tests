@@ -1,5 +1,6 @@
 // These tests run the real server on a simulated network, disk and clock.
 import codec
+import json
 import random
 import sha256
 import tasks
@@ -49,6 +50,12 @@ fn download(member: TestClient, team: Str, id: Str) -> List<u8> {
   reply = member.get("/teams/{team}/files/{id}")
   expect reply.status() == 200
   copy reply.bytes()
+}
+
+fn cleanup_of(ids: [Text]) -> Text { json.object().put("files", copy ids).finish() }
+
+fn predict(root: TestClient, ids: [Text]) -> Int {
+  root.post("/admin/cleanups/preview", cleanup_of(ids)).int_at("freed_bytes")
 }
 
 // Counts the rows that the store has for files and their chunks.
@@ -260,5 +267,28 @@ test "an upload that's repeated under its idempotency key is saved once" with sc
     expect try_upload(ann, "red", "54321").text_at("error") == "key_reused"
     expect ann.post("/teams/red/files?name=other", "12345", :text).status() == 409
     expect ann.get("/teams").int_at("teams.0.used_bytes") == 10
+  })
+}
+
+test "an administrator previews a cleanup across teams, and then makes it" with scenarios {
+  with_server(() => {
+    root = log_in("root")
+    (ann, bo) = (join_team(root, "ann", "red"), join_team(root, "bo", "blue"))
+    bytes = noise(1, 100_000)
+    (anns, bos) = (upload(ann, "red", bytes), upload(bo, "blue", bytes))
+    expect predict(root, [anns]) == 0
+    expect root.post("/admin/cleanups/preview", cleanup_of([anns, bos])).body
+      == `{"files":2,"file_bytes":200000,"freed_bytes":100000}`
+
+    for path in ["/admin/cleanups/preview", "/admin/cleanups"] {
+      expect ann.post(path, cleanup_of([anns])).status() == 403
+      expect root.post(path, cleanup_of([anns, "missing"])).status() == 404
+      expect root.post(path, cleanup_of([anns, anns])).status() == 400
+    }
+
+    expect download(ann, "red", anns) == bytes
+    expect root.post("/admin/cleanups", cleanup_of([anns, bos])).status() == 204
+    wait(minute)
+    expect file_rows() == 0
   })
 }
