@@ -7,4 +7,4 @@ limits src/main.stet
   // `including` lets an operator link a subfolder to another disk, which they name in MORE_DATA.
   may edit ($DATA or data) including $MORE_DATA
   only src/access may use src/files.Files.read_part
-  only src/space may use src/files.Files.predict_deletion
+  only src/space may use src/files.Files.predict_deletion, src/files.Files.usage, src/files.Files.held_bytes

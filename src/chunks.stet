@@ -29,10 +29,21 @@ fn Chunk.remove_use(edit self, team: Str) {
   if left == 0 { _ = @uses_by_team.swap_remove(team) } else { @uses_by_team[team] = left }
 }
 
-data ChunkIndexes { checksum: store.Index<Checksum> }
+fn Chunk.is_shared(self) -> Bool { @uses_by_team.size > 1 }
+
+// `exclusive` and `shared` add up the sizes of each team's chunks.
+data ChunkIndexes {
+  checksum: store.Index<Checksum>,
+  exclusive: store.Index<Text>,
+  shared: store.Index<Text>,
+}
 
 ChunkIndexes is store.Indexes<ChunkId, Chunk> {
-  fn add_keys(edit self, _id: ChunkId, chunk: Chunk) { @checksum.add(chunk.checksum) }
+  fn add_keys(edit self, _id: ChunkId, chunk: Chunk) {
+    @checksum.add(chunk.checksum)
+    edit totals = if chunk.is_shared() { @shared } else { @exclusive }
+    for team, _ in chunk.uses_by_team { totals.add_amount(team, chunk.size) }
+  }
 }
 
 pub type Uses = store.Table<(Text, Int), ChunkId, store.OnDisk>
@@ -106,6 +117,49 @@ pub fn Chunks.predict_release(self, ids: [ChunkId]) -> Int {
   }
 
   freed
+}
+
+// The bytes of a team's distinct chunks, split by whether another team uses them too.
+pub data Share { exclusive_bytes: Int, shared_bytes: Int }
+
+pub data Usage { stored_bytes: Int, shares: Map<Text, Share> }
+
+// Counts the chunk in the totals if `sign` is 1, and takes it out of them if that's -1.
+fn Usage.count(edit self, chunk: Chunk, sign: Int) {
+  bytes = sign * chunk.size
+  if chunk.uses > 0 { @stored_bytes += bytes }
+  for team, _ in chunk.uses_by_team {
+    edit share = @shares.get(team) else panic("every team that uses a chunk is listed")
+    if chunk.is_shared() { share.shared_bytes += bytes } else { share.exclusive_bytes += bytes }
+  }
+}
+
+// Returns the usage as it will be once each of `releases` has been made. Each is a team, and the
+// chunks that it's to release. `teams` has to list every team.
+pub fn Chunks.usage_after(self, teams: [Text], releases: [(Text, List<ChunkId>)]) -> Usage {
+  shares = Map.of(
+    teams,
+    team => (
+      team,
+      Share {
+        exclusive_bytes: @records.sum_by(it => it.exclusive, team),
+        shared_bytes: @records.sum_by(it => it.shared, team),
+      },
+    ),
+  )
+
+  var usage = Usage { stored_bytes: @stored_bytes, shares }, changed = Map<ChunkId, Chunk>()
+  for (team, ids) in releases {
+    for id in ids {
+      var chunk = changed.swap_remove(id) else @record(id)
+      usage.count(chunk, -1)
+      chunk.remove_use(team)
+      usage.count(chunk, 1)
+      if chunk.uses > 0 { changed[id] = chunk }
+    }
+  }
+
+  usage
 }
 
 pub fn Chunks.bytes_of(self, id: ChunkId) -> List<u8> {

@@ -4,7 +4,7 @@
 import error
 import server/saved_state { Tx }
 import server/store
-import ./chunks { ChunkId, Chunks, Content, Uses }
+import ./chunks { ChunkId, Chunks, Content, Usage, Uses }
 
 pub type FileName = Text
   where 1 <= it.size <= 255 and not it.chars.any(c => c.is_unsafe_to_print()),
@@ -170,6 +170,15 @@ pub fn Files.predict_deletion(self, ids: Set<Text>) -> Int {
   in_trash = @chunks_of(@trash.all().keys())
   @chunks.predict_release(in_trash + @chunks_of(ids.keys())) - @chunks.predict_release(in_trash)
 }
+
+// Returns the usage as it will be once the trash has been swept, so a deletion shows at once.
+pub fn Files.usage(self, teams: [Text]) -> Usage {
+  releases = @trash.all().to_list().map(((id, discarded)) => (discarded.team, @chunks_of([id])))
+  @chunks.usage_after(teams, releases)
+}
+
+// Returns the bytes of every chunk in the store, including those that only the trash holds.
+pub fn Files.held_bytes(self) -> Int { @chunks.stored_bytes }
 
 // Returns the chunk of each of these files' pieces.
 fn Files.chunks_of(self, ids: [Text]) -> List<ChunkId> {

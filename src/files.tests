@@ -120,3 +120,94 @@ test "a group frees the chunks that only its files have" {
     expect files.predict([id]) fails error.Error { status: 404, .. }
   }
 }
+
+// The model is written from the spec alone. It keeps each file's texts, and counts nothing.
+type TeamName = red | green | blue
+type Slot = Int where 0 <= it <= 3
+type Word = a | bb | bc | dddd | eeeeeeee
+
+type Step =
+  | begin(TeamName, List<Word>)
+  | append(Slot, Word)
+  | finish(Slot)
+  | abandon(Slot)
+  | delete(List<Slot>)
+  | sweep(Slot)
+
+data ModelFile { id: Text, team: Text, words: List<Word>, is_finished: Bool = false }
+
+fn size_of(words: [Word]) -> Int { words.sum(word => Int(word.name.size)) }
+
+fn words_in(model: [ModelFile]) -> List<Word> {
+  Word.all.filter(word => model.any(file => file.words.has(word)))
+}
+
+// Every word has the same checksum.
+fn colliding(words: [Word]) -> List<Content> {
+  words.map(word => Content { checksum: [0; 32], bytes: copy word.name.bytes })
+}
+
+fn take_step(edit files: Files, edit model: List<ModelFile>, new_id: Str, step: Step) {
+  match step {
+    :begin(team, words) => {
+      files.begin_upload(new_id, team.name, now)
+      files.append(new_id, colliding(words), now)
+      model.push(ModelFile { id: new_id, team: team.name, words })
+      if words.size % 3 != 0 { take_step(edit files, edit model, "", :finish(0)) }
+    }
+    :append(slot, word) => if open_upload(model, slot) is some(at) {
+      files.append(model[at].id, colliding([word]), now)
+      model[at].words.push(word)
+    }
+    :finish(slot) => if open_upload(model, slot) is some(at) {
+      _ = files.finish_upload(model[at].id, label, now)
+      model[at].is_finished = true
+    }
+    :abandon(slot) => if open_upload(model, slot) is some(at) {
+      files.abandon_upload(model.remove(at).id, now)
+    }
+    :delete(slots) => {
+      finished = model.filter(file => file.is_finished)
+      ids = Set.of(slots.filter_map(slot => finished.get(slot)?.id))
+      predicted = files.predict_deletion(ids)
+      size_before = size_of(words_in(model))
+      for id in ids { files.delete(id, now) }
+      model.retain(file => not ids.has(file.id))
+      expect predicted == size_before - size_of(words_in(model))
+    }
+    :sweep(slot) => if files.trash.all().keys().get(slot) is some(id) { files.sweep(id, 2) }
+  }
+}
+
+fn open_upload(model: [ModelFile], slot: Slot) -> Int? {
+  id = try model.filter(file => not file.is_finished).get(slot)?.id
+  try model.find_where(file => file.id == id)
+}
+
+fn expect_agreement(files: Files, model: [ModelFile]) {
+  usage = files.usage(TeamName.all.map(team => copy team.name))
+  expect usage.stored_bytes == size_of(words_in(model))
+  for team, share in usage.shares {
+    own = words_in(model.filter(file => file.team == team))
+    others = words_in(model.filter(file => file.team != team))
+    expect share.shared_bytes == size_of(own.filter(word => others.has(word)))
+    expect share.exclusive_bytes == size_of(own.filter(word => not others.has(word)))
+  }
+
+  for file in model {
+    expect (files.get(file.id) is not none) == file.is_finished
+    expect files.read_part(file.id, 0, 1000) == file.words.map(word => word.name).join("").bytes
+  }
+}
+
+test "files agree with a plain model, though every checksum collides" (steps: List<Step>) {
+  var files = Files(), model = List<ModelFile>()
+  for number, step in steps {
+    take_step(edit files, edit model, "{number}", step)
+    expect_agreement(files, model)
+  }
+
+  for id in files.trash.all().keys() { files.sweep(id, 1000) }
+  expect files.held_bytes() == size_of(words_in(model))
+  expect_agreement(files, model)
+}

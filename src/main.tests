@@ -58,6 +58,8 @@ fn predict(root: TestClient, ids: [Text]) -> Int {
   root.post("/admin/cleanups/preview", cleanup_of(ids)).int_at("freed_bytes")
 }
 
+fn stored_bytes(root: TestClient) -> Int { root.get("/admin/usage").int_at("stored_bytes") }
+
 // Counts the rows that the store has for files and their chunks.
 fn file_rows() -> Int {
   scenarios_disk.disk_store_rows().count(row => row.table.starts_with("files.") and row.key != "")
@@ -289,6 +291,49 @@ test "an administrator previews a cleanup across teams, and then makes it" with 
     expect download(ann, "red", anns) == bytes
     expect root.post("/admin/cleanups", cleanup_of([anns, bos])).status() == 204
     wait(minute)
+    expect file_rows() == 0
+  })
+}
+
+test "usage shows each team's shared and exclusive bytes" with scenarios {
+  with_server(() => {
+    root = log_in("root")
+    (ann, bo) = (join_team(root, "ann", "red"), join_team(root, "bo", "blue"))
+    for text in ["1", "22", "22", "4444"] { _ = upload(ann, "red", text) }
+    bos = upload(bo, "blue", "4444")
+    usage = root.get("/admin/usage")
+    expect usage.int_at("stored_bytes") == 7
+    expect usage.json_at("teams.0")
+      == `{"name":"blue","quota_bytes":100000000,"files":1,"file_bytes":4,"exclusive_bytes":0,"shared_bytes":4}`
+    expect usage.json_at("teams.1")
+      == `{"name":"red","quota_bytes":100000000,"files":4,"file_bytes":9,"exclusive_bytes":3,"shared_bytes":4}`
+    expect ann.get("/admin/usage").status() == 403
+
+    expect bo.delete("/teams/blue/files/{bos}").status() == 204
+    expect root.get("/admin/usage").int_at("teams.1.exclusive_bytes") == 7
+  })
+}
+
+test "an edited export stores little, and deleting the old one frees what was predicted"
+    with scenarios {
+  with_server(() => {
+    root = log_in("root")
+    ann = join_team(root, "ann", "red")
+    monday = noise(1, 6_000_000)
+    tuesday = concat([monday[..1000], "a new row", monday[1000..]])
+    ids = [upload(ann, "red", monday), upload(ann, "red", tuesday)]
+    expect 6_000_000 < stored_bytes(root) < 6_100_000
+
+    for id in ids {
+      expect download(ann, "red", ids[1]) == tuesday
+      expected = stored_bytes(root) - predict(root, [id])
+      expect ann.delete("/teams/red/files/{id}").status() == 204
+      expect stored_bytes(root) == expected
+      wait(minute)
+      expect stored_bytes(root) == expected
+      expect root.get("/admin/usage").int_at("reclaiming_bytes") == 0
+    }
+
     expect file_rows() == 0
   })
 }

@@ -10,8 +10,41 @@ const limits = http.Options { max_body: 4 << 20, time_limit: 1h, cpu: 20s, memor
 
 pub fn add_routes(edit router: http.Router<Text>) {
   router.with(limits, group => {
+    group.read("GET /admin/usage", report_usage)
     group.read("POST /admin/cleanups/preview", preview)
     group.write("POST /admin/cleanups", clean_up)
+  })
+}
+
+data TeamUsage is Json {
+  name: Text,
+  quota_bytes: Int,
+  files: Int,
+  file_bytes: Int,
+  exclusive_bytes: Int,
+  shared_bytes: Int,
+}
+
+// `reclaiming_bytes` are those of deleted chunks that are still to be swept.
+data UsageReport is Json { stored_bytes: Int, reclaiming_bytes: Int, teams: List<TeamUsage> }
+
+fn report_usage(_: Staff<Text>, request: Request) -> UsageReport {
+  database.read(request, state => {
+    usage = state.files.usage(state.teams.all().keys())
+    teams = usage.shares.map((name, share) => {
+      holdings = state.files.holdings_of(name)
+      TeamUsage {
+        name,
+        quota_bytes: state.quota_of(name),
+        files: holdings.files,
+        file_bytes: holdings.bytes,
+        exclusive_bytes: share.exclusive_bytes,
+        shared_bytes: share.shared_bytes,
+      }
+    })
+
+    reclaiming_bytes = state.files.held_bytes() - usage.stored_bytes
+    UsageReport { stored_bytes: usage.stored_bytes, reclaiming_bytes, teams }
   })
 }
 

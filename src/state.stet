@@ -30,7 +30,7 @@ pub State is store.Tables
 pub const database = saved_state.Database<State>.new()
 
 pub fn State.quota_of(self, team: Str) -> Size {
-  @teams.get(team)?.quota_bytes else panic("a team that has members exists")
+  @teams.get(team)?.quota_bytes else panic("teams are never removed")
 }
 
 // Runs as a user who has closed their account. The files that they uploaded are their team's, and
