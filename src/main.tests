@@ -3,9 +3,13 @@ import codec
 import json
 import random
 import sha256
+import sim
 import tasks
+import server/access_test { Customer }
+import server/request_search
+import server/two_worlds
 import server/scenarios {
-  Reply, TestClient, kill, minute, power_loss, start, anonymous, as_user, day, wait,
+  Reply, TestClient, kill, minute, power_loss, set_disk_fault, start, anonymous, as_user, day, wait,
 }
 import server/scenarios_disk
 
@@ -334,6 +338,158 @@ test "an edited export stores little, and deleting the old one frees what was pr
       expect root.get("/admin/usage").int_at("reclaiming_bytes") == 0
     }
 
+    expect file_rows() == 0
+  })
+}
+
+// This runs in two worlds, and Ann's file equals Bo's in only one. It fails if Bo or a guest is
+// sent anything different, here or when they then try every route.
+test "a member can't tell whether another team holds the same content" with scenarios {
+  set_time_limit(5m)
+  two_worlds.run(with_server, worlds => {
+    root = log_in("root")
+    (ann, bo) = (join_team(root, "ann", "red"), join_team(root, "bo", "blue"))
+    expect root.put("/admin/teams/blue", `{"quota_bytes":150000}`).status() == 200
+    guess = noise(1, 60_000)
+    _ = worlds.secretly_either(
+      owner: ann,
+      outsiders: [bo, anonymous()],
+      () => try_upload(ann, "red", guess),
+      () => try_upload(ann, "red", noise(2, 60_000)),
+    )
+
+    ids = [upload(bo, "blue", guess), upload(bo, "blue", guess)]
+    expect try_upload(bo, "blue", guess).status() == 403
+    expect download(bo, "blue", ids[0]) == guess
+    expect bo.delete("/teams/blue/files/{ids[0]}").status() == 204
+  })
+}
+
+// Computing takes no simulated time, so this only shows the delay. README.md has real timings.
+test "an upload is held up for its size, even if another team holds its content" with scenarios {
+  with_server(() => {
+    root = log_in("root")
+    (ann, bo) = (join_team(root, "ann", "red"), join_team(root, "bo", "blue"))
+    _ = upload(ann, "red", noise(1, 1 << 20))
+    sim.set_max_delay(0s)  // Otherwise the simulator adds a random delay to each wait.
+    times = [1, 2].map(seed => {
+      started = Clock.monotonic()
+      _ = upload(bo, "blue", noise(seed, 1 << 20))
+      Clock.monotonic() - started
+    })
+
+    expect times.all(time => time >= 35ms)
+  })
+}
+
+// Each customer is a team. Both have a file with the same content.
+fn set_up_customer(name: Str) -> Customer {
+  root = log_in("root")
+  (member, spare) = (join_team(root, name, name), join_team(root, "{name}2", name))
+  for text in ["the same for all", "written by {name}"] {
+    expect member.post("/teams/{name}/files?name={name}.csv", text, :text).status() == 201
+  }
+
+  unwanted = [upload(member, name, "unwanted")]
+  _ = predict(root, unwanted)
+  expect root.post("/admin/cleanups", cleanup_of(unwanted)).status() == 204
+  Customer {
+    people: [member],
+    staff: [root],
+    staff_only: ["/admin/*"],
+    leavers: [(spare, root.new_request("DELETE", "/admin/teams/{name}/members/{name}2", ""))],
+  }
+}
+
+// This finds every route by itself, and fails if one team can see or change another's data.
+test "each route keeps teams apart" with scenarios {
+  set_time_limit(5m)
+  access_test.run(with_server, set_up_customer)
+}
+
+// This sends generated requests, and fails if one breaks a rule, causes a panic or gets a 500.
+test "no sequence of requests breaks a rule" (seed: request_search.Seed) with scenarios {
+  set_time_limit(5m)
+  request_search.run(with_server, seed, set_up_customer)
+}
+
+// `simulate` tries a crash, a power loss, a full disk and a failed sync at each write in turn.
+test "whatever fails, acknowledged files are whole and nothing is left behind" with scenarios {
+  set_time_limit(5m)
+  with_server(() => {
+    root = log_in("root")
+    (ann, bo) = (join_team(root, "ann", "red"), join_team(root, "bo", "blue"))
+    older = noise(1, 60_000)
+    newer = older + noise(2, 1000)
+    older_id = upload(ann, "red", older)
+    retrying = bo.with_header("idempotency-key", "k")
+
+    // The new file needs chunks that the deletion is freeing.
+    replies = simulate(() => {
+      ended = tasks.map_index(2, task => {
+        if task == 0 {
+          try_upload(retrying, "blue", newer)
+        } else {
+          ann.delete("/teams/red/files/{older_id}")
+        }
+      })
+
+      wait(2s)
+      ended
+    })
+
+    if replies[0].end is :status(201) {
+      expect download(bo, "blue", replies[0].text_at("id")) == newer
+    }
+
+    if ann.get("/teams/red/files").int_at("files.size") == 1 {
+      expect replies[1].end is not :status(204)
+      expect download(ann, "red", older_id) == older
+      expect ann.delete("/teams/red/files/{older_id}").status() == 204
+    }
+
+    expect download(bo, "blue", upload(retrying, "blue", newer)) == newer
+    expect bo.get("/teams/blue/files").int_at("files.size") == 1
+    wait(7m)
+    usage = root.get("/admin/usage")
+    expect usage.int_at("stored_bytes") == newer.size and usage.int_at("reclaiming_bytes") == 0
+  })
+}
+
+test "uploads and deletions of the same content at once leave one copy" with scenarios {
+  with_server(() => {
+    root = log_in("root")
+    (ann, bo) = (join_team(root, "ann", "red"), join_team(root, "bo", "blue"))
+    bytes = noise(1, 30_000)
+    first = upload(ann, "red", bytes)
+    replies = simulate(only: [], () => tasks.map_index(4, task => match task {
+      0 => try_upload(ann, "red", bytes)
+      1 => try_upload(bo, "blue", bytes)
+      2 => ann.delete("/teams/red/files/{first}")
+      else => root.post("/admin/cleanups", cleanup_of([first]))
+    }))
+
+    wait(minute)
+    expect replies.map(reply => reply.status()).sorted() == [201, 201, 204, 404]
+    expect download(ann, "red", replies[0].text_at("id")) == bytes
+    expect download(bo, "blue", replies[1].text_at("id")) == bytes
+    expect stored_bytes(root) == bytes.size
+  })
+}
+
+test "a sweep that's cut off by a power failure goes on after the restart" with scenarios {
+  with_server(() => {
+    root = log_in("root")
+    ann = join_team(root, "ann", "red")
+    id = upload(ann, "red", noise(1, 12_000_000))
+    set_disk_fault(:slow(1s))
+    expect ann.delete("/teams/red/files/{id}").status() == 204
+    power_loss()
+    expect file_rows() > 0
+    set_disk_fault(:ok)
+    start([])
+    expect stored_bytes(root) == 0
+    wait(minute)
     expect file_rows() == 0
   })
 }

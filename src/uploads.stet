@@ -3,6 +3,7 @@
 import codec
 import error
 import sha256 { Sha256 }
+import tasks
 import server/http { Created, Reply, Request, SignedIn }
 import server/jobs
 import server/rules
@@ -77,9 +78,10 @@ fn upload(
 // Returns the new upload's id.
 fn begin(caller: SignedIn<Text>, team: Str) -> Text {
   database.change(caller, (state, tx) => {
+    _ = access.teammate(state, tx.user_id, team)
+    check_quota(state, team, more_files: 1, more_bytes: 0)
     id = tx.new_id()
-    state.files.begin_upload(id, access.teammate(state, tx.user_id, team).team, tx.now)
-    check_quota(state, team)
+    state.files.begin_upload(id, team, tx.now)
     id
   })
 }
@@ -106,15 +108,15 @@ fn answer_repeat(id: Str, first: File, repeat: Label) -> FileResponse {
   listing.describe(id, first)
 }
 
-// Fails if the change has left the team over a limit. Every file counts at its full size, because a
+// Fails unless the team has room for this much more. Every file counts at its full size, because a
 // discount for stored chunks would tell a member what other teams hold.
-fn check_quota(state: State, team: Str) {
+fn check_quota(state: State, team: Str, more_files: Int, more_bytes: Int) {
   holdings = state.files.holdings_of(team)
-  if holdings.bytes > state.quota_of(team) {
+  if holdings.bytes + more_bytes > state.quota_of(team) {
     fail error.forbidden("the team's files would exceed its quota", code: "over_quota")
   }
 
-  if holdings.files > max_files_per_team {
+  if holdings.files + more_files > max_files_per_team {
     fail error.forbidden("the team has too many files", code: "too_many_files")
   }
 }
@@ -149,9 +151,19 @@ fn receive(
 fn save_batch(caller: SignedIn<Text>, team: Str, id: Str, take batch: List<List<u8>>) {
   var contents = List<Content>()
   for bytes in take batch { contents.push(Content.of(bytes)) }
+  size = contents.sum(content => Int(content.bytes.size))
+  ready_at = Clock.monotonic() + least_save_time(size)
   database.change(caller, (state, tx) => {
     _ = access.teammate(state, tx.user_id, team)
+
+    // This comes first, so that the time a refusal takes doesn't depend on what's stored either.
+    check_quota(state, team, more_files: 0, more_bytes: size)
     state.files.append(id, contents, tx.now)
-    check_quota(state, team)
   })
+
+  _ = tasks.sleep(ready_at - Clock.monotonic())
 }
+
+// Chunks that are already stored are saved about twice as fast, which would tell a member that
+// another team has them. So every batch is held up to a time that new chunks seldom need.
+fn least_save_time(bytes: Int) -> Duration { 20ms + 15ms * bytes / (1 << 20) }
