@@ -1,9 +1,11 @@
 // Keeps one copy of each distinct chunk, for as long as something uses it.
+part chunk_laws
+
 import sha256
 import server/saved_state { Tx }
 import server/store
 
-pub type ChunkId = Int
+pub type ChunkId = Size
 pub type Checksum = [u8; 32]
 
 // A chunk's bytes, with the checksum that finds the stored chunks which may equal it. It's worked
@@ -16,7 +18,7 @@ pub fn Content.of(take bytes: List<u8>) -> Content {
 
 // What's known of a chunk, apart from its bytes, which would otherwise be rewritten at each use. A
 // file that has the chunk in three places is three uses.
-data Chunk { size: Size, checksum: Checksum, uses: Int = 0, uses_by_team: Map<Text, Int> = Map() }
+data Chunk { size: Size, checksum: Checksum, uses: Size = 0, uses_by_team: Map<Text, Int> = Map() }
 
 fn Chunk.add_use(edit self, team: Str) {
   @uses += 1
@@ -59,9 +61,20 @@ pub Chunks is store.Tables
 
 pub fn Chunks.new() -> Chunks { Chunks {} }
 
+pub spec fn Chunks.holds(self, id: ChunkId, bytes: [u8]) -> Bool {
+  @contents.row(id) is some(stored) and stored == bytes
+}
+
+// Whether every chunk of `before` is still here, with the same bytes.
+pub spec fn Chunks.keeps_all_of(self, before: Chunks) -> Bool {
+  every id: ChunkId {
+    if before.contents.row(id) is some(bytes) { @holds(id, bytes) }
+  }
+}
+
 // The checksum only narrows the search. It's the bytes that decide.
 fn Chunks.find(self, content: Content) -> ChunkId? {
-  claim if result is some(id) { @contents.row(id) == some(content.bytes) }
+  claim if result is some(id) { @holds(id, content.bytes) }
 
   for id in @records.all_with_key(it => it.checksum, content.checksum).keys() {
     if @bytes_of(id) == content.bytes { return id }
@@ -73,10 +86,8 @@ fn Chunks.find(self, content: Content) -> ChunkId? {
 // Adds a use of this content by `team`, and returns the chunk that has it.
 pub fn Chunks.add(edit self, team: Str, content: Content) -> ChunkId {
   // The chunk has exactly these bytes, whatever the checksum says.
-  claim @contents.row(result) == some(content.bytes)
-  claim every id: ChunkId {
-    if (old self).contents.row(id) is some(bytes) { @contents.row(id) == some(bytes) }
-  }
+  claim @holds(result, content.bytes)
+  claim @keeps_all_of(old self)
 
   id = @find(content) else @store_unused(content)
   var chunk = @record(id)
@@ -94,8 +105,26 @@ fn Chunks.store_unused(edit self, content: Content) -> ChunkId {
   id
 }
 
-// Takes away one of `team`'s uses of a chunk, and frees the chunk if that was the last of all.
-pub fn Chunks.release(edit self, team: Str, id: ChunkId) {
+// Takes away one of `team`'s uses for each item of `ids`, and frees the chunks that have none left.
+pub fn Chunks.release(edit self, team: Str, ids: [ChunkId]) {
+  claim @is_after_release(old self, ids)
+
+  proof nothing_frees_nothing(self, id_limit)
+  for at, id in ids {
+    invariant @is_after_release(old self, ids[..at])
+
+    spec before = self
+    @release_one(team, id)
+    proof batches_add_up(old self, before, self, ids[..at], [id])
+    prove ids[..at] + [id] == ids[..at + 1]
+  }
+}
+
+fn Chunks.release_one(edit self, team: Str, id: ChunkId) {
+  claim @is_after_release(old self, [id])
+
+  proof nothing_frees_nothing(self, id_limit)
+  proof differs_at(self, [], [id], id, id_limit)
   var chunk = @record(id)
   chunk.remove_use(team)
   if chunk.uses == 0 {
@@ -109,13 +138,40 @@ pub fn Chunks.release(edit self, team: Str, id: ChunkId) {
 
 // Returns the bytes that would be freed by releasing one use for each item of `ids`.
 pub fn Chunks.predict_release(self, ids: [ChunkId]) -> Int {
+  claim result == @freed_by(ids)
+
   var released = Map<ChunkId, Int>(), freed = 0
-  for id in ids { released.increment(id) }
-  for id, count in released {
-    chunk = @record(id)
-    if count >= chunk.uses { freed += chunk.size }
+  for at, id in ids {
+    invariant every other: ChunkId { (released.get(other) else 0) == times(ids[..at], other) }
+    invariant every _, count in released { count > 0 }
+
+    released.increment(id)
   }
 
+  // These are the releases of the chunks that the loop has been through.
+  spec var counted = ids[..0]
+  proof nothing_frees_nothing(self, id_limit)
+  for id, count in released {
+    invariant freed == @freed_by(counted)
+    invariant every other: ChunkId {
+      times(counted, other) == if _rest.has(other) { 0 } else { times(ids, other) }
+    }
+
+    chunk = @record(id)
+    if count >= chunk.uses { freed += chunk.size }
+
+    spec more = counted + ids.filter(each_id => each_id == id)
+    prove every other: Int {
+      times(more, other) == times(counted, other) + if other == id { count } else { 0 }
+    } by {
+      times_in_filtered(ids, id, other)
+    }
+
+    proof differs_at(self, counted, more, id, id_limit)
+    spec counted = more
+  }
+
+  proof order_is_ignored(self, counted, ids)
   freed
 }
 

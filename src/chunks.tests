@@ -9,10 +9,10 @@ test "equal chunks are kept once, until their last use is released" {
   expect chunks.add("red", content("apple")) == id and chunks.add("blue", content("apple")) == id
   expect chunks.stored_bytes == 5
 
-  chunks.release("red", id)
-  chunks.release("blue", id)
+  chunks.release("red", [id])
+  chunks.release("blue", [id])
   expect chunks.bytes_of(id) == "apple".bytes and chunks.stored_bytes == 5
-  chunks.release("red", id)
+  chunks.release("red", [id])
   expect chunks.stored_bytes == 0 and chunks.records.size() == 0 and chunks.contents.size() == 0
 }
 
@@ -25,7 +25,7 @@ test "chunks whose checksums collide are shared only if their bytes match" {
   expect chunks.stored_bytes == 13
 
   // The later ones are still found once the first has gone.
-  for team in ["red", "blue"] { chunks.release(team, ids[0]) }
+  for team in ["red", "blue"] { chunks.release(team, [ids[0]]) }
   expect chunks.add("red", colliding("app")) == ids[2]
   expect chunks.stored_bytes == 8
 }
@@ -46,7 +46,7 @@ test "each rule refuses a bad change" {
     == "a stored chunk's bytes never change"
   expect broken_rule(chunks => chunks.contents.remove(0))
     == "a chunk's record and its bytes come and go together"
-  expect broken_rule(chunks => chunks.release("red", 0))
+  expect broken_rule(chunks => chunks.release("red", [0]))
     == "a chunk counts every use, and isn't freed while it has one"
   expect broken_rule(chunks => { _ = chunks.store_unused(content("pear")) })
     == "a chunk that nothing uses is freed"

@@ -70,14 +70,39 @@ pub fn Files.begin_upload(edit self, id: Str, team: Str, now: Moment) {
 // Adds these chunks to the end of an upload. It returns nothing, since a member mustn't learn which
 // of them were already stored.
 pub fn Files.append(edit self, id: Str, contents: [Content], now: Moment) {
+  // Each content gets a piece, right after the one before, whose chunk has exactly its bytes.
+  claim if succeeds {
+    (old self).uploads.row(id) is some(start) and every i in 0..contents.size {
+      @has_piece(id, start.size + total_size(contents[..i]), contents[i].bytes)
+    }
+  }
+
+  claim @chunks.keeps_all_of((old self).chunks)
+
   var upload = @upload(id)
-  for content in contents {
+  spec start_size = upload.size
+  for at, content in contents {
+    invariant upload.size == start_size + total_size(contents[..at])
+    invariant every i in 0..at {
+      @has_piece(id, start_size + total_size(contents[..i]), contents[i].bytes)
+    }
+
+    invariant @chunks.keeps_all_of((old self).chunks)
+
     @pieces.insert((id, upload.size), @chunks.add(upload.team, content))
     upload.size += content.bytes.size
   }
 
   upload.expires_at = now + upload_idle_limit
   @uploads.put(id, upload)
+}
+
+spec fn total_size(contents: [Content]) -> Int { contents.sum(content => content.bytes.size) }
+
+spec fn Files.has_piece(self, id: Str, offset: Int, bytes: [u8]) -> Bool {
+  Int.min_value() <= offset <= Int.max_value()
+    and @pieces.row((id, offset)) is some(chunk_id)
+    and @chunks.holds(chunk_id, bytes)
 }
 
 pub fn Files.finish_upload(edit self, id: Str, label: Label, now: Moment) -> File {
@@ -150,10 +175,8 @@ pub fn Files.sweep_times(self) -> store.Times<Text> { @trash.times(it => it.swee
 pub fn Files.sweep(edit self, id: Str, max_pieces: Int) {
   discarded = @trash.get(id) else panic("only what's in the trash is swept")
   batch = @pieces.all().under(id).limit(max_pieces).to_list()
-  for (key, chunk_id) in batch {
-    @pieces.remove(key)
-    @chunks.release(discarded.team, chunk_id)
-  }
+  for (key, _) in batch { @pieces.remove(key) }
+  @chunks.release(discarded.team, batch.map(((_, chunk_id)) => chunk_id))
 
   if batch.size < max_pieces {
     @trash.remove(id)

@@ -95,7 +95,7 @@ test "every piece is part of an upload, a file or the trash" {
 
 test "a chunk's uses are its pieces" {
   rule = "a chunk counts every use, and isn't freed while it has one"
-  expect broken_rule(files => files.chunks.release("red", 0)) == rule
+  expect broken_rule(files => files.chunks.release("red", [0])) == rule
   expect broken_rule(files => files.pieces.remove(("b", 0))) == rule
 }
 
