@@ -190,20 +190,17 @@ fn Usage.count(edit self, chunk: Chunk, sign: Int) {
   }
 }
 
+fn Chunks.share_of(self, team: Str) -> Share {
+  Share {
+    exclusive_bytes: @records.sum_by(it => it.exclusive, team),
+    shared_bytes: @records.sum_by(it => it.shared, team),
+  }
+}
+
 // Returns the usage as it will be once each of `releases` has been made. Each is a team, and the
 // chunks that it's to release. `teams` has to list every team.
 pub fn Chunks.usage_after(self, teams: [Text], releases: [(Text, List<ChunkId>)]) -> Usage {
-  shares = Map.of(
-    teams,
-    team => (
-      team,
-      Share {
-        exclusive_bytes: @records.sum_by(it => it.exclusive, team),
-        shared_bytes: @records.sum_by(it => it.shared, team),
-      },
-    ),
-  )
-
+  shares = Map.of(teams, team => (team, @share_of(team)))
   var usage = Usage { stored_bytes: @stored_bytes, shares }, changed = Map<ChunkId, Chunk>()
   for (team, ids) in releases {
     for id in ids {
@@ -231,14 +228,15 @@ pub fn Chunks.check_rules(self, before: Chunks, uses: Uses, uses_before: Uses, e
   bytes_fixed = @contents.all_changes(before.contents, (_, was, now) => was is none or now is none)
   tx.guard_rule("a stored chunk's bytes never change", bytes_fixed)
 
-  paired = @contents.all_changes(
-    before.contents,
-    (id, _, now) => @records.has(id) == (now is not none),
-  )
-    and @records.all_changes(before.records, (id, was, now) => {
-      (was is not none and now is not none) or @contents.has(id) == (now is not none)
-    })
+  records_follow = @contents.all_changes(before.contents, (id, _, now) => {
+    @records.has(id) == (now is not none)
+  })
 
+  bytes_follow = @records.all_changes(before.records, (id, was, now) => {
+    (was is not none and now is not none) or @contents.has(id) == (now is not none)
+  })
+
+  paired = records_follow and bytes_follow
   tx.guard_rule("a chunk's record and its bytes come and go together", paired)
 
   counted = uses.totals_match(
