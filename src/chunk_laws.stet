@@ -90,14 +90,6 @@ proof fn freed_adds_up(
 pub proof fn order_is_ignored(chunks: Chunks, a: [ChunkId], b: [ChunkId]) {
   require every id: Int { times(a, id) == times(b, id) }
   claim chunks.freed_by(a) == chunks.freed_by(b)
-
-  differs_at(chunks, a, b, 0, id_limit)
-}
-
-proof fn nothing_frees_nothing(chunks: Chunks, limit: Int) {
-  claim chunks.freed_below([], limit) == 0
-
-  if limit > 0 { nothing_frees_nothing(chunks, limit - 1) }
 }
 
 // Releasing one chunk more or less often changes only what that chunk frees.

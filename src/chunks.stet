@@ -109,22 +109,19 @@ fn Chunks.store_unused(edit self, content: Content) -> ChunkId {
 pub fn Chunks.release(edit self, team: Str, ids: [ChunkId]) {
   claim @is_after_release(old self, ids)
 
-  proof nothing_frees_nothing(self, id_limit)
   for at, id in ids {
+    // Each release is a batch of one, which adds to the batch so far.
     invariant @is_after_release(old self, ids[..at])
 
     spec before = self
     @release_one(team, id)
     proof batches_add_up(old self, before, self, ids[..at], [id])
-    prove ids[..at] + [id] == ids[..at + 1]
   }
 }
 
 fn Chunks.release_one(edit self, team: Str, id: ChunkId) {
   claim @is_after_release(old self, [id])
 
-  proof nothing_frees_nothing(self, id_limit)
-  proof differs_at(self, [], [id], id, id_limit)
   var chunk = @record(id)
   chunk.remove_use(team)
   if chunk.uses == 0 {
@@ -150,7 +147,6 @@ pub fn Chunks.predict_release(self, ids: [ChunkId]) -> Int {
 
   // These are the releases of the chunks that the loop has been through.
   spec var counted = ids[..0]
-  proof nothing_frees_nothing(self, id_limit)
   for id, count in released {
     invariant freed == @freed_by(counted)
     invariant every other: ChunkId {

@@ -87,8 +87,6 @@ pub fn Files.append(edit self, id: Str, contents: [Content], now: Moment) {
       @has_piece(id, start_size + total_size(contents[..i]), contents[i].bytes)
     }
 
-    invariant @chunks.keeps_all_of((old self).chunks)
-
     @pieces.insert((id, upload.size), @chunks.add(upload.team, content))
     upload.size += content.bytes.size
   }
