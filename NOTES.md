@@ -15,3 +15,26 @@
 5. As a member, I'm never told whether another team holds the same content.
 6. Nobody outside my team reads my files, and only my team or an administrator deletes them.
 7. An upload that was acknowledged survives a crash, and one that broke off never shows as a file.
+
+## Other rules
+- Anyone may sign up, but can store nothing until an administrator adds them to a team.
+- A team's name is 1 to 64 of `a-z`, `0-9`, `-` and `_`. Teams can't be removed or renamed.
+- A team or a file that isn't the caller's gets 404. An administrator can't download a file without
+  joining its team.
+- Files stay with the team when their uploader leaves. A transfer stops at its next batch once its
+  member is removed.
+- A file's name is 1 to 255 bytes of visible text, and needn't be unique. Files may be empty, and are
+  never replaced.
+- A quota counts each file at its full size, shared or not. Past it, an upload gets 403 `over_quota`,
+  and past the limit on files, 403 `too_many_files`. Lowering a quota deletes nothing.
+- An upload in progress counts in quotas and usage, and keeps its chunks from being freed. One that
+  fails stops counting at once, or within five minutes if the server crashed. A transfer may take a day.
+- An upload's idempotency key belongs to its sender and team, and lasts as long as the file. Using it
+  with another name or body gets 409 `key_reused`.
+- A download whose file is deleted breaks off short of its `Content-Length`.
+- A prediction is for the store as it is then. It reserves nothing, so an upload or a deletion that
+  comes before the cleanup can change what that frees.
+- A preview or a cleanup gets 404 if a file is missing, and 400 if one is listed twice.
+- A shared chunk counts in full for each team that holds it, so the teams' figures can add up to more
+  than `stored_bytes`.
+- All figures are chunk bytes. The data folder is larger, and shrinks some time after a deletion.
