@@ -11,7 +11,6 @@ import server/two_worlds
 import server/scenarios {
   Reply, TestClient, kill, minute, power_loss, set_disk_fault, start, anonymous, as_user, day, wait,
 }
-import server/scenarios_disk
 
 fn with_server(scene: fn()) {
   scenarios.run(main, settings: ["ADMIN_NAME=root", "ADMIN_PASSWORD=root password"], scene)
@@ -64,9 +63,13 @@ fn predict(root: TestClient, ids: [Text]) -> Int {
 
 fn stored_bytes(root: TestClient) -> Int { root.get("/admin/usage").int_at("stored_bytes") }
 
-// Counts the rows that the store has for files and their chunks.
-fn file_rows() -> Int {
-  scenarios_disk.disk_store_rows().count(row => row.table.starts_with("files.") and row.key != "")
+// Whether the store has no file, no upload and no chunk, even one that's waiting to be swept.
+fn is_store_empty(root: TestClient) -> Bool {
+  usage = root.get("/admin/usage")
+  files_by_team = List.filled_by(usage.int_at("teams.size"), at => usage.int_at("teams.{at}.files"))
+  usage.int_at("stored_bytes") == 0
+    and usage.int_at("reclaiming_bytes") == 0
+    and files_by_team.all(count => count == 0)
 }
 
 test "only an administrator creates a team or changes its quota" with scenarios {
@@ -213,7 +216,7 @@ test "an upload that breaks off isn't listed, and leaves nothing behind" with sc
         expect try_upload(slow, "red", noise(1, 600_000)).end is not :status(201)
       } else {
         wait(100s)
-        expect file_rows() > 3
+        expect stored_bytes(root) > 0
         match mishap {
           :client_hangs_up => {}
           :member_is_removed => expect root.delete("/admin/teams/red/members/ann").status() == 204
@@ -227,7 +230,7 @@ test "an upload that breaks off isn't listed, and leaves nothing behind" with sc
 
     expect root.get("/admin/teams/red/files").int_at("files.size") == 0
     wait(if mishap is :server_is_killed { 6m } else { 40s })
-    expect file_rows() == 0
+    expect is_store_empty(root)
   })
 }
 
@@ -295,7 +298,7 @@ test "an administrator previews a cleanup across teams, and then makes it" with 
     expect download(ann, "red", anns) == bytes
     expect root.post("/admin/cleanups", cleanup_of([anns, bos])).status() == 204
     wait(minute)
-    expect file_rows() == 0
+    expect is_store_empty(root)
   })
 }
 
@@ -338,7 +341,7 @@ test "an edited export stores little, and deleting the old one frees what was pr
       expect root.get("/admin/usage").int_at("reclaiming_bytes") == 0
     }
 
-    expect file_rows() == 0
+    expect is_store_empty(root)
   })
 }
 
@@ -485,11 +488,11 @@ test "a sweep that's cut off by a power failure goes on after the restart" with 
     set_disk_fault(:slow(1s))
     expect ann.delete("/teams/red/files/{id}").status() == 204
     power_loss()
-    expect file_rows() > 0
     set_disk_fault(:ok)
     start([])
-    expect stored_bytes(root) == 0
+    usage = root.get("/admin/usage")
+    expect usage.int_at("stored_bytes") == 0 and usage.int_at("reclaiming_bytes") > 0
     wait(minute)
-    expect file_rows() == 0
+    expect is_store_empty(root)
   })
 }
