@@ -129,6 +129,9 @@ fn Chunks.release_one(edit self, team: Str, id: ChunkId) {
     @contents.remove(id)
     @stored_bytes -= chunk.size
   } else {
+    // Freeing a chunk reads its bytes. Keeping one has to take about as long, or a member could
+    // time the sweep of their file, and learn that another team holds its content.
+    _ = @bytes_of(id)
     @records.put(id, chunk)
   }
 }

@@ -57,6 +57,11 @@ pub type Files {
   // A piece is one use of a chunk. Its key is a file's id, and the offset where it begins.
   pieces: Uses = store.Table(),
   chunks: Chunks = Chunks(),
+
+  // Zeros, which the latest batch saved in place of each chunk that was already stored. Nothing
+  // reads them. Other writers wait for a batch, so without them a member could time that wait, and
+  // learn that another team holds their content.
+  padding: store.Table<Int, List<u8>> = store.Table(),
 }
 
 pub Files is store.Tables
@@ -81,14 +86,19 @@ pub fn Files.append(edit self, id: Str, contents: [Content], now: Moment) {
 
   var upload = @upload(id)
   spec start_size = upload.size
+  _ = @padding.remove_range(:all)
   for at, content in contents {
     invariant upload.size == start_size + total_size(contents[..at])
     invariant every i in 0..at {
       @has_piece(id, start_size + total_size(contents[..i]), contents[i].bytes)
     }
 
+    stored_before = @chunks.stored_bytes
     @pieces.insert((id, upload.size), @chunks.add(upload.team, content))
     upload.size += content.bytes.size
+    if @chunks.stored_bytes == stored_before {
+      @padding.put(at, List.filled(content.bytes.size, u8(0)))
+    }
   }
 
   upload.expires_at = now + upload_idle_limit
@@ -217,7 +227,7 @@ pub fn Files.check_rules(
   is_member: fn(Str) -> Bool,
 ) {
   // A new table won't compile until it's listed here.
-  Files { uploads, finished, trash, pieces, chunks } = self
+  Files { uploads, finished, trash, pieces, chunks, padding: _ } = self
   chunks.check_rules(before.chunks, pieces, before.pieces, edit tx)
 
   by_owners = finished.all_changes(before.finished, (_, was, now) => match (was, now) {

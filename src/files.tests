@@ -31,6 +31,18 @@ test "files that share chunks keep their own order" {
   expect files.chunks.stored_bytes == 8
 }
 
+test "a batch saves as many bytes whichever of its chunks were stored, but keeps no second copy" {
+  var files = Files()
+  files.add("a", "red", each([], ["one "], ["three", "one "]))
+  for (id, texts) in [("b", ["one ", "three", "one "]), ("c", ["three", "four", "five"])] {
+    stored_before = files.held_bytes()
+    files.add(id, "blue", texts)
+    padding = files.padding.all().values().flat_map(row => row)
+    expect files.held_bytes() - stored_before + padding.size == 13
+    expect padding.all(byte => byte == 0)
+  }
+}
+
 test "a deleted file's chunks are freed in batches, apart from those that are still used" {
   var files = Files()
   files.add("a", "red", ["one ", "two ", "one ", "three"])

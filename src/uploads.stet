@@ -164,6 +164,6 @@ fn save_batch(caller: SignedIn<Text>, team: Str, id: Str, take batch: List<List<
   _ = tasks.sleep(ready_at - Clock.monotonic())
 }
 
-// Chunks that are already stored are saved about twice as fast, which would tell a member that
-// another team has them. So every batch is held up to a time that new chunks seldom need.
+// `Files.append` pads a batch so that stored chunks take about as long to save as new ones. To hide
+// what difference is left from its sender, every batch is held up to a time that it seldom needs.
 fn least_save_time(bytes: Int) -> Duration { 20ms + 15ms * bytes / (1 << 20) }
