@@ -10,9 +10,12 @@ pub type Checksum = [u8; 32]
 
 // A chunk's bytes, with the checksum that finds the stored chunks which may equal it. It's worked
 // out ahead of the change that stores it, since other writers wait for that.
-pub data Content { checksum: Checksum, bytes: List<u8> }
+pub type Content { checksum: Checksum, pub readonly bytes: List<u8> } where bytes.size > 0
 
 pub fn Content.of(take bytes: List<u8>) -> Content {
+  require bytes.size > 0
+  claim result.bytes == old bytes and result.checksum == sha256.sha256(result.bytes)
+
   Content { checksum: sha256.sha256(bytes), bytes }
 }
 
@@ -72,11 +75,29 @@ pub spec fn Chunks.keeps_all_of(self, before: Chunks) -> Bool {
   }
 }
 
+fn Chunks.with_checksum(self, checksum: Checksum) -> List<ChunkId> {
+  @records.all_with_key(it => it.checksum, checksum).keys()
+}
+
+// A proof doesn't know what an index on disk holds, so the claims that need this say so.
+spec fn Chunks.index_missed_nothing(self) -> Bool {
+  every Chunks.with_checksum(_, checksum) returned ids {
+    every id: ChunkId { @records.row(id)?.checksum != some(checksum) or ids.has(id) }
+  }
+}
+
+spec fn Chunks.has_content(self, content: Content) -> Bool {
+  any id: ChunkId {
+    @records.row(id)?.checksum == some(content.checksum) and @holds(id, content.bytes)
+  }
+}
+
 // The checksum only narrows the search. It's the bytes that decide.
 fn Chunks.find(self, content: Content) -> ChunkId? {
   claim if result is some(id) { @holds(id, content.bytes) }
+  claim if @index_missed_nothing() and @has_content(content) { result is not none }
 
-  for id in @records.all_with_key(it => it.checksum, content.checksum).keys() {
+  for id in @with_checksum(content.checksum) {
     if @bytes_of(id) == content.bytes { return id }
   }
 
@@ -88,6 +109,11 @@ pub fn Chunks.add(edit self, team: Str, content: Content) -> ChunkId {
   // The chunk has exactly these bytes, whatever the checksum says.
   claim @holds(result, content.bytes)
   claim @keeps_all_of(old self)
+
+  // Content that's already stored isn't stored again.
+  claim if (old self).index_missed_nothing() and (old self).has_content(content) {
+    identical(@contents, old @contents) and @stored_bytes == old @stored_bytes
+  }
 
   id = @find(content) else @store_unused(content)
   var chunk = @record(id)
@@ -251,7 +277,18 @@ pub fn Chunks.check_rules(self, before: Chunks, uses: Uses, uses_before: Uses, e
   all_used = @records.all_new_values(before.records, chunk => chunk.uses, count => count > 0)
   tx.guard_rule("a chunk that nothing uses is freed", all_used)
 
+  kept_once = @records.all_changes(before.records, (id, was, now) => match (was, now) {
+    (none, some(added)) => not @has_twin(id, added.checksum)
+    else => true
+  })
+
+  tx.guard_rule("no two chunks have the same bytes", kept_once)
+
   growth = @records.total_change(before.records, chunk => chunk.size)
   adds_up = growth == i128(@stored_bytes) - i128(before.stored_bytes)
   tx.guard_rule("the stored bytes are the total of the chunks' sizes", adds_up)
+}
+
+fn Chunks.has_twin(self, id: ChunkId, checksum: Checksum) -> Bool {
+  @with_checksum(checksum).any(other => other != id and @bytes_of(other) == @bytes_of(id))
 }

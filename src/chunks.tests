@@ -1,7 +1,7 @@
 fn content(text: Str) -> Content { Content.of(copy text.bytes) }
 
 // Nobody knows two inputs with one SHA-256, so these are all given the same checksum.
-fn colliding(text: Str) -> Content { Content { checksum: [7; 32], bytes: copy text.bytes } }
+pub fn colliding(text: Str) -> Content { Content { checksum: [7; 32], bytes: copy text.bytes } }
 
 test "equal chunks are kept once, until their last use is released" {
   var chunks = Chunks()
@@ -52,4 +52,19 @@ test "each rule refuses a bad change" {
     == "a chunk that nothing uses is freed"
   expect broken_rule(chunks => { chunks.stored_bytes += 1 })
     == "the stored bytes are the total of the chunks' sizes"
+}
+
+test "a second copy of a chunk is refused, and a colliding chunk isn't" {
+  for (text, rule) in [("apple", "no two chunks have the same bytes"), ("apply", "")] {
+    var before = Chunks(), uses_before: Uses = store.Table()
+    uses_before.put(("a", 0), before.add("red", colliding("apple")))
+    var after = copy before, uses = copy uses_before
+    id = after.store_unused(colliding(text))
+    _ = after.records.update(id, chunk => chunk.add_use("red"))
+    uses.put(("b", 0), id)
+
+    var tx = saved_state.fake_tx("ann", Moment.epoch())
+    after.check_rules(before, uses, uses_before, edit tx)
+    expect (tx.broken_rule.map(broken => "{broken.text()}") else "") == rule
+  }
 }

@@ -155,9 +155,7 @@ fn words_in(model: [ModelFile]) -> List<Word> {
 }
 
 // Every word has the same checksum.
-fn colliding(words: [Word]) -> List<Content> {
-  words.map(word => Content { checksum: [0; 32], bytes: copy word.name.bytes })
-}
+fn colliding(words: [Word]) -> List<Content> { words.map(word => chunks.colliding(word.name)) }
 
 fn take_step(edit files: Files, edit model: List<ModelFile>, new_id: Str, step: Step) {
   match step {
