@@ -8,3 +8,4 @@ limits src/main.stet
   may edit ($DATA or data) including $MORE_DATA
   only src/access may use src/files.Files.read_part
   only src/space may use src/files.Files.predict_deletion, src/files.Files.usage, src/files.Files.held_bytes
+  nobody may use saved_state.Tx.skip_proof

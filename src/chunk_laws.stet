@@ -5,7 +5,7 @@ part of chunks
 // Every ChunkId is below this.
 const id_limit = (1 << 56) + 1
 
-spec fn times(ids: [ChunkId], id: Int) -> Int { ids.count(each_id => each_id == id) }
+pub spec fn times(ids: [ChunkId], id: Int) -> Int { ids.count(each_id => each_id == id) }
 
 // A chunk is freed by a list of releases that covers all of its uses.
 spec fn Chunks.is_freed(self, ids: [ChunkId], id: ChunkId) -> Bool {
@@ -40,6 +40,17 @@ spec fn Chunks.is_after_release_at(self, before: Chunks, ids: [ChunkId], id: Chu
     some(was) => @records.row(id) is some(now)
       and now.size == was.size
       and now.uses == was.uses - times(ids, id)
+  }
+}
+
+// Whether each chunk that's left has lost those uses from `team`, and none from any other team.
+pub spec fn Chunks.is_released_by(self, team: Str, before: Chunks, ids: [ChunkId]) -> Bool {
+  every id: ChunkId {
+    every user: Text {
+      @records.row(id) is none
+        or @uses_by(user, id)
+          == before.uses_by(user, id) - if user == team { times(ids, id) } else { 0 }
+    }
   }
 }
 

@@ -23,9 +23,22 @@ pub fn Content.of(take bytes: List<u8>) -> Content {
 // file that has the chunk in three places is three uses.
 data Chunk { size: Size, checksum: Checksum, uses: Size = 0, uses_by_team: Map<Text, Int> = Map() }
 
+spec fn Chunk.uses_by(self, team: Str) -> Int { @uses_by_team.get(team) else 0 }
+
+spec fn Chunk.lists_only_users(self) -> Bool {
+  every _, count in @uses_by_team { count > 0 }
+}
+
 fn Chunk.add_use(edit self, team: Str) {
+  claim @uses == old @uses + 1 and @size == old @size and @checksum == old @checksum
+  claim every user: Text {
+    @uses_by(user) == (old self).uses_by(user) + Int(user == team)
+  }
+
+  claim if (old self).lists_only_users() { @lists_only_users() }
+
   @uses += 1
-  @uses_by_team.increment(team)
+  @uses_by_team.get_or_insert(team, 0) += 1
 }
 
 fn Chunk.remove_use(edit self, team: Str) {
@@ -66,6 +79,26 @@ pub fn Chunks.new() -> Chunks { Chunks {} }
 
 pub spec fn Chunks.holds(self, id: ChunkId, bytes: [u8]) -> Bool {
   @contents.row(id) is some(stored) and stored == bytes
+}
+
+pub spec fn Chunks.bytes_at(self, id: ChunkId) -> List<u8>? { @contents.row(id) }
+
+pub spec fn Chunks.uses_of(self, id: ChunkId) -> Int { @records.row(id)?.uses else 0 }
+
+pub spec fn Chunks.uses_by(self, team: Str, id: ChunkId) -> Int {
+  if @records.row(id) is some(chunk) { chunk.uses_by(team) } else { 0 }
+}
+
+// Whether each chunk has a record and bytes that agree, and is in use by each team that it lists.
+pub spec fn Chunks.is_valid(self) -> Bool {
+  every id: ChunkId {
+    match (@records.row(id), @contents.row(id)) {
+      (some(chunk), some(bytes)) =>
+        chunk.size == bytes.size and chunk.uses > 0 and chunk.lists_only_users()
+      (none, none) => true
+      else => false
+    }
+  }
 }
 
 // Whether every chunk of `before` is still here, with the same bytes.
@@ -110,6 +143,14 @@ pub fn Chunks.add(edit self, team: Str, content: Content) -> ChunkId {
   claim @holds(result, content.bytes)
   claim @keeps_all_of(old self)
 
+  claim if (old self).is_valid() { @is_valid() }
+  claim every id: ChunkId { @uses_of(id) == (old self).uses_of(id) + Int(id == result) }
+  claim every id: ChunkId {
+    every user: Text {
+      @uses_by(user, id) == (old self).uses_by(user, id) + Int(id == result and user == team)
+    }
+  }
+
   // Content that's already stored isn't stored again.
   claim if (old self).index_missed_nothing() and (old self).has_content(content) {
     identical(@contents, old @contents) and @stored_bytes == old @stored_bytes
@@ -117,6 +158,7 @@ pub fn Chunks.add(edit self, team: Str, content: Content) -> ChunkId {
 
   id = @find(content) else @store_unused(content)
   var chunk = @record(id)
+  prove every user: Text { chunk.uses_by(user) == (old self).uses_by(user, id) }
   chunk.add_use(team)
   @records.put(id, chunk)
   id
@@ -134,10 +176,14 @@ fn Chunks.store_unused(edit self, content: Content) -> ChunkId {
 // Takes away one of `team`'s uses for each item of `ids`, and frees the chunks that have none left.
 pub fn Chunks.release(edit self, team: Str, ids: [ChunkId]) {
   claim @is_after_release(old self, ids)
+  claim @is_released_by(team, old self, ids)
+  claim if (old self).is_valid() { @is_valid() }
 
   for at, id in ids {
     // Each release is a batch of one, which adds to the batch so far.
     invariant @is_after_release(old self, ids[..at])
+    invariant @is_released_by(team, old self, ids[..at])
+    invariant if (old self).is_valid() { @is_valid() }
 
     spec before = self
     @release_one(team, id)
@@ -147,6 +193,8 @@ pub fn Chunks.release(edit self, team: Str, ids: [ChunkId]) {
 
 fn Chunks.release_one(edit self, team: Str, id: ChunkId) {
   claim @is_after_release(old self, [id])
+  claim @is_released_by(team, old self, [id])
+  claim if (old self).is_valid() { @is_valid() }
 
   var chunk = @record(id)
   chunk.remove_use(team)

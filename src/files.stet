@@ -1,10 +1,12 @@
 // Teams' files, each of which is a list of chunks. A file may be too large for one change, so it's
 // built up as an upload, which nobody can see until it's finished. For the same reason, a deleted
 // file goes in the trash, from which its chunks are released a batch at a time.
+part file_laws
+
 import error
 import server/saved_state { Tx }
 import server/store
-import ./chunks { ChunkId, Chunks, Content, Usage, Uses }
+import ./chunks { ChunkId, Chunks, Content, times, Usage, Uses }
 
 pub type FileName = Text
   where 1 <= it.size <= 255 and not it.chars.any(c => c.is_unsafe_to_print()),
@@ -48,13 +50,20 @@ TrashIndexes is store.Indexes<Text, Discarded> {
   fn add_keys(edit self, _id: Text, discarded: Discarded) { @sweeps.add(discarded.sweep_at) }
 }
 
+// A file's id, and the offset in it where a piece begins.
+type PieceKey = (Text, Int)
+type Piece = (PieceKey, ChunkId)
+
+// A number of pieces that one change or one read can handle.
+pub type BatchSize = Int where 1 <= it <= 10_000
+
 // A file keeps the id that it had as an upload, and keeps it in the trash too.
 pub type Files {
   uploads: store.Table<Text, Upload, store.InMemory, UploadIndexes> = store.Table(),
   finished: store.Table<Text, File, store.InMemory, FileIndexes> = store.Table(),
   trash: store.Table<Text, Discarded, store.InMemory, TrashIndexes> = store.Table(),
 
-  // A piece is one use of a chunk. Its key is a file's id, and the offset where it begins.
+  // A piece is one use of a chunk.
   pieces: Uses = store.Table(),
   chunks: Chunks = Chunks(),
 
@@ -69,7 +78,11 @@ pub Files is store.Tables
 pub fn Files.new() -> Files { Files {} }
 
 pub fn Files.begin_upload(edit self, id: Str, team: Str, now: Moment) {
+  claim if (old self).is_valid() { @is_valid() }
+
+  if @finished.has(id) or @trash.has(id) { panic("an upload has a new id") }
   @uploads.insert(id, Upload { team, expires_at: now + upload_idle_limit })
+  proof same_pieces_stay_valid(old self, self)
 }
 
 // Adds these chunks to the end of an upload. It returns nothing, since a member mustn't learn which
@@ -83,18 +96,20 @@ pub fn Files.append(edit self, id: Str, contents: [Content], now: Moment) {
   }
 
   claim @chunks.keeps_all_of((old self).chunks)
+  claim if (old self).is_valid() { @is_valid() }
 
   var upload = @upload(id)
   spec start_size = upload.size
   _ = @padding.remove_range(:all)
   for at, content in contents {
     invariant upload.size == start_size + total_size(contents[..at])
+    invariant if (old self).is_valid() { @is_valid() }
     invariant every i in 0..at {
       @has_piece(id, start_size + total_size(contents[..i]), contents[i].bytes)
     }
 
     stored_before = @chunks.stored_bytes
-    @pieces.insert((id, upload.size), @chunks.add(upload.team, content))
+    @add_piece(id, upload.team, upload.size, content)
     upload.size += content.bytes.size
     if @chunks.stored_bytes == stored_before {
       @padding.put(at, List.filled(content.bytes.size, u8(0)))
@@ -102,7 +117,17 @@ pub fn Files.append(edit self, id: Str, contents: [Content], now: Moment) {
   }
 
   upload.expires_at = now + upload_idle_limit
+  spec before = self
   @uploads.put(id, upload)
+  proof same_pieces_stay_valid(before, self)
+}
+
+fn Files.add_piece(edit self, id: Str, team: Str, offset: Int, content: Content) {
+  claim @has_piece(id, offset, content.bytes)
+  claim @chunks.keeps_all_of((old self).chunks)
+  claim if (old self).is_valid() and (old self).is_owner(team, id) { @is_valid() }
+
+  @pieces.insert((id, offset), @chunks.add(team, content))
 }
 
 spec fn total_size(contents: [Content]) -> Int { contents.sum(content => content.bytes.size) }
@@ -114,10 +139,13 @@ spec fn Files.has_piece(self, id: Str, offset: Int, bytes: [u8]) -> Bool {
 }
 
 pub fn Files.finish_upload(edit self, id: Str, label: Label, now: Moment) -> File {
+  claim if (old self).is_valid() { @is_valid() }
+
   upload = @upload(id)
   file = File { team: upload.team, size: upload.size, label, uploaded_at: now }
   @uploads.remove(id)
   @finished.insert(id, file)
+  proof same_pieces_stay_valid(old self, self)
   file
 }
 
@@ -129,9 +157,12 @@ pub fn Files.upload_expiry_times(self) -> store.Times<Text> { @uploads.times(it 
 
 // Does nothing if the upload has already been finished or abandoned.
 pub fn Files.abandon_upload(edit self, id: Str, now: Moment) {
+  claim if (old self).is_valid() { @is_valid() }
+
   upload = @uploads.get(id) else return
   @uploads.remove(id)
   @trash.insert(id, Discarded { team: upload.team, sweep_at: now })
+  proof same_pieces_stay_valid(old self, self)
 }
 
 pub fn Files.get(self, id: Str) -> File? { @finished.get(id) }
@@ -172,26 +203,63 @@ pub fn Files.read_part(self, id: Str, offset: Int, max_pieces: Int) -> List<u8> 
 }
 
 pub fn Files.delete(edit self, id: Str, now: Moment) {
+  claim if (old self).is_valid() { @is_valid() }
+
   file = @existing(id)
   @finished.remove(id)
   @trash.insert(id, Discarded { team: file.team, sweep_at: now })
+  proof same_pieces_stay_valid(old self, self)
 }
 
 pub fn Files.sweep_times(self) -> store.Times<Text> { @trash.times(it => it.sweeps) }
 
 // Releases up to `max_pieces` of a file that's in the trash, and forgets it once it has none left.
-pub fn Files.sweep(edit self, id: Str, max_pieces: Int) {
+pub fn Files.sweep(edit self, id: Str, max_pieces: BatchSize) {
+  claim if (old self).is_valid() { @is_valid() }
+
   discarded = @trash.get(id) else panic("only what's in the trash is swept")
   batch = @pieces.all().under(id).limit(max_pieces).to_list()
-  for (key, _) in batch { @pieces.remove(key) }
-  @chunks.release(discarded.team, batch.map(((_, chunk_id)) => chunk_id))
+  @remove_pieces(id, discarded.team, batch)
 
+  spec before = self
   if batch.size < max_pieces {
     @trash.remove(id)
   } else {
     // A step has to move its time on, to be run again.
     @trash.put(id, Discarded { ..discarded, sweep_at: discarded.sweep_at + 1ms })
   }
+
+  proof same_pieces_stay_valid(before, self)
+}
+
+// Removes these pieces of one of `team`'s files, and releases their chunks.
+fn Files.remove_pieces(edit self, id: Str, team: Str, batch: [Piece]) {
+  proved require every (key, chunk) in batch { key.0 == id and @pieces.row(key) == some(chunk) }
+  proved require batch.all_distinct(piece => piece.0)
+  claim @has_all_pieces_but(batch, old self)
+  claim if (old self).is_valid() and (old self).is_owner(team, id) { @is_valid() }
+
+  released = batch.map(((_, chunk)) => chunk)
+  for at, (key, _) in batch {
+    invariant @has_all_pieces_but(batch[..at], old self)
+    invariant every chunk: ChunkId {
+      @pieces_with(chunk) == (old self).pieces_with(chunk) - times(released[..at], chunk)
+    }
+
+    invariant every chunk: ChunkId {
+      every user: Text {
+        @team_pieces_with(user, chunk)
+          == (old self).team_pieces_with(user, chunk)
+            - if @is_owner(user, id) { times(released[..at], chunk) } else { 0 }
+      }
+    }
+
+    prove @pieces.row(key) == some(released[at])
+    @pieces.remove(key)
+  }
+
+  @chunks.release(team, released)
+  proof team_uses_are_uses(self)
 }
 
 // Returns the chunk bytes that deleting these files would free. What's in the trash is as good as

@@ -1,3 +1,6 @@
+import sim
+import tasks
+
 const now = Moment.epoch()
 const label = Label { name: "export.csv", sha256: "" }
 
@@ -75,6 +78,19 @@ test "abandoning an upload that was finished leaves the file" {
   files.add("a", "red", ["one "])
   files.abandon_upload("a", now)
   expect files.get("a") is not none and files.trash.size() == 0
+}
+
+test "an upload can't take the id of another upload, a file or the trash" {
+  var files = Files()
+  files.begin_upload("a", "red", now)
+  for id in ["b", "c"] { files.add(id, "red", ["one "]) }
+  files.delete("c", now)
+  id = each("a", "b", "c")
+  sim.allow_panics(1)
+  expect tasks.isolated(() => {
+    var changed = copy files
+    changed.begin_upload(id, "blue", now)
+  }) fails tasks.StopReport { .. }
 }
 
 // Returns the name of a rule that refuses this edit, or "" if none does. It starts from a file "a",

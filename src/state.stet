@@ -59,5 +59,10 @@ pub State is saved_state.Stored {
 
     user = copy tx.user_id
     files.check_rules(before.files, edit tx, is_admin, team => before.memberships.has((user, team)))
+
+    // This is proved for every route and job, and never runs.
+    if not tx.skips_proof {
+      proved require if before.files.is_valid() { files.is_valid() }
+    }
   }
 }
