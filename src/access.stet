@@ -1,7 +1,7 @@
 // Who may do what. Administrators' routes take `Staff`, and every other route that touches a team's
 // data gets a `Teammate` from here.
 import error
-import ./files { File }
+import ./files { BatchSize, File }
 import ./state { State }
 
 // Shows that a user belongs to `team`. It can't be saved, so each read or change makes its own, and
@@ -26,8 +26,19 @@ pub fn file(state: State, asker: Teammate, id: Str) -> File {
   found
 }
 
-pub fn read_part(state: State, asker: Teammate, id: Str, offset: Int, max_pieces: Int) -> List<u8> {
+pub fn read_part(
+  state: State,
+  asker: Teammate,
+  id: Str,
+  offset: Size,
+  max_pieces: BatchSize,
+) -> List<u8> {
   claim if succeeds { state.files.get(id)?.team == some(asker.team) }
+  claim every body: List<u8> {
+    if succeeds and state.files.matches(id, body) and offset <= body.size {
+      appears_at(body, result, offset)
+    }
+  }
 
   _ = file(state, asker, id)
   state.files.read_part(id, offset, max_pieces)

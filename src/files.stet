@@ -1,7 +1,7 @@
 // Teams' files, each of which is a list of chunks. A file may be too large for one change, so it's
 // built up as an upload, which nobody can see until it's finished. For the same reason, a deleted
 // file goes in the trash, from which its chunks are released a batch at a time.
-part file_laws
+part file_laws, file_bytes
 
 import error
 import server/saved_state { Tx }
@@ -78,11 +78,16 @@ pub Files is store.Tables
 pub fn Files.new() -> Files { Files {} }
 
 pub fn Files.begin_upload(edit self, id: Str, team: Str, now: Moment) {
-  claim if (old self).is_valid() { @is_valid() }
+  claim if (old self).is_whole() { @is_whole() and @keeps_bytes_of(old self) }
+  claim @size_of(id) == some(0)
+  claim every body: List<u8> {
+    if (old self).is_valid() { @matches(id, body) }
+  }
 
   if @finished.has(id) or @trash.has(id) { panic("an upload has a new id") }
   @uploads.insert(id, Upload { team, expires_at: now + upload_idle_limit })
   proof same_pieces_stay_valid(old self, self)
+  proof others_stay_whole(old self, self, id)
 }
 
 // Adds these chunks to the end of an upload. It returns nothing, since a member mustn't learn which
@@ -95,19 +100,42 @@ pub fn Files.append(edit self, id: Str, contents: [Content], now: Moment) {
     }
   }
 
+  // So if these are the next bytes of `body`, the upload still matches it.
+  claim if succeeds and (old self).is_valid() and (old self).size_of(id) is some(start) {
+    @size_of(id) is some(end) and end == start + total_size(contents) and every body: List<u8> {
+      if (old self).matches(id, body) and appears_at(body, joined(contents), start) {
+        @matches(id, body)
+      }
+    }
+  }
+
   claim @chunks.keeps_all_of((old self).chunks)
-  claim if (old self).is_valid() { @is_valid() }
+  claim if (old self).is_whole() { @is_whole() and @keeps_bytes_of(old self) }
+  claim if (old self).is_valid() { @changed_only(id, old self) }
 
   var upload = @upload(id)
   spec start_size = upload.size
   _ = @padding.remove_range(:all)
   for at, content in contents {
     invariant upload.size == start_size + total_size(contents[..at])
-    invariant if (old self).is_valid() { @is_valid() }
+    invariant if (old self).is_valid() {
+      @is_valid() and @changed_only(id, old self) and @keeps_bytes_of(old self)
+    }
+
+    invariant if (old self).is_whole() { @covers(id, upload.size) }
+    invariant every body: List<u8> {
+      if (old self).is_valid()
+          and (old self).matches(id, body)
+          and appears_at(body, joined(contents), start_size) {
+        @matches(id, body)
+      }
+    }
+
     invariant every i in 0..at {
       @has_piece(id, start_size + total_size(contents[..i]), contents[i].bytes)
     }
 
+    proof joined_has_each(contents, at, start_size)
     stored_before = @chunks.stored_bytes
     @add_piece(id, upload.team, upload.size, content)
     upload.size += content.bytes.size
@@ -120,14 +148,29 @@ pub fn Files.append(edit self, id: Str, contents: [Content], now: Moment) {
   spec before = self
   @uploads.put(id, upload)
   proof same_pieces_stay_valid(before, self)
+  proof same_pieces_cover(before, self, id, start_size + total_size(contents))
+  proof others_stay_whole(old self, self, id)
 }
 
-fn Files.add_piece(edit self, id: Str, team: Str, offset: Int, content: Content) {
+fn Files.add_piece(edit self, id: Str, team: Str, offset: Size, content: Content) {
   claim @has_piece(id, offset, content.bytes)
   claim @chunks.keeps_all_of((old self).chunks)
   claim if (old self).is_valid() and (old self).is_owner(team, id) { @is_valid() }
+  claim (old self).piece_at(id, offset) is none and @piece_at(id, offset) == some(content.bytes)
+  claim if (old self).is_valid() {
+    every key: PieceKey {
+      (key.0 == id and key.1 == offset)
+        or @piece_at(key.0, key.1) == (old self).piece_at(key.0, key.1)
+    }
+  }
 
+  claim if (old self).is_valid() and (old self).covers(id, offset) {
+    @covers(id, offset + content.bytes.size)
+  }
+
+  proof pieces_have_chunks(self)
   @pieces.insert((id, offset), @chunks.add(team, content))
+  proof next_piece_covers(old self, self, id, offset, content.bytes)
 }
 
 spec fn total_size(contents: [Content]) -> Int { contents.sum(content => content.bytes.size) }
@@ -139,13 +182,19 @@ spec fn Files.has_piece(self, id: Str, offset: Int, bytes: [u8]) -> Bool {
 }
 
 pub fn Files.finish_upload(edit self, id: Str, label: Label, now: Moment) -> File {
-  claim if (old self).is_valid() { @is_valid() }
+  claim if (old self).is_whole() { @is_whole() and @keeps_bytes_of(old self) }
+  claim @has_same_pieces(id, old self)
+  claim if succeeds {
+    @finished.row(id) == some(result) and (old self).size_of(id) == some(result.size)
+  }
 
   upload = @upload(id)
   file = File { team: upload.team, size: upload.size, label, uploaded_at: now }
   @uploads.remove(id)
   @finished.insert(id, file)
   proof same_pieces_stay_valid(old self, self)
+  proof same_pieces_cover(old self, self, id, file.size)
+  proof others_stay_whole(old self, self, id)
   file
 }
 
@@ -157,12 +206,13 @@ pub fn Files.upload_expiry_times(self) -> store.Times<Text> { @uploads.times(it 
 
 // Does nothing if the upload has already been finished or abandoned.
 pub fn Files.abandon_upload(edit self, id: Str, now: Moment) {
-  claim if (old self).is_valid() { @is_valid() }
+  claim if (old self).is_whole() { @is_whole() and @keeps_bytes_of(old self) }
 
   upload = @uploads.get(id) else return
   @uploads.remove(id)
   @trash.insert(id, Discarded { team: upload.team, sweep_at: now })
   proof same_pieces_stay_valid(old self, self)
+  proof others_stay_whole(old self, self, id)
 }
 
 pub fn Files.get(self, id: Str) -> File? { @finished.get(id) }
@@ -192,30 +242,62 @@ pub fn Files.page(self, team: Str, cursor: Str, limit: Int) -> store.Page<(Text,
 
 // Returns the bytes of a file's next `max_pieces` pieces. The first part is at offset 0, and each
 // other begins where the one before it ended.
-pub fn Files.read_part(self, id: Str, offset: Int, max_pieces: Int) -> List<u8> {
-  var part = List<u8>()
-  for piece in @pieces.all().under(id).from((id, offset)).limit(max_pieces) {
-    if piece.key().1 != offset + part.size { panic("a file's pieces follow one another") }
-    part.extend(@chunks.bytes_of(piece.value()))
+pub fn Files.read_part(self, id: Str, offset: Size, max_pieces: BatchSize) -> List<u8> {
+  // These are the bytes that were uploaded there.
+  claim every body: List<u8> {
+    if @matches(id, body) and offset <= body.size { appears_at(body, result, offset) }
   }
 
+  // So a reader that starts at 0 gets to the end of the file, and no further.
+  claim if @is_whole() and @is_boundary(id, offset) {
+    @is_boundary(id, offset + result.size) and (result.size > 0 or @size_of(id) == some(offset))
+  }
+
+  var part = List<u8>()
+  batch = @next_pieces(id, offset, max_pieces)
+  for at, ((_, start), chunk) in batch {
+    invariant every body: List<u8> {
+      if @matches(id, body) and offset <= body.size { appears_at(body, part, offset) }
+    }
+
+    invariant @ends_at(batch[..at], id, offset, offset + part.size)
+
+    // The claims above say nothing of a call that panics, so this shows that it won't here.
+    prove if @is_whole() and @is_boundary(id, offset) { start == offset + part.size } by {
+      pieces_follow(self, batch, at, id, offset, offset + part.size)
+    }
+
+    if start != offset + part.size { panic("a file's pieces follow one another") }
+    bytes = @chunks.bytes_of(chunk)
+    prove @piece_at(id, start) == some(bytes)
+    part.extend(bytes)
+  }
+
+  proof piece_ends_at_boundary(self, id, batch.last()?.0.1 else offset)
   part
 }
 
+fn Files.next_pieces(self, id: Str, offset: Size, max_pieces: BatchSize) -> List<Piece> {
+  claim @are_next_pieces(result, id, offset)
+
+  @pieces.all().under(id).from((id, offset)).limit(max_pieces).to_list()
+}
+
 pub fn Files.delete(edit self, id: Str, now: Moment) {
-  claim if (old self).is_valid() { @is_valid() }
+  claim if (old self).is_whole() { @is_whole() and @keeps_bytes_of(old self) }
 
   file = @existing(id)
   @finished.remove(id)
   @trash.insert(id, Discarded { team: file.team, sweep_at: now })
   proof same_pieces_stay_valid(old self, self)
+  proof others_stay_whole(old self, self, id)
 }
 
 pub fn Files.sweep_times(self) -> store.Times<Text> { @trash.times(it => it.sweeps) }
 
 // Releases up to `max_pieces` of a file that's in the trash, and forgets it once it has none left.
 pub fn Files.sweep(edit self, id: Str, max_pieces: BatchSize) {
-  claim if (old self).is_valid() { @is_valid() }
+  claim if (old self).is_whole() { @is_whole() and @keeps_bytes_of(old self) }
 
   discarded = @trash.get(id) else panic("only what's in the trash is swept")
   batch = @pieces.all().under(id).limit(max_pieces).to_list()
@@ -230,6 +312,7 @@ pub fn Files.sweep(edit self, id: Str, max_pieces: BatchSize) {
   }
 
   proof same_pieces_stay_valid(before, self)
+  proof others_stay_whole(old self, self, id)
 }
 
 // Removes these pieces of one of `team`'s files, and releases their chunks.
@@ -237,7 +320,9 @@ fn Files.remove_pieces(edit self, id: Str, team: Str, batch: [Piece]) {
   proved require every (key, chunk) in batch { key.0 == id and @pieces.row(key) == some(chunk) }
   proved require batch.all_distinct(piece => piece.0)
   claim @has_all_pieces_but(batch, old self)
-  claim if (old self).is_valid() and (old self).is_owner(team, id) { @is_valid() }
+  claim if (old self).is_valid() and (old self).is_owner(team, id) {
+    @is_valid() and @changed_only(id, old self)
+  }
 
   released = batch.map(((_, chunk)) => chunk)
   for at, (key, _) in batch {
@@ -260,6 +345,7 @@ fn Files.remove_pieces(edit self, id: Str, team: Str, batch: [Piece]) {
 
   @chunks.release(team, released)
   proof team_uses_are_uses(self)
+  proof pieces_have_chunks(self)
 }
 
 // Returns the chunk bytes that deleting these files would free. What's in the trash is as good as

@@ -62,7 +62,9 @@ pub State is saved_state.Stored {
 
     // This is proved for every route and job, and never runs.
     if not tx.skips_proof {
-      proved require if before.files.is_valid() { files.is_valid() }
+      proved require if before.files.is_whole() {
+        files.is_whole() and files.keeps_bytes_of(before.files)
+      }
     }
   }
 }
