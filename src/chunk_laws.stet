@@ -3,9 +3,20 @@
 part of chunks
 
 // Every ChunkId is below this.
-const id_limit = (1 << 56) + 1
+pub const id_limit = (1 << 56) + 1
 
 pub spec fn times(ids: [ChunkId], id: Int) -> Int { ids.count(each_id => each_id == id) }
+
+pub spec fn Chunks.size_at(self, id: Int) -> Int {
+  if 0 <= id < id_limit and @contents.row(id) is some(bytes) { bytes.size } else { 0 }
+}
+
+pub spec fn Chunks.bytes_below(self, limit: Int) -> Int {
+  if limit <= 0 { 0 } else { @bytes_below(limit - 1) + @size_at(limit - 1) }
+}
+
+// The number of bytes that all the chunks really have.
+pub spec fn Chunks.total_bytes(self) -> Int { @bytes_below(id_limit) }
 
 // A chunk is freed by a list of releases that covers all of its uses.
 spec fn Chunks.is_freed(self, ids: [ChunkId], id: ChunkId) -> Bool {
@@ -16,7 +27,7 @@ spec fn Chunks.freed_at(self, ids: [ChunkId], id: Int) -> Int {
   if 0 <= id < id_limit and @is_freed(ids, id) { @records.row(id)?.size else 0 } else { 0 }
 }
 
-spec fn Chunks.freed_below(self, ids: [ChunkId], limit: Int) -> Int {
+pub spec fn Chunks.freed_below(self, ids: [ChunkId], limit: Int) -> Int {
   if limit <= 0 { 0 } else { @freed_below(ids, limit - 1) + @freed_at(ids, limit - 1) }
 }
 
@@ -115,4 +126,28 @@ proof fn differs_at(chunks: Chunks, a: [ChunkId], b: [ChunkId], id: ChunkId, lim
 proof fn times_in_filtered(ids: [ChunkId], kept: ChunkId, id: Int) {
   claim times(ids.filter(each_id => each_id == kept), id)
     == if id == kept { times(ids, id) } else { 0 }
+}
+
+// Storing or removing one chunk changes the total by its size.
+proof fn total_differs_at(before: Chunks, after: Chunks, id: ChunkId, limit: Int) {
+  require every other: ChunkId {
+    other == id or after.contents.row(other) == before.contents.row(other)
+  }
+
+  claim after.bytes_below(limit) - before.bytes_below(limit)
+    == if id < limit { after.size_at(id) - before.size_at(id) } else { 0 }
+
+  if limit > 0 { total_differs_at(before, after, id, limit - 1) }
+}
+
+pub proof fn new_chunks_have_no_bytes(limit: Int) {
+  claim Chunks().bytes_below(limit) == 0
+
+  if limit > 0 { new_chunks_have_no_bytes(limit - 1) }
+}
+
+pub proof fn no_release_frees_nothing(chunks: Chunks, limit: Int) {
+  claim chunks.freed_below([], limit) == 0
+
+  if limit > 0 { no_release_frees_nothing(chunks, limit - 1) }
 }

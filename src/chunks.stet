@@ -89,9 +89,10 @@ pub spec fn Chunks.uses_by(self, team: Str, id: ChunkId) -> Int {
   if @records.row(id) is some(chunk) { chunk.uses_by(team) } else { 0 }
 }
 
-// Whether each chunk has a record and bytes that agree, and is in use by each team that it lists.
+// Whether `stored_bytes` is the true total, and each chunk has a record and bytes that agree, and
+// is in use by each team that it lists.
 pub spec fn Chunks.is_valid(self) -> Bool {
-  every id: ChunkId {
+  @stored_bytes == @total_bytes() and every id: ChunkId {
     match (@records.row(id), @contents.row(id)) {
       (some(chunk), some(bytes)) =>
         chunk.size == bytes.size and chunk.uses > 0 and chunk.lists_only_users()
@@ -161,6 +162,7 @@ pub fn Chunks.add(edit self, team: Str, content: Content) -> ChunkId {
   prove every user: Text { chunk.uses_by(user) == (old self).uses_by(user, id) }
   chunk.add_use(team)
   @records.put(id, chunk)
+  proof total_differs_at(old self, self, id, id_limit)
   id
 }
 
@@ -208,6 +210,8 @@ fn Chunks.release_one(edit self, team: Str, id: ChunkId) {
     _ = @bytes_of(id)
     @records.put(id, chunk)
   }
+
+  proof total_differs_at(old self, self, id, id_limit)
 }
 
 // Returns the bytes that would be freed by releasing one use for each item of `ids`.

@@ -45,7 +45,11 @@ pub spec fn Files.is_whole(self) -> Bool {
   }
 }
 
-pub proof fn new_store_is_whole() { claim Files().is_whole() }
+pub proof fn new_store_is_whole() {
+  claim Files().is_whole()
+
+  new_store_is_valid()
+}
 
 // Whether a piece of a finished file begins at `offset`, or the file ends there.
 pub spec fn Files.is_boundary(self, id: Str, offset: Int) -> Bool {

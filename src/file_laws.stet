@@ -6,7 +6,11 @@ pub spec fn Files.is_valid(self) -> Bool {
   @chunks.is_valid() and @has_one_place_for_each_id() and @counts_every_use()
 }
 
-pub proof fn new_store_is_valid() { claim Files().is_valid() }
+pub proof fn new_store_is_valid() {
+  claim Files().is_valid()
+
+  chunks.new_chunks_have_no_bytes(id_limit)
+}
 
 // Whether `id` is one of this team's uploads, files or discarded files.
 spec fn Files.is_owner(self, team: Str, id: Str) -> Bool {

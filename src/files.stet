@@ -1,12 +1,12 @@
 // Teams' files, each of which is a list of chunks. A file may be too large for one change, so it's
 // built up as an upload, which nobody can see until it's finished. For the same reason, a deleted
 // file goes in the trash, from which its chunks are released a batch at a time.
-part file_laws, file_bytes
+part file_laws, file_bytes, file_space
 
 import error
 import server/saved_state { Tx }
 import server/store
-import ./chunks { ChunkId, Chunks, Content, times, Usage, Uses }
+import ./chunks { ChunkId, Chunks, Content, id_limit, times, Usage, Uses }
 
 pub type FileName = Text
   where 1 <= it.size <= 255 and not it.chars.any(c => c.is_unsafe_to_print()),
@@ -284,6 +284,12 @@ fn Files.next_pieces(self, id: Str, offset: Size, max_pieces: BatchSize) -> List
 }
 
 pub fn Files.delete(edit self, id: Str, now: Moment) {
+  claim if succeeds {
+    @needed_bytes() == (old self).needed_without([id]) and @has_trashed([id], old self)
+  }
+
+  claim if fails { identical(self, old self) }
+  claim succeeds == ((old self).finished.row(id) is not none)
   claim if (old self).is_whole() { @is_whole() and @keeps_bytes_of(old self) }
 
   file = @existing(id)
@@ -291,12 +297,36 @@ pub fn Files.delete(edit self, id: Str, now: Moment) {
   @trash.insert(id, Discarded { team: file.team, sweep_at: now })
   proof same_pieces_stay_valid(old self, self)
   proof others_stay_whole(old self, self, id)
+  proof trashed_is_gone(old self, [id], self)
+}
+
+// If this fails, the caller has to discard the change.
+pub fn Files.delete_all(edit self, ids: Set<Text>, now: Moment) {
+  claim if succeeds {
+    @needed_bytes() == (old self).needed_without(ids.keys()) and @has_trashed(ids.keys(), old self)
+  }
+
+  claim if succeeds and (old self).is_whole() { @is_whole() and @keeps_bytes_of(old self) }
+
+  listed = ids.keys()
+  for at, id in listed {
+    invariant @has_trashed(listed[..at], old self)
+    invariant if (old self).is_whole() { @is_whole() }
+
+    @delete(id, now)
+  }
+
+  proof trashed_is_gone(old self, listed, self)
 }
 
 pub fn Files.sweep_times(self) -> store.Times<Text> { @trash.times(it => it.sweeps) }
 
 // Releases up to `max_pieces` of a file that's in the trash, and forgets it once it has none left.
 pub fn Files.sweep(edit self, id: Str, max_pieces: BatchSize) {
+  // It frees nothing that's needed, and always gets nearer to an empty trash.
+  claim if (old self).is_valid() { @needed_bytes() == (old self).needed_bytes() }
+  claim @trash.row(id) is none
+    or @pieces.entries().size == (old self).pieces.entries().size - max_pieces
   claim if (old self).is_whole() { @is_whole() and @keeps_bytes_of(old self) }
 
   discarded = @trash.get(id) else panic("only what's in the trash is swept")
@@ -313,6 +343,7 @@ pub fn Files.sweep(edit self, id: Str, max_pieces: BatchSize) {
 
   proof same_pieces_stay_valid(before, self)
   proof others_stay_whole(old self, self, id)
+  proof trashed_is_gone(before, [], self)
 }
 
 // Removes these pieces of one of `team`'s files, and releases their chunks.
@@ -324,9 +355,20 @@ fn Files.remove_pieces(edit self, id: Str, team: Str, batch: [Piece]) {
     @is_valid() and @changed_only(id, old self)
   }
 
+  claim if (old self).is_valid() and (old self).is_owner(team, id) and @trash.row(id) is not none {
+    @needed_bytes() == (old self).needed_bytes()
+  }
+
+  claim @pieces.entries().size == (old self).pieces.entries().size - batch.size
+
   released = batch.map(((_, chunk)) => chunk)
   for at, (key, _) in batch {
     invariant @has_all_pieces_but(batch[..at], old self)
+    invariant @pieces.entries().size == (old self).pieces.entries().size - at
+    invariant every chunk: ChunkId {
+      @trash.row(id) is none or @pieces_needing(chunk, []) == (old self).pieces_needing(chunk, [])
+    }
+
     invariant every chunk: ChunkId {
       @pieces_with(chunk) == (old self).pieces_with(chunk) - times(released[..at], chunk)
     }
@@ -345,20 +387,36 @@ fn Files.remove_pieces(edit self, id: Str, team: Str, batch: [Piece]) {
 
   @chunks.release(team, released)
   proof team_uses_are_uses(self)
+  prove every chunk: ChunkId { @pieces_needing(chunk, []) <= @pieces_with(chunk) }
+  proof same_needs(old self, [], self, [], id_limit)
   proof pieces_have_chunks(self)
 }
 
 // Returns the chunk bytes that deleting these files would free. What's in the trash is as good as
 // gone, so it doesn't keep a chunk, and what it frees by itself isn't credited to these files.
 pub fn Files.predict_deletion(self, ids: Set<Text>) -> Int {
+  claim succeeds == every id in ids { @finished.row(id) is not none }
+  claim if succeeds and @is_valid() { result == @needed_bytes() - @needed_without(ids.keys()) }
+
   for id in ids { _ = @existing(id) }
-  in_trash = @chunks_of(@trash.all().keys())
-  @chunks.predict_release(in_trash + @chunks_of(ids.keys())) - @chunks.predict_release(in_trash)
+  (trashed, group) = (@trash.all().keys(), ids.keys())
+  in_trash = @chunks_of(trashed)
+  with_group = in_trash + @chunks_of(group)
+  prove if @is_valid() {
+    @are_unneeded_uses(in_trash, []) and @are_unneeded_uses(with_group, group)
+  } by {
+    pieces_add_up(self, trashed, [])
+    pieces_add_up(self, trashed, group)
+  }
+
+  proof release_leaves_what_is_needed(self, in_trash, [], id_limit)
+  proof release_leaves_what_is_needed(self, with_group, group, id_limit)
+  @chunks.predict_release(with_group) - @chunks.predict_release(in_trash)
 }
 
 // Returns the usage as it will be once the trash has been swept, so a deletion shows at once.
 pub fn Files.usage(self, teams: [Text]) -> Usage {
-  releases = @trash.all().to_list().map(((id, discarded)) => (discarded.team, @chunks_of([id])))
+  releases = @trash.all().to_list().map(((id, discarded)) => (discarded.team, @chunks_in(id)))
   @chunks.usage_after(teams, releases)
 }
 
@@ -367,8 +425,47 @@ pub fn Files.held_bytes(self) -> Int { @chunks.stored_bytes }
 
 // Returns the chunk of each of these files' pieces.
 fn Files.chunks_of(self, ids: [Text]) -> List<ChunkId> {
+  proved require ids.all_distinct(id => id)
+  claim every chunk: ChunkId { times(result, chunk) == @pieces_among(ids, chunk) }
+
   var found = List<ChunkId>()
-  for id in ids { found.append(@pieces.all().under(id).values()) }
+  for at, id in ids {
+    invariant every chunk: ChunkId { times(found, chunk) == @pieces_among(ids[..at], chunk) }
+
+    proof one_more_file(self, ids, at)
+    found.append(@chunks_in(id))
+  }
+
+  found
+}
+
+fn Files.chunks_in(self, id: Str) -> List<ChunkId> {
+  claim result == @pieces_of(id).map(piece => piece.1)
+
+  var found = List<ChunkId>()
+  spec var seen = @pieces.entries()[..0]
+  for row in @pieces.all().under(id) {
+    invariant found == seen.map(piece => piece.1)
+    invariant every (key, chunk) in seen { key.0 == id and @pieces.row(key) == some(chunk) }
+    invariant every j in 0..seen.size {
+      every i in 0..j { seen[i].0.1 < seen[j].0.1 }
+    }
+
+    invariant every (key, _) in seen {
+      every offset: Int { not _rest.rows_left().has((id, offset)) or key.1 < offset }
+    }
+
+    invariant every offset: Int {
+      if @pieces.row((id, offset)) is some(chunk) {
+        _rest.rows_left().has((id, offset)) or seen.has(((id, offset), chunk))
+      }
+    }
+
+    found.push(row.value())
+    spec seen = seen + [(row.key(), row.value())]
+  }
+
+  proof walk_is_complete(self, id, seen)
   found
 }
 

@@ -67,7 +67,7 @@ fn preview(_: Staff<Text>, request: Request, proposed: Cleanup) -> Preview {
 fn clean_up(admin: Staff<Text>, request: Request, wanted: Cleanup) -> Response {
   database.write(request, admin, (state, tx) => {
     tx.allow_when_full()
-    for id in wanted.files { state.files.delete(id, tx.now) }
+    state.files.delete_all(wanted.files, tx.now)
     http.empty(204)
   })
 }
