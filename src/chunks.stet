@@ -42,12 +42,21 @@ fn Chunk.add_use(edit self, team: Str) {
 }
 
 fn Chunk.remove_use(edit self, team: Str) {
+  claim @uses == old @uses - 1 and @size == old @size
+
   left = (@uses_by_team.get(team) else panic("a team only releases what it uses")) - 1
   @uses -= 1
   if left == 0 { _ = @uses_by_team.swap_remove(team) } else { @uses_by_team[team] = left }
 }
 
-fn Chunk.is_shared(self) -> Bool { @uses_by_team.size > 1 }
+fn Chunk.is_shared(self) -> Bool {
+  claim result == any one in @uses_by_team.keys() {
+    any other in @uses_by_team.keys() { one != other }
+  }
+
+  prove if @uses_by_team.size > 1 { @uses_by_team.keys()[0] != @uses_by_team.keys()[1] }
+  @uses_by_team.size > 1
+}
 
 // `exclusive` and `shared` add up the sizes of each team's chunks.
 data ChunkIndexes {
@@ -259,6 +268,8 @@ pub data Usage { stored_bytes: Int, shares: Map<Text, Share> }
 
 // Counts the chunk in the totals if `sign` is 1, and takes it out of them if that's -1.
 fn Usage.count(edit self, chunk: Chunk, sign: Int) {
+  claim @stored_bytes == old @stored_bytes + if chunk.uses > 0 { sign * chunk.size } else { 0 }
+
   bytes = sign * chunk.size
   if chunk.uses > 0 { @stored_bytes += bytes }
   for team, _ in chunk.uses_by_team {
@@ -277,16 +288,36 @@ fn Chunks.share_of(self, team: Str) -> Share {
 // Returns the usage as it will be once each of `releases` has been made. Each is a team, and the
 // chunks that it's to release. `teams` has to list every team.
 pub fn Chunks.usage_after(self, teams: [Text], releases: [(Text, List<ChunkId>)]) -> Usage {
+  // The total leaves out just what those releases will free. The teams' shares are only tested.
+  claim if @can_release(all_of(releases)) {
+    result.stored_bytes == @stored_bytes - @freed_by(all_of(releases))
+  }
+
   shares = Map.of(teams, team => (team, @share_of(team)))
   var usage = Usage { stored_bytes: @stored_bytes, shares }, changed = Map<ChunkId, Chunk>()
-  for (team, ids) in releases {
-    for id in ids {
+  proof no_release_frees_nothing(self, id_limit)
+  for done, (team, ids) in releases {
+    invariant @is_draft_after(all_of(releases[..done]), changed, usage)
+
+    spec earlier = all_of(releases[..done])
+    for at, id in ids {
+      invariant @is_draft_after(earlier + ids[..at], changed, usage)
+
+      prove earlier + ids[..at + 1] == earlier + ids[..at] + [id]
+      spec so_far = earlier + ids[..at]
+      prove every other: Int {
+        times(so_far + [id], other) == times(so_far, other) + Int(other == id)
+      }
+
+      proof differs_at(self, so_far, so_far + [id], id, id_limit)
       var chunk = changed.swap_remove(id) else @record(id)
       usage.count(chunk, -1)
       chunk.remove_use(team)
       usage.count(chunk, 1)
       if chunk.uses > 0 { changed[id] = chunk }
     }
+
+    prove all_of(releases[..done + 1]) == earlier + ids
   }
 
   usage

@@ -6,7 +6,7 @@ part file_laws, file_bytes, file_space
 import error
 import server/saved_state { Tx }
 import server/store
-import ./chunks { ChunkId, Chunks, Content, id_limit, times, Usage, Uses }
+import ./chunks { ChunkId, Chunks, Content, all_of, id_limit, times, Usage, Uses }
 
 pub type FileName = Text
   where 1 <= it.size <= 255 and not it.chars.any(c => c.is_unsafe_to_print()),
@@ -416,7 +416,22 @@ pub fn Files.predict_deletion(self, ids: Set<Text>) -> Int {
 
 // Returns the usage as it will be once the trash has been swept, so a deletion shows at once.
 pub fn Files.usage(self, teams: [Text]) -> Usage {
-  releases = @trash.all().to_list().map(((id, discarded)) => (discarded.team, @chunks_in(id)))
+  claim if @is_valid() { result.stored_bytes == @needed_bytes() }
+
+  trashed = @trash.all().keys()
+  var releases = List<(Text, List<ChunkId>)>()
+  for at, id in trashed {
+    invariant every chunk: ChunkId {
+      times(all_of(releases), chunk) == @pieces_among(trashed[..at], chunk)
+    }
+
+    proof one_more_file(self, trashed, at)
+    discarded = @trash.get(id) else panic("the trash has each of its keys")
+    releases.push((discarded.team, @chunks_in(id)))
+  }
+
+  proof pieces_add_up(self, trashed, [])
+  proof release_leaves_what_is_needed(self, all_of(releases), [], id_limit)
   @chunks.usage_after(teams, releases)
 }
 
