@@ -16,11 +16,15 @@ pub fn add_routes(edit router: http.Router<Text>) {
 // This touches no chunk, so neither its reply nor its time shows whether any was shared.
 fn delete(caller: SignedIn<Text>, request: Request, team: Str, id: Str) -> Response {
   database.write(request, caller, (state, tx) => {
-    _ = access.file(state, access.teammate(state, tx.user_id, team), id)
     tx.allow_when_full()
-    state.files.delete(id, tx.now)
+    delete_own(edit state, tx.user_id, team, id, tx.now)
     http.empty(204)
   })
+}
+
+pub fn delete_own(edit state: State, user_id: Str, team: Str, id: Str, now: Moment) {
+  _ = access.file(state, access.teammate(state, user_id, team), id)
+  state.files.delete(id, now)
 }
 
 fn sweep(edit state: State, edit tx: Tx, id: Str) {

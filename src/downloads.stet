@@ -3,7 +3,8 @@
 import server/http { Request, SignedIn }
 import server/verbs { Verbs }
 import ./access
-import ./state { database }
+import ./files { File }
+import ./state { database, State }
 
 const batch_pieces = 32
 
@@ -15,20 +16,21 @@ pub fn add_routes(edit router: http.Router<Text>) {
 
 // If the file is deleted meanwhile, the response breaks off short of its stated length.
 fn download(caller: SignedIn<Text>, edit out: http.Stream, request: Request, team: Str, id: Str) {
-  file = database.read(request, state => {
-    access.file(state, access.teammate(state, caller.id, team), id)
-  })
-
+  file = database.read(request, state => own_file(state, caller.id, team, id))
   if not out.start_download(file.label.name, file.size) { return }
   var sent = 0
   while sent < file.size {
-    part = database.read(request, state => {
-      reader = access.teammate(state, caller.id, team)
-      access.read_part(state, reader, id, sent, batch_pieces)
-    })
-
+    part = database.read(request, state => own_part(state, caller.id, team, id, sent))
     if part.is_empty() { panic("a file has pieces up to its size") }
     if not out.write(part) { return }
     sent += part.size
   }
+}
+
+pub fn own_file(state: State, user_id: Str, team: Str, id: Str) -> File {
+  access.file(state, access.teammate(state, user_id, team), id)
+}
+
+pub fn own_part(state: State, user_id: Str, team: Str, id: Str, offset: Size) -> List<u8> {
+  access.read_part(state, access.teammate(state, user_id, team), id, offset, batch_pieces)
 }

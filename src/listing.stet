@@ -25,10 +25,10 @@ pub fn describe(id: Str, file: File) -> FileResponse {
   }
 }
 
-type PageSize = Int where 1 <= it <= 1000
-data Paging is http.Query { from: Text = "", limit: PageSize = 100 }
+pub type PageSize = Int where 1 <= it <= 1000
+pub data Paging is http.Query { from: Text = "", limit: PageSize = 100 }
 
-data FilesResponse { files: List<FileResponse>, next: Text? }
+pub data FilesResponse { files: List<FileResponse>, next: Text? }
 FilesResponse is Json { writes_null = true }
 
 fn list_for_member(
@@ -37,7 +37,11 @@ fn list_for_member(
   team: Str,
   paging: Paging,
 ) -> FilesResponse {
-  database.read(request, state => list(state, access.teammate(state, caller.id, team).team, paging))
+  database.read(request, state => list_own(state, caller.id, team, paging))
+}
+
+pub fn list_own(state: State, user_id: Str, team: Str, paging: Paging) -> FilesResponse {
+  list(state, access.teammate(state, user_id, team).team, paging)
 }
 
 fn list_for_admin(_: Staff<Text>, request: Request, team: Str, paging: Paging) -> FilesResponse {

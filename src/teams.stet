@@ -4,7 +4,7 @@ import json { Json }
 import server/http { Request, Response, SignedIn, Staff }
 import server/verbs { Verbs }
 import ./access
-import ./state { database, Membership, Team }
+import ./state { database, Membership, State, Team }
 
 pub fn add_routes(edit router: http.Router<Text>) {
   router.write("PUT /admin/teams/:team", put_team)
@@ -65,19 +65,21 @@ fn remove_member(admin: Staff<Text>, request: Request, team: Str, name: Str) -> 
   })
 }
 
-data OwnTeam is Json { name: Text, quota_bytes: Int, used_bytes: Int }
-data TeamsResponse is Json { teams: List<OwnTeam> }
+pub data OwnTeam is Json { name: Text, quota_bytes: Int, used_bytes: Int }
+pub data TeamsResponse is Json { teams: List<OwnTeam> }
 
 fn list_own_teams(caller: SignedIn<Text>, request: Request) -> TeamsResponse {
-  database.read(request, state => {
-    teams = state.memberships.all().under(caller.id).keys().map(((_, name)) => {
-      OwnTeam {
-        name,
-        quota_bytes: state.quota_of(name),
-        used_bytes: state.files.holdings_of(name).bytes,
-      }
-    })
+  database.read(request, state => own_teams(state, caller.id))
+}
 
-    TeamsResponse { teams }
+pub fn own_teams(state: State, user_id: Str) -> TeamsResponse {
+  teams = state.memberships.all().under(user_id).keys().map(((_, name)) => {
+    OwnTeam {
+      name,
+      quota_bytes: state.quota_of(name),
+      used_bytes: state.files.holdings_of(name).bytes,
+    }
   })
+
+  TeamsResponse { teams }
 }

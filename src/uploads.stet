@@ -47,9 +47,7 @@ fn upload(
   retry: Retry,
 ) {
   retry_key: RetryKey? = retry.idempotency_key.map(key => (caller.id, key))
-  earlier = database.read(request, state => {
-    state.files.find_retried(access.teammate(state, caller.id, team).team, retry_key)
-  })
+  earlier = database.read(request, state => find_earlier(state, caller.id, team, retry_key))
 
   // A repeat stores nothing, so it needs no room in the quota.
   if earlier is some((id, file)) {
@@ -75,29 +73,46 @@ fn upload(
   out.send(Created(saved).respond())
 }
 
+pub fn find_earlier(state: State, user_id: Str, team: Str, retry_key: RetryKey?) -> (Text, File)? {
+  state.files.find_retried(access.teammate(state, user_id, team).team, retry_key)
+}
+
 // Returns the new upload's id.
 fn begin(caller: SignedIn<Text>, team: Str) -> Text {
   database.change(caller, (state, tx) => {
-    _ = access.teammate(state, tx.user_id, team)
-    check_quota(state, team, more_files: 1, more_bytes: 0)
     id = tx.new_id()
-    state.files.begin_upload(id, team, tx.now)
+    add_upload(edit state, tx.user_id, team, id, tx.now)
     id
   })
 }
 
+pub fn add_upload(edit state: State, user_id: Str, team: Str, id: Str, now: Moment) {
+  _ = access.teammate(state, user_id, team)
+  check_quota(state, team, more_files: 1, more_bytes: 0)
+  state.files.begin_upload(id, team, now)
+}
+
 fn finish(caller: SignedIn<Text>, team: Str, id: Str, label: Label) -> FileResponse {
-  database.change(caller, (state, tx) => {
-    _ = access.teammate(state, tx.user_id, team)
+  database.change(caller, (state, tx) => add_file(edit state, tx.user_id, team, id, label, tx.now))
+}
 
-    // A request with the same key may have finished while this one was arriving.
-    if state.files.find_retried(team, label.retry_key) is some((first_id, first)) {
-      state.files.abandon_upload(id, tx.now)
-      return answer_repeat(first_id, first, label)
-    }
+pub fn add_file(
+  edit state: State,
+  user_id: Str,
+  team: Str,
+  id: Str,
+  label: Label,
+  now: Moment,
+) -> FileResponse {
+  _ = access.teammate(state, user_id, team)
 
-    listing.describe(id, state.files.finish_upload(id, label, tx.now))
-  })
+  // A request with the same key may have finished while this one was arriving.
+  if state.files.find_retried(team, label.retry_key) is some((first_id, first)) {
+    state.files.abandon_upload(id, now)
+    return answer_repeat(first_id, first, label)
+  }
+
+  listing.describe(id, state.files.finish_upload(id, label, now))
 }
 
 fn answer_repeat(id: Str, first: File, repeat: Label) -> FileResponse {
@@ -151,18 +166,30 @@ fn receive(
 fn save_batch(caller: SignedIn<Text>, team: Str, id: Str, take batch: List<List<u8>>) {
   var contents = List<Content>()
   for bytes in take batch { contents.push(Content.of(bytes)) }
-  size = contents.sum(content => Int(content.bytes.size))
-  ready_at = Clock.monotonic() + least_save_time(size)
-  database.change(caller, (state, tx) => {
-    _ = access.teammate(state, tx.user_id, team)
-
-    // This comes first, so that the time a refusal takes doesn't depend on what's stored either.
-    check_quota(state, team, more_files: 0, more_bytes: size)
-    state.files.append(id, contents, tx.now)
-  })
-
+  ready_at = Clock.monotonic() + least_save_time(size_of(contents))
+  database.change(
+    caller,
+    (state, tx) => add_batch(edit state, tx.user_id, team, id, contents, tx.now),
+  )
   _ = tasks.sleep(ready_at - Clock.monotonic())
 }
+
+pub fn add_batch(
+  edit state: State,
+  user_id: Str,
+  team: Str,
+  id: Str,
+  contents: [Content],
+  now: Moment,
+) {
+  _ = access.teammate(state, user_id, team)
+
+  // This comes first, so that the time a refusal takes doesn't depend on what's stored either.
+  check_quota(state, team, more_files: 0, more_bytes: size_of(contents))
+  state.files.append(id, contents, now)
+}
+
+fn size_of(contents: [Content]) -> Int { contents.sum(content => Int(content.bytes.size)) }
 
 // `Files.append` pads a batch so that stored chunks take about as long to save as new ones. To hide
 // what difference is left from its sender, every batch is held up to a time that it seldom needs.
