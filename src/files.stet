@@ -221,6 +221,8 @@ pub fn Files.existing(self, id: Str) -> File { error.found(@get(id)) }
 
 // Returns the file that was uploaded with this key, and its id.
 pub fn Files.find_retried(self, team: Str, retry_key: RetryKey?) -> (Text, File)? {
+  claim if result is some((_, file)) { file.team == team and file.label.retry_key == retry_key }
+
   (user_id, key) = try retry_key
   @finished.find(it => it.retry_key, (team, user_id, key))
 }
@@ -237,6 +239,10 @@ pub fn Files.holdings_of(self, team: Str) -> Holdings {
 
 // Returns a page of a team's files, oldest first.
 pub fn Files.page(self, team: Str, cursor: Str, limit: Int) -> store.Page<(Text, File)> {
+  claim if succeeds {
+    every (_, file) in result.items { file.team == team }
+  }
+
   @finished.all_with_key(it => it.team, team).page(cursor, limit, (id, file) => (id, file))
 }
 

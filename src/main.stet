@@ -14,6 +14,7 @@ import ./accounts
 import ./deletions
 import ./downloads
 import ./listing
+import ./privacy
 import ./space
 import ./state { admin_role, database }
 import ./teams

@@ -368,6 +368,29 @@ test "a member can't tell whether another team holds the same content" with scen
   })
 }
 
+// A slow upload saves a batch each minute. The quota runs out partway through Bo's second.
+test "nor can a member tell from a file of several batches that's partly held" with scenarios {
+  set_time_limit(5m)
+  two_worlds.run(with_server, worlds => {
+    root = log_in("root")
+    (ann, bo) = (join_team(root, "ann", "red"), join_team(root, "bo", "blue"))
+    expect root.put("/admin/teams/blue", `{"quota_bytes":400000}`).status() == 200
+    guess = noise(1, 280_000)
+    _ = worlds.secretly_either(
+      owner: ann,
+      outsiders: [bo],
+      () => try_upload(ann, "red", guess[100_000..]),
+      () => try_upload(ann, "red", noise(2, 180_000)),
+    )
+
+    slow = bo.with_slow_body(3m).with_timeout(1h)
+    id = upload(slow, "blue", guess)
+    expect try_upload(slow, "blue", guess).text_at("error") == "over_quota"
+    expect download(bo, "blue", id) == guess
+    expect bo.delete("/teams/blue/files/{id}").status() == 204
+  })
+}
+
 // Computing takes no simulated time, so this only shows the delay. README.md has real timings.
 test "an upload is held up for its size, even if another team holds its content" with scenarios {
   with_server(() => {

@@ -1,0 +1,147 @@
+// Proves that nothing a member is sent depends on which chunks are stored. Nothing calls this code.
+//
+// Take two stores that have the same teams and list the same files, but whose chunks differ in any
+// way at all. Each step that a member's route takes has the same outcome in both, and leaves them
+// alike again. So that's true of a whole upload too, however many batches it has.
+//
+// There's a function here for each such step, so add one for a new route. They say nothing of
+// timing, panics or the store's own refusals, such as for a full disk.
+import error
+import ./chunks { Content }
+import ./deletions
+import ./downloads
+import ./files { Label, RetryKey }
+import ./listing { Paging }
+import ./state { State }
+import ./teams
+import ./uploads
+
+// The arguments that most steps take.
+pub data Call { user_id: Text, team: Text, id: Text, now: Moment }
+
+spec fn are_alike(one: State, other: State) -> Bool {
+  identical(one.teams, other.teams)
+    and identical(one.memberships, other.memberships)
+    and one.files.lists_same_files_as(other.files)
+}
+
+type Outcome<T> = replied(T) | refused(error.Error)
+
+inline fn outcome<T>(edit state: State, step: fn(edit State) -> T fails error.Error) -> Outcome<T> {
+  :replied(step(edit state) catch refusal { return :refused(refusal) })
+}
+
+// Takes the step in both stores, and says whether they gave the same reply or refusal.
+inline fn agree<T>(
+  edit one: State,
+  edit other: State,
+  step: fn(edit State) -> T fails error.Error,
+) -> ProofOnly<Bool> fails nothing {
+  first = outcome(edit one, step)
+  second = outcome(edit other, step)
+  proof_only(identical(first, second))
+}
+
+pub fn list_teams(edit one: State, edit other: State, call: Call) -> ProofOnly<Bool> fails nothing {
+  claim if are_alike(old one, old other) { result and are_alike(one, other) }
+
+  agree(edit one, edit other, state => teams.own_teams(state, call.user_id))
+}
+
+pub fn list_files(edit one: State, edit other: State, call: Call, paging: Paging) -> ProofOnly<Bool>
+    fails nothing {
+  claim if are_alike(old one, old other) { result and are_alike(one, other) }
+
+  agree(edit one, edit other, state => listing.list_own(state, call.user_id, call.team, paging))
+}
+
+pub fn find_earlier_upload(
+  edit one: State,
+  edit other: State,
+  call: Call,
+  key: RetryKey?,
+) -> ProofOnly<Bool> fails nothing {
+  claim if are_alike(old one, old other) { result and are_alike(one, other) }
+
+  agree(edit one, edit other, state => uploads.find_earlier(state, call.user_id, call.team, key))
+}
+
+pub fn begin_upload(edit one: State, edit other: State, call: Call) -> ProofOnly<Bool>
+    fails nothing {
+  claim if are_alike(old one, old other) { result and are_alike(one, other) }
+
+  agree(
+    edit one,
+    edit other,
+    state => uploads.add_upload(edit state, call.user_id, call.team, call.id, call.now),
+  )
+}
+
+pub fn save_batch(
+  edit one: State,
+  edit other: State,
+  call: Call,
+  contents: [Content],
+) -> ProofOnly<Bool> fails nothing {
+  claim if are_alike(old one, old other) { result and are_alike(one, other) }
+
+  agree(
+    edit one,
+    edit other,
+    state => uploads.add_batch(edit state, call.user_id, call.team, call.id, contents, call.now),
+  )
+}
+
+pub fn finish_upload(
+  edit one: State,
+  edit other: State,
+  call: Call,
+  label: Label,
+) -> ProofOnly<Bool> fails nothing {
+  claim if are_alike(old one, old other) { result and are_alike(one, other) }
+
+  agree(
+    edit one,
+    edit other,
+    state => uploads.add_file(edit state, call.user_id, call.team, call.id, label, call.now),
+  )
+}
+
+pub fn abandon_upload(edit one: State, edit other: State, call: Call) -> ProofOnly<Bool>
+    fails nothing {
+  claim if are_alike(old one, old other) { result and are_alike(one, other) }
+
+  agree(edit one, edit other, state => state.files.abandon_upload(call.id, call.now))
+}
+
+pub fn begin_download(edit one: State, edit other: State, call: Call) -> ProofOnly<Bool>
+    fails nothing {
+  claim if are_alike(old one, old other) { result and are_alike(one, other) }
+
+  agree(edit one, edit other, state => downloads.own_file(state, call.user_id, call.team, call.id))
+}
+
+// This compares only refusals, since `access.read_part` claims that the bytes are the file's own.
+pub fn download_part(
+  edit one: State,
+  edit other: State,
+  call: Call,
+  offset: Size,
+) -> ProofOnly<Bool> fails nothing {
+  claim if are_alike(old one, old other) { result and are_alike(one, other) }
+
+  agree(edit one, edit other, state => {
+    _ = downloads.own_part(state, call.user_id, call.team, call.id, offset)
+  })
+}
+
+pub fn delete_file(edit one: State, edit other: State, call: Call) -> ProofOnly<Bool>
+    fails nothing {
+  claim if are_alike(old one, old other) { result and are_alike(one, other) }
+
+  agree(
+    edit one,
+    edit other,
+    state => deletions.delete_own(edit state, call.user_id, call.team, call.id, call.now),
+  )
+}
