@@ -10,6 +10,7 @@ import server/request_search
 import server/two_worlds
 import server/scenarios {
   Reply, TestClient, kill, minute, power_loss, set_disk_fault, start, anonymous, as_user, day, wait,
+  write_bytes_until,
 }
 
 fn with_server(scene: fn()) {
@@ -191,6 +192,45 @@ test "deleting a file leaves the others that share its chunks whole" with scenar
     expect ann.get("/teams/red/files/{anns}").status() == 404
     wait(minute)
     expect download(bo, "blue", bos) == bytes
+  })
+}
+
+type Interruption = file_is_deleted | file_is_cleaned_up | member_is_removed | copy_is_deleted
+
+test "a download stops short once its file or its member goes, and never has a wrong byte"
+    with scenarios {
+  interruption = each(Interruption.all)
+  with_server(() => {
+    root = log_in("root")
+    (ann, bo) = (join_team(root, "ann", "red"), join_team(root, "bo", "blue"))
+    bytes = noise(1, 3_000_000)
+    (anns, bos) = (upload(ann, "red", bytes), upload(bo, "blue", bytes))
+
+    // Ann doesn't read the response yet, so the server has to wait partway through it.
+    headers = ann.headers.map(((name, value)) => "{name}: {value}\r\n").join("")
+    request = "GET /teams/red/files/{anns} HTTP/1.1\r\nhost: 127.0.0.1\r\n{headers}\r\n"
+    first = write_bytes_until("ann", request, 0s, _ => true)
+    wait(1s)
+    reply = match interruption {
+      :file_is_deleted => ann.delete("/teams/red/files/{anns}")
+      :file_is_cleaned_up => root.post("/admin/cleanups", cleanup_of([anns, bos]))
+      :member_is_removed => root.delete("/admin/teams/red/members/ann")
+      :copy_is_deleted => bo.delete("/teams/blue/files/{bos}")
+    }
+
+    expect reply.status() == 204
+    wait(5s)
+    rest = write_bytes_until("ann", "", 5s, _ => false)
+    response = first.bytes() + rest.bytes()
+    (head, after_head) = response.cut_bytes("\r\n\r\n")
+    body = after_head else []
+    expect head.utf8_lossy().lines().has("content-length: 3000000")
+    expect bytes.starts_with(body)
+    if interruption is :copy_is_deleted {
+      expect body.size == bytes.size
+    } else {
+      expect 0 < body.size < bytes.size and rest.is_closed()
+    }
   })
 }
 

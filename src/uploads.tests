@@ -1,0 +1,34 @@
+import ./state { Membership, Team }
+
+const now = Moment.epoch()
+
+test "a team may have 100,000 files, counting its uploads, and no more" {
+  set_time_limit(120s)
+  var state = State {}
+  for team in ["red", "blue"] {
+    state.teams.put(team, Team { quota_bytes: 0 })
+    state.memberships.put(("ann", team), Membership {})
+  }
+
+  for number in 1..100_000 { state.files.begin_upload("{number}", "red", now) }
+  add_upload(edit state, "ann", "red", "last", now)
+  expect add_upload(edit state, "ann", "red", "extra", now) fails error.Error {
+    status: 403,
+    code: "too_many_files",
+    ..,
+  }
+
+  expect add_upload(edit state, "ann", "blue", "another team's", now) succeeds
+
+  // The last upload can still be finished, and then counts as a file until it's deleted.
+  add_batch(edit state, "ann", "red", "last", [], now)
+  _ = add_file(edit state, "ann", "red", "last", Label { name: "export.csv", sha256: "" }, now)
+  expect add_upload(edit state, "ann", "red", "extra", now) fails error.Error {
+    status: 403,
+    code: "too_many_files",
+    ..,
+  }
+
+  state.files.delete("last", now)
+  expect add_upload(edit state, "ann", "red", "extra", now) succeeds
+}
