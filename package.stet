@@ -7,5 +7,7 @@ limits src/main.stet
   // `including` lets an operator link a subfolder to another disk, which they name in MORE_DATA.
   may edit ($DATA or data) including $MORE_DATA
   only src/access may use src/files.Files.read_part
+  only src/access, src/space may use src/files.Files.get, src/files.Files.existing
+  only src/uploads may use src/files.Files.append, src/files.Files.finish_upload
   only src/space may use src/files.Files.predict_deletion, src/files.Files.usage, src/files.Files.held_bytes
   nobody may use saved_state.Tx.skip_proof

@@ -8,6 +8,12 @@ import ./state { State }
 // a member who is removed loses access at once.
 pub check Teammate { pub readonly team: Text }
 
+pub spec fn is_own_file(state: State, user_id: Str, team: Str, id: Str) -> Bool {
+  state.memberships.row((user_id, team)) is not none
+    and state.files.get(id) is some(found)
+    and found.team == team
+}
+
 // Another team gets 404, as if it didn't exist.
 pub fn teammate(state: State, user_id: Str, team: Str) -> Teammate {
   claim succeeds == (state.memberships.row((user_id, team)) is not none)

@@ -16,6 +16,9 @@ pub fn add_routes(edit router: http.Router<Text>) {
 
 // If the file is deleted meanwhile, the response breaks off short of its stated length.
 fn download(caller: SignedIn<Text>, edit out: http.Stream, request: Request, team: Str, id: Str) {
+  claim before own_file(_, user_id, _, _) { user_id == caller.id }
+  claim before own_part(_, user_id, _, _, _) { user_id == caller.id }
+
   file = database.read(request, state => own_file(state, caller.id, team, id))
   if not out.start_download(file.label.name, file.size) { return }
   var sent = 0
@@ -28,9 +31,13 @@ fn download(caller: SignedIn<Text>, edit out: http.Stream, request: Request, tea
 }
 
 pub fn own_file(state: State, user_id: Str, team: Str, id: Str) -> File {
+  claim succeeds == access.is_own_file(state, user_id, team, id)
+
   access.file(state, access.teammate(state, user_id, team), id)
 }
 
 pub fn own_part(state: State, user_id: Str, team: Str, id: Str, offset: Size) -> List<u8> {
+  claim succeeds == access.is_own_file(state, user_id, team, id)
+
   access.read_part(state, access.teammate(state, user_id, team), id, offset, batch_pieces)
 }

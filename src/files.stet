@@ -508,10 +508,11 @@ pub fn Files.check_rules(
     else => false
   })
 
-  tx.guard_rule(
+  kept_by_owners = tx.keeps_rule(
     "a file is only added by its team, and deleted by it or an administrator",
     by_owners,
   )
+  proved require kept_by_owners
 
   files_fixed = pieces.all_changes(before.pieces, ((id, _), _, _) => not finished.has(id))
   tx.guard_rule("a finished file's pieces never change", files_fixed)

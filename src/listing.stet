@@ -37,10 +37,14 @@ fn list_for_member(
   team: Str,
   paging: Paging,
 ) -> FilesResponse {
+  claim before list_own(_, user_id, _, _) { user_id == caller.id }
+
   database.read(request, state => list_own(state, caller.id, team, paging))
 }
 
 pub fn list_own(state: State, user_id: Str, team: Str, paging: Paging) -> FilesResponse {
+  claim if succeeds { state.memberships.row((user_id, team)) is not none }
+
   list(state, access.teammate(state, user_id, team).team, paging)
 }
 

@@ -49,13 +49,18 @@ pub State is saved_state.Stored {
     is_admin = tx.role >= admin_role
 
     teams_by_admin = teams.all_changes(before.teams, (_, _, _) => is_admin)
-    tx.guard_rule("only an administrator changes a team", teams_by_admin)
+    kept_teams_by_admin = tx.keeps_rule("only an administrator changes a team", teams_by_admin)
+    proved require kept_teams_by_admin
 
     added_by_admin = memberships.all_changes(before.memberships, ((user_id, _), _, now) => {
       is_admin or (now is none and user_id == tx.user_id)
     })
 
-    tx.guard_rule("only an administrator changes a membership, apart from leaving", added_by_admin)
+    kept_added_by_admin = tx.keeps_rule(
+      "only an administrator changes a membership, apart from leaving",
+      added_by_admin,
+    )
+    proved require kept_added_by_admin
 
     user = copy tx.user_id
     files.check_rules(before.files, edit tx, is_admin, team => before.memberships.has((user, team)))

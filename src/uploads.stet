@@ -46,6 +46,9 @@ fn upload(
   new: NewFile,
   retry: Retry,
 ) {
+  // An upload only becomes a file once all of its body has been saved.
+  claim before finish(_, _, finished, _) { receive(id: finished) returned _ }
+
   retry_key: RetryKey? = retry.idempotency_key.map(key => (caller.id, key))
   earlier = database.read(request, state => find_earlier(state, caller.id, team, retry_key))
 
@@ -112,7 +115,9 @@ pub fn add_file(
     return answer_repeat(first_id, first, label)
   }
 
-  listing.describe(id, state.files.finish_upload(id, label, now))
+  file = state.files.finish_upload(id, label, now)
+  if file.team != team { panic("an upload is finished by the request that began it") }
+  listing.describe(id, file)
 }
 
 fn answer_repeat(id: Str, first: File, repeat: Label) -> FileResponse {
@@ -149,6 +154,10 @@ fn receive(
   team: Str,
   id: Str,
 ) -> Text {
+  claim if succeeds {
+    save_batch never failed and http.Stream.each_chunk never failed
+  }
+
   var pending = List<u8>(), hash = Sha256.new(), saved_at = Clock.monotonic()
   out.each_chunk(request, received => {
     hash.add(received)
