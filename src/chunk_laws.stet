@@ -151,11 +151,6 @@ proof fn differs_at(chunks: Chunks, a: [ChunkId], b: [ChunkId], id: ChunkId, lim
   if limit > 0 { differs_at(chunks, a, b, id, limit - 1) }
 }
 
-proof fn times_in_filtered(ids: [ChunkId], kept: ChunkId, id: Int) {
-  claim times(ids.filter(each_id => each_id == kept), id)
-    == if id == kept { times(ids, id) } else { 0 }
-}
-
 // Storing or removing one chunk changes the total by its size.
 proof fn total_differs_at(before: Chunks, after: Chunks, id: ChunkId, limit: Int) {
   require every other: ChunkId {

@@ -54,7 +54,6 @@ fn Chunk.is_shared(self) -> Bool {
     any other in @uses_by_team.keys() { one != other }
   }
 
-  prove if @uses_by_team.size > 1 { @uses_by_team.keys()[0] != @uses_by_team.keys()[1] }
   @uses_by_team.size > 1
 }
 
@@ -168,7 +167,6 @@ pub fn Chunks.add(edit self, team: Str, content: Content) -> ChunkId {
 
   id = @find(content) else @store_unused(content)
   var chunk = @record(id)
-  prove every user: Text { chunk.uses_by(user) == (old self).uses_by(user, id) }
   chunk.add_use(team)
   @records.put(id, chunk)
   proof total_differs_at(old self, self, id, id_limit)
@@ -193,8 +191,6 @@ pub fn Chunks.release(edit self, team: Str, ids: [ChunkId]) {
   for at, id in ids {
     // Each release is a batch of one, which adds to the batch so far.
     invariant @is_after_release(old self, ids[..at])
-    invariant @is_released_by(team, old self, ids[..at])
-    invariant if (old self).is_valid() { @is_valid() }
 
     spec before = self
     @release_one(team, id)
@@ -249,8 +245,6 @@ pub fn Chunks.predict_release(self, ids: [ChunkId]) -> Int {
     spec more = counted + ids.filter(each_id => each_id == id)
     prove every other: Int {
       times(more, other) == times(counted, other) + if other == id { count } else { 0 }
-    } by {
-      times_in_filtered(ids, id, other)
     }
 
     proof differs_at(self, counted, more, id, id_limit)

@@ -98,16 +98,6 @@ proof fn others_stay_whole(before: Files, after: Files, id: Str) {
       and (if after.size_of(id) is some(size) { after.covers(id, size) }) {
     after.is_whole()
   }
-
-  prove every other: Text {
-    if before.size_of(other) is some(size)
-        and after.has_same_pieces(other, before)
-        and before.covers(other, size) {
-      after.covers(other, size)
-    }
-  } by {
-    if before.size_of(other) is some(size) { same_pieces_cover(before, after, other, size) }
-  }
 }
 
 proof fn next_piece_covers(before: Files, after: Files, id: Str, size: Size, bytes: [u8]) {
@@ -128,10 +118,6 @@ proof fn pieces_have_chunks(files: Files) {
     every key: PieceKey {
       if files.pieces.row(key) is some(chunk) { files.chunks.bytes_at(chunk) is not none }
     }
-  }
-
-  prove every key: PieceKey {
-    if files.pieces.row(key) is some(chunk) { files.pieces_with(chunk) > 0 }
   }
 }
 
@@ -192,9 +178,7 @@ proof fn pieces_follow(files: Files, batch: [Piece], at: Int, id: Str, offset: S
   claim if files.is_whole() and files.is_boundary(id, offset) { batch[at].0.1 == end }
 
   if files.is_whole() and files.is_boundary(id, offset) {
-    pieces_have_chunks(files)
     prove files.piece_at(id, batch[at].0.1) is not none
-    piece_ends_at_boundary(files, id, batch[at].0.1)
     if at > 0 { piece_ends_at_boundary(files, id, batch[at - 1].0.1) }
     prove end <= batch[at].0.1
     prove files.piece_at(id, end) is not none

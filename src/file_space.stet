@@ -56,8 +56,8 @@ pub proof fn swept_store_holds_what_is_needed(files: Files) {
 
   prove every chunk: ChunkId { files.pieces_with(chunk) == files.pieces_needing(chunk, []) }
 
+  // With no trash there's nothing to release, and releasing nothing leaves every chunk.
   release_leaves_what_is_needed(files, [], [], id_limit)
-  chunks.no_release_frees_nothing(files.chunks, id_limit)
 }
 
 proof fn release_leaves_what_is_needed(
@@ -133,7 +133,6 @@ proof fn one_more_file(files: Files, ids: [Text], at: Int) {
   }
 
   prove not ids[..at].has(ids[at])
-  prove ids[..at + 1] == ids[..at] + [ids[at]]
 }
 
 // A piece is needed, in the trash or in the group, and never two of those.

@@ -87,7 +87,6 @@ pub fn Files.begin_upload(edit self, id: Str, team: Str, now: Moment) {
   if @finished.has(id) or @trash.has(id) { panic("an upload has a new id") }
   @uploads.insert(id, Upload { team, expires_at: now + upload_idle_limit })
   proof same_pieces_stay_valid(old self, self)
-  proof others_stay_whole(old self, self, id)
 }
 
 // Adds these chunks to the end of an upload. It returns nothing, since a member mustn't learn which
@@ -212,7 +211,6 @@ pub fn Files.abandon_upload(edit self, id: Str, now: Moment) {
   @uploads.remove(id)
   @trash.insert(id, Discarded { team: upload.team, sweep_at: now })
   proof same_pieces_stay_valid(old self, self)
-  proof others_stay_whole(old self, self, id)
 }
 
 pub fn Files.get(self, id: Str) -> File? { @finished.get(id) }
@@ -301,7 +299,6 @@ pub fn Files.delete(edit self, id: Str, now: Moment) {
   file = @existing(id)
   @finished.remove(id)
   @trash.insert(id, Discarded { team: file.team, sweep_at: now })
-  proof same_pieces_stay_valid(old self, self)
   proof others_stay_whole(old self, self, id)
   proof trashed_is_gone(old self, [id], self)
 }
@@ -315,12 +312,7 @@ pub fn Files.delete_all(edit self, ids: Set<Text>, now: Moment) {
   claim if succeeds and (old self).is_whole() { @is_whole() and @keeps_bytes_of(old self) }
 
   listed = ids.keys()
-  for at, id in listed {
-    invariant @has_trashed(listed[..at], old self)
-    invariant if (old self).is_whole() { @is_whole() }
-
-    @delete(id, now)
-  }
+  for id in listed { @delete(id, now) }
 
   proof trashed_is_gone(old self, listed, self)
 }
@@ -411,7 +403,6 @@ pub fn Files.predict_deletion(self, ids: Set<Text>) -> Int {
   prove if @is_valid() {
     @are_unneeded_uses(in_trash, []) and @are_unneeded_uses(with_group, group)
   } by {
-    pieces_add_up(self, trashed, [])
     pieces_add_up(self, trashed, group)
   }
 
@@ -451,8 +442,6 @@ fn Files.chunks_of(self, ids: [Text]) -> List<ChunkId> {
 
   var found = List<ChunkId>()
   for at, id in ids {
-    invariant every chunk: ChunkId { times(found, chunk) == @pieces_among(ids[..at], chunk) }
-
     proof one_more_file(self, ids, at)
     found.append(@chunks_in(id))
   }
