@@ -92,6 +92,8 @@ pub fn Files.begin_upload(edit self, id: Str, team: Str, now: Moment) {
 // Adds these chunks to the end of an upload. It returns nothing, since a member mustn't learn which
 // of them were already stored.
 pub fn Files.append(edit self, id: Str, contents: [Content], now: Moment) {
+  claim succeeds == ((old self).uploads.row(id) is not none)
+
   // Each content gets a piece, right after the one before, whose chunk has exactly its bytes.
   claim if succeeds {
     (old self).uploads.row(id) is some(start) and every i in 0..contents.size {
@@ -181,6 +183,7 @@ spec fn Files.has_piece(self, id: Str, offset: Int, bytes: [u8]) -> Bool {
 }
 
 pub fn Files.finish_upload(edit self, id: Str, label: Label, now: Moment) -> File {
+  claim succeeds == ((old self).uploads.row(id) is not none)
   claim if (old self).is_whole() { @is_whole() and @keeps_bytes_of(old self) }
   claim @has_same_pieces(id, old self)
   claim if succeeds {
@@ -311,10 +314,8 @@ pub fn Files.delete_all(edit self, ids: Set<Text>, now: Moment) {
 
   claim if succeeds and (old self).is_whole() { @is_whole() and @keeps_bytes_of(old self) }
 
-  listed = ids.keys()
-  for id in listed { @delete(id, now) }
-
-  proof trashed_is_gone(old self, listed, self)
+  for id in ids.keys() { @delete(id, now) }
+  proof trashed_is_gone(old self, ids.keys(), self)
 }
 
 pub fn Files.sweep_times(self) -> store.Times<Text> { @trash.times(it => it.sweeps) }
