@@ -6,6 +6,8 @@
 - **Who is an administrator?** Someone who runs the whole service, and not one team, since the
   figures that they see would tell a member what other teams hold.
 - **Whose are a member's "own files"?** Their team's. Any member of it may read or delete them.
+- **Does "never told" cover a clock?** It's taken to, as far as padding can hide it. Hiding it fully
+  would mean giving up sharing between teams, or slowing every writer. README.md says what's left.
 
 ## What must always hold
 1. I get my file back whole, byte for byte, whatever anyone else uploads or deletes.
@@ -37,4 +39,6 @@
 - A preview or a cleanup gets 404 if a file is missing, and 400 if one is listed twice.
 - A shared chunk counts in full for each team that holds it, so the teams' figures can add up to more
   than `stored_bytes`.
+- Uploading content that's already stored takes about as long as new content, and writes as much to
+  the journal.
 - All figures are chunk bytes. The data folder is larger, and shrinks some time after a deletion.

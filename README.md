@@ -61,34 +61,82 @@ A file may have 16 GiB, a team 100,000 files, and a cleanup's body 4 MiB, which 
 
 ## What's proved, and what isn't
 
-**Proved,** taking the store library's word for what its tables do:
-- Cutting loses, repeats and moves no byte.
-- Each chunk of an upload is recorded, in order, as a stored chunk with exactly the same bytes,
-  whatever the checksums say. Storing it changes no other chunk's bytes.
-- For any list of chunk uses, the bytes predicted are the bytes that releasing them frees, in any
-  order and any batches. A chunk that still has a use keeps its bytes. Finding the uses that belong
-  to a group of files is only tested.
-- The functions that let a member at a team or a file refuse anyone who isn't in that team. That each
-  route calls them with its own caller is only tested.
+The rules are numbered as in NOTES.md. Every proof takes the store library's word for what its tables
+do, and says nothing of a call that panics, which saves nothing. Most rest on `Files.is_whole`, which
+is proved of a new store and of every route's and job's changes. Nothing tests it of data that an
+earlier build saved.
 
-**Checked at every change,** which isn't saved if it breaks one of these:
-- A stored chunk's bytes, and a finished file's list of chunks, never change.
-- A chunk's count of uses matches the files that have it, and it's kept exactly while it has one.
-- `stored_bytes` moves by the sizes of the chunks that were added and removed.
-- Only a team adds its files, and only it or an administrator deletes them. Only an administrator
-  changes a team or adds a member.
+**1. Files come back whole** (src/file_bytes.stet)
+- Proved: cutting loses, repeats and moves no byte. An upload's pieces have the bytes that it was
+  given, and cover exactly its size. No route or job alters them while the file lasts. Reading part
+  by part from the start gives those bytes, and ends at the file's end.
+- Only tested: that the routes pass each batch along between the network and those functions, and
+  that a download stops short once its file is deleted or its member removed.
 
-**Only tested:**
-- A file comes back whole over HTTP, an edit disturbs only nearby chunks, and equal chunks are found.
-- Usage and predictions agree with a plain model, in which every checksum collides.
-- Crashes, power failures, full disks and races lose no acknowledged file and strand no chunk.
-- Quotas, idempotency keys, and that the `/admin` routes refuse members.
-- A member is sent the same replies whether or not another team holds their content. The build also
-  refuses a call for usage or a prediction from outside the administrators' module.
+**2. Only equal chunks are shared**
+- Proved: each chunk of an upload is recorded as a stored chunk with exactly the same bytes, whatever
+  the checksums say.
 
-**Timing is masked, but not guaranteed.** Content that's already stored would upload twice as fast,
-so each upload is held to about 35 MB/s. Measured by hand on a quiet server, new and repeated content
-then took 24.8 and 24.3 ms for 20 KB, and 29.8 and 30.1 s for 1 GiB. A member who overloads the
-server, or fills its disk, may still be able to tell them apart.
+**3. A chunk is kept once, and only while it's needed** (src/file_laws.stet)
+- Proved: a chunk is stored exactly while an upload, a file or the trash has it. Each step of a sweep
+  makes progress, and once the trash is empty only the needed chunks are left.
+- Proved if the checksum index on disk misses no chunk: stored content isn't stored again.
+- Checked at every change, through that same index: no new chunk has another's checksum and bytes.
+- Only tested: that index, that sweeps and expiries are run, and that an edit disturbs only nearby
+  chunks.
+
+**4. A prediction is exact** (src/file_space.stet)
+- Proved: the usage report's `stored_bytes` is the size of the distinct chunks that uploads and files
+  need. Deleting a group of files lowers it by what was predicted for that group, and sweeping doesn't
+  change it. Once the trash is empty, it's the number of bytes that the stored chunks really have.
+- Proved: each chunk's count of uses by a team is the number of that team's pieces that have it, and
+  it counts as shared exactly when two teams do.
+- Only tested, against a plain model in which every checksum collides: adding those up into each
+  team's `shared_bytes` and `exclusive_bytes`. Putting the figures in a reply is only tested too.
+
+**5. Members aren't told what other teams hold** (src/privacy.stet)
+- Proved: no read or change that a member's routes make has a reply or a refusal that depends on which
+  chunks are stored, for any number of batches. A listing or a repeated upload shows only the team's
+  own files.
+- That proof covers the steps that it lists, and not the store's own refusals, as for a full disk. It
+  compares two stores that list the same files, so it doesn't vary another team's `sha256` or sizes.
+- Only tested: that every route sends the same bytes whether or not another team holds the content.
+  The build also refuses a call for usage or a prediction from outside the administrators' module.
+- Timing is only masked and measured. See below.
+
+**6. Files are their team's**
+- Proved for every route and job, and checked at every change: only a team adds its files, and only it
+  or an administrator deletes them. Only an administrator changes a team or adds a member.
+- Proved: the functions that download or delete a file let in its team's members and refuse everyone
+  else, and the download and listing routes pass them their own caller.
+- Only tested: signing in, that the `/admin` routes refuse members, and that no other route shows a file.
+
+**7. Uploads are all or nothing**
+- Proved: an upload is only finished after its body was read, and its batches saved, with no failure.
+- Only tested: crashes, power failures, full disks and races lose no acknowledged file and strand no
+  chunk.
+
+Quotas, the limit on files and idempotency keys are only tested. Each change is also checked, as it
+runs, against the rules for chunks and pieces in `Chunks.check_rules` and `Files.check_rules`.
+
+### Timing
+Content that's already stored would be saved about twice as fast, and every other writer waits for
+that. So a batch writes zeros in place of each stored chunk, a sweep reads the chunks that it keeps,
+and each upload is held to about 35 MB/s. slow/timing.py plays a member with a clock. On a quiet
+server, over 60 tries each:
+
+| What the member times | Held | New | Held was faster in |
+|-|-|-|-|
+| A 2 MiB upload | 85 ms | 85 ms | 50% of pairs |
+| Eight 4 MiB uploads at once | 339 ms | 359 ms | 54% |
+| Their slowest other write, during a 2 MiB upload | 18.0 ms | 17.7 ms | 50% |
+| The same, during a 20 KB upload | 5.7 ms | 5.6 ms | 42% |
+| How soon a 2 MiB upload counts in `used_bytes` | 31 ms | 30 ms | 44% |
+| Their slowest other write, while a 4 MiB file is swept | 14.3 ms | 15.4 ms | 54% |
+
+**This isn't a guarantee.** The work is similar and not the same, so enough tries may still tell, even
+on a quiet server. A member who keeps the server at its limit can tell: eight 32 MiB uploads at once
+took about 2.4 s if held, and 2.8 s if new. So may one who fills its disk, or whose guess has to be
+read from a slow disk.
 
 slow/largest.py runs the largest file and the largest cleanup through the built program.
