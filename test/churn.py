@@ -3,8 +3,8 @@
 
 This needs the built server, since computing takes no time in a scene, and sweeps always keep up.
 """
-import concurrent.futures, os, time
-from harness import MIB, call, join, server, upload
+import concurrent.futures, os, socket, time
+from harness import MIB, begin, call, join, server, upload
 
 UPLOADERS = 16
 UPLOADS = 160
@@ -17,6 +17,17 @@ MOST_BYTES = 2 * QUOTA + UPLOADERS * FILE_BYTES
 
 def delete(root, ann):
     call(ann, "DELETE", f"/teams/red/files/{upload(ann, 'red', os.urandom(FILE_BYTES))}", status=204)
+
+
+def clean_up(root, ann):
+    call(root, "POST", "/admin/cleanups", {"files": [upload(ann, "red", os.urandom(FILE_BYTES))]}, 204)
+
+
+def break_off(root, ann):
+    with begin(ann, "POST", "/teams/red/files?name=export", 2 * FILE_BYTES) as connection:
+        connection.sendall(os.urandom(FILE_BYTES))
+        connection.shutdown(socket.SHUT_WR)
+        assert connection.recv(12) == b"HTTP/1.1 408"
 
 
 def most_held(discard):
@@ -32,5 +43,6 @@ def most_held(discard):
         return most
 
 
-held = most_held(delete)
-assert held <= MOST_BYTES, f"a quota of {QUOTA // MIB} MiB held {held // MIB} MiB"
+held = {discard.__name__: most_held(discard) for discard in [delete, clean_up, break_off]}
+too_much = {way: f"{most // MIB} MiB" for way, most in held.items() if most > MOST_BYTES}
+assert not too_much, f"a quota of {QUOTA // MIB} MiB held {too_much}"

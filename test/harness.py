@@ -1,5 +1,5 @@
 """Starts the built server for a script, and calls it."""
-import contextlib, http.client, json, os, subprocess, tempfile
+import contextlib, http.client, json, os, socket, subprocess, tempfile
 
 PORT = int(os.environ["PORT"])
 MIB = 1 << 20
@@ -19,6 +19,14 @@ def call(token, method, path, body=None, status=200):
         text = response.read()
         assert response.status == status, (path, response.status, text)
         return json.loads(text) if text else None
+
+
+def begin(token, method, path, length=0):
+    """Sends just the head of a request, and returns its socket."""
+    connection = socket.create_connection(("127.0.0.1", PORT), timeout=120)
+    headers = f"host: 127.0.0.1\r\nauthorization: Bearer {token}\r\ncontent-length: {length}\r\n"
+    connection.sendall(f"{method} {path} HTTP/1.1\r\n{headers}\r\n".encode())
+    return connection
 
 
 def upload(token, team, content):
