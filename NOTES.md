@@ -31,6 +31,8 @@
   and past the limit on files, 403 `too_many_files`. Lowering a quota deletes nothing.
 - An upload in progress counts in quotas and usage, and keeps its chunks from being freed. One that
   fails stops counting at once, or within five minutes if the server crashed. A transfer may take a day.
+- While a team has more than its quota waiting to be swept, each batch of its uploads waits for up to
+  a minute. So it can hold about twice its quota, however fast it uploads and deletes.
 - An upload's idempotency key belongs to its sender and team, and lasts as long as the file. Using it
   with another name or body gets 409 `key_reused`.
 - A download whose file is deleted breaks off short of its `Content-Length`.

@@ -43,11 +43,14 @@ UploadIndexes is store.Indexes<Text, Upload> {
   }
 }
 
-data Discarded { team: Text, sweep_at: Moment }
-data TrashIndexes { sweeps: store.Due }
+data Discarded { team: Text, size: Size = 0, sweep_at: Moment }
+data TrashIndexes { team: store.Index<Text>, sweeps: store.Due }
 
 TrashIndexes is store.Indexes<Text, Discarded> {
-  fn add_keys(edit self, _id: Text, discarded: Discarded) { @sweeps.add(discarded.sweep_at) }
+  fn add_keys(edit self, _id: Text, discarded: Discarded) {
+    @team.add_amount(discarded.team, discarded.size)
+    @sweeps.add(discarded.sweep_at)
+  }
 }
 
 // A file's id, and the offset in it where a piece begins.
@@ -212,7 +215,7 @@ pub fn Files.abandon_upload(edit self, id: Str, now: Moment) {
 
   upload = @uploads.get(id) else return
   @uploads.remove(id)
-  @trash.insert(id, Discarded { team: upload.team, sweep_at: now })
+  @trash.insert(id, Discarded { team: upload.team, size: upload.size, sweep_at: now })
   proof same_pieces_stay_valid(old self, self)
 }
 
@@ -237,6 +240,9 @@ pub fn Files.holdings_of(self, team: Str) -> Holdings {
     bytes: @finished.sum_by(it => it.team, team) + @uploads.sum_by(it => it.team, team),
   }
 }
+
+// The total size of what a team has in the trash. Each file counts in full until it's all swept.
+pub fn Files.trash_bytes_of(self, team: Str) -> Size { @trash.sum_by(it => it.team, team) }
 
 // Returns a page of a team's files, oldest first.
 pub fn Files.page(self, team: Str, cursor: Str, limit: Int) -> store.Page<(Text, File)> {
@@ -301,7 +307,7 @@ pub fn Files.delete(edit self, id: Str, now: Moment) {
 
   file = @existing(id)
   @finished.remove(id)
-  @trash.insert(id, Discarded { team: file.team, sweep_at: now })
+  @trash.insert(id, Discarded { team: file.team, size: file.size, sweep_at: now })
   proof others_stay_whole(old self, self, id)
   proof trashed_is_gone(old self, [id], self)
 }

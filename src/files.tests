@@ -62,6 +62,19 @@ test "a deleted file's chunks are freed in batches, apart from those that are st
   expect files.read_part("ab", 0, 9) == "two ".bytes
 }
 
+test "a team's trash counts its files and uploads in full, until they're swept" {
+  var files = Files()
+  for (id, team) in [("a", "red"), ("b", "blue")] { files.add(id, team, ["one ", "two "]) }
+  files.begin_upload("c", "red", now)
+  files.append("c", contents(["one "]), now)
+  files.delete("a", now)
+  files.abandon_upload("c", now)
+  expect files.trash_bytes_of("red") == 12 and files.trash_bytes_of("blue") == 0
+
+  files.sweep("a", 9)
+  expect files.trash_bytes_of("red") == 4
+}
+
 test "an abandoned upload can't go on, and frees its chunks" {
   var files = Files()
   files.begin_upload("a", "red", now)

@@ -173,6 +173,7 @@ fn receive(
 }
 
 fn save_batch(caller: SignedIn<Text>, team: Str, id: Str, take batch: List<List<u8>>) {
+  wait_for_sweeps(team)
   var contents = List<Content>()
   for bytes in take batch { contents.push(Content.of(bytes)) }
   ready_at = Clock.monotonic() + least_save_time(size_of(contents))
@@ -181,6 +182,20 @@ fn save_batch(caller: SignedIn<Text>, team: Str, id: Str, take batch: List<List<
     (state, tx) => add_batch(edit state, tx.user_id, team, id, contents, tx.now),
   )
   _ = tasks.sleep(ready_at - Clock.monotonic())
+}
+
+// The trash isn't in the quota, and uploads can outrun the sweeps, so a team could fill the disk by
+// uploading and deleting. This holds a batch back while the team's trash is larger than its quota.
+// It gives up in time for the upload not to expire, and by then has slowed it to a trickle.
+fn wait_for_sweeps(team: Str) {
+  give_up_at = Clock.monotonic() + save_interval
+  while has_too_much_trash(database.state(), team) and Clock.monotonic() < give_up_at {
+    if tasks.sleep(100ms) is not :woke { return }
+  }
+}
+
+fn has_too_much_trash(state: State, team: Str) -> Bool {
+  state.files.trash_bytes_of(team) > state.quota_of(team)
 }
 
 pub fn add_batch(
