@@ -33,6 +33,8 @@
   fails stops counting at once, or within five minutes if the server crashed. A transfer may take a day.
 - While a team has more than its quota waiting to be swept, each batch of its uploads waits for up to
   a minute. So it can hold about twice its quota, however fast it uploads and deletes.
+- A member runs 16 uploads and 16 downloads at once, and any more wait their turn. Past 256 open calls
+  of any kind, they get 429.
 - An upload's idempotency key belongs to its sender and team, and lasts as long as the file. Using it
   with another name or body gets 409 `key_reused`.
 - A download whose file is deleted breaks off short of its `Content-Length`.

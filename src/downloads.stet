@@ -5,20 +5,25 @@ import server/verbs { Verbs }
 import ./access
 import ./files { File }
 import ./state { database, State }
+import ./transfers
 
 const batch_pieces = 32
 
 pub fn add_routes(edit router: http.Router<Text>) {
-  router.with(http.Options { time_limit: 24h }, group => {
+  router.with(http.Options { time_limit: transfers.time_limit }, group => {
     group.stream("GET /teams/:team/files/:id", download)
   })
 }
 
-// If the file is deleted meanwhile, the response breaks off short of its stated length.
 fn download(caller: SignedIn<Text>, edit out: http.Stream, request: Request, team: Str, id: Str) {
   claim before own_file(_, user_id, _, _) { user_id == caller.id }
   claim before own_part(_, user_id, _, _, _) { user_id == caller.id }
 
+  transfers.in_turn(caller.id, :down, () => send(caller, edit out, request, team, id))
+}
+
+// If the file is deleted meanwhile, the response breaks off short of its stated length.
+fn send(caller: SignedIn<Text>, edit out: http.Stream, request: Request, team: Str, id: Str) {
   file = database.read(request, state => own_file(state, caller.id, team, id))
   if not out.start_download(file.label.name, file.size) { return }
   var sent = 0

@@ -41,6 +41,7 @@ fn main() {
   port = settings.port("PORT") else 8080
   http_config = http.Config {
     max_body: 65_536,
+    calls_per_tenant: 256,  // so that one member's waiting transfers can't take every connection
     staff_role: admin_role,
     logged_params: ["team", "id"],
   }

@@ -234,6 +234,16 @@ test "a download stops short once its file or its member goes, and never has a w
   })
 }
 
+test "a member's many transfers at once all get their turn" with scenarios {
+  with_server(() => {
+    ann = join_team(log_in("root"), "ann", "red")
+    slow = ann.with_slow_body(1m).with_timeout(1h)
+    ids = tasks.map_index(100, number => upload(slow, "red", "file {number}"))
+    texts = tasks.map(ids, id => download(ann, "red", id))
+    expect texts == List.filled_by(100, number => copy "file {number}".bytes)
+  })
+}
+
 test "a slow upload doesn't expire" with scenarios {
   with_server(() => {
     ann = join_team(log_in("root"), "ann", "red")

@@ -15,6 +15,7 @@ import ./chunks { Content }
 import ./files { File, FileName, Label, RetryKey }
 import ./listing { FileResponse }
 import ./state { database, State }
+import ./transfers
 
 const max_file_bytes = 16 << 30
 const max_files_per_team = 100_000
@@ -24,7 +25,12 @@ const batch_bytes = 2 << 20
 const save_interval = files.upload_idle_limit / 5
 
 pub fn add_routes(edit router: http.Router<Text>) {
-  options = http.Options { max_body: max_file_bytes, stream_body: true, time_limit: 24h }
+  options = http.Options {
+    max_body: max_file_bytes,
+    stream_body: true,
+    time_limit: transfers.time_limit,
+  }
+
   router.with(options, group => group.write_stream("POST /teams/:team/files", upload))
 
   router.background(() => {
@@ -46,24 +52,39 @@ fn upload(
   new: NewFile,
   retry: Retry,
 ) {
+  retry_key: RetryKey? = retry.idempotency_key.map(key => (caller.id, key))
+  transfers.in_turn(
+    caller.id,
+    :up,
+    () => save(caller, edit out, request, team, new.name, retry_key),
+  )
+}
+
+fn save(
+  caller: SignedIn<Text>,
+  edit out: http.Stream,
+  request: Request,
+  team: Str,
+  name: FileName,
+  retry_key: RetryKey?,
+) {
   // An upload only becomes a file once all of its body has been saved.
   claim before finish(_, _, finished, _) { receive(id: finished) returned _ }
 
-  retry_key: RetryKey? = retry.idempotency_key.map(key => (caller.id, key))
   earlier = database.read(request, state => find_earlier(state, caller.id, team, retry_key))
 
   // A repeat stores nothing, so it needs no room in the quota.
   if earlier is some((id, file)) {
     var hash = Sha256.new()
     out.each_chunk(request, received => hash.add(received))
-    label = Label { name: new.name, sha256: codec.hex(hash.digest()), retry_key }
+    label = Label { name, sha256: codec.hex(hash.digest()), retry_key }
     return out.send(Created(answer_repeat(id, file, label)).respond())
   }
 
   id = begin(caller, team)
   saved = {
     digest = receive(caller, edit out, request, team, id)
-    finish(caller, team, id, Label { name: new.name, sha256: digest, retry_key })
+    finish(caller, team, id, Label { name, sha256: digest, retry_key })
   } catch failure {
     // If this fails too, the upload is abandoned when it expires. It has no caller, since they may
     // have just lost their access.
