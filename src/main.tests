@@ -329,6 +329,16 @@ test "an upload that's repeated under its idempotency key is saved once" with sc
   })
 }
 
+test "a retry that overlaps its first try needs no room of its own in the quota" with scenarios {
+  with_server(() => {
+    root = log_in("root")
+    ann = join_team(root, "ann", "red").with_header("idempotency-key", "k")
+    expect root.put("/admin/teams/red", `{"quota_bytes":5}`).status() == 200
+    ids = tasks.map([10s, 20s], duration => upload(ann.with_slow_body(duration), "red", "12345"))
+    expect ids[0] == ids[1]
+  })
+}
+
 test "an administrator previews a cleanup across teams, and then makes it" with scenarios {
   with_server(() => {
     root = log_in("root")
