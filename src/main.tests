@@ -339,6 +339,32 @@ test "a retry that overlaps its first try needs no room of its own in the quota"
   })
 }
 
+// A try that takes three minutes saves batches along the way.
+test "however two tries overlap, each that's sent whole gets the one file that fits"
+    with scenarios {
+  (first_gives_up, delay, duration) = (each(false, true), each(0s, 140s), each(0s, 3m))
+  with_server(() => {
+    root = log_in("root")
+    ann = join_team(root, "ann", "red").with_header("idempotency-key", "k").with_timeout(1h)
+    bytes = noise(1, 300_000)
+    expect root.put("/admin/teams/red", `{"quota_bytes":300000}`).status() == 200
+    first = ann.with_slow_body(3m).with_timeout(if first_gives_up { 150s } else { 1h })
+    replies = tasks.map_index(2, task => {
+      if task == 0 { return try_upload(first, "red", bytes) }
+      wait(delay + 1s)
+      try_upload(ann.with_slow_body(duration), "red", bytes)
+    })
+
+    listed = ann.get("/teams/red/files")
+    expect listed.int_at("files.size") == 1
+    for reply in replies[Int(first_gives_up)..] {
+      expect reply.status() == 201 and reply.text_at("id") == listed.text_at("files.0.id")
+    }
+
+    expect download(ann, "red", listed.text_at("files.0.id")) == bytes
+  })
+}
+
 test "an administrator previews a cleanup across teams, and then makes it" with scenarios {
   with_server(() => {
     root = log_in("root")
