@@ -339,16 +339,18 @@ test "a retry that overlaps its first try needs no room of its own in the quota"
   })
 }
 
-// A try that takes three minutes saves batches along the way.
+// A slow try saves its first batch after about 14 s. No wait is long, since a scene's client stops
+// sending once it has been held up for half a minute or so.
 test "however two tries overlap, each that's sent whole gets the one file that fits"
     with scenarios {
-  (first_gives_up, delay, duration) = (each(false, true), each(0s, 140s), each(0s, 3m))
+  (first_gives_up, delay, duration) = (each(false, true), each(0s, 15s), each(0s, 20s))
+  set_time_limit(5m)
   with_server(() => {
     root = log_in("root")
     ann = join_team(root, "ann", "red").with_header("idempotency-key", "k").with_timeout(1h)
-    bytes = noise(1, 300_000)
-    expect root.put("/admin/teams/red", `{"quota_bytes":300000}`).status() == 200
-    first = ann.with_slow_body(3m).with_timeout(if first_gives_up { 150s } else { 1h })
+    bytes = noise(1, 3_000_000)
+    expect root.put("/admin/teams/red", `{"quota_bytes":3000000}`).status() == 200
+    first = ann.with_slow_body(20s).with_timeout(if first_gives_up { 18s } else { 1h })
     replies = tasks.map_index(2, task => {
       if task == 0 { return try_upload(first, "red", bytes) }
       wait(delay + 1s)

@@ -53,11 +53,11 @@ fn upload(
   retry: Retry,
 ) {
   retry_key: RetryKey? = retry.idempotency_key.map(key => (caller.id, key))
-  transfers.in_turn(
-    caller.id,
-    :up,
-    () => save(caller, edit out, request, team, new.name, retry_key),
-  )
+  transfers.after_earlier_tries(team, retry_key, () => {
+    transfers.in_turn(caller.id, :up, () => {
+      save(caller, edit out, request, team, new.name, retry_key)
+    })
+  })
 }
 
 fn save(
@@ -130,7 +130,7 @@ pub fn add_file(
 ) -> FileResponse {
   _ = access.teammate(state, user_id, team)
 
-  // A request with the same key may have finished while this one was arriving.
+  // An earlier try that was cut off as it saved may have become a file after this one began.
   if state.files.find_retried(team, label.retry_key) is some((first_id, first)) {
     state.files.abandon_upload(id, now)
     return answer_repeat(first_id, first, label)

@@ -32,3 +32,16 @@ test "a team may have 100,000 files, counting its uploads, and no more" {
   state.files.delete("last", now)
   expect add_upload(edit state, "ann", "red", "extra", now) succeeds
 }
+
+test "of two uploads with one key, the later is dropped and gets the earlier's file" {
+  var state = State {}
+  state.teams.put("red", Team { quota_bytes: 0 })
+  state.memberships.put(("ann", "red"), Membership {})
+  label = Label { name: "export.csv", sha256: "", retry_key: ("ann", "k") }
+  for id in ["a", "b"] { add_upload(edit state, "ann", "red", id, now) }
+  for id in ["a", "b"] {
+    expect add_file(edit state, "ann", "red", id, label, now).id == "a"
+  }
+
+  expect state.files.holdings_of("red").files == 1
+}
