@@ -367,6 +367,24 @@ test "however two tries overlap, each that's sent whole gets the one file that f
   })
 }
 
+test "a repeat isn't acknowledged if its file is deleted while it arrives" with scenarios {
+  with_server(() => {
+    ann = join_team(log_in("root"), "ann", "red")
+    retrying = ann.with_header("idempotency-key", "k")
+    id = upload(retrying, "red", "12345")
+    _ = tasks.map_index(2, task => {
+      if task == 0 {
+        expect try_upload(retrying.with_slow_body(20s), "red", "12345").status() == 409
+      } else {
+        wait(5s)
+        expect ann.delete("/teams/red/files/{id}").status() == 204
+      }
+    })
+
+    expect download(ann, "red", upload(retrying, "red", "12345")) == "12345".bytes
+  })
+}
+
 test "an administrator previews a cleanup across teams, and then makes it" with scenarios {
   with_server(() => {
     root = log_in("root")
