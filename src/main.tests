@@ -197,6 +197,23 @@ test "deleting a file leaves the others that share its chunks whole" with scenar
 
 type Interruption = file_is_deleted | file_is_cleaned_up | member_is_removed | copy_is_deleted
 
+// `anns` and `bos` are the ids of their files, which have the same content.
+fn interrupt(
+  how: Interruption,
+  root: TestClient,
+  ann: TestClient,
+  bo: TestClient,
+  anns: Str,
+  bos: Str,
+) -> Reply {
+  match how {
+    :file_is_deleted => ann.delete("/teams/red/files/{anns}")
+    :file_is_cleaned_up => root.post("/admin/cleanups", cleanup_of([anns, bos]))
+    :member_is_removed => root.delete("/admin/teams/red/members/ann")
+    :copy_is_deleted => bo.delete("/teams/blue/files/{bos}")
+  }
+}
+
 test "a download stops short once its file or its member goes, and never has a wrong byte"
     with scenarios {
   interruption = each(Interruption.all)
@@ -211,14 +228,7 @@ test "a download stops short once its file or its member goes, and never has a w
     request = "GET /teams/red/files/{anns} HTTP/1.1\r\nhost: 127.0.0.1\r\n{headers}\r\n"
     first = write_bytes_until("ann", request, 0s, _ => true)
     wait(1s)
-    reply = match interruption {
-      :file_is_deleted => ann.delete("/teams/red/files/{anns}")
-      :file_is_cleaned_up => root.post("/admin/cleanups", cleanup_of([anns, bos]))
-      :member_is_removed => root.delete("/admin/teams/red/members/ann")
-      :copy_is_deleted => bo.delete("/teams/blue/files/{bos}")
-    }
-
-    expect reply.status() == 204
+    expect interrupt(interruption, root, ann, bo, anns, bos).status() == 204
     wait(5s)
     rest = write_bytes_until("ann", "", 5s, _ => false)
     response = first.bytes() + rest.bytes()
@@ -382,6 +392,34 @@ test "a repeat isn't acknowledged if its file is deleted while it arrives" with 
     })
 
     expect download(ann, "red", upload(retrying, "red", "12345")) == "12345".bytes
+  })
+}
+
+test "an upload, repeated or not, is acknowledged just if its sender can then download it"
+    with scenarios {
+  (is_repeat, interruption) = (each(false, true), each(Interruption.all))
+  with_server(() => {
+    root = log_in("root")
+    (ann, bo) = (join_team(root, "ann", "red"), join_team(root, "bo", "blue"))
+    (anns, bos) =
+      (upload(ann.with_header("idempotency-key", "k"), "red", "12345"), upload(bo, "blue", "12345"))
+    slow =
+      ann.with_header("idempotency-key", if is_repeat { "k" } else { "new" }).with_slow_body(20s)
+    replies = tasks.map_index(2, task => {
+      if task == 0 { return try_upload(slow, "red", "12345") }
+      wait(5s)
+      interrupt(interruption, root, ann, bo, anns, bos)
+    })
+
+    expect replies[1].status() == 204
+    listed = ann.get("/teams/red/files")
+    if replies[0].status() == 201 {
+      expect download(ann, "red", replies[0].text_at("id")) == "12345".bytes
+    } else if interruption is :member_is_removed {
+      expect replies[0].status() == 404
+    } else {
+      expect is_repeat and listed.int_at("files.size") == 0 and replies[0].status() == 409
+    }
   })
 }
 
