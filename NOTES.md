@@ -36,7 +36,8 @@
 - A member runs 16 uploads and 16 downloads at once, and any more wait their turn. Past 256 open calls
   of any kind, they get 429.
 - An upload's idempotency key belongs to its sender and team, and lasts as long as the file. Using it
-  with another name or body gets 409 `key_reused`. A retry waits for a try that's still running.
+  with another name or body gets 409 `key_reused`. A retry waits for a try that's still running, and
+  gets 409 `deleted` if its file goes while it arrives. Sending it once more then stores it.
 - A download whose file is deleted breaks off short of its `Content-Length`.
 - A prediction is for the store as it is then. It reserves nothing, so an upload or a deletion that
   comes before the cleanup can change what that frees.

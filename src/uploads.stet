@@ -74,10 +74,12 @@ fn save(
   earlier = database.read(request, state => find_earlier(state, caller.id, team, retry_key))
 
   // A repeat stores nothing, so it needs no room in the quota.
-  if earlier is some((id, file)) {
-    var hash = Sha256.new()
-    out.each_chunk(request, received => hash.add(received))
-    label = Label { name, sha256: codec.hex(hash.digest()), retry_key }
+  if earlier is not none {
+    label = Label { name, sha256: receive_repeat(caller, edit out, request, team), retry_key }
+
+    // The body may have taken hours, so look again.
+    (id, file) = database.read(request, state => find_earlier(state, caller.id, team, retry_key))
+      else fail error.conflict("the file was deleted meanwhile, so send it again", code: "deleted")
     return out.send(Created(answer_repeat(id, file, label)).respond())
   }
 
@@ -165,6 +167,22 @@ fn check_quota(state: State, team: Str, more_files: Int, more_bytes: Int) {
 fn abandon(edit state: State, edit tx: Tx, id: Str) {
   tx.allow_when_full()
   state.files.abandon_upload(id, tx.now)
+}
+
+// Returns the SHA-256 of the request's body in hex, and stores nothing.
+fn receive_repeat(
+  caller: SignedIn<Text>,
+  edit out: http.Stream,
+  request: Request,
+  team: Str,
+) -> Text {
+  var hash = Sha256.new()
+  out.each_chunk(request, received => {
+    _ = access.teammate(database.state(), caller.id, team)
+    hash.add(received)
+  })
+
+  codec.hex(hash.digest())
 }
 
 // Stores the request's body as the upload's chunks, and returns its SHA-256 in hex.
