@@ -250,3 +250,21 @@ test "files agree with a plain model, though every checksum collides" (steps: Li
   expect files.held_bytes() == size_of(words_in(model))
   expect_agreement(files, model)
 }
+
+const many_pieces = 10_000
+
+// A file of 16 GiB has about 800,000 pieces, so this is 120 MB for it.
+const report_limits = tasks.Limits { memory: 150 * many_pieces }
+
+fn Files.add_many_pieces(edit self, id: Str, team: Str) {
+  @begin_upload(id, team, now)
+  @append(id, List.filled_by(many_pieces, number => Content.of(copy "{number}".bytes)), now)
+  _ = @finish_upload(id, label, now)
+}
+
+test "usage takes little memory while an export that shares its chunks is in the trash" {
+  var files = Files()
+  for id in ["monday", "tuesday"] { files.add_many_pieces(id, "red") }
+  files.delete("monday", now)
+  expect tasks.isolated(limits: report_limits, () => files.usage(["red"])) succeeds
+}
