@@ -254,7 +254,7 @@ test "files agree with a plain model, though every checksum collides" (steps: Li
 const many_pieces = 10_000
 
 // A file of 16 GiB has about 800,000 pieces, so this is 120 MB for it.
-const report_limits = tasks.Limits { memory: 150 * many_pieces }
+const report_bytes = 150 * many_pieces
 
 fn Files.add_many_pieces(edit self, id: Str, team: Str) {
   @begin_upload(id, team, now)
@@ -266,5 +266,22 @@ test "usage takes little memory while an export that shares its chunks is in the
   var files = Files()
   for id in ["monday", "tuesday"] { files.add_many_pieces(id, "red") }
   files.delete("monday", now)
-  expect tasks.isolated(limits: report_limits, () => files.usage(["red"])) succeeds
+  limits = tasks.Limits { memory: report_bytes }
+  expect tasks.isolated(limits, () => files.usage(["red"])) succeeds
+}
+
+test "each report takes little memory for each piece, however its chunks are shared" {
+  set_time_limit(120s)
+  (other_teams, is_deleted) =
+    (each([], ["red"], ["blue"], ["red", "blue", "green"]), each(false, true))
+  var files = Files()
+  for id in ["first", "second"] { files.add_many_pieces(id, "red") }
+  for team in other_teams { files.add_many_pieces("{team}'s", team) }
+  files.delete("first", now)
+  if is_deleted { files.delete("second", now) }
+
+  limits = tasks.Limits { memory: 2 * report_bytes }
+  expect tasks.isolated(limits, () => files.usage(["red", "blue", "green"])) succeeds
+  group: List<Text> = if is_deleted { [] } else { ["second"] }
+  expect tasks.isolated(limits, () => files.predict(group)) succeeds
 }
