@@ -69,30 +69,6 @@ pub spec fn all_of(releases: [(Text, List<ChunkId>)]) -> [ChunkId] {
   releases.flat_map(release => release.1)
 }
 
-// Whether each chunk has as many uses as `ids` takes away.
-pub spec fn Chunks.can_release(self, ids: [ChunkId]) -> Bool {
-  every id: ChunkId { times(ids, id) <= @uses_of(id) }
-}
-
-// Whether `usage` has the total that releasing `ids` would leave, and `changed` has the records of
-// the chunks that would lose some of their uses.
-spec fn Chunks.is_draft_after(
-  self,
-  ids: [ChunkId],
-  changed: Map<ChunkId, Chunk>,
-  usage: Usage,
-) -> Bool {
-  not @can_release(ids)
-    or (usage.stored_bytes == @stored_bytes - @freed_by(ids) and every id: ChunkId {
-      match changed.get(id) {
-        some(now) => @records.row(id) is some(was)
-          and now.size == was.size
-          and now.uses == was.uses - times(ids, id)
-        none => times(ids, id) == 0 or times(ids, id) == @uses_of(id)
-      }
-    })
-}
-
 // Releasing in two batches is the same as releasing in one.
 pub proof fn batches_add_up(
   start: Chunks,
@@ -167,10 +143,4 @@ pub proof fn new_chunks_have_no_bytes(limit: Int) {
   claim Chunks().bytes_below(limit) == 0
 
   if limit > 0 { new_chunks_have_no_bytes(limit - 1) }
-}
-
-pub proof fn no_release_frees_nothing(chunks: Chunks, limit: Int) {
-  claim chunks.freed_below([], limit) == 0
-
-  if limit > 0 { no_release_frees_nothing(chunks, limit - 1) }
 }

@@ -260,14 +260,11 @@ pub data Share { exclusive_bytes: Int, shared_bytes: Int }
 
 pub data Usage { stored_bytes: Int, shares: Map<Text, Share> }
 
-// Counts the chunk in the totals if `sign` is 1, and takes it out of them if that's -1.
-fn Usage.count(edit self, chunk: Chunk, sign: Int) {
-  claim @stored_bytes == old @stored_bytes + if chunk.uses > 0 { sign * chunk.size } else { 0 }
-
+// Counts the chunk in its teams' shares if `sign` is 1, and takes it out of them if that's -1.
+fn count_in(edit shares: Map<Text, Share>, chunk: Chunk, sign: Int) {
   bytes = sign * chunk.size
-  if chunk.uses > 0 { @stored_bytes += bytes }
   for team, _ in chunk.uses_by_team {
-    edit share = @shares.get(team) else panic("every team that uses a chunk is listed")
+    edit share = shares.get(team) else panic("every team that uses a chunk is listed")
     if chunk.is_shared() { share.shared_bytes += bytes } else { share.exclusive_bytes += bytes }
   }
 }
@@ -283,38 +280,29 @@ fn Chunks.share_of(self, team: Str) -> Share {
 // chunks that it's to release. `teams` has to list every team.
 pub fn Chunks.usage_after(self, teams: [Text], releases: [(Text, List<ChunkId>)]) -> Usage {
   // The total leaves out just what those releases will free. The teams' shares are only tested.
-  claim if @can_release(all_of(releases)) {
-    result.stored_bytes == @stored_bytes - @freed_by(all_of(releases))
+  claim result.stored_bytes == @stored_bytes - @freed_by(all_of(releases))
+
+  freed = @predict_release(releases.flat_map(release => release.1))
+  Usage { stored_bytes: @stored_bytes - freed, shares: @shares_after(teams, releases) }
+}
+
+fn Chunks.shares_after(self, teams: [Text], releases: [(Text, List<ChunkId>)]) -> Map<Text, Share> {
+  // There may be millions of chunks, so this sorts their uses, and holds one record at a time.
+  var uses = List<(ChunkId, Int)>()
+  for at, (_, ids) in releases {
+    for id in ids { uses.push((id, at)) }
   }
 
-  shares = Map.of(teams, team => (team, @share_of(team)))
-  var usage = Usage { stored_bytes: @stored_bytes, shares }, changed = Map<ChunkId, Chunk>()
-  proof no_release_frees_nothing(self, id_limit)
-  for done, (team, ids) in releases {
-    invariant @is_draft_after(all_of(releases[..done]), changed, usage)
-
-    spec earlier = all_of(releases[..done])
-    for at, id in ids {
-      invariant @is_draft_after(earlier + ids[..at], changed, usage)
-
-      prove earlier + ids[..at + 1] == earlier + ids[..at] + [id]
-      spec so_far = earlier + ids[..at]
-      prove every other: Int {
-        times(so_far + [id], other) == times(so_far, other) + Int(other == id)
-      }
-
-      proof differs_at(self, so_far, so_far + [id], id, id_limit)
-      var chunk = changed.swap_remove(id) else @record(id)
-      usage.count(chunk, -1)
-      chunk.remove_use(team)
-      usage.count(chunk, 1)
-      if chunk.uses > 0 { changed[id] = chunk }
-    }
-
-    prove all_of(releases[..done + 1]) == earlier + ids
+  uses.sort_by_int(use => use.0)
+  var shares = Map.of(teams, team => (team, @share_of(team)))
+  for of_one_chunk in uses.chunks_by(use => use.0) {
+    var chunk = @record(of_one_chunk[0].0)
+    count_in(edit shares, chunk, -1)
+    for (_, at) in of_one_chunk { chunk.remove_use(releases[at].0) }
+    count_in(edit shares, chunk, 1)
   }
 
-  usage
+  shares
 }
 
 pub fn Chunks.bytes_of(self, id: ChunkId) -> List<u8> {
