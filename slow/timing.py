@@ -18,7 +18,7 @@ class Client:
         self.token = token
         self.connection = http.client.HTTPConnection("127.0.0.1", PORT, timeout=60)
 
-    def call(self, method, path, body=None, status=200):
+    def send(self, method, path, body=None, status=200):
         headers = {"Authorization": f"Bearer {self.token}"} if self.token else {}
         if isinstance(body, dict):
             body, headers["Content-Type"] = json.dumps(body), "application/json"
@@ -26,6 +26,10 @@ class Client:
         response = self.connection.getresponse()
         text = response.read()
         assert response.status == status, (path, response.status, text)
+        return text
+
+    def call(self, method, path, body=None, status=200):
+        text = self.send(method, path, body, status)
         return json.loads(text) if text else None
 
 
@@ -88,6 +92,12 @@ def writes_beside_a_sweep(token, contents):
     return slowest_write_during(token, delete)
 
 
+def fastest_download(token, contents):
+    """A download can be repeated at no cost, which takes out most of the noise."""
+    client, path = Client(token), f"/teams/blue/files/{upload(token, 'blue', contents[0])}"
+    return min(time_of(lambda: client.send("GET", path)) for _ in range(15))
+
+
 # Each has the number of files that it uses, and their size.
 ATTACKS = [
     (one_upload, 1, 2 * MIB),
@@ -96,6 +106,7 @@ ATTACKS = [
     (writes_beside_an_upload, 1, 20_000),
     (time_until_counted, 1, 2 * MIB),
     (writes_beside_a_sweep, 1, 4 * MIB),
+    (fastest_download, 1, 2 * MIB),
 ]
 
 
