@@ -92,10 +92,18 @@ def writes_beside_a_sweep(token, contents):
     return slowest_write_during(token, delete)
 
 
+def download_times(token, content, count):
+    client, path = Client(token), f"/teams/blue/files/{upload(token, 'blue', content)}"
+    return [time_of(lambda: client.send("GET", path)) for _ in range(count)]
+
+
+def first_download(token, contents):
+    return download_times(token, contents[0], 1)[0]
+
+
 def fastest_download(token, contents):
     """A download can be repeated at no cost, which takes out most of the noise."""
-    client, path = Client(token), f"/teams/blue/files/{upload(token, 'blue', contents[0])}"
-    return min(time_of(lambda: client.send("GET", path)) for _ in range(15))
+    return min(download_times(token, contents[0], 15))
 
 
 # Each has the number of files that it uses, and their size.
@@ -106,7 +114,9 @@ ATTACKS = [
     (writes_beside_an_upload, 1, 20_000),
     (time_until_counted, 1, 2 * MIB),
     (writes_beside_a_sweep, 1, 4 * MIB),
+    (first_download, 1, 2 * MIB),
     (fastest_download, 1, 2 * MIB),
+    (fastest_download, 1, 300_000),
 ]
 
 
