@@ -28,12 +28,20 @@ fn send(caller: SignedIn<Text>, edit out: http.Stream, request: Request, team: S
   if not out.start_download(file.label.name, file.size) { return }
   var sent = 0
   while sent < file.size {
+    began_at = Clock.monotonic()
     part = database.read(request, state => own_part(state, caller.id, team, id, sent))
     if part.is_empty() { panic("a file has pieces up to its size") }
+
+    // `tasks.sleep` is only good to a millisecond, and its error would show how long the read took.
+    _ = Timer.sleep(began_at + least_read_time(part.size) - Clock.monotonic())
     if not out.write(part) { return }
     sent += part.size
   }
 }
+
+// Chunks that another team stored earlier take longer to read than ones that were just saved. To
+// hide that, every part is held up to a time that it seldom needs.
+fn least_read_time(bytes: Int) -> Duration { 2ms + 2ms * bytes / (1 << 20) }
 
 pub fn own_file(state: State, user_id: Str, team: Str, id: Str) -> File {
   claim succeeds == access.is_own_file(state, user_id, team, id)

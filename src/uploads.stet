@@ -220,7 +220,7 @@ fn save_batch(caller: SignedIn<Text>, team: Str, id: Str, take batch: List<List<
     caller,
     (state, tx) => add_batch(edit state, tx.user_id, team, id, contents, tx.now),
   )
-  _ = tasks.sleep(ready_at - Clock.monotonic())
+  _ = Timer.sleep(ready_at - Clock.monotonic())
 }
 
 // The trash isn't in the quota, and uploads can outrun the sweeps, so a team could fill the disk by
