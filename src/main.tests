@@ -177,6 +177,20 @@ test "a team's files are listed in pages, for its members and administrators" wi
   })
 }
 
+test "a slow upload is listed after a quick one that it overlapped" with scenarios {
+  with_server(() => {
+    ann = join_team(log_in("root"), "ann", "red")
+    ids = tasks.map_index(2, task => {
+      if task == 0 { return upload(ann.with_slow_body(20s), "red", "slow") }
+      wait(5s)
+      upload(ann, "red", "quick")
+    })
+
+    listed = ann.get("/teams/red/files")
+    expect [listed.text_at("files.1.id"), listed.text_at("files.0.id")] == ids
+  })
+}
+
 test "deleting a file leaves the others that share its chunks whole" with scenarios {
   with_server(() => {
     root = log_in("root")
