@@ -25,6 +25,30 @@ test "a file is read back in parts, and only once its upload is finished" {
   expect files.chunks.stored_bytes == 13
 }
 
+type Second = Int where 0 <= it <= 5
+
+test "a team's pages have each of its files once, oldest first" (
+  uploads: List<(TeamName, Second)>,
+  limit: Slot,
+) {
+  var files = Files(), expected = List<(Moment, Text)>()
+  for number, (team, second) in uploads {
+    (id, uploaded_at) = (number.zero_pad(6), now + 1s * second)
+    files.begin_upload(id, team.name, now)
+    _ = files.finish_upload(id, label, uploaded_at)
+    if team is :red { expected.push((uploaded_at, id)) }
+  }
+
+  var listed = List<(Moment, Text)>(), cursor = ""
+  loop {
+    page = files.page("red", cursor, limit + 1)
+    for (id, file) in page.items { listed.push((file.uploaded_at, id)) }
+    cursor = page.next else break
+  }
+
+  expect listed == expected.sorted()
+}
+
 test "files that share chunks keep their own order" {
   var files = Files()
   files.add("a", "red", ["one ", "two "])
