@@ -40,7 +40,7 @@ Monday's file is 6.9 MB, but the preview says that deleting it frees only its fi
 | `POST /logout`, `DELETE /me` | End the session, or close the account |
 | `GET /teams` | The caller's teams, with `quota_bytes` and `used_bytes` |
 | `POST /teams/:team/files?name=…` | Uploads the body, and returns `id`, `name`, `size`, `sha256` and `uploaded_at`. With an `Idempotency-Key` header, it's safe to retry |
-| `GET /teams/:team/files?limit=…&from=…` | A page of `files`, oldest first. Pass its `next` as `from` |
+| `GET /teams/:team/files?limit=…&from=…` | A page of `files`, oldest first by `uploaded_at`, which is when the upload ended. Pass its `next` as `from` |
 | `GET /teams/:team/files/:id` | Downloads the file |
 | `DELETE /teams/:team/files/:id` | Deletes it |
 | `GET /healthz` | Says that the server is up |
@@ -96,8 +96,8 @@ earlier build saved.
 
 **5. Members aren't told what other teams hold** (src/privacy.stet)
 - Proved: no read or change that a member's routes make has a reply or a refusal that depends on which
-  chunks are stored, for any number of batches. The lookups behind a listing and a repeated upload
-  return only files of the team that they're asked about.
+  chunks are stored, for any number of batches. The lookup behind a repeated upload returns only files
+  of the team that it's asked about. For a listing, that's checked on every call.
 - That proof covers the steps that it lists, and not the store's own refusals, as for a full disk. It
   compares two stores that list the same files, so it doesn't vary another team's `sha256` or sizes.
 - Only tested: that every route sends the same bytes whether or not another team holds the content.

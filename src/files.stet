@@ -19,11 +19,17 @@ pub type RetryKey = (Text, Text)
 pub data Label { name: FileName, sha256: Text, retry_key: RetryKey? = none }
 
 pub data File { team: Text, size: Size, label: Label, uploaded_at: Moment }
-data FileIndexes { team: store.Index<Text>, retry_key: store.Index<(Text, Text, Text)> }
+
+data FileIndexes {
+  team: store.Index<Text>,
+  age: store.Index<(Text, Moment)>,
+  retry_key: store.Index<(Text, Text, Text)>,
+}
 
 FileIndexes is store.Indexes<Text, File> {
   fn add_keys(edit self, _id: Text, file: File) {
     @team.add_amount(file.team, file.size)
+    @age.add((file.team, file.uploaded_at))
     if file.label.retry_key is some((user_id, key)) {
       @retry_key.add_unique((file.team, user_id, key))
     }
@@ -250,7 +256,11 @@ pub fn Files.page(self, team: Str, cursor: Str, limit: Int) -> store.Page<(Text,
     every (_, file) in result.items { file.team == team }
   }
 
-  @finished.all_with_key(it => it.team, team).page(cursor, limit, (id, file) => (id, file))
+  page = @finished.all_by(it => it.age).under(team).page(cursor, limit, (id, file) => (id, file))
+
+  // A proof doesn't know which rows are on a page of an index's range.
+  if page.items.any(((_, file)) => file.team != team) { panic("a file is indexed under its team") }
+  page
 }
 
 // Returns the bytes of a file's next `max_pieces` pieces. The first part is at offset 0, and each
