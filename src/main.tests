@@ -106,6 +106,13 @@ test "an administrator adds and removes a team's members" with scenarios {
   })
 }
 
+test "an email address is refused as a name" with scenarios {
+  with_server(() => {
+    reply = anonymous().post("/join", "name=ann@example.com&password=ann+password", :form)
+    expect reply.status() == 400 and reply.text_at("error") == "bad_name"
+  })
+}
+
 test "an old session needs the password to delete the account" with scenarios {
   with_server(() => {
     ann = sign_up("ann")
