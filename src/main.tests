@@ -113,6 +113,25 @@ test "an email address is refused as a name" with scenarios {
   })
 }
 
+test "whoever can sign up can be added to a team, and removed from it" with scenarios {
+  with_server(() => {
+    root = log_in("root")
+    expect root.put("/admin/teams/red", `{"quota_bytes":5}`).status() == 201
+    marks = List.filled_by(95, at => "{Char(u8(32 + at))}") + ["é", "İ", "＠"]
+    for name in marks.flat_map(mark => ["{mark}a", "b{mark}c", "d{mark}"]) {
+      login = json.object().put("name", name).put("password", "a long password").finish()
+      status = anonymous().post("/join", login).status()
+      expect status is 200 | 400 | 409
+      if status != 200 { continue }
+
+      path = "/admin/teams/red/members/{name.percent_encode()}"
+      expect root.put(path, "").status() == 204
+      expect root.get("/admin/teams/red/members").text_at("members.0") == name
+      expect root.delete(path).status() == 204
+    }
+  })
+}
+
 test "an old session needs the password to delete the account" with scenarios {
   with_server(() => {
     ann = sign_up("ann")
