@@ -19,7 +19,8 @@
 7. An upload that was acknowledged survives a crash, and one that broke off never shows as a file.
 
 ## Other rules
-- Anyone may sign up, but can store nothing until an administrator adds them to a team.
+- Anyone may sign up, but can store nothing until an administrator adds them to a team. A name
+  can't be an email address, since nothing confirms one.
 - A team's name is 1 to 64 of `a-z`, `0-9`, `-` and `_`. Teams can't be removed or renamed.
 - A team or a file that isn't the caller's gets 404. An administrator can't download a file without
   joining its team.

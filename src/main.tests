@@ -106,6 +106,15 @@ test "an administrator adds and removes a team's members" with scenarios {
   })
 }
 
+test "signing up shows the account as logging in does" with scenarios {
+  with_server(() => {
+    for path in ["/join", "/login"] {
+      reply = anonymous().post(path, "name=ann&password=ann+password", :form)
+      expect reply.text_at("name") == "ann" and reply.json_at("disabled") == "false"
+    }
+  })
+}
+
 test "an email address is refused as a name" with scenarios {
   with_server(() => {
     reply = anonymous().post("/join", "name=ann@example.com&password=ann+password", :form)
