@@ -7,6 +7,7 @@
 // There's a function here for each such step, so add one for a new route. They say nothing of
 // timing, panics or the store's own refusals, such as for a full disk.
 import error
+import ./access
 import ./chunks { Content }
 import ./deletions
 import ./downloads
@@ -64,6 +65,13 @@ pub fn find_earlier_upload(
   claim if are_alike(old one, old other) { result and are_alike(one, other) }
 
   agree(edit one, edit other, state => uploads.find_earlier(state, call.user_id, call.team, key))
+}
+
+pub fn receive_repeat(edit one: State, edit other: State, call: Call) -> ProofOnly<Bool>
+    fails nothing {
+  claim if are_alike(old one, old other) { result and are_alike(one, other) }
+
+  agree(edit one, edit other, state => { _ = access.teammate(state, call.user_id, call.team) })
 }
 
 pub fn begin_upload(edit one: State, edit other: State, call: Call) -> ProofOnly<Bool>
