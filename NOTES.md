@@ -7,7 +7,14 @@
   figures that they see would tell a member what other teams hold.
 - **Whose are a member's "own files"?** Their team's. Any member of it may read or delete them.
 - **Does "never told" cover a clock?** It's taken to, as far as padding can hide it. Hiding it fully
-  would mean giving up sharing between teams, or slowing every writer. README.md says what's left.
+  would mean giving up sharing between teams, or slowing every writer. A patient member can still
+  tell, and README.md says how. Is that acceptable?
+- **Should a restart drop the uploads that a crash cut off?** They count in the quota for five more
+  minutes, so a prompt retry of a large file can get `over_quota`.
+- **May the last administrator close their account?** They may. Another is then added by restarting
+  with a new `ADMIN_NAME`.
+- **Should people sign up by email address?** That needs mail to confirm it, so they can't. Nor does
+  anything show who chose a name, so an administrator has to ask before adding it to a team.
 
 ## What must always hold
 1. I get my file back whole, byte for byte, whatever anyone else uploads or deletes.
@@ -26,8 +33,8 @@
   joining its team.
 - Files stay with the team when their uploader leaves. A transfer stops at its next batch once its
   member is removed.
-- A file's name is 1 to 255 bytes of visible text, and needn't be unique. Files may be empty, and are
-  never replaced.
+- A file's name is 1 to 255 bytes with no control or direction characters. It needn't be unique, and
+  may be blank or have slashes, so don't use it as a path. Files may be empty, and are never replaced.
 - A quota counts each file at its full size, shared or not. Past it, an upload gets 403 `over_quota`,
   and past the limit on files, 403 `too_many_files`. Lowering a quota deletes nothing.
 - An upload in progress counts in quotas and usage, and keeps its chunks from being freed. One that
@@ -47,4 +54,5 @@
   than `stored_bytes`.
 - Uploading content that's already stored takes about as long as new content, and writes as much to
   the journal.
+- A download runs at about 150 MB/s at most, so that its speed doesn't show where its chunks came from.
 - All figures are chunk bytes. The data folder is larger, and shrinks some time after a deletion.

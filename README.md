@@ -58,6 +58,9 @@ These are for administrators:
 | `POST /admin/cleanups` | Takes the same, and deletes all of the files or none |
 
 A file may have 16 GiB, a team 100,000 files, and a cleanup's body 4 MiB, which is over 100,000 ids.
+One member's transfers can hold about 160 MB of memory. A preview, or a usage report while a cleanup is
+being swept, needs memory for each piece of those files, and gets 507 past 4 GiB or the server's own
+limit. That's very roughly 1 TB of files, so clean up more than that in several groups.
 
 ## What's proved, and what isn't
 
@@ -118,27 +121,36 @@ earlier build saved.
 - Only tested: crashes, power failures, full disks and races lose no acknowledged file and strand no
   chunk.
 
-Quotas, the limit on files and idempotency keys are only tested. Each change is also checked, as it
-runs, against the rules for chunks and pieces in `Chunks.check_rules` and `Files.check_rules`.
+Quotas, the limit on files, idempotency keys and the order of a listing are only tested. So is that one
+team can't crowd out the others on disk (test/churn.py) or in memory (test/crowding.py). Each change is
+also checked, as it runs, against the rules for chunks and pieces in `Chunks.check_rules` and
+`Files.check_rules`.
 
 ### Timing
 Content that's already stored would be saved about twice as fast, and every other writer waits for
 that. So a batch writes zeros in place of each stored chunk, a sweep reads the chunks that it keeps,
-and each upload is held to about 35 MB/s. slow/timing.py plays a member with a clock. On a quiet
-server, over 60 tries each:
+and each upload is held to about 35 MB/s. It would also be read more slowly, so each download is held
+to about 150 MB/s. slow/timing.py plays a member with a clock. On a quiet server, over 60 tries each:
 
 | What the member times | Held | New | Held was faster in |
 |-|-|-|-|
-| A 2 MiB upload | 85 ms | 85 ms | 50% of pairs |
-| Eight 4 MiB uploads at once | 339 ms | 359 ms | 54% |
-| Their slowest other write, during a 2 MiB upload | 18.0 ms | 17.7 ms | 50% |
-| The same, during a 20 KB upload | 5.7 ms | 5.6 ms | 42% |
-| How soon a 2 MiB upload counts in `used_bytes` | 31 ms | 30 ms | 44% |
-| Their slowest other write, while a 4 MiB file is swept | 14.3 ms | 15.4 ms | 54% |
+| A 2 MiB upload | 84 ms | 84 ms | 51% of pairs |
+| Eight 4 MiB uploads at once | 473 ms | 439 ms | 36% |
+| Their slowest other write, during a 2 MiB upload | 22.4 ms | 22.0 ms | 45% |
+| The same, during a 20 KB upload | 1.7 ms | 1.7 ms | 48% |
+| How soon a 2 MiB upload counts in `used_bytes` | 34 ms | 31 ms | 21% |
+| Their slowest other write, while a 4 MiB file is swept | 18.2 ms | 17.6 ms | 49% |
+| The first download of a 2 MiB file | 14.2 ms | 14.3 ms | 58% |
+| The fastest of 15 such downloads | 14.0 ms | 13.9 ms | 55% |
+| The same, of 300 KB | 3.4 ms | 3.4 ms | 52% |
 
-**This isn't a guarantee.** The work is similar and not the same, so enough tries may still tell, even
-on a quiet server. A member who keeps the server at its limit can tell: eight 32 MiB uploads at once
-took about 2.4 s if held, and 2.8 s if new. So may one who fills its disk, or whose guess has to be
-read from a slow disk.
+**This isn't a guarantee.** The work is similar and not the same, and a member can see how long the
+store spends on their batch, by watching `used_bytes` or by timing another write.
+- That can tell even on a quiet server. The `used_bytes` row has been from 20% to 44% in different
+  runs, and the script sometimes fails on it.
+- It's plain when many teams hold the content. With 300, the other write took 54 to 73 ms, against 17
+  to 28 ms for new content.
+- A guess that has to be read from the disk shows too (47 ms against 39), and so may one on a server
+  that's kept at its limit.
 
 slow/largest.py runs the largest file and the largest cleanup through the built program.
