@@ -9,8 +9,8 @@ import server/access_test { Customer }
 import server/request_search
 import server/two_worlds
 import server/scenarios {
-  Reply, TestClient, kill, minute, power_loss, set_disk_fault, start, anonymous, as_user, day, wait,
-  write_bytes_until,
+  Reply, TestClient, becomes_true, kill, minute, power_loss, set_disk_fault, start, anonymous,
+  as_user, day, wait, write_bytes, write_bytes_until,
 }
 
 fn with_server(scene: fn()) {
@@ -71,6 +71,12 @@ fn is_store_empty(root: TestClient) -> Bool {
   usage.int_at("stored_bytes") == 0
     and usage.int_at("reclaiming_bytes") == 0
     and files_by_team.all(count => count == 0)
+}
+
+// The head of a request, for a test that has to send or read the rest by itself.
+fn head_of(member: TestClient, method: Str, path: Str) -> Text {
+  headers = member.headers.map(((name, value)) => "{name}: {value}\r\n").join("")
+  "{method} {path} HTTP/1.1\r\nhost: 127.0.0.1\r\n{headers}\r\n"
 }
 
 test "only an administrator creates a team or changes its quota" with scenarios {
@@ -273,8 +279,7 @@ test "a download stops short once its file or its member goes, and never has a w
     (anns, bos) = (upload(ann, "red", bytes), upload(bo, "blue", bytes))
 
     // Ann doesn't read the response yet, so the server has to wait partway through it.
-    headers = ann.headers.map(((name, value)) => "{name}: {value}\r\n").join("")
-    request = "GET /teams/red/files/{anns} HTTP/1.1\r\nhost: 127.0.0.1\r\n{headers}\r\n"
+    request = head_of(ann, "GET", "/teams/red/files/{anns}")
     first = write_bytes_until("ann", request, 0s, _ => true)
     wait(1s)
     expect interrupt(interruption, root, ann, bo, anns, bos).status() == 204
@@ -340,6 +345,72 @@ test "an upload that breaks off isn't listed, and leaves nothing behind" with sc
     expect root.get("/admin/teams/red/files").int_at("files.size") == 0
     wait(if mishap is :server_is_killed { 6m } else { 40s })
     expect is_store_empty(root)
+  })
+}
+
+// Begins an upload, and leaves it open after the first `sent` of its bytes.
+fn send_part(connection: Str, member: TestClient, team: Str, bytes: [u8], sent: Size) {
+  sender = member.with_header("content-length", "{bytes.size}")
+  head = head_of(sender, "POST", "/teams/{team}/files?name=export.csv")
+  expect write_bytes(connection, concat([head, bytes[..sent]]), 1s).bytes().is_empty()
+}
+
+fn used_bytes(member: TestClient) -> Int { member.get("/teams").int_at("teams.0.used_bytes") }
+
+// The usage report's `files`, `file_bytes`, `exclusive_bytes` and `shared_bytes` for a team.
+fn figures_of(root: TestClient, team_at: Int) -> List<Int> {
+  usage = root.get("/admin/usage")
+  ["files", "file_bytes", "exclusive_bytes", "shared_bytes"].map(
+    field => usage.int_at("teams.{team_at}.{field}")
+  )
+}
+
+fn crash() {
+  kill()
+  start([])
+}
+
+test "an upload that a crash cut off counts nowhere, and can be sent again at once" with scenarios {
+  set_time_limit(5m)
+  with_server(() => {
+    root = log_in("root")
+    (ann, bob) = (join_team(root, "ann", "red"), join_team(root, "bob", "blue"))
+    (blue_at, red_at) = (0, 1)
+    for team in ["red", "blue"] {
+      expect root.put("/admin/teams/{team}", `{"quota_bytes":10000000}`).status() == 200
+    }
+
+    (a, b) = (noise(1, 8_000_000), noise(2, 8_000_000))
+    retrying = ann.with_header("idempotency-key", "k")
+    send_part("first", retrying, "red", a, 7_000_000)
+    expect used_bytes(ann) > 2_000_000
+    crash()
+    expect used_bytes(ann) == 0
+    expect stored_bytes(root) == 0 and figures_of(root, red_at) == [0, 0, 0, 0]
+    anns = upload(retrying, "red", a)
+    expect download(ann, "red", anns) == a
+
+    // This one shares its chunks with Ann's file.
+    send_part("second", bob, "blue", a, 7_000_000)
+    expect used_bytes(bob) > 2_000_000
+    crash()
+    expect figures_of(root, blue_at) == [0, 0, 0, 0]
+    expect figures_of(root, red_at) == [1, 8_000_000, 8_000_000, 0]
+    expect predict(root, [anns]) == 8_000_000
+    expect download(ann, "red", anns) == a
+
+    send_part("third", bob, "blue", b, 7_000_000)
+    expect used_bytes(bob) > 2_000_000
+    crash()
+    crash()
+    expect stored_bytes(root) == 8_000_000
+    expect becomes_true(5s, () => root.get("/admin/usage").int_at("reclaiming_bytes") == 0)
+
+    // An upload that was begun since the restart is left alone.
+    send_part("fourth", bob, "blue", b, 4_000_000)
+    wait(3s)
+    expect write_bytes("fourth", b[4_000_000..], 10s).bytes().starts_with("HTTP/1.1 201")
+    expect download(bob, "blue", bob.get("/teams/blue/files").text_at("files.0.id")) == b
   })
 }
 
