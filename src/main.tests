@@ -343,7 +343,7 @@ test "an upload that breaks off isn't listed, and leaves nothing behind" with sc
     })
 
     expect root.get("/admin/teams/red/files").int_at("files.size") == 0
-    wait(if mishap is :server_is_killed { 6m } else { 40s })
+    wait(40s)
     expect is_store_empty(root)
   })
 }
@@ -411,6 +411,91 @@ test "an upload that a crash cut off counts nowhere, and can be sent again at on
     wait(3s)
     expect write_bytes("fourth", b[4_000_000..], 10s).bytes().starts_with("HTTP/1.1 201")
     expect download(bob, "blue", bob.get("/teams/blue/files").text_at("files.0.id")) == b
+  })
+}
+
+// Checks every figure against what's listed. That has to be Ann's `anns`, in red, which has
+// `content`, and at most one copy of it in blue.
+fn expect_only_listed_files_count(
+  root: TestClient,
+  ann: TestClient,
+  bo: TestClient,
+  anns: Str,
+  content: [u8],
+) {
+  copies = bo.get("/teams/blue/files").int_at("files.size")
+  (size, shared) = (content.size, copies * content.size)
+  expect used_bytes(ann) == size and used_bytes(bo) == shared
+  expect stored_bytes(root) == size
+  expect figures_of(root, 0) == [copies, shared, 0, shared]
+  expect figures_of(root, 1) == [1, size, size - shared, shared]
+  expect predict(root, [anns]) == size - shared
+  expect download(ann, "red", anns) == content
+}
+
+// After a crash, the store takes no writes until the disk has room for a copy of its journal.
+test "however many uploads are cut off, only files count, even while nothing can be saved"
+    with scenarios {
+  (loses_power, is_disk_full, each_sends) = (each(false, true), each(false, true), each(1, 16))
+  set_time_limit(5m)
+  with_server(() => {
+    root = log_in("root")
+    (ann, bo) = (join_team(root, "ann", "red"), join_team(root, "bo", "blue"))
+    content = noise(1, 200_000)
+    anns = upload(ann, "red", content)
+
+    // Some have Ann's content. Each saves its first batch once a minute has passed.
+    bodies = List.filled_by(2 * each_sends, at => noise(at % 3, 200_000))
+    for at, body in bodies {
+      (member, team) = if at % 2 == 0 { (ann, "red") } else { (bo, "blue") }
+      send_part("upload {at}", member, team, body, 150_000)
+    }
+
+    wait(45s)
+    for at, body in bodies { _ = write_bytes("upload {at}", body[150_000..160_000], 0s) }
+    wait(15s)
+    for at, body in bodies { _ = write_bytes("upload {at}", body[160_000..170_000], 0s) }
+    wait(1s)
+    expect figures_of(root, 0)[0] == each_sends and predict(root, [anns]) < content.size
+
+    if is_disk_full { set_disk_fault(:full) }
+    for _ in 0..2 {
+      if loses_power { power_loss() } else { kill() }
+      start([])
+      expect_only_listed_files_count(root, ann, bo, anns, content)
+    }
+
+    set_disk_fault(:ok)
+    wait(minute)
+    expect root.get("/admin/usage").int_at("reclaiming_bytes") == 0
+    expect_only_listed_files_count(root, ann, bo, anns, content)
+  })
+}
+
+// `simulate` adds a second crash at each write, including those made as the server starts.
+test "wherever crashes fall, only files count, and a retry that just fits is saved" with scenarios {
+  set_time_limit(5m)
+  with_server(() => {
+    root = log_in("root")
+    (ann, bo) = (join_team(root, "ann", "red"), join_team(root, "bo", "blue"))
+    content = noise(1, 200_000)
+    anns = upload(ann, "red", content)
+    expect root.put("/admin/teams/blue", `{"quota_bytes":200000}`).status() == 200
+    retrying = bo.with_header("idempotency-key", "k")
+    send_part("first", retrying, "blue", content, 150_000)
+    for at in [150_000, 160_000] {
+      wait(30s)
+      _ = write_bytes("first", content[at..at + 10_000], 1s)
+    }
+
+    expect used_bytes(bo) > 0
+    simulate(only: [:crash, :power_loss], () => {
+      crash()
+      _ = try_upload(retrying, "blue", content)
+    })
+
+    expect_only_listed_files_count(root, ann, bo, anns, content)
+    expect download(bo, "blue", upload(retrying, "blue", content)) == content
   })
 }
 
