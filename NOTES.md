@@ -9,8 +9,6 @@
 - **Does "never told" cover a clock?** It's taken to, as far as padding can hide it. Hiding it fully
   would mean giving up sharing between teams, or slowing every writer. A patient member can still
   tell, and README.md says how. Is that acceptable?
-- **Should a restart drop the uploads that a crash cut off?** They count in the quota for five more
-  minutes, so a prompt retry of a large file can get `over_quota`.
 - **May the last administrator close their account?** They may. Another is then added by restarting
   with a new `ADMIN_NAME`.
 - **Should people sign up by email address?** That needs mail to confirm it, so they can't. Nor does
@@ -24,6 +22,7 @@
 5. As a member, I'm never told whether another team holds the same content.
 6. Nobody outside my team reads my files, and only my team or an administrator deletes them.
 7. An upload that was acknowledged survives a crash, and one that broke off never shows as a file.
+8. A crash costs me only the uploads that it cut off, and I can send those again at once.
 
 ## Other rules
 - Anyone may sign up, but can store nothing until an administrator adds them to a team. A name
@@ -38,7 +37,9 @@
 - A quota counts each file at its full size, shared or not. Past it, an upload gets 403 `over_quota`,
   and past the limit on files, 403 `too_many_files`. Lowering a quota deletes nothing.
 - An upload in progress counts in quotas and usage, and keeps its chunks from being freed. One that
-  fails stops counting at once, or within five minutes if the server crashed. A transfer may take a day.
+  fails stops counting at once, or within five minutes if that can't be saved. A transfer may take a day.
+- From a restarted server's first reply, an upload that a crash cut off counts in no quota, limit on
+  files, usage figure or prediction, even if the disk is full. Its chunks are reclaimed like a deleted file's.
 - While a team has more than its quota waiting to be swept, each batch of its uploads waits for up to
   a minute. So it can hold about twice its quota, however fast it uploads and deletes.
 - A member runs 16 uploads and 16 downloads at once, and any more wait their turn. Past 256 open calls

@@ -82,16 +82,17 @@ earlier build saved.
 
 **3. A chunk is kept once, and only while it's needed** (src/file_laws.stet)
 - Proved: a chunk is stored exactly while an upload, a file or the trash has it. Each step of a sweep
-  makes progress, and once the trash is empty only the needed chunks are left.
+  makes progress, and once the trash is empty and no cut-off upload is left, nor is any unneeded chunk.
 - Proved if the checksum index on disk misses no chunk: stored content isn't stored again.
 - Checked at every change, through that same index: no new chunk has another's checksum and bytes.
 - Only tested: that index, that sweeps and expiries are run, and that an edit disturbs only nearby
   chunks.
 
 **4. A prediction is exact** (src/file_space.stet)
-- Proved: the usage report's `stored_bytes` is the size of the distinct chunks that uploads and files
-  need. Deleting a group of files lowers it by what was predicted for that group, and sweeping doesn't
-  change it. Once the trash is empty, it's the number of bytes that the stored chunks really have.
+- Proved: the usage report's `stored_bytes` is the size of the distinct chunks that running uploads and
+  files need. Deleting a group of files lowers it by what was predicted for that group, and sweeping
+  doesn't change it. Once the trash is empty and no cut-off upload is left, it's the number of bytes
+  that the stored chunks really have.
 - Proved: each chunk's count of uses by a team is the number of that team's pieces that have it, and
   it counts as shared exactly when two teams do.
 - Only tested, against a plain model in which every checksum collides: adding those up into each
@@ -120,6 +121,12 @@ earlier build saved.
 - Proved: an upload is only finished after its body was read, and its batches saved, with no failure.
 - Only tested: crashes, power failures, full disks and races lose no acknowledged file and strand no
   chunk.
+
+**8. A crash costs only the uploads that it cut off**
+- Proved, as part of rule 4: an upload that isn't running counts in neither `stored_bytes` nor a
+  prediction.
+- Only tested: that no upload is running after a restart, that a cut-off one counts in no quota and none
+  of a team's figures, and that its chunks are freed.
 
 Quotas, the limit on files, idempotency keys and the order of a listing are only tested. So is that one
 team can't crowd out the others on disk (test/churn.py) or in memory (test/crowding.py). Each change is

@@ -76,5 +76,7 @@ proof fn same_pieces_stay_valid(before: Files, after: Files) {
 
 // Whether the two differ only in their pieces, chunks and padding, and in what's left to be swept.
 pub spec fn Files.lists_same_files_as(self, other: Files) -> Bool {
-  identical(@uploads, other.uploads) and identical(@finished, other.finished)
+  identical(@uploads, other.uploads)
+    and identical(@running, other.running)
+    and identical(@finished, other.finished)
 }

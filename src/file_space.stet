@@ -2,7 +2,7 @@
 // proved to agree with `needed_bytes`, which is what the store holds once the trash is swept.
 part of files
 
-// The total size of the distinct chunks that some upload or file needs.
+// The total size of the distinct chunks that some running upload or file needs.
 pub spec fn Files.needed_bytes(self) -> Int { @needed_without([]) }
 
 // The same, if the files in `gone` are left out.
@@ -19,7 +19,12 @@ spec fn Files.pieces_needing(self, chunk: Int, gone: [Text]) -> Int {
 }
 
 spec fn Files.is_kept(self, id: Str, gone: [Text]) -> Bool {
-  @trash.row(id) is none and not gone.has(id)
+  not @is_discarded(id) and not gone.has(id)
+}
+
+// Whether `id` is in the trash, or is an upload that was cut off.
+spec fn Files.is_discarded(self, id: Str) -> Bool {
+  @trash.row(id) is not none or (@uploads.row(id) is not none and @running.row(id) is none)
 }
 
 // Whether this is `before` with these files, and no others, moved to the trash.
@@ -27,6 +32,7 @@ spec fn Files.has_trashed(self, ids: [Text], before: Files) -> Bool {
   identical(@pieces, before.pieces)
     and identical(@chunks, before.chunks)
     and identical(@uploads, before.uploads)
+    and identical(@running, before.running)
     and every id: Text {
       if ids.has(id) {
         @finished.row(id) is none and @trash.row(id) is not none
@@ -41,16 +47,17 @@ spec fn Files.pieces_among(self, ids: [Text], chunk: ChunkId) -> Int {
   @pieces.entries().count(piece => piece.1 == chunk and ids.has(piece.0.0))
 }
 
-// Whether `released` has the chunk of each piece that's in the trash or in `gone`, and no more.
+// Whether `released` has the chunk of each piece that's discarded or in `gone`, and no more.
 spec fn Files.are_unneeded_uses(self, released: [ChunkId], gone: [Text]) -> Bool {
   every chunk: ChunkId {
     times(released, chunk) == @pieces_with(chunk) - @pieces_needing(chunk, gone)
   }
 }
 
-// Once the trash is empty, the chunks that are stored are just those that are needed.
+// Once all that was discarded has been swept, the chunks that are stored are just those that are
+// needed.
 pub proof fn swept_store_holds_what_is_needed(files: Files) {
-  require files.is_valid(), every id: Text { files.trash.row(id) is none }
+  require files.is_valid(), every id: Text { not files.is_discarded(id) }
   claim files.chunks.total_bytes() == files.needed_bytes()
   claim files.held_bytes() == files.needed_bytes()
 
@@ -135,10 +142,10 @@ proof fn one_more_file(files: Files, ids: [Text], at: Int) {
   prove not ids[..at].has(ids[at])
 }
 
-// A piece is needed, in the trash or in the group, and never two of those.
+// A piece is needed, discarded or in the group, and never two of those.
 proof fn pieces_add_up(files: Files, trashed: [Text], gone: [Text]) {
-  require every id: Text { trashed.has(id) == (files.trash.row(id) is not none) }
-  require every id in gone { files.trash.row(id) is none }
+  require every id: Text { trashed.has(id) == files.is_discarded(id) }
+  require every id in gone { not files.is_discarded(id) }
   claim every chunk: ChunkId {
     files.pieces_with(chunk)
       == files.pieces_needing(chunk, gone)

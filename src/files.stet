@@ -36,17 +36,20 @@ FileIndexes is store.Indexes<Text, File> {
   }
 }
 
-// An upload that isn't added to for this long is abandoned, as after a crash.
+// An upload that isn't added to for this long is abandoned, as after its request panics.
 pub const upload_idle_limit = 5m
 
 data Upload { team: Text, size: Size = 0, expires_at: Moment }
-data UploadIndexes { team: store.Index<Text>, expiries: store.Due }
+data UploadIndexes { expiries: store.Due }
 
 UploadIndexes is store.Indexes<Text, Upload> {
-  fn add_keys(edit self, _id: Text, upload: Upload) {
-    @team.add_amount(upload.team, upload.size)
-    @expiries.add(upload.expires_at)
-  }
+  fn add_keys(edit self, _id: Text, upload: Upload) { @expiries.add(upload.expires_at) }
+}
+
+data RunningIndexes { team: store.Index<Text> }
+
+RunningIndexes is store.Indexes<Text, Upload> {
+  fn add_keys(edit self, _id: Text, upload: Upload) { @team.add_amount(upload.team, upload.size) }
 }
 
 data Discarded { team: Text, size: Size = 0, sweep_at: Moment }
@@ -72,6 +75,10 @@ pub type Files {
   finished: store.Table<Text, File, store.InMemory, FileIndexes> = store.Table(),
   trash: store.Table<Text, Discarded, store.InMemory, TrashIndexes> = store.Table(),
 
+  // A copy of each upload that was begun since the server started. Any other was cut off, and
+  // counts as trash. That takes no write, which the store may refuse after a crash on a full disk.
+  running: store.Table<Text, Upload, store.Unsaved, RunningIndexes> = store.Table(),
+
   // A piece is one use of a chunk.
   pieces: Uses = store.Table(),
   chunks: Chunks = Chunks(),
@@ -94,7 +101,9 @@ pub fn Files.begin_upload(edit self, id: Str, team: Str, now: Moment) {
   }
 
   if @finished.has(id) or @trash.has(id) { panic("an upload has a new id") }
-  @uploads.insert(id, Upload { team, expires_at: now + upload_idle_limit })
+  upload = Upload { team, expires_at: now + upload_idle_limit }
+  @uploads.insert(id, upload)
+  @running.put(id, upload)
   proof same_pieces_stay_valid(old self, self)
 }
 
@@ -157,6 +166,7 @@ pub fn Files.append(edit self, id: Str, contents: [Content], now: Moment) {
   upload.expires_at = now + upload_idle_limit
   spec before = self
   @uploads.put(id, upload)
+  @running.put(id, upload)
   proof same_pieces_stay_valid(before, self)
   proof same_pieces_cover(before, self, id, start_size + total_size(contents))
   proof others_stay_whole(old self, self, id)
@@ -202,6 +212,7 @@ pub fn Files.finish_upload(edit self, id: Str, label: Label, now: Moment) -> Fil
   upload = @upload(id)
   file = File { team: upload.team, size: upload.size, label, uploaded_at: now }
   @uploads.remove(id)
+  @running.remove(id)
   @finished.insert(id, file)
   proof same_pieces_stay_valid(old self, self)
   proof same_pieces_cover(old self, self, id, file.size)
@@ -215,12 +226,18 @@ fn Files.upload(self, id: Str) -> Upload {
 
 pub fn Files.upload_expiry_times(self) -> store.Times<Text> { @uploads.times(it => it.expiries) }
 
+// Returns the uploads that were begun before the server started, and are still to be abandoned.
+pub fn Files.cut_off_uploads(self) -> List<Text> {
+  @uploads.all().keys().filter(id => not @running.has(id))
+}
+
 // Does nothing if the upload has already been finished or abandoned.
 pub fn Files.abandon_upload(edit self, id: Str, now: Moment) {
   claim if (old self).is_whole() { @is_whole() and @keeps_bytes_of(old self) }
 
   upload = @uploads.get(id) else return
   @uploads.remove(id)
+  @running.remove(id)
   @trash.insert(id, Discarded { team: upload.team, size: upload.size, sweep_at: now })
   proof same_pieces_stay_valid(old self, self)
 }
@@ -237,13 +254,13 @@ pub fn Files.find_retried(self, team: Str, retry_key: RetryKey?) -> (Text, File)
   @finished.find(it => it.retry_key, (team, user_id, key))
 }
 
-// The number and the total size of a team's files, counting its uploads so far.
+// The number and the total size of a team's files, counting its running uploads so far.
 pub data Holdings { files: Int, bytes: Int }
 
 pub fn Files.holdings_of(self, team: Str) -> Holdings {
   Holdings {
-    files: @finished.count_by(it => it.team, team) + @uploads.count_by(it => it.team, team),
-    bytes: @finished.sum_by(it => it.team, team) + @uploads.sum_by(it => it.team, team),
+    files: @finished.count_by(it => it.team, team) + @running.count_by(it => it.team, team),
+    bytes: @finished.sum_by(it => it.team, team) + @running.sum_by(it => it.team, team),
   }
 }
 
@@ -407,14 +424,14 @@ fn Files.remove_pieces(edit self, id: Str, team: Str, batch: [Piece]) {
   proof pieces_have_chunks(self)
 }
 
-// Returns the chunk bytes that deleting these files would free. What's in the trash is as good as
+// Returns the chunk bytes that deleting these files would free. What's discarded is as good as
 // gone, so it doesn't keep a chunk, and what it frees by itself isn't credited to these files.
 pub fn Files.predict_deletion(self, ids: Set<Text>) -> Int {
   claim succeeds == every id in ids { @finished.row(id) is not none }
   claim if succeeds and @is_valid() { result == @needed_bytes() - @needed_without(ids.keys()) }
 
   for id in ids { _ = @existing(id) }
-  (trashed, group) = (@trash.all().keys(), ids.keys())
+  (trashed, group) = (@discarded_ids(), ids.keys())
   in_trash = @chunks_of(trashed)
   with_group = in_trash + @chunks_of(group)
   prove if @is_valid() {
@@ -432,7 +449,7 @@ pub fn Files.predict_deletion(self, ids: Set<Text>) -> Int {
 pub fn Files.usage(self, teams: [Text]) -> Usage {
   claim if @is_valid() { result.stored_bytes == @needed_bytes() }
 
-  trashed = @trash.all().keys()
+  trashed = @discarded_ids()
   var releases = List<(Text, List<ChunkId>)>()
   for at, id in trashed {
     invariant every chunk: ChunkId {
@@ -440,13 +457,23 @@ pub fn Files.usage(self, teams: [Text]) -> Usage {
     }
 
     proof one_more_file(self, trashed, at)
-    discarded = @trash.get(id) else panic("the trash has each of its keys")
-    releases.push((discarded.team, @chunks_in(id)))
+    team = @trash.get(id)?.team else @uploads.get(id)?.team else panic("a discarded id has a row")
+    releases.push((team, @chunks_in(id)))
   }
 
   proof pieces_add_up(self, trashed, [])
   proof release_leaves_what_is_needed(self, all_of(releases), [], id_limit)
   @chunks.usage_after(teams, releases)
+}
+
+// Returns what's in the trash, and the uploads that were cut off and are on their way there.
+fn Files.discarded_ids(self) -> List<Text> {
+  claim every id: Text { result.has(id) == @is_discarded(id) }
+  claim result.all_distinct(id => id)
+
+  var ids = Set.of(@trash.all().keys())
+  ids.extend(@cut_off_uploads())
+  ids.keys()
 }
 
 // Returns the bytes of every chunk in the store, including those that only the trash holds.
@@ -505,7 +532,7 @@ pub fn Files.check_rules(
   is_member: fn(Str) -> Bool,
 ) {
   // A new table won't compile until it's listed here.
-  Files { uploads, finished, trash, pieces, chunks, padding: _ } = self
+  Files { uploads, finished, trash, running: _, pieces, chunks, padding: _ } = self
   chunks.check_rules(before.chunks, pieces, before.pieces, edit tx)
 
   by_owners = finished.all_changes(before.finished, (_, was, now) => match (was, now) {

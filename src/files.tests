@@ -198,6 +198,8 @@ type Step =
   | abandon(Slot)
   | delete(List<Slot>)
   | sweep(Slot)
+  | crash
+  | reclaim(Slot)
 
 data ModelFile { id: Text, team: Text, words: List<Word>, is_finished: Bool = false }
 
@@ -239,6 +241,13 @@ fn take_step(edit files: Files, edit model: List<ModelFile>, new_id: Str, step: 
       expect predicted == size_before - size_of(words_in(model))
     }
     :sweep(slot) => if files.trash.all().keys().get(slot) is some(id) { files.sweep(id, 2) }
+    :crash => {
+      files.running.clear()
+      model.retain(file => file.is_finished)
+    }
+    :reclaim(slot) => if files.cut_off_uploads().get(slot) is some(id) {
+      files.abandon_upload(id, now)
+    }
   }
 }
 
@@ -255,6 +264,10 @@ fn expect_agreement(files: Files, model: [ModelFile]) {
     others = words_in(model.filter(file => file.team != team))
     expect share.shared_bytes == size_of(own.filter(word => others.has(word)))
     expect share.exclusive_bytes == size_of(own.filter(word => not others.has(word)))
+
+    held = model.filter(file => file.team == team)
+    expect files.holdings_of(team)
+      == Holdings { files: held.size, bytes: held.sum(file => size_of(file.words)) }
   }
 
   for file in model {
@@ -270,6 +283,7 @@ test "files agree with a plain model, though every checksum collides" (steps: Li
     expect_agreement(files, model)
   }
 
+  for id in files.cut_off_uploads() { files.abandon_upload(id, now) }
   for id in files.trash.all().keys() { files.sweep(id, 1000) }
   expect files.held_bytes() == size_of(words_in(model))
   expect_agreement(files, model)

@@ -9,8 +9,8 @@ import server/access_test { Customer }
 import server/request_search
 import server/two_worlds
 import server/scenarios {
-  Reply, TestClient, becomes_true, kill, minute, power_loss, set_disk_fault, start, anonymous,
-  as_user, day, wait, write_bytes, write_bytes_until,
+  Reply, TestClient, becomes_true, close, kill, minute, power_loss, set_disk_fault, start,
+  anonymous, as_user, day, wait, write_bytes, write_bytes_until,
 }
 
 fn with_server(scene: fn()) {
@@ -444,6 +444,12 @@ test "however many uploads are cut off, only files count, even while nothing can
     content = noise(1, 200_000)
     anns = upload(ann, "red", content)
 
+    // A test build's store writes as it starts, the first time that it finds a shared chunk. So get
+    // that done while the disk has room.
+    bos = upload(bo, "blue", content)
+    start([])
+    expect bo.delete("/teams/blue/files/{bos}").status() == 204
+
     // Some have Ann's content. Each saves its first batch once a minute has passed.
     bodies = List.filled_by(2 * each_sends, at => noise(at % 3, 200_000))
     for at, body in bodies {
@@ -451,10 +457,13 @@ test "however many uploads are cut off, only files count, even while nothing can
       send_part("upload {at}", member, team, body, 150_000)
     }
 
-    wait(45s)
-    for at, body in bodies { _ = write_bytes("upload {at}", body[150_000..160_000], 0s) }
-    wait(15s)
-    for at, body in bodies { _ = write_bytes("upload {at}", body[160_000..170_000], 0s) }
+    for sent in [150_000, 160_000, 170_000] {
+      wait(20s)
+      for at, body in bodies {
+        _ = write_bytes("upload {at}", body[sent..sent + 10_000], 0s)
+      }
+    }
+
     wait(1s)
     expect figures_of(root, 0)[0] == each_sends and predict(root, [anns]) < content.size
 
@@ -496,6 +505,21 @@ test "wherever crashes fall, only files count, and a retry that just fits is sav
 
     expect_only_listed_files_count(root, ann, bo, anns, content)
     expect download(bo, "blue", upload(retrying, "blue", content)) == content
+  })
+}
+
+test "an upload that fails while nothing can be saved expires" with scenarios {
+  with_server(() => {
+    root = log_in("root")
+    ann = join_team(root, "ann", "red")
+    send_part("upload", ann, "red", noise(1, 3_000_000), 2_500_000)
+    set_disk_fault(:full)
+    close("upload")
+    wait(minute)
+    set_disk_fault(:ok)
+    expect used_bytes(ann) > 0
+    wait(5m)
+    expect is_store_empty(root)
   })
 }
 

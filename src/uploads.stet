@@ -36,6 +36,11 @@ pub fn add_routes(edit router: http.Router<Text>) {
   router.background(() => {
     jobs.when_due(database, state => state.files.upload_expiry_times(), abandon)
   })
+
+  // These have already stopped counting, so this only has their chunks freed.
+  router.background(() => {
+    for id in database.state().files.cut_off_uploads() { abandon_now(id) }
+  })
 }
 
 data NewFile is http.Query { name: FileName }
@@ -88,11 +93,8 @@ fn save(
     digest = receive(caller, edit out, request, team, id)
     finish(caller, team, id, Label { name, sha256: digest, retry_key })
   } catch failure {
-    // If this fails too, the upload is abandoned when it expires. It has no caller, since they may
-    // have just lost their access.
-    as_cleanup(
-      () => database.change(rules.no_caller(), (state, tx) => abandon(edit state, edit tx, id))
-    ) catch _ {}
+    // If this fails too, the upload is abandoned when it expires.
+    as_cleanup(() => abandon_now(id)) catch _ {}
     fail failure
   }
 
@@ -162,6 +164,11 @@ fn check_quota(state: State, team: Str, more_files: Int, more_bytes: Int) {
   if holdings.files + more_files > max_files_per_team {
     fail error.forbidden("the team has too many files", code: "too_many_files")
   }
+}
+
+// This has no caller, since the upload's sender may have just lost their access.
+fn abandon_now(id: Str) {
+  database.change(rules.no_caller(), (state, tx) => abandon(edit state, edit tx, id))
 }
 
 fn abandon(edit state: State, edit tx: Tx, id: Str) {
