@@ -156,6 +156,46 @@ test "an old session needs the password to delete the account" with scenarios {
   })
 }
 
+// Restarts the server with the settings that add this administrator.
+fn add_admin(name: Str) -> TestClient {
+  start(["ADMIN_NAME={name}", "ADMIN_PASSWORD={name} password"])
+  log_in(name)
+}
+
+fn is_last_admin(reply: Reply) -> Bool {
+  reply.status() == 409 and reply.text_at("error") == "last_admin"
+}
+
+test "the last administrator can't close their account" with scenarios {
+  with_server(() => {
+    root = log_in("root")
+    bob = join_team(root, "bob", "blue")
+    for text in ["1", "2", "3"] { _ = upload(bob, "blue", text) }
+    expect is_last_admin(root.delete("/me"))
+    expect root.get("/admin/usage").status() == 200
+    expect bob.delete("/me").status() == 204
+    expect root.get("/admin/teams/blue/files").int_at("files.size") == 3
+
+    admins = [root, add_admin("second")]
+    replies = simulate(only: [], () => tasks.map(admins, admin => admin.delete("/me")))
+    stayed = replies.find_where(reply => reply.status() != 204) else panic("both have left")
+    expect is_last_admin(replies[stayed]) and replies[1 - stayed].status() == 204
+    expect admins[stayed].get("/admin/usage").status() == 200
+    expect admins[1 - stayed].get("/admin/usage").status() == 401
+  })
+}
+
+test "the last administrator needs the right password before they're told so" with scenarios {
+  with_server(() => {
+    root = log_in("root")
+    wait(day)
+    expect root.delete("/me").status() == 403
+    wrong = root.call("DELETE", "/me", `{"password":"ann password"}`)
+    expect wrong.status() == 403 and wrong.text_at("error") == "bad_password"
+    expect is_last_admin(root.call("DELETE", "/me", `{"password":"root password"}`))
+  })
+}
+
 test "a file comes back whole, even after a power failure" with scenarios {
   with_server(() => {
     ann = join_team(log_in("root"), "ann", "red")
