@@ -196,6 +196,40 @@ test "the last administrator needs the right password before they're told so" wi
   })
 }
 
+test "when everyone leaves, in turn or at once, just one administrator is refused" with scenarios {
+  (admin_count, is_reversed, is_at_once) = (each(1, 2, 3), each(false, true), each(false, true))
+  set_time_limit(5m)
+  with_server(() => {
+    var people = List<TestClient>()
+    for number in 0..admin_count {
+      people.push(if number == 0 { log_in("root") } else { add_admin("admin{number}") })
+      people.push(sign_up("member{number}"))
+    }
+
+    if is_reversed { people.reverse() }
+    replies = if is_at_once {
+      simulate(only: [], () => tasks.map(people, person => person.delete("/me")))
+    } else {
+      people.map(person => person.delete("/me"))
+    }
+
+    expect replies.count(reply => reply.status() == 204) == people.size - 1
+    for at, person in people {
+      status = person.get("/admin/usage").status()
+      expect status == if is_last_admin(replies[at]) { 200 } else { 401 }
+    }
+  })
+}
+
+test "whatever fails as every administrator leaves, one remains" with scenarios {
+  set_time_limit(5m)
+  with_server(() => {
+    admins = [log_in("root"), add_admin("second")]
+    _ = simulate(() => tasks.map(admins, admin => admin.delete("/me")))
+    expect admins.any(admin => admin.get("/admin/usage").status() == 200)
+  })
+}
+
 test "a file comes back whole, even after a power failure" with scenarios {
   with_server(() => {
     ann = join_team(log_in("root"), "ann", "red")
