@@ -9,8 +9,6 @@
 - **Does "never told" cover a clock?** It's taken to, as far as padding can hide it. Hiding it fully
   would mean giving up sharing between teams, or slowing every writer. A patient member can still
   tell, and README.md says how. Is that acceptable?
-- **May the last administrator close their account?** They may. Another is then added by restarting
-  with a new `ADMIN_NAME`.
 - **Should people sign up by email address?** That needs mail to confirm it, so they can't. Nor does
   anything show who chose a name, so an administrator has to ask before adding it to a team.
 
@@ -23,10 +21,13 @@
 6. Nobody outside my team reads my files, and only my team or an administrator deletes them.
 7. An upload that was acknowledged survives a crash, and one that broke off never shows as a file.
 8. A crash costs me only the uploads that it cut off, and I can send those again at once.
+9. Closing an account never leaves the service without an administrator.
 
 ## Other rules
 - Anyone may sign up, but can store nothing until an administrator adds them to a team. A name
   can't be an email address, since nothing confirms one.
+- The last administrator gets 409 `last_admin` for closing their account, and nothing changes. Any other
+  refusal, as for a wrong password, comes first.
 - A team's name is 1 to 64 of `a-z`, `0-9`, `-` and `_`. Teams can't be removed or renamed.
 - A team or a file that isn't the caller's gets 404. An administrator can't download a file without
   joining its team.

@@ -11,7 +11,7 @@ shared and exclusive bytes, and can ask what deleting any group of files would f
     ADMIN_NAME=root ADMIN_PASSWORD='root password' tmp/main
 
 It listens on `HOST`:`PORT` (127.0.0.1:8080), and keeps its data in `DATA` (data/). The two settings
-above create the first administrator. Then, in another shell:
+above create the first administrator, and a restart with a new name adds another. In a second shell:
 
     url=127.0.0.1:8080
     field() { python3 -c "import json, sys; print(json.load(sys.stdin)['$1'])"; }
@@ -37,7 +37,7 @@ Monday's file is 6.9 MB, but the preview says that deleting it frees only its fi
 | Route | What it does |
 |-|-|
 | `POST /join`, `POST /login` | Take `name` and `password`, and return a bearer `token` |
-| `POST /logout`, `DELETE /me` | End the session, or close the account |
+| `POST /logout`, `DELETE /me` | End the session, or close the account. The last administrator can't close theirs |
 | `GET /teams` | The caller's teams, with `quota_bytes` and `used_bytes` |
 | `POST /teams/:team/files?name=…` | Uploads the body, and returns `id`, `name`, `size`, `sha256` and `uploaded_at`. With an `Idempotency-Key` header, it's safe to retry |
 | `GET /teams/:team/files?limit=…&from=…` | A page of `files`, oldest first by `uploaded_at`, which is when the upload ended. Pass its `next` as `from` |
@@ -127,6 +127,10 @@ earlier build saved.
   prediction.
 - Only tested: that no upload is running after a restart, that a cut-off one counts in no quota and none
   of a team's figures, and that its chunks are freed.
+
+**9. An administrator remains**
+- Only tested, with races and crashes. The build also refuses a call that removes an account from outside
+  src/accounts.stet, and any that changes a role or disables an account.
 
 Quotas, the limit on files, idempotency keys and the order of a listing are only tested. So is that one
 team can't crowd out the others on disk (test/churn.py) or in memory (test/crowding.py). Each change is

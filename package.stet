@@ -10,4 +10,7 @@ limits src/main.stet
   only src/access, src/space may use src/files.Files.get, src/files.Files.existing
   only src/uploads may use src/files.Files.append, src/files.Files.finish_upload
   only src/space may use src/files.Files.predict_deletion, src/files.Files.usage, src/files.Files.held_bytes
+  // Another way to remove or demote an account could leave no administrator.
+  only src/accounts may use members.remove_account
+  nobody may use members.delete_account, members.set_role, members.disable
   nobody may use saved_state.Tx.skip_proof

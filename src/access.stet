@@ -1,8 +1,10 @@
 // Who may do what. Administrators' routes take `Staff`, and every other route that touches a team's
 // data gets a `Teammate` from here.
 import error
+import server/http { Request, SignedIn }
+import server/saved_state { Tx }
 import ./files { BatchSize, File }
-import ./state { State }
+import ./state { admin_role, database, State }
 
 // Shows that a user belongs to `team`. It can't be saved, so each read or change makes its own, and
 // a member who is removed loses access at once.
@@ -48,4 +50,18 @@ pub fn read_part(
 
   _ = file(state, asker, id)
   state.files.read_part(id, offset, max_pieces)
+}
+
+// Returns the other administrators' ids, or nothing if the caller isn't one. This reads every
+// account, so it's done ahead of a change. None is added while the server is serving.
+pub fn fellow_admins(caller: SignedIn<Text>, request: Request) -> List<Text> {
+  if caller.role < admin_role { return [] }
+  accounts = database.members()
+  admins = request.compute(() => accounts.list().items.filter(member => member.role >= admin_role))
+  admins.map(admin => copy admin.id).filter(id => id != caller.id)
+}
+
+// `fellow_ids` may have left since they were listed, so this looks them up again.
+pub fn is_last_admin(tx: Tx, fellow_ids: [Text]) -> Bool {
+  tx.role >= admin_role and fellow_ids.all(id => tx.members.get(id) is none)
 }
