@@ -31,17 +31,18 @@ test "a team's pages have each of its files once, oldest first" (
   uploads: List<(TeamName, Second)>,
   limit: Slot,
 ) {
+  listed_team = each(TeamName.all)
   var files = Files(), expected = List<(Moment, Text)>()
   for number, (team, second) in uploads {
     (id, uploaded_at) = (number.zero_pad(6), now + 1s * second)
     files.begin_upload(id, team.name, now)
     _ = files.finish_upload(id, label, uploaded_at)
-    if team is :red { expected.push((uploaded_at, id)) }
+    if team == listed_team { expected.push((uploaded_at, id)) }
   }
 
   var listed = List<(Moment, Text)>(), cursor = ""
   loop {
-    page = files.page("red", cursor, limit + 1)
+    page = files.page(listed_team.name, cursor, limit + 1)
     for (id, file) in page.items { listed.push((file.uploaded_at, id)) }
     cursor = page.next else break
   }

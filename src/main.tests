@@ -292,6 +292,18 @@ test "a team's files are listed in pages, for its members and administrators" wi
   })
 }
 
+// Returns the ids in a team's listing, which it reads one at a time.
+fn listed_ids(member: TestClient, team: Str) -> List<Text> {
+  var ids = List<Text>(), cursor = ""
+  loop {
+    page = member.get("/teams/{team}/files?limit=1&from={cursor}")
+    expect page.int_at("files.size") == 1
+    ids.push(page.text_at("files.0.id"))
+    if page.json_at("next") == "null" { return ids }
+    cursor = page.text_at("next")
+  }
+}
+
 test "a slow upload is listed after a quick one that it overlapped" with scenarios {
   with_server(() => {
     ann = join_team(log_in("root"), "ann", "red")
@@ -484,7 +496,13 @@ test "an upload that a crash cut off counts nowhere, and can be sent again at on
     send_part("fourth", bob, "blue", b, 4_000_000)
     wait(3s)
     expect write_bytes("fourth", b[4_000_000..], 10s).bytes().starts_with("HTTP/1.1 201")
-    expect download(bob, "blue", bob.get("/teams/blue/files").text_at("files.0.id")) == b
+    bobs = bob.get("/teams/blue/files").text_at("files.0.id")
+    expect download(bob, "blue", bobs) == b
+
+    // Each team's pages have its own finished files, and nothing else.
+    (r1, b1) = (upload(ann, "red", "r1"), upload(bob, "blue", "b1"))
+    (r2, b2) = (upload(ann, "red", "r2"), upload(bob, "blue", "b2"))
+    expect listed_ids(ann, "red") == [anns, r1, r2] and listed_ids(bob, "blue") == [bobs, b1, b2]
   })
 }
 
