@@ -101,7 +101,7 @@ earlier build saved.
 **5. Members aren't told what other teams hold** (src/privacy.stet)
 - Proved: no read or change that a member's routes make has a reply or a refusal that depends on which
   chunks are stored, for any number of batches. The lookup behind a repeated upload returns only files
-  of the team that it's asked about. For a listing, that's checked on every call.
+  of the team that it's asked about, and so does the one behind a listing.
 - That proof covers the steps that it lists, and not the store's own refusals, as for a full disk. It
   compares two stores that list the same files, so it doesn't vary another team's `sha256` or sizes.
 - Only tested: that every route sends the same bytes whether or not another team holds the content.
@@ -112,10 +112,10 @@ earlier build saved.
 - Proved for every route and job, and checked at every change: only a team adds its files, and only it
   or an administrator deletes them. Only an administrator changes a team or adds a member.
 - Proved: the functions that download or delete a file let in its team's members and refuse everyone
-  else. The one that lists files refuses outsiders too. The download and listing routes pass these
-  their own caller.
-- Only tested: signing in, that the `/admin` routes refuse members, and that no other route shows a
-  file.
+  else. The one that lists a member's files refuses outsiders too, and lists only that team's files. The
+  download and listing routes pass these their own caller.
+- Only tested: signing in, that the `/admin` routes refuse members, that a listing leaves out none of
+  its team's files, and that no other route shows a file.
 
 **7. Uploads are all or nothing**
 - Proved: an upload is only finished after its body was read, and its batches saved, with no failure.

@@ -270,14 +270,15 @@ pub fn Files.trash_bytes_of(self, team: Str) -> Size { @trash.sum_by(it => it.te
 // Returns a page of a team's files, oldest first.
 pub fn Files.page(self, team: Str, cursor: Str, limit: Int) -> store.Page<(Text, File)> {
   claim if succeeds {
-    every (_, file) in result.items { file.team == team }
+    every (id, file) in result.items { file.team == team and @get(id) == some(file) }
   }
 
-  page = @finished.all_by(it => it.age).under(team).page(cursor, limit, (id, file) => (id, file))
+  rows = @finished.all_by(it => it.age).under(team)
 
-  // A proof doesn't know which rows are on a page of an index's range.
-  if page.items.any(((_, file)) => file.team != team) { panic("a file is indexed under its team") }
-  page
+  // This reads no row. A proof only learns which rows an index's range has from a call such as
+  // `keys`, and not from `page`.
+  _ = rows.limit(0).keys()
+  rows.page(cursor, limit, (id, file) => (id, file))
 }
 
 // Returns the bytes of a file's next `max_pieces` pieces. The first part is at offset 0, and each

@@ -44,6 +44,9 @@ fn list_for_member(
 
 pub fn list_own(state: State, user_id: Str, team: Str, paging: Paging) -> FilesResponse {
   claim if succeeds { state.memberships.row((user_id, team)) is not none }
+  claim if succeeds {
+    every file in result.files { access.is_own_file(state, user_id, team, file.id) }
+  }
 
   list(state, access.teammate(state, user_id, team).team, paging)
 }
