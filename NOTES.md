@@ -1,31 +1,25 @@
 # Notes
 
 ## Open questions about the spec
-- **Shared with whom?** A team's *shared* bytes are taken to be the chunks that another team holds
-  too. A chunk that only repeats within one team's files is *exclusive* to it, and counts once.
-- **Who is an administrator?** Someone who runs the whole service, and not one team, since the
-  figures that they see would tell a member what other teams hold.
-- **Whose are a member's "own files"?** Their team's. Any member of it may read or delete them.
-- **Does "never told" cover a clock?** It's taken to, as far as padding can hide it. Hiding it fully
-  would mean giving up sharing between teams, or slowing every writer. A patient member can still
-  tell, and README.md says how. Is that acceptable?
-- **Should people sign up by email address?** That needs mail to confirm it, so they can't. Nor does
-  anything show who chose a name, so an administrator has to ask before adding it to a team.
+None.
 
 ## What must always hold
 1. I get my file back whole, byte for byte, whatever anyone else uploads or deletes.
 2. Two chunks are shared only when their bytes match, even if their checksums collide.
 3. Each distinct chunk is kept once, and only while a file needs it.
 4. The space predicted for a deletion equals the chunk bytes that it frees.
-5. As a member, I'm never told whether another team holds the same content.
+5. As a member, I'm never told whether another team holds the same content. That's exact for every
+   reply. Timing is only masked and measured, with no promise, and nothing more is to be slowed for it.
 6. Nobody outside my team reads my files, and only my team or an administrator deletes them.
 7. An upload that was acknowledged survives a crash, and one that broke off never shows as a file.
 8. A crash costs me only the uploads that it cut off, and I can send those again at once.
 9. Closing an account never leaves the service without an administrator.
 
 ## Other rules
-- Anyone may sign up, but can store nothing until an administrator adds them to a team. A name
-  can't be an email address, since nothing confirms one.
+- An administrator runs the whole service, and not one team.
+- A member's own files are their team's. Any member of it may read or delete them.
+- Anyone may sign up, but can store nothing until an administrator adds them to a team. Nobody signs
+  up by email address. Nothing shows who chose a name, so an administrator has to ask before adding it.
 - The last administrator gets 409 `last_admin` for closing their account, and nothing changes. Any other
   refusal, as for a wrong password, comes first.
 - A team's name is 1 to 64 of `a-z`, `0-9`, `-` and `_`. Teams can't be removed or renamed.
@@ -52,6 +46,8 @@
 - A prediction is for the store as it is then. It reserves nothing, so an upload or a deletion that
   comes before the cleanup can change what that frees.
 - A preview or a cleanup gets 404 if a file is missing, and 400 if one is listed twice.
+- A team's *shared* bytes are those that another team holds too. A chunk that only repeats within one
+  team's files is *exclusive* to it, and counts once.
 - A shared chunk counts in full for each team that holds it, so the teams' figures can add up to more
   than `stored_bytes`.
 - Uploading content that's already stored takes about as long as new content, and writes as much to
