@@ -1,7 +1,10 @@
 # Notes
 
 ## Open questions about the spec
-None.
+- **What if the clock is set back?** A new export would be listed before older ones, so its rule could
+  retire it at once. To keep the newest, a file under a rule is never stamped earlier than that rule's
+  last file, and `keep_seconds` 0 asks for no age at all. But after a clock that ran far ahead, that
+  rule's files age late, until those with future stamps are deleted. Is that the right trade?
 
 ## What must always hold
 1. I get my file back whole, byte for byte, whatever anyone else uploads or deletes.
@@ -10,10 +13,15 @@ None.
 4. The space predicted for a deletion equals the chunk bytes that it frees.
 5. As a member, I'm never told whether another team holds the same content. That's exact for every
    reply. Timing is only masked and measured, with no promise, and nothing more is to be slowed for it.
-6. Nobody outside my team reads my files, and only my team or an administrator deletes them.
+6. Nobody outside my team reads my files, and only my team, an administrator or a rule that an
+   administrator set deletes them.
 7. An upload that was acknowledged survives a crash, and one that broke off never shows as a file.
 8. A crash costs me only the uploads that it cut off, and I can send those again at once.
 9. Closing an account never leaves the service without an administrator.
+10. A rule deletes only files that are due at that moment, so my newest exports always stay.
+11. Nothing deletes a file while it's pinned, whoever asks, and whatever races or crashes.
+12. If nothing changes or becomes due in between, setting rules deletes exactly the previewed files, and
+    frees the previewed bytes.
 
 ## Other rules
 - An administrator runs the whole service, and not one team.
@@ -46,6 +54,26 @@ None.
 - A prediction is for the store as it is then. It reserves nothing, so an upload or a deletion that
   comes before the cleanup can change what that frees.
 - A preview or a cleanup gets 404 if a file is missing, and 400 if one is listed twice.
+- Deleting a pinned file gets 409 `pinned`. So does a cleanup or its preview that lists one, and the
+  message names it. Any other refusal comes first.
+- Pinning and unpinning get 204 even if it was already so. A pin stays when whoever set it leaves, and a
+  pinned file counts in the quota. `pinned` is as the file is now, even in a repeated upload's reply.
+- A team has at most 100 retention rules. `prefix` is 0 to 255 bytes, `keep_last` is 1 to 100,000, and
+  `keep_seconds` is 0 (the default) to 3,000,000,000. Anything else, an unknown field or a repeated
+  prefix gets 400, even for a team that doesn't exist. Rules outlast a change of quota, and whoever set them.
+- A file falls under the one rule with the longest prefix that its name starts with, byte for byte. With
+  none, it's never retired.
+- A file is *due* if it isn't among the last `keep_last` of its rule's files in the listing's order,
+  `keep_seconds` have passed since its `uploaded_at`, and it isn't pinned. Pinned files take places like
+  any other, and unfinished uploads take none.
+- Files that a finished upload, new rules or an unpinning makes due go with that request, all or nothing.
+  One that becomes due by age goes within ten seconds, counted from the server's start if it was down.
+- Files with the same `uploaded_at` are listed in the order that their uploads began. So of two uploads
+  that end in the same millisecond, one can be retired as it's acknowledged.
+- An upload needs room in the quota before anything is retired for it. A refused, broken or repeated one
+  retires nothing. A retired file's idempotency key goes with it, so sending that again is a new upload.
+- With 100,000 files under rules, an upload takes about as long as with none, and an idle server stays idle.
+- Deleting, unpinning, setting rules and retiring by age all work on a full disk.
 - A team's *shared* bytes are those that another team holds too. A chunk that only repeats within one
   team's files is *exclusive* to it, and counts once.
 - A shared chunk counts in full for each team that holds it, so the teams' figures can add up to more
