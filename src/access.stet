@@ -29,8 +29,13 @@ pub fn teammate(state: State, user_id: Str, team: Str) -> Teammate {
 pub fn file(state: State, asker: Teammate, id: Str) -> File {
   claim if succeeds { result.team == asker.team }
 
+  file_of_team(state, asker.team, id)
+}
+
+// This checks no membership, so it's for administrators' routes.
+pub fn file_of_team(state: State, team: Str, id: Str) -> File {
   found = error.found(state.files.get(id))
-  if found.team != asker.team { fail error.not_found() }
+  if found.team != team { fail error.not_found() }
   found
 }
 

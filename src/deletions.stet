@@ -23,7 +23,8 @@ fn delete(caller: SignedIn<Text>, request: Request, team: Str, id: Str) -> Respo
 }
 
 pub fn delete_own(edit state: State, user_id: Str, team: Str, id: Str, now: Moment) {
-  claim succeeds == access.is_own_file(old state, user_id, team, id)
+  claim succeeds
+    == (access.is_own_file(old state, user_id, team, id) and not (old state).files.is_pinned(id))
 
   _ = access.file(state, access.teammate(state, user_id, team), id)
   state.files.delete(id, now)

@@ -1,7 +1,7 @@
 // Teams' files, each of which is a list of chunks. A file may be too large for one change, so it's
 // built up as an upload, which nobody can see until it's finished. For the same reason, a deleted
 // file goes in the trash, from which its chunks are released a batch at a time.
-part file_laws, file_bytes, file_space
+part file_laws, file_bytes, file_space, file_retention
 
 import error
 import server/saved_state { Tx }
@@ -78,6 +78,8 @@ pub type Files {
   // A copy of each upload that was begun since the server started. Any other was cut off, and
   // counts as trash. That takes no write, which the store may refuse after a crash on a full disk.
   running: store.Table<Text, Upload, store.Unsaved, RunningIndexes> = store.Table(),
+
+  pins: store.Table<Text, Pin> = store.Table(),  // by file id
 
   // A piece is one use of a chunk.
   pieces: Uses = store.Table(),
@@ -330,10 +332,11 @@ pub fn Files.delete(edit self, id: Str, now: Moment) {
   }
 
   claim if fails { identical(self, old self) }
-  claim succeeds == ((old self).finished.row(id) is not none)
+  claim succeeds == (old self).is_deletable(id)
   claim if (old self).is_whole() { @is_whole() and @keeps_bytes_of(old self) }
 
   file = @existing(id)
+  @check_unpinned(id)
   @finished.remove(id)
   @trash.insert(id, Discarded { team: file.team, size: file.size, sweep_at: now })
   proof others_stay_whole(old self, self, id)
@@ -348,6 +351,7 @@ pub fn Files.delete_all(edit self, ids: Set<Text>, now: Moment) {
 
   claim if succeeds and (old self).is_whole() { @is_whole() and @keeps_bytes_of(old self) }
 
+  @check_deletable(ids)
   for id in ids.keys() { @delete(id, now) }
   proof trashed_is_gone(old self, ids.keys(), self)
 }
@@ -428,10 +432,10 @@ fn Files.remove_pieces(edit self, id: Str, team: Str, batch: [Piece]) {
 // Returns the chunk bytes that deleting these files would free. What's discarded is as good as
 // gone, so it doesn't keep a chunk, and what it frees by itself isn't credited to these files.
 pub fn Files.predict_deletion(self, ids: Set<Text>) -> Int {
-  claim succeeds == every id in ids { @finished.row(id) is not none }
+  claim succeeds == every id in ids { @is_deletable(id) }
   claim if succeeds and @is_valid() { result == @needed_bytes() - @needed_without(ids.keys()) }
 
-  for id in ids { _ = @existing(id) }
+  @check_deletable(ids)
   (trashed, group) = (@discarded_ids(), ids.keys())
   in_trash = @chunks_of(trashed)
   with_group = in_trash + @chunks_of(group)
@@ -533,7 +537,7 @@ pub fn Files.check_rules(
   is_member: fn(Str) -> Bool,
 ) {
   // A new table won't compile until it's listed here.
-  Files { uploads, finished, trash, running: _, pieces, chunks, padding: _ } = self
+  Files { uploads, finished, trash, running: _, pins, pieces, chunks, padding: _ } = self
   chunks.check_rules(before.chunks, pieces, before.pieces, edit tx)
 
   by_owners = finished.all_changes(before.finished, (_, was, now) => match (was, now) {
@@ -547,6 +551,21 @@ pub fn Files.check_rules(
     by_owners,
   )
   proved require kept_by_owners
+
+  pinned_by_owners = pins.all_changes(before.pins, (id, _, _) => {
+    before.finished.get(id) is some(file) and (is_admin or is_member(file.team))
+  })
+
+  kept_pinned_by_owners = tx.keeps_rule(
+    "a file is only pinned or unpinned by its team or an administrator",
+    pinned_by_owners,
+  )
+  proved require kept_pinned_by_owners
+
+  pinned_stay =
+    finished.all_changes(before.finished, (id, _, now) => now is not none or not pins.has(id))
+  kept_pinned = tx.keeps_rule("a pinned file is never deleted", pinned_stay)
+  proved require kept_pinned
 
   files_fixed = pieces.all_changes(before.pieces, ((id, _), _, _) => not finished.has(id))
   tx.guard_rule("a finished file's pieces never change", files_fixed)

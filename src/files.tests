@@ -153,6 +153,13 @@ test "a finished file never changes" {
   }) != ""
 }
 
+test "a pinned file is never deleted" {
+  expect broken_rule(files => {
+    files.delete("a", now)
+    files.pins.put("a", Pin {})
+  }) == "a pinned file is never deleted"
+}
+
 test "every piece is part of an upload, a file or the trash" {
   rule = "every piece is part of an upload, a file or the trash"
   expect broken_rule(files => files.trash.remove("b")) == rule

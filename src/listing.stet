@@ -13,15 +13,23 @@ pub fn add_routes(edit router: http.Router<Text>) {
 }
 
 // Members are sent this, so it says nothing about chunks.
-pub data FileResponse is Json { id: Text, name: Text, size: Int, sha256: Text, uploaded_at: Moment }
+pub data FileResponse is Json {
+  id: Text,
+  name: Text,
+  size: Int,
+  sha256: Text,
+  uploaded_at: Moment,
+  pinned: Bool,
+}
 
-pub fn describe(id: Str, file: File) -> FileResponse {
+pub fn describe(state: State, id: Str, file: File) -> FileResponse {
   FileResponse {
     id,
     name: file.label.name,
     size: file.size,
     sha256: file.label.sha256,
     uploaded_at: file.uploaded_at,
+    pinned: state.files.is_pinned(id),
   }
 }
 
@@ -60,5 +68,8 @@ fn list_for_admin(_: Staff<Text>, request: Request, team: Str, paging: Paging) -
 
 fn list(state: State, team: Str, paging: Paging) -> FilesResponse {
   page = state.files.page(team, paging.from, paging.limit)
-  FilesResponse { files: page.items.map(((id, file)) => describe(id, file)), next: page.next }
+  FilesResponse {
+    files: page.items.map(((id, file)) => describe(state, id, file)),
+    next: page.next,
+  }
 }

@@ -14,6 +14,7 @@ import ./accounts
 import ./deletions
 import ./downloads
 import ./listing
+import ./pins
 import ./privacy
 import ./space
 import ./state { admin_role, database }
@@ -27,6 +28,7 @@ fn add_routes(edit router: http.Router<Text>) {
   downloads.add_routes(edit router)
   listing.add_routes(edit router)
   deletions.add_routes(edit router)
+  pins.add_routes(edit router)
   space.add_routes(edit router)
   router.health("/healthz", () => true)
 }

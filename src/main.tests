@@ -881,7 +881,7 @@ fn set_up_customer(name: Str) -> Customer {
     expect member.post("/teams/{name}/files?name={name}.csv", text, :text).status() == 201
   }
 
-  unwanted = [upload(member, name, "unwanted")]
+  unwanted = ["unwanted", "also unwanted"].map(text => upload(member, name, text))
   _ = predict(root, unwanted)
   expect root.post("/admin/cleanups", cleanup_of(unwanted)).status() == 204
   Customer {
@@ -982,5 +982,74 @@ test "a sweep that's cut off by a power failure goes on after the restart" with 
     expect usage.int_at("stored_bytes") == 0 and usage.int_at("reclaiming_bytes") > 0
     wait(minute)
     expect is_store_empty(root)
+  })
+}
+
+fn pin_path(team: Str, id: Str) -> Text { "/teams/{team}/files/{id}/pin" }
+
+fn is_pinned_refusal(reply: Reply, id: Str) -> Bool {
+  reply.status() == 409
+    and reply.text_at("error") == "pinned"
+    and reply.text_at("message").contains(id)
+}
+
+test "a team or an administrator pins its files, and anyone else gets 404" with scenarios {
+  with_server(() => {
+    root = log_in("root")
+    (ann, al) = (join_team(root, "ann", "red"), join_team(root, "al", "red"))
+    bo = join_team(root, "bo", "blue")
+    retrying = ann.with_header("idempotency-key", "k")
+    first = try_upload(retrying, "red", "12345")
+    expect first.json_at("pinned") == "false"
+    id = first.text_at("id")
+
+    for (client, root_path) in [(al, ""), (root, "/admin")] {
+      for (method, pinned) in [("PUT", "true"), ("DELETE", "false")] {
+        for _ in 0..2 {
+          expect client.call(method, root_path + pin_path("red", id), "").status() == 204
+        }
+
+        for path in [pin_path("blue", id), pin_path("green", id), pin_path("red", "missing")] {
+          for other_method in ["PUT", "DELETE"] {
+            expect client.call(other_method, root_path + path, "").status() == 404
+            expect bo.call(other_method, path, "").status() == 404
+          }
+        }
+
+        for other_method in ["PUT", "DELETE"] {
+          expect bo.call(other_method, pin_path("red", id), "").status() == 404
+          expect root.call(other_method, pin_path("red", id), "").status() == 404
+          expect ann.call(other_method, "/admin" + pin_path("red", id), "").status() == 403
+        }
+
+        expect ann.get("/teams/red/files").json_at("files.0.pinned") == pinned
+        expect root.get("/admin/teams/red/files").json_at("files.0.pinned") == pinned
+        expect try_upload(retrying, "red", "12345").json_at("pinned") == pinned
+      }
+    }
+  })
+}
+
+test "a pinned file can't be deleted or cleaned up, even once its pinner has left" with scenarios {
+  with_server(() => {
+    root = log_in("root")
+    (ann, al) = (join_team(root, "ann", "red"), join_team(root, "al", "red"))
+    (other, id) = (upload(ann, "red", "1"), upload(ann, "red", "22"))
+    expect al.put(pin_path("red", id), "").status() == 204
+    expect al.delete("/me").status() == 204
+    wait(minute)
+    crash()
+
+    expect is_pinned_refusal(ann.delete("/teams/red/files/{id}"), id)
+    expect join_team(root, "bo", "blue").delete("/teams/blue/files/{id}").status() == 404
+    for path in ["/admin/cleanups/preview", "/admin/cleanups"] {
+      expect is_pinned_refusal(root.post(path, cleanup_of([other, id])), id)
+      expect root.post(path, cleanup_of([id, "missing"])).status() == 404
+      expect root.post(path, cleanup_of([id, id])).status() == 400
+    }
+
+    expect used_bytes(ann) == 3
+    expect ann.delete(pin_path("red", id)).status() == 204
+    expect ann.delete("/teams/red/files/{id}").status() == 204
   })
 }

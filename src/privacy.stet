@@ -13,6 +13,7 @@ import ./deletions
 import ./downloads
 import ./files { Label, RetryKey }
 import ./listing { Paging }
+import ./pins
 import ./state { State }
 import ./teams
 import ./uploads
@@ -72,6 +73,13 @@ pub fn receive_repeat(edit one: State, edit other: State, call: Call) -> ProofOn
   claim if are_alike(old one, old other) { result and are_alike(one, other) }
 
   agree(edit one, edit other, state => { _ = access.teammate(state, call.user_id, call.team) })
+}
+
+pub fn end_repeat(edit one: State, edit other: State, call: Call, label: Label) -> ProofOnly<Bool>
+    fails nothing {
+  claim if are_alike(old one, old other) { result and are_alike(one, other) }
+
+  agree(edit one, edit other, state => uploads.end_repeat(state, call.user_id, call.team, label))
 }
 
 pub fn begin_upload(edit one: State, edit other: State, call: Call) -> ProofOnly<Bool>
@@ -152,4 +160,16 @@ pub fn delete_file(edit one: State, edit other: State, call: Call) -> ProofOnly<
     edit other,
     state => deletions.delete_own(edit state, call.user_id, call.team, call.id, call.now),
   )
+}
+
+pub fn pin_file(edit one: State, edit other: State, call: Call) -> ProofOnly<Bool> fails nothing {
+  claim if are_alike(old one, old other) { result and are_alike(one, other) }
+
+  agree(edit one, edit other, state => pins.pin_own(edit state, call.user_id, call.team, call.id))
+}
+
+pub fn unpin_file(edit one: State, edit other: State, call: Call) -> ProofOnly<Bool> fails nothing {
+  claim if are_alike(old one, old other) { result and are_alike(one, other) }
+
+  agree(edit one, edit other, state => pins.unpin_own(edit state, call.user_id, call.team, call.id))
 }

@@ -63,7 +63,7 @@ fn preview(_: Staff<Text>, request: Request, proposed: Cleanup) -> Preview {
   })
 }
 
-// Deletes all of the files, or none if one is missing.
+// Deletes all of the files, or none if one is missing or pinned.
 fn clean_up(admin: Staff<Text>, request: Request, wanted: Cleanup) -> Response {
   database.write(request, admin, (state, tx) => {
     tx.allow_when_full()

@@ -18,7 +18,8 @@ fn sample_state() -> State {
   var state = State {}
   state.teams.put("red", Team { quota_bytes: 100 })
   state.memberships.put(("ann", "red"), Membership {})
-  add_file(edit state, "a")
+  for id in ["a", "pinned"] { add_file(edit state, id) }
+  state.files.pin("pinned")
   state
 }
 
@@ -51,5 +52,13 @@ test "a file is only added by its team, and deleted by it or an administrator" {
   ] {
     expect broken_rule(user, state => add_file(edit state, "b")) == adding
     expect broken_rule(user, state => state.files.delete("a", Moment.epoch())) == deleting
+  }
+}
+
+test "a file is only pinned or unpinned by its team or an administrator" {
+  rule = "a file is only pinned or unpinned by its team or an administrator"
+  for (user, broken) in [("ann", ""), ("root", ""), ("bo", rule), ("", rule)] {
+    expect broken_rule(user, state => state.files.pin("a")) == broken
+    expect broken_rule(user, state => state.files.unpin("pinned")) == broken
   }
 }

@@ -83,9 +83,8 @@ fn save(
     label = Label { name, sha256: receive_repeat(caller, edit out, request, team), retry_key }
 
     // The body may have taken hours, so look again.
-    (id, file) = database.read(request, state => find_earlier(state, caller.id, team, retry_key))
-      else fail error.conflict("the file was deleted meanwhile, so send it again", code: "deleted")
-    return out.send(Created(answer_repeat(id, file, label)).respond())
+    repeated = database.read(request, state => end_repeat(state, caller.id, team, label))
+    return out.send(Created(repeated).respond())
   }
 
   id = begin(caller, team)
@@ -103,6 +102,12 @@ fn save(
 
 pub fn find_earlier(state: State, user_id: Str, team: Str, retry_key: RetryKey?) -> (Text, File)? {
   state.files.find_retried(access.teammate(state, user_id, team).team, retry_key)
+}
+
+pub fn end_repeat(state: State, user_id: Str, team: Str, label: Label) -> FileResponse {
+  (id, first) = find_earlier(state, user_id, team, label.retry_key)
+    else fail error.conflict("the file was deleted meanwhile, so send it again", code: "deleted")
+  answer_repeat(state, id, first, label)
 }
 
 // Returns the new upload's id.
@@ -137,20 +142,20 @@ pub fn add_file(
   // An earlier try that was cut off as it saved may have become a file after this one began.
   if state.files.find_retried(team, label.retry_key) is some((first_id, first)) {
     state.files.abandon_upload(id, now)
-    return answer_repeat(first_id, first, label)
+    return answer_repeat(state, first_id, first, label)
   }
 
   file = state.files.finish_upload(id, label, now)
   if file.team != team { panic("an upload is finished by the request that began it") }
-  listing.describe(id, file)
+  listing.describe(state, id, file)
 }
 
-fn answer_repeat(id: Str, first: File, repeat: Label) -> FileResponse {
+fn answer_repeat(state: State, id: Str, first: File, repeat: Label) -> FileResponse {
   if repeat != first.label {
     fail error.conflict("that key was used for a different upload", code: "key_reused")
   }
 
-  listing.describe(id, first)
+  listing.describe(state, id, first)
 }
 
 // Fails unless the team has room for this much more. Every file counts at its full size, because a
