@@ -1,4 +1,4 @@
-// Pins, which keep a file from being deleted.
+// Which files a team's rules retire, and the pins that keep a file from being deleted.
 part of files
 
 data Pin {}
@@ -29,4 +29,23 @@ fn Files.check_unpinned(self, id: Str) {
 fn Files.check_deletable(self, ids: Set<Text>) {
   for id in ids { _ = @existing(id) }
   for id in ids { @check_unpinned(id) }
+}
+
+// Returns the team's files that would be due under `policy`, in the listing's order.
+pub fn Files.due_under(self, team: Str, policy: Policy, now: Moment) -> List<Text> {
+  var later_counts = List.filled(policy.rules.size, 0), due = List<Text>()
+  for id in reverse @finished.all_by(it => it.age).under(team).keys() {
+    file = @finished.get(id) else panic("a listed file has a row")
+    position = policy.position_for(file.label.name) else continue
+    rule = policy.rules[position]
+    if later_counts[position] >= rule.keep_last
+        and rule.is_old_enough(file.uploaded_at, now)
+        and not @is_pinned(id) {
+      due.push(id)
+    }
+
+    later_counts[position] += 1
+  }
+
+  due.reversed()
 }

@@ -7,6 +7,7 @@ import error
 import server/saved_state { Tx }
 import server/store
 import ./chunks { ChunkId, Chunks, Content, all_of, id_limit, times, Usage, Uses }
+import ./policies { Policy }
 
 pub type FileName = Text
   where 1 <= it.size <= 255 and not it.chars.any(c => c.is_unsafe_to_print()),

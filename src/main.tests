@@ -1053,3 +1053,102 @@ test "a pinned file can't be deleted or cleaned up, even once its pinner has lef
     expect ann.delete("/teams/red/files/{id}").status() == 204
   })
 }
+
+// Returns the new file's id.
+fn upload_as(member: TestClient, team: Str, name: Str, bytes: [u8]) -> Text {
+  reply = member.call_with_bytes("POST", "/teams/{team}/files?name={name}", bytes)
+  expect reply.status() == 201
+  reply.text_at("id")
+}
+
+fn rule(prefix: Str, keep_last: Int, keep_seconds: Int = 0) -> Text {
+  json.object()
+    .put("prefix", prefix)
+    .put("keep_last", keep_last)
+    .put("keep_seconds", keep_seconds)
+    .finish()
+}
+
+fn policy(rules: [Text]) -> Text { `{"rules":[` + rules.join(",") + "]}" }
+
+fn preview_rules(root: TestClient, team: Str, body: Str) -> Reply {
+  root.post("/admin/teams/{team}/retention/preview", body)
+}
+
+fn rules_preview(ids: [Text], file_bytes: Int, freed_bytes: Int) -> Text {
+  json.object()
+    .put("ids", copy ids)
+    .put("files", ids.size)
+    .put("file_bytes", file_bytes)
+    .put("freed_bytes", freed_bytes)
+    .finish()
+}
+
+test "a preview of rules lists the files that are due under them, and changes nothing"
+    with scenarios {
+  with_server(() => {
+    root = log_in("root")
+    (ann, bo) = (join_team(root, "ann", "red"), join_team(root, "bo", "red2"))
+    _ = upload_as(bo, "red2", "a-1", "a-1")
+    ids = ["a-1", "b-1", "a-2", "a-x-1", "b-2", "a-3"].map(
+      name => upload_as(ann, "red", name, name)
+    )
+    body = policy([rule("b", 1), rule("a-x", 1), rule("a", 1)])
+    expect preview_rules(root, "red", body).body == rules_preview(ids[..3], 9, 6)
+
+    expect ann.put(pin_path("red", ids[2]), "").status() == 204
+    expect preview_rules(root, "red", body).body == rules_preview(ids[..2], 6, 3)
+
+    by_age = policy([rule("", 5, 60)])
+    expect preview_rules(root, "red", by_age).body == rules_preview([], 0, 0)
+    wait(minute)
+    expect preview_rules(root, "red", by_age).body == rules_preview(ids[..1], 3, 0)
+    expect listed_ids(ann, "red") == ids
+  })
+}
+
+fn numbered_rules(count: Size) -> List<Text> { List.filled_by(count, at => rule("{at}", 1)) }
+
+fn bad_policies() -> List<Text> {
+  bad_rules: List<Text> = [
+    rule("a", 0),
+    rule("a", 100_001),
+    rule("a", 1, -1),
+    rule("a", 1, 3_000_000_001),
+    rule("é".repeat(128), 1),
+    `{"prefix":"a"}`,
+    `{"keep_last":1}`,
+    `{"prefix":"a","keep_last":"1"}`,
+    `{"prefix":"a","keep_last":1.5}`,
+    `{"prefix":null,"keep_last":1}`,
+    `{"prefix":"a","keep_last":1,"keep_seconds":null}`,
+    `{"prefix":"a","keep_last":1,"keep_days":1}`,
+  ]
+
+  bad_rules.map(bad => policy([bad])) + [
+    policy([rule("orders-", 1), rule("b", 1), rule("orders-", 2)]),
+    policy([rule("a", 1), rule("a", 1)]),
+    policy(numbered_rules(101)),
+    "\{}",
+    `{"rules":null}`,
+    `{"rules":[],"more":1}`,
+  ]
+}
+
+// Each of these prefixes takes six times its size as JSON.
+fn largest_policy() -> Text {
+  policy(
+    List.filled_by(100, at => rule(at.zero_pad(2) + "\u{1}".repeat(253), 100_000, 3_000_000_000))
+  )
+}
+
+test "only an administrator previews rules, and only those within the limits" with scenarios {
+  with_server(() => {
+    root = log_in("root")
+    ann = join_team(root, "ann", "red")
+    for body in bad_policies() { expect preview_rules(root, "red", body).status() == 400 }
+    expect preview_rules(root, "red", largest_policy()).status() == 200
+    expect preview_rules(root, "green", policy([])).status() == 404
+    expect preview_rules(ann, "red", policy([])).status() == 403
+  })
+}

@@ -1,9 +1,12 @@
 // The administrators' routes that show how space is used, and recover it. What they report depends
 // on every team's files, so no other module may ask for it (see package.stet).
+import error
+import format
 import json { Json }
 import server/http { Request, Response, Staff }
 import server/verbs { Verbs }
-import ./state { database }
+import ./policies { Policy }
+import ./state { database, State }
 
 // A body this large names over 100,000 files. A prediction reads a row for each of their pieces.
 const limits = http.Options { max_body: 4 << 20, time_limit: 1h, cpu: 20s, memory: 4 << 30 }
@@ -13,6 +16,7 @@ pub fn add_routes(edit router: http.Router<Text>) {
     group.read("GET /admin/usage", report_usage)
     group.read("POST /admin/cleanups/preview", preview)
     group.write("POST /admin/cleanups", clean_up)
+    group.read("POST /admin/teams/:team/retention/preview", preview_rules)
   })
 }
 
@@ -54,12 +58,26 @@ data Cleanup is Json { files: Set<Text> }
 data Preview is Json { files: Int, file_bytes: Int, freed_bytes: Int }
 
 fn preview(_: Staff<Text>, request: Request, proposed: Cleanup) -> Preview {
+  database.read(request, state => preview_of(state, proposed.files))
+}
+
+fn preview_of(state: State, ids: Set<Text>) -> Preview {
+  Preview {
+    files: ids.size,
+    file_bytes: ids.keys().sum(id => Int(state.files.existing(id).size)),
+    freed_bytes: state.files.predict_deletion(ids),
+  }
+}
+
+data RulesPreview is Json { ids: List<Text>, totals: format.Flat<Preview> }
+
+fn preview_rules(_: Staff<Text>, request: Request, team: Str, proposed: Policy) -> RulesPreview {
+  now = Clock.now()
   database.read(request, state => {
-    Preview {
-      files: proposed.files.size,
-      file_bytes: proposed.files.keys().sum(id => Int(state.files.existing(id).size)),
-      freed_bytes: state.files.predict_deletion(proposed.files),
-    }
+    _ = error.found(state.teams.get(team))
+    ids = state.files.due_under(team, proposed, now)
+    totals = preview_of(state, Set.of(ids))
+    RulesPreview { ids, totals: format.Flat(totals) }
   })
 }
 
