@@ -49,3 +49,11 @@ pub fn Files.due_under(self, team: Str, policy: Policy, now: Moment) -> List<Tex
 
   due.reversed()
 }
+
+pub fn Files.policy_of(self, team: Str) -> Policy { @policies.get(team) else Policy { rules: [] } }
+
+// Replaces the team's rules, and deletes the files that are due under the new ones.
+pub fn Files.set_policy(edit self, team: Str, policy: Policy, now: Moment) {
+  @delete_all(Set.of(@due_under(team, policy, now)), now)
+  @policies.put(team, policy)
+}

@@ -80,7 +80,8 @@ pub type Files {
   // counts as trash. That takes no write, which the store may refuse after a crash on a full disk.
   running: store.Table<Text, Upload, store.Unsaved, RunningIndexes> = store.Table(),
 
-  pins: store.Table<Text, Pin> = store.Table(),  // by file id
+  pins: store.Table<Text, Pin> = store.Table(),         // by file id
+  policies: store.Table<Text, Policy> = store.Table(),  // by team
 
   // A piece is one use of a chunk.
   pieces: Uses = store.Table(),
@@ -538,7 +539,7 @@ pub fn Files.check_rules(
   is_member: fn(Str) -> Bool,
 ) {
   // A new table won't compile until it's listed here.
-  Files { uploads, finished, trash, running: _, pins, pieces, chunks, padding: _ } = self
+  Files { uploads, finished, trash, running: _, pins, policies, pieces, chunks, padding: _ } = self
   chunks.check_rules(before.chunks, pieces, before.pieces, edit tx)
 
   by_owners = finished.all_changes(before.finished, (_, was, now) => match (was, now) {
@@ -567,6 +568,10 @@ pub fn Files.check_rules(
     finished.all_changes(before.finished, (id, _, now) => now is not none or not pins.has(id))
   kept_pinned = tx.keeps_rule("a pinned file is never deleted", pinned_stay)
   proved require kept_pinned
+
+  set_by_admin = policies.all_changes(before.policies, (_, _, _) => is_admin)
+  kept_set_by_admin = tx.keeps_rule("only an administrator changes a team's rules", set_by_admin)
+  proved require kept_set_by_admin
 
   files_fixed = pieces.all_changes(before.pieces, ((id, _), _, _) => not finished.has(id))
   tx.guard_rule("a finished file's pieces never change", files_fixed)

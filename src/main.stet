@@ -16,6 +16,7 @@ import ./downloads
 import ./listing
 import ./pins
 import ./privacy
+import ./retention
 import ./space
 import ./state { admin_role, database }
 import ./teams
@@ -29,6 +30,7 @@ fn add_routes(edit router: http.Router<Text>) {
   listing.add_routes(edit router)
   deletions.add_routes(edit router)
   pins.add_routes(edit router)
+  retention.add_routes(edit router)
   space.add_routes(edit router)
   router.health("/healthz", () => true)
 }

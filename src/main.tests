@@ -884,6 +884,12 @@ fn set_up_customer(name: Str) -> Customer {
   unwanted = ["unwanted", "also unwanted"].map(text => upload(member, name, text))
   _ = predict(root, unwanted)
   expect root.post("/admin/cleanups", cleanup_of(unwanted)).status() == 204
+  rules = policy([rule("{name}.", 2), rule("export", 1)])
+  expect preview_rules(root, name, rules).status() == 200
+  expect set_rules(root, name, rules).status() == 200
+  pinned = pin_path(name, upload(member, name, "pinned by {name}"))
+  for method in ["PUT", "DELETE"] { expect member.call(method, pinned, "").status() == 204 }
+
   Customer {
     people: [member],
     staff: [root],
@@ -1150,5 +1156,67 @@ test "only an administrator previews rules, and only those within the limits" wi
     expect preview_rules(root, "red", largest_policy()).status() == 200
     expect preview_rules(root, "green", policy([])).status() == 404
     expect preview_rules(ann, "red", policy([])).status() == 403
+  })
+}
+
+fn set_rules(root: TestClient, team: Str, body: Str) -> Reply {
+  root.put("/admin/teams/{team}/retention", body)
+}
+
+fn rules_of(member: TestClient, team: Str) -> Text { member.get("/teams/{team}/retention").body }
+
+// Returns the names in a team's listing, with a * after each that's pinned.
+fn listed_names(member: TestClient, team: Str) -> List<Text> {
+  listed = member.get("/teams/{team}/files")
+  List.filled_by(listed.int_at("files.size"), at => {
+    mark = if listed.json_at("files.{at}.pinned") == "true" { "*" } else { "" }
+    listed.text_at("files.{at}.name") + mark
+  })
+}
+
+test "rules are shown in full and in order, and outlast a new quota and their administrator"
+    with scenarios {
+  with_server(() => {
+    root = log_in("root")
+    (ann, bo) = (join_team(root, "ann", "red"), join_team(root, "bo", "blue"))
+    expect rules_of(ann, "red") == policy([])
+    sent = policy([rule("é", 1), `{"prefix":"a","keep_last":2}`, rule("Z", 3, 4), rule("", 5)])
+    shown = policy([rule("", 5), rule("Z", 3, 4), rule("a", 2), rule("é", 1)])
+    expect set_rules(root, "red", sent).body == shown
+
+    for body in bad_policies() { expect set_rules(root, "red", body).status() == 400 }
+    expect set_rules(ann, "red", policy([])).status() == 403
+    expect ann.get("/admin/teams/red/retention").status() == 403
+    expect set_rules(root, "green", policy([])).status() == 404
+    expect root.get("/admin/teams/green/retention").status() == 404
+    for outsider in [bo, root] { expect outsider.get("/teams/red/retention").status() == 404 }
+
+    expect root.put("/admin/teams/red", `{"quota_bytes":5}`).status() == 200
+    second = add_admin("second")
+    expect root.delete("/me").status() == 204
+    wait(minute)
+    expect rules_of(ann, "red") == shown and second.get("/admin/teams/red/retention").body == shown
+    expect rules_of(bo, "blue") == policy([])
+
+    expect set_rules(second, "red", largest_policy()).int_at("rules.size") == 100
+    expect set_rules(second, "red", policy([])).body == policy([])
+  })
+}
+
+test "setting rules deletes the previewed files and frees their bytes" with scenarios {
+  with_server(() => {
+    root = log_in("root")
+    (ann, bo) = (join_team(root, "ann", "red"), join_team(root, "bo", "blue"))
+    for name in ["a-1", "a-2"] { _ = upload_as(bo, "blue", name, "a-1") }
+    ids = ["a-1", "a-2", "b", "a-3", "a-4"].map(name => upload_as(ann, "red", name, name))
+    expect ann.put(pin_path("red", ids[3]), "").status() == 204
+
+    body = policy([rule("a-", 1)])
+    expect preview_rules(root, "red", body).body == rules_preview(ids[..2], 6, 3)
+    stored_before = stored_bytes(root)
+    expect set_rules(root, "red", body).status() == 200
+    expect listed_names(ann, "red") == ["b", "a-3*", "a-4"]
+    expect stored_bytes(root) == stored_before - 3
+    expect listed_names(bo, "blue") == ["a-1", "a-2"]
   })
 }

@@ -13,6 +13,8 @@ pub type Rules = List<Rule>
 
 pub data Policy is Json { rules: Rules }
 
+pub fn Policy.sorted(self) -> Policy { Policy { rules: @rules.sorted_by(rule => rule.prefix[..]) } }
+
 // Returns the position of the rule that a file of this name falls under.
 pub fn Policy.position_for(self, name: Str) -> Size? {
   var best: Size? = none

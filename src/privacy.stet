@@ -14,6 +14,7 @@ import ./downloads
 import ./files { Label, RetryKey }
 import ./listing { Paging }
 import ./pins
+import ./retention
 import ./state { State }
 import ./teams
 import ./uploads
@@ -172,4 +173,10 @@ pub fn unpin_file(edit one: State, edit other: State, call: Call) -> ProofOnly<B
   claim if are_alike(old one, old other) { result and are_alike(one, other) }
 
   agree(edit one, edit other, state => pins.unpin_own(edit state, call.user_id, call.team, call.id))
+}
+
+pub fn show_rules(edit one: State, edit other: State, call: Call) -> ProofOnly<Bool> fails nothing {
+  claim if are_alike(old one, old other) { result and are_alike(one, other) }
+
+  agree(edit one, edit other, state => retention.own_policy(state, call.user_id, call.team))
 }

@@ -9,13 +9,15 @@ import ./policies { Policy }
 import ./state { database, State }
 
 // A body this large names over 100,000 files. A prediction reads a row for each of their pieces.
-const limits = http.Options { max_body: 4 << 20, time_limit: 1h, cpu: 20s, memory: 4 << 30 }
+pub const limits = http.Options { max_body: 4 << 20, time_limit: 1h, cpu: 20s, memory: 4 << 30 }
 
 pub fn add_routes(edit router: http.Router<Text>) {
   router.with(limits, group => {
     group.read("GET /admin/usage", report_usage)
     group.read("POST /admin/cleanups/preview", preview)
     group.write("POST /admin/cleanups", clean_up)
+
+    // allow(mass-assignment): a previewed policy isn't saved
     group.read("POST /admin/teams/:team/retention/preview", preview_rules)
   })
 }

@@ -2,6 +2,7 @@
 // would notice if a rule were weakened or removed. The rules on private tables are tested in
 // files.tests and chunks.tests.
 import ./files { Label }
+import ./policies { Policy, Rule }
 
 // Returns the name of a rule that refuses this edit, or "" if none does. The user "root" is an
 // administrator.
@@ -60,5 +61,13 @@ test "a file is only pinned or unpinned by its team or an administrator" {
   for (user, broken) in [("ann", ""), ("root", ""), ("bo", rule), ("", rule)] {
     expect broken_rule(user, state => state.files.pin("a")) == broken
     expect broken_rule(user, state => state.files.unpin("pinned")) == broken
+  }
+}
+
+test "only an administrator changes a team's rules" {
+  policy = Policy { rules: [Rule { prefix: "", keep_last: 9 }] }
+  for (user, broken) in [("root", ""), ("ann", "only an administrator changes a team's rules")] {
+    expect broken_rule(user, state => state.files.set_policy("red", policy, Moment.epoch()))
+      == broken
   }
 }
