@@ -81,4 +81,5 @@ pub spec fn Files.lists_same_files_as(self, other: Files) -> Bool {
     and identical(@finished, other.finished)
     and identical(@pins, other.pins)
     and identical(@policies, other.policies)
+    and identical(@places, other.places)
 }

@@ -3,6 +3,22 @@ part of files
 
 data Pin {}
 
+// A team, and the position of one of its rules.
+pub type RuleKey = (Text, Size)
+
+// A RuleKey's parts, and then a file's `uploaded_at` and id. So each rule's files are next to each
+// other, in the listing's order.
+type PlaceKey = (Text, Size, Moment, Text)
+
+data Place { is_pinned: Bool }
+data PlaceIndexes { unpinned: store.Index<RuleKey> }
+
+PlaceIndexes is store.Indexes<PlaceKey, Place> {
+  fn add_keys(edit self, key: PlaceKey, place: Place) {
+    if not place.is_pinned { @unpinned.add((key.0, key.1)) }
+  }
+}
+
 pub fn Files.is_pinned(self, id: Str) -> Bool { @pins.has(id) }
 
 spec fn Files.is_deletable(self, id: Str) -> Bool {
@@ -10,13 +26,17 @@ spec fn Files.is_deletable(self, id: Str) -> Bool {
 }
 
 pub fn Files.pin(edit self, id: Str) {
-  _ = @existing(id)
+  file = @existing(id)
   @pins.put(id, Pin {})
+  @put_place(id, file)
 }
 
-pub fn Files.unpin(edit self, id: Str) {
-  _ = @existing(id)
+// This deletes the file if it's then due.
+pub fn Files.unpin(edit self, id: Str, now: Moment) {
+  file = @existing(id)
   @pins.remove(id)
+  @put_place(id, file)
+  @retire_beside(file, now)
 }
 
 fn Files.check_unpinned(self, id: Str) {
@@ -35,7 +55,7 @@ fn Files.check_deletable(self, ids: Set<Text>) {
 pub fn Files.due_under(self, team: Str, policy: Policy, now: Moment) -> List<Text> {
   var later_counts = List.filled(policy.rules.size, 0), due = List<Text>()
   for id in reverse @finished.all_by(it => it.age).under(team).keys() {
-    file = @finished.get(id) else panic("a listed file has a row")
+    file = @listed(id)
     position = policy.position_for(file.label.name) else continue
     rule = policy.rules[position]
     if later_counts[position] >= rule.keep_last
@@ -56,4 +76,58 @@ pub fn Files.policy_of(self, team: Str) -> Policy { @policies.get(team) else Pol
 pub fn Files.set_policy(edit self, team: Str, policy: Policy, now: Moment) {
   @delete_all(Set.of(@due_under(team, policy, now)), now)
   @policies.put(team, policy)
+  _ = @places.remove_range(:under(team))
+  for id in @finished.all_with_key(it => it.team, team).keys() { @put_place(id, @listed(id)) }
+}
+
+fn Files.listed(self, id: Str) -> File { @finished.get(id) else panic("a listed file has a row") }
+
+fn Files.rule_for(self, team: Str, name: Str) -> RuleKey? {
+  position = try try @policies.read(team, policy => policy.position_for(name))
+  (team, position)
+}
+
+fn Files.rule_at(self, key: RuleKey) -> Rule {
+  @policies.read(key.0, policy => copy policy.rules[key.1]) else panic("a rule's team has a policy")
+}
+
+fn Files.place_of(self, id: Str, file: File) -> PlaceKey? {
+  (team, position) = try @rule_for(file.team, file.label.name)
+  (team, position, file.uploaded_at, id)
+}
+
+fn Files.put_place(edit self, id: Str, file: File) {
+  if @place_of(id, file) is some(place) { @places.put(place, Place { is_pinned: @is_pinned(id) }) }
+}
+
+// That's `now`, unless the clock has been set back. The newest file would then be listed before
+// older ones, and its rule would retire it and keep them.
+fn Files.time_of_upload(self, team: Str, name: Str, now: Moment) -> Moment {
+  key = @rule_for(team, name) else return now
+  [(_, _, latest, _)] = @places.all().under(key).reversed().limit(1).keys() else return now
+  max(now, latest)
+}
+
+// Deletes what's due under this file's rule, if it has one.
+pub fn Files.retire_beside(edit self, file: File, now: Moment) {
+  if @rule_for(file.team, file.label.name) is some(key) { @retire(key, now) }
+}
+
+fn Files.retire(edit self, key: RuleKey, now: Moment) {
+  rule = @rule_at(key)
+  var due = Set<Text>()
+  for row in @places.all_with_key(it => it.unpinned, key) {
+    // Once one isn't due, nor is any after it.
+    place = row.key()
+    if not (@is_surplus(place) and rule.is_old_enough(place.2, now)) { break }
+    due.add(place.3)
+  }
+
+  @delete_all(due, now)
+}
+
+// Whether it isn't among the last `keep_last` of its rule's files.
+fn Files.is_surplus(self, place: PlaceKey) -> Bool {
+  key = (place.0, place.1)
+  @places.all().under(key).after(place).count() >= @rule_at(key).keep_last
 }

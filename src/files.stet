@@ -7,7 +7,7 @@ import error
 import server/saved_state { Tx }
 import server/store
 import ./chunks { ChunkId, Chunks, Content, all_of, id_limit, times, Usage, Uses }
-import ./policies { Policy }
+import ./policies { Policy, Rule }
 
 pub type FileName = Text
   where 1 <= it.size <= 255 and not it.chars.any(c => c.is_unsafe_to_print()),
@@ -82,6 +82,10 @@ pub type Files {
 
   pins: store.Table<Text, Pin> = store.Table(),         // by file id
   policies: store.Table<Text, Policy> = store.Table(),  // by team
+
+  // Each file that falls under a rule. It's worked out from the three tables above, so that an
+  // upload needn't look through its team's files.
+  places: store.Table<PlaceKey, Place, store.InMemory, PlaceIndexes> = store.Table(),
 
   // A piece is one use of a chunk.
   pieces: Uses = store.Table(),
@@ -214,10 +218,12 @@ pub fn Files.finish_upload(edit self, id: Str, label: Label, now: Moment) -> Fil
   }
 
   upload = @upload(id)
-  file = File { team: upload.team, size: upload.size, label, uploaded_at: now }
+  uploaded_at = @time_of_upload(upload.team, label.name, now)
+  file = File { team: upload.team, size: upload.size, label, uploaded_at }
   @uploads.remove(id)
   @running.remove(id)
   @finished.insert(id, file)
+  @put_place(id, file)
   proof same_pieces_stay_valid(old self, self)
   proof same_pieces_cover(old self, self, id, file.size)
   proof others_stay_whole(old self, self, id)
@@ -340,6 +346,7 @@ pub fn Files.delete(edit self, id: Str, now: Moment) {
   file = @existing(id)
   @check_unpinned(id)
   @finished.remove(id)
+  if @place_of(id, file) is some(place) { @places.remove(place) }
   @trash.insert(id, Discarded { team: file.team, size: file.size, sweep_at: now })
   proof others_stay_whole(old self, self, id)
   proof trashed_is_gone(old self, [id], self)
@@ -539,7 +546,19 @@ pub fn Files.check_rules(
   is_member: fn(Str) -> Bool,
 ) {
   // A new table won't compile until it's listed here.
-  Files { uploads, finished, trash, running: _, pins, policies, pieces, chunks, padding: _ } = self
+  Files {
+    uploads,
+    finished,
+    trash,
+    running: _,
+    pins,
+    policies,
+    places: _,
+    pieces,
+    chunks,
+    padding: _,
+  } = self
+
   chunks.check_rules(before.chunks, pieces, before.pieces, edit tx)
 
   by_owners = finished.all_changes(before.finished, (_, was, now) => match (was, now) {

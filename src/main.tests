@@ -9,8 +9,8 @@ import server/access_test { Customer }
 import server/request_search
 import server/two_worlds
 import server/scenarios {
-  Reply, TestClient, becomes_true, close, kill, minute, power_loss, set_disk_fault, start,
-  anonymous, as_user, day, wait, write_bytes, write_bytes_until,
+  Reply, TestClient, becomes_true, close, kill, minute, move_clock, power_loss, set_disk_fault,
+  start, anonymous, as_user, day, wait, write_bytes, write_bytes_until,
 }
 
 fn with_server(scene: fn()) {
@@ -1218,5 +1218,127 @@ test "setting rules deletes the previewed files and frees their bytes" with scen
     expect listed_names(ann, "red") == ["b", "a-3*", "a-4"]
     expect stored_bytes(root) == stored_before - 3
     expect listed_names(bo, "blue") == ["a-1", "a-2"]
+  })
+}
+
+// Ann is in red and Bob is in blue, and each team has room for six exports.
+fn set_up_exporters() -> (TestClient, TestClient, TestClient) {
+  root = log_in("root")
+  (ann, bob) = (join_team(root, "ann", "red"), join_team(root, "bob", "blue"))
+  for team in ["red", "blue"] {
+    expect root.put("/admin/teams/{team}", `{"quota_bytes":6000000}`).status() == 200
+  }
+
+  (root, ann, bob)
+}
+
+fn export_named(name: Str) -> List<u8> {
+  noise(Int(sha256.sha256(name).be32(0) else panic("a hash is longer")), 1_000_000)
+}
+
+fn export(member: TestClient, team: Str, name: Str) -> Text {
+  upload_as(member, team, name, export_named(name))
+}
+
+test "a team's old exports are retired, apart from the pinned ones" with scenarios {
+  set_time_limit(5m)
+  with_server(() => {
+    (root, ann, bob) = set_up_exporters()
+    [first, second, _, _, notes] = ["orders-1", "orders-2", "orders-3", "orders-4", "notes"].map(
+      name => export(ann, "red", name)
+    ) else panic("there are five")
+    bobs = export(bob, "blue", "orders-1")
+    orders = `{"rules":[{"prefix":"orders-","keep_last":2}]}`
+    expect preview_rules(root, "red", orders).body
+      == rules_preview([first, second], 2_000_000, 1_000_000)
+    expect listed_names(ann, "red").size == 5 and rules_of(ann, "red") == `{"rules":[]}`
+
+    // A pin outranks every way to delete.
+    for _ in 0..2 { expect ann.put(pin_path("red", second), "").status() == 204 }
+    expect preview_rules(root, "red", orders).body == rules_preview([first], 1_000_000, 0)
+    expect is_pinned_refusal(ann.delete("/teams/red/files/{second}"), second)
+    for path in ["/admin/cleanups", "/admin/cleanups/preview"] {
+      expect is_pinned_refusal(root.post(path, cleanup_of([notes, second])), second)
+    }
+
+    expect root.post("/admin/cleanups", cleanup_of([notes, second, "unknown"])).status() == 404
+    for team in ["red", "blue"] { expect bob.delete(pin_path(team, second)).status() == 404 }
+
+    // Setting the rule retires files, and so does an upload.
+    shown = `{"rules":[{"prefix":"orders-","keep_last":2,"keep_seconds":0}]}`
+    expect set_rules(root, "red", orders).body == shown
+    expect listed_names(ann, "red") == ["orders-2*", "orders-3", "orders-4", "notes"]
+    expect stored_bytes(root) == 5_000_000
+    expect download(bob, "blue", bobs) == export_named("orders-1")
+    retrying = ann.with_header("idempotency-key", "k")
+    fifth = export(retrying, "red", "orders-5")
+    kept: List<Text> = ["orders-2*", "orders-4", "notes", "orders-5"]
+    expect listed_names(ann, "red") == kept and used_bytes(ann) == 4_000_000
+
+    // One that's repeated, refused or cut off retires nothing.
+    expect export(retrying, "red", "orders-5") == fifth and listed_names(ann, "red") == kept
+    sixth = "/teams/red/files?name=orders-6"
+    refused = ann.call_with_bytes("POST", sixth, noise(6, 2_000_001))
+    expect refused.status() == 403 and refused.text_at("error") == "over_quota"
+    head = head_of(ann.with_header("content-length", "1000000"), "POST", sixth)
+    expect write_bytes("half", concat([head, noise(6, 500_000)]), 1s).bytes().is_empty()
+    crash()
+    expect listed_names(ann, "red") == kept and rules_of(ann, "red") == shown
+
+    // Each file falls under its longest prefix alone.
+    two_rules = policy([rule("", 1), rule("orders-", 2)])
+    expect set_rules(root, "red", policy([rule("orders-", 2), rule("", 1)])).body == two_rules
+    expect listed_names(ann, "red") == kept
+    _ = export(ann, "red", "Orders-7")
+    expect listed_names(ann, "red") == ["orders-2*", "orders-4", "orders-5", "Orders-7"]
+    expect root.put("/admin" + pin_path("red", fifth), "").status() == 204
+    _ = export(ann, "red", "orders-8")
+    expect listed_names(ann, "red") == ["orders-2*", "orders-5*", "Orders-7", "orders-8"]
+    expect ann.delete(pin_path("red", second)).status() == 204
+    expect ann.get("/teams/red/files/{second}").status() == 404
+    expect listed_names(ann, "red") == ["orders-5*", "Orders-7", "orders-8"]
+    expect stored_bytes(root) == 4_000_000
+
+    // Refused rules change nothing, and with no rules nothing is retired.
+    for body in bad_policies() { expect set_rules(root, "red", body).status() == 400 }
+    expect rules_of(ann, "red") == two_rules
+    expect set_rules(root, "red", policy([])).status() == 200
+    _ = export(ann, "red", "orders-9")
+    expect listed_names(ann, "red") == ["orders-5*", "Orders-7", "orders-8", "orders-9"]
+  })
+}
+
+test "an unfinished upload takes no place, and a slow one is the newest once it ends"
+    with scenarios {
+  with_server(() => {
+    root = log_in("root")
+    ann = join_team(root, "ann", "red")
+    expect set_rules(root, "red", policy([rule("", 1)])).status() == 200
+    _ = tasks.map_index(2, task => {
+      if task == 0 {
+        return upload_as(ann.with_slow_body(20s), "red", "slow", "slow")
+      }
+
+      wait(5s)
+      id = upload_as(ann, "red", "quick", "quick")
+      expect listed_names(ann, "red") == ["quick"]
+      id
+    })
+
+    expect listed_names(ann, "red") == ["slow"]
+  })
+}
+
+test "the newest exports stay, though the clock is set back" with scenarios {
+  step = each(30s, 2h)
+  with_server(() => {
+    root = log_in("root")
+    ann = join_team(root, "ann", "red")
+    expect set_rules(root, "red", policy([rule("", 2)])).status() == 200
+    wait(3h)
+    for name in ["1", "2"] { _ = upload_as(ann, "red", name, name) }
+    move_clock(0s - step)
+    for name in ["3", "4", "5"] { _ = upload_as(ann, "red", name, name) }
+    expect listed_names(ann, "red") == ["4", "5"]
   })
 }

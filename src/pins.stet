@@ -21,7 +21,7 @@ fn pin(caller: SignedIn<Text>, request: Request, team: Str, id: Str) -> Response
 fn unpin(caller: SignedIn<Text>, request: Request, team: Str, id: Str) -> Response {
   database.write(request, caller, (state, tx) => {
     tx.allow_when_full()
-    unpin_own(edit state, tx.user_id, team, id)
+    unpin_own(edit state, tx.user_id, team, id, tx.now)
     http.empty(204)
   })
 }
@@ -33,11 +33,11 @@ pub fn pin_own(edit state: State, user_id: Str, team: Str, id: Str) {
   state.files.pin(id)
 }
 
-pub fn unpin_own(edit state: State, user_id: Str, team: Str, id: Str) {
+pub fn unpin_own(edit state: State, user_id: Str, team: Str, id: Str, now: Moment) {
   claim succeeds == access.is_own_file(old state, user_id, team, id)
 
   _ = access.file(state, access.teammate(state, user_id, team), id)
-  state.files.unpin(id)
+  state.files.unpin(id, now)
 }
 
 fn pin_for_admin(admin: Staff<Text>, request: Request, team: Str, id: Str) -> Response {
@@ -52,7 +52,7 @@ fn unpin_for_admin(admin: Staff<Text>, request: Request, team: Str, id: Str) -> 
   database.write(request, admin, (state, tx) => {
     tx.allow_when_full()
     _ = access.file_of_team(state, team, id)
-    state.files.unpin(id)
+    state.files.unpin(id, tx.now)
     http.empty(204)
   })
 }

@@ -172,7 +172,11 @@ pub fn pin_file(edit one: State, edit other: State, call: Call) -> ProofOnly<Boo
 pub fn unpin_file(edit one: State, edit other: State, call: Call) -> ProofOnly<Bool> fails nothing {
   claim if are_alike(old one, old other) { result and are_alike(one, other) }
 
-  agree(edit one, edit other, state => pins.unpin_own(edit state, call.user_id, call.team, call.id))
+  agree(
+    edit one,
+    edit other,
+    state => pins.unpin_own(edit state, call.user_id, call.team, call.id, call.now),
+  )
 }
 
 pub fn show_rules(edit one: State, edit other: State, call: Call) -> ProofOnly<Bool> fails nothing {

@@ -60,7 +60,7 @@ test "a file is only pinned or unpinned by its team or an administrator" {
   rule = "a file is only pinned or unpinned by its team or an administrator"
   for (user, broken) in [("ann", ""), ("root", ""), ("bo", rule), ("", rule)] {
     expect broken_rule(user, state => state.files.pin("a")) == broken
-    expect broken_rule(user, state => state.files.unpin("pinned")) == broken
+    expect broken_rule(user, state => state.files.unpin("pinned", Moment.epoch())) == broken
   }
 }
 
