@@ -82,4 +82,5 @@ pub spec fn Files.lists_same_files_as(self, other: Files) -> Bool {
     and identical(@pins, other.pins)
     and identical(@policies, other.policies)
     and identical(@places, other.places)
+    and identical(@alarms, other.alarms)
 }

@@ -19,6 +19,12 @@ PlaceIndexes is store.Indexes<PlaceKey, Place> {
   }
 }
 
+data AlarmIndexes { time: store.Due }
+
+AlarmIndexes is store.Indexes<RuleKey, Moment> {
+  fn add_keys(edit self, _key: RuleKey, time: Moment) { @time.add(time) }
+}
+
 pub fn Files.is_pinned(self, id: Str) -> Bool { @pins.has(id) }
 
 spec fn Files.is_deletable(self, id: Str) -> Bool {
@@ -78,6 +84,8 @@ pub fn Files.set_policy(edit self, team: Str, policy: Policy, now: Moment) {
   @policies.put(team, policy)
   _ = @places.remove_range(:under(team))
   for id in @finished.all_with_key(it => it.team, team).keys() { @put_place(id, @listed(id)) }
+  _ = @alarms.remove_range(:under(team))
+  for position in 0..policy.rules.size { @set_alarm((team, position), now) }
 }
 
 fn Files.listed(self, id: Str) -> File { @finished.get(id) else panic("a listed file has a row") }
@@ -110,20 +118,42 @@ fn Files.time_of_upload(self, team: Str, name: Str, now: Moment) -> Moment {
 
 // Deletes what's due under this file's rule, if it has one.
 pub fn Files.retire_beside(edit self, file: File, now: Moment) {
-  if @rule_for(file.team, file.label.name) is some(key) { @retire(key, now) }
+  if @rule_for(file.team, file.label.name) is some(key) { @retire(key, now, system.no_limit) }
 }
 
-fn Files.retire(edit self, key: RuleKey, now: Moment) {
-  rule = @rule_at(key)
+pub fn Files.alarm_times(self) -> store.Times<RuleKey> { @alarms.times(it => it.time) }
+
+// Deletes up to `max_files` of a rule's due files, and sets its alarm for the next.
+pub fn Files.retire(edit self, key: RuleKey, now: Moment, max_files: Int) {
   var due = Set<Text>()
-  for row in @places.all_with_key(it => it.unpinned, key) {
+  for row in @places.all_with_key(it => it.unpinned, key).limit(max_files) {
     // Once one isn't due, nor is any after it.
-    place = row.key()
-    if not (@is_surplus(place) and rule.is_old_enough(place.2, now)) { break }
-    due.add(place.3)
+    id = row.key().3
+    if not @may_retire(id, now) { break }
+    due.add(id)
   }
 
   @delete_all(due, now)
+  @set_alarm(key, now)
+}
+
+// Whether the file is due, going by `places`.
+fn Files.may_retire(self, id: Str, now: Moment) -> Bool {
+  file = @get(id) else return false
+  place = @place_of(id, file) else return false
+  @is_surplus(place)
+    and @rule_at((place.0, place.1)).is_old_enough(file.uploaded_at, now)
+    and not @is_pinned(id)
+}
+
+fn Files.set_alarm(edit self, key: RuleKey, now: Moment) {
+  oldest = @places.all_with_key(it => it.unpinned, key).limit(1).keys()
+  if oldest is [place] and @is_surplus(place) {
+    // A step has to move its time on, to be run again.
+    @alarms.put(key, max(@rule_at(key).old_enough_at(place.2), now + 1ms))
+  } else {
+    @alarms.remove(key)
+  }
 }
 
 // Whether it isn't among the last `keep_last` of its rule's files.

@@ -4,6 +4,7 @@
 part file_laws, file_bytes, file_space, file_retention
 
 import error
+import system
 import server/saved_state { Tx }
 import server/store
 import ./chunks { ChunkId, Chunks, Content, all_of, id_limit, times, Usage, Uses }
@@ -86,6 +87,10 @@ pub type Files {
   // Each file that falls under a rule. It's worked out from the three tables above, so that an
   // upload needn't look through its team's files.
   places: store.Table<PlaceKey, Place, store.InMemory, PlaceIndexes> = store.Table(),
+
+  // When each rule may next have a file that's due by age. A deletion or a pin can only put that
+  // off, so they leave it as it is.
+  alarms: store.Table<RuleKey, Moment, store.InMemory, AlarmIndexes> = store.Table(),
 
   // A piece is one use of a chunk.
   pieces: Uses = store.Table(),
@@ -554,6 +559,7 @@ pub fn Files.check_rules(
     pins,
     policies,
     places: _,
+    alarms: _,
     pieces,
     chunks,
     padding: _,
@@ -561,14 +567,16 @@ pub fn Files.check_rules(
 
   chunks.check_rules(before.chunks, pieces, before.pieces, edit tx)
 
-  by_owners = finished.all_changes(before.finished, (_, was, now) => match (was, now) {
+  changed_at = tx.now
+  by_owners = finished.all_changes(before.finished, (id, was, now) => match (was, now) {
     (none, some(added)) => is_member(added.team)
-    (some(deleted), none) => is_admin or is_member(deleted.team)
+    (some(deleted), none) =>
+      is_admin or is_member(deleted.team) or before.may_retire(id, changed_at)
     else => false
   })
 
   kept_by_owners = tx.keeps_rule(
-    "a file is only added by its team, and deleted by it or an administrator",
+    "a file is only added by its team, and deleted by it, an administrator or its rule",
     by_owners,
   )
   proved require kept_by_owners

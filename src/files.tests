@@ -153,6 +153,27 @@ test "a finished file never changes" {
   }) != ""
 }
 
+test "a change that has no caller deletes only files that are due" {
+  later = now + 5s
+  var before = Files()
+  for id in ["a", "b"] { before.add(id, "red", []) }
+  before.set_policy(
+    "red",
+    Policy { rules: [Rule { prefix: "", keep_last: 1, keep_seconds: 5 }] },
+    now,
+  )
+  for (id, time, is_allowed) in [
+    ("a", later, true),
+    ("a", later - 1ms, false),
+    ("b", later, false),
+  ] {
+    var after = copy before, tx = saved_state.fake_tx("", time)
+    after.delete(id, time)
+    after.check_rules(before, edit tx, false, _ => false)
+    expect (tx.broken_rule is none) == is_allowed
+  }
+}
+
 test "a pinned file is never deleted" {
   expect broken_rule(files => {
     files.delete("a", now)

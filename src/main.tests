@@ -1342,3 +1342,47 @@ test "the newest exports stay, though the clock is set back" with scenarios {
     expect listed_names(ann, "red") == ["4", "5"]
   })
 }
+
+test "a file is retired by age with no request, unless it's among the last again" with scenarios {
+  with_server(() => {
+    (root, _, bob) = set_up_exporters()
+    _ = export(bob, "blue", "orders-1")
+    expect set_rules(root, "blue", policy([rule("log-", 1, 5)])).status() == 200
+    for name in ["log-1", "log-2"] { _ = export(bob, "blue", name) }
+    expect listed_names(bob, "blue") == ["orders-1", "log-1", "log-2"]
+    crash()
+    wait(20s)
+    expect listed_names(bob, "blue") == ["orders-1", "log-2"]
+
+    _ = export(bob, "blue", "log-3")
+    expect listed_names(bob, "blue") == ["orders-1", "log-3"]
+    expect bob.delete("/teams/blue/files/{export(bob, "blue", "log-4")}").status() == 204
+    wait(20s)
+    expect listed_names(bob, "blue") == ["orders-1", "log-3"]
+  })
+}
+
+test "a file goes within ten seconds of its time or of a start, and not before" with scenarios {
+  is_down = each(false, true)
+  with_server(() => {
+    root = log_in("root")
+    ann = join_team(root, "ann", "red")
+    ids = ["a-1", "a-2", "a-3", "b-1", "b-2"].map(name => upload_as(ann, "red", name, name))
+    rules = policy([rule("a-", 1, 3600), rule("b-", 1, 3_000_000_000)])
+    expect set_rules(root, "red", rules).status() == 200
+    expect ann.put(pin_path("red", ids[0]), "").status() == 204
+    wait(1h - 10s)
+    expect listed_names(ann, "red").size == 5
+
+    if is_down {
+      kill()
+      wait(day)
+      start([])
+    } else {
+      wait(10s)
+    }
+
+    wait(10s)
+    expect listed_names(ann, "red") == ["a-1*", "a-3", "b-1", "b-2"]
+  })
+}

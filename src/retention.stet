@@ -1,11 +1,17 @@
-// The routes that set and show a team's retention rules. Their preview is in space.stet.
+// The routes that set and show a team's retention rules, and the job that retires files by age. The
+// preview of rules is in space.stet.
 import error
 import server/http { Request, Response, SignedIn, Staff }
+import server/jobs
+import server/saved_state { Tx }
 import server/verbs { Verbs }
 import ./access
+import ./files { RuleKey }
 import ./policies { Policy }
 import ./space
 import ./state { database, State }
+
+const retire_batch_files = 1000
 
 pub fn add_routes(edit router: http.Router<Text>) {
   // New rules can delete as much as a cleanup.
@@ -16,6 +22,7 @@ pub fn add_routes(edit router: http.Router<Text>) {
 
   router.read("GET /admin/teams/:team/retention", show_for_admin)
   router.read("GET /teams/:team/retention", show_for_member)
+  router.background(() => jobs.when_due(database, state => state.files.alarm_times(), retire))
 }
 
 fn set_rules(admin: Staff<Text>, request: Request, team: Str, wanted: Policy) -> Response {
@@ -42,4 +49,9 @@ pub fn own_policy(state: State, user_id: Str, team: Str) -> Policy {
   claim succeeds == (state.memberships.row((user_id, team)) is not none)
 
   state.files.policy_of(access.teammate(state, user_id, team).team).sorted()
+}
+
+fn retire(edit state: State, edit tx: Tx, key: RuleKey) {
+  tx.allow_when_full()
+  state.files.retire(key, tx.now, retire_batch_files)
 }

@@ -43,8 +43,8 @@ fn add_file(edit state: State, id: Str) {
   _ = state.files.finish_upload(id, Label { name: "export.csv", sha256: "" }, Moment.epoch())
 }
 
-test "a file is only added by its team, and deleted by it or an administrator" {
-  rule = "a file is only added by its team, and deleted by it or an administrator"
+test "a file is only added by its team, and deleted by it, an administrator or its rule" {
+  rule = "a file is only added by its team, and deleted by it, an administrator or its rule"
   for (user, adding, deleting) in [
     ("ann", "", ""),
     ("root", rule, ""),
