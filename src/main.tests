@@ -1386,3 +1386,70 @@ test "a file goes within ten seconds of its time or of a start, and not before" 
     expect listed_names(ann, "red") == ["a-1*", "a-3", "b-1", "b-2"]
   })
 }
+
+type Trigger = upload | new_rules | unpinning | age
+
+// `simulate` tries a crash, a power loss, a full disk and a failed sync at each write in turn.
+test "whatever fails, files go together with what made them due, and a pinned one stays"
+    with scenarios {
+  trigger = each(Trigger.all)
+  set_time_limit(5m)
+  with_server(() => {
+    root = log_in("root")
+    ann = join_team(root, "ann", "red")
+    ids = ["0", "1", "2", "3"].map(name => upload_as(ann, "red", name, name))
+    for id in ids[..2] { expect ann.put(pin_path("red", id), "").status() == 204 }
+    (first_rules, new_rules) =
+      (policy([if trigger is :age { rule("", 1, 5) } else { rule("", 2) }]), policy([rule("", 1)]))
+    expect set_rules(root, "red", first_rules).status() == 200
+    before = listed_names(ann, "red")
+
+    reply = simulate(() => match trigger {
+      :upload => ann.post("/teams/red/files?name=4", "4", :text)
+      :new_rules => set_rules(root, "red", new_rules)
+      :unpinning => ann.delete(pin_path("red", ids[1]))
+      :age => {
+        wait(6s)
+        ann.get("/teams")
+      }
+    })
+
+    if trigger is :age { wait(2m) }
+    after: List<Text> = match trigger {
+      :upload => ["0*", "1*", "3", "4"]
+      :new_rules | :age => ["0*", "1*", "3"]
+      :unpinning => ["0*", "2", "3"]
+    }
+
+    listed = listed_names(ann, "red")
+    is_promised = trigger is :age or reply.end is :status(200 | 201 | 204)
+    expect listed == after or (listed == before and not is_promised)
+    expect (rules_of(ann, "red") == new_rules) == (trigger is :new_rules and listed == after)
+    expect download(ann, "red", ids[0]) == "0".bytes
+  })
+}
+
+test "a pin that races every way to delete either keeps its file or gets 404" with scenarios {
+  set_time_limit(5m)
+  with_server(() => {
+    root = log_in("root")
+    ann = join_team(root, "ann", "red")
+    ids = ["old", "new"].map(name => upload_as(ann, "red", name, name))
+    expect set_rules(root, "red", policy([rule("", 2)])).status() == 200
+    replies = simulate(only: [], () => tasks.map_index(6, task => match task {
+      0 => ann.put(pin_path("red", ids[0]), "")
+      1 => ann.delete("/teams/red/files/{ids[0]}")
+      2 => root.post("/admin/cleanups", cleanup_of(ids[..1]))
+      3 => set_rules(root, "red", policy([rule("", 1)]))
+      else => ann.post("/teams/red/files?name=newest", "newest", :text)
+    }))
+
+    statuses = replies.map(reply => reply.status())
+    expect statuses[3..] == [200, 201, 201]
+    if statuses[0] == 204 {
+      expect statuses[1..3] == [409, 409] and listed_names(ann, "red") == ["old*", "newest"]
+    } else {
+      expect statuses[0] == 404 and listed_names(ann, "red") == ["newest"]
+    }
+  })
+}
