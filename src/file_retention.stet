@@ -42,7 +42,9 @@ pub fn Files.unpin(edit self, id: Str, now: Moment) {
   file = @existing(id)
   @pins.remove(id)
   @put_place(id, file)
-  @retire_beside(file, now)
+  key = @rule_for(file.team, file.label.name) else return
+  if @may_retire(id, now) { @delete(id, now) }
+  @set_alarm(key, now)
 }
 
 fn Files.check_unpinned(self, id: Str) {
@@ -116,25 +118,42 @@ fn Files.time_of_upload(self, team: Str, name: Str, now: Moment) -> Moment {
   max(now, latest)
 }
 
-// Deletes what's due under this file's rule, if it has one.
-pub fn Files.retire_beside(edit self, file: File, now: Moment) {
-  if @rule_for(file.team, file.label.name) is some(key) { @retire(key, now, system.no_limit) }
+// Deletes any file that became due as this upload was finished.
+pub fn Files.retire_after_upload(edit self, id: Str, now: Moment) {
+  file = @listed(id)
+  key = @rule_for(file.team, file.label.name) else return
+  var due = @oldest_due(key, now, 2)
+
+  // More than one means that the job is behind, perhaps by seconds of work, so leave it the others.
+  // The upload's is the one that it pushed out of the last `keep_last`, or itself after a tie.
+  if due.size > 1 {
+    latest = @places.all().under(key).reversed().limit(@rule_at(key).keep_last + 1).keys()
+    pushed_out = latest.last()?.3 else panic("a rule with due files has files")
+    due = [pushed_out, copy id].filter(candidate => @may_retire(candidate, now))
+  }
+
+  @delete_all(Set.of(due), now)
+  @set_alarm(key, now)
 }
 
 pub fn Files.alarm_times(self) -> store.Times<RuleKey> { @alarms.times(it => it.time) }
 
 // Deletes up to `max_files` of a rule's due files, and sets its alarm for the next.
 pub fn Files.retire(edit self, key: RuleKey, now: Moment, max_files: Int) {
-  var due = Set<Text>()
+  @delete_all(Set.of(@oldest_due(key, now, max_files)), now)
+  @set_alarm(key, now)
+}
+
+fn Files.oldest_due(self, key: RuleKey, now: Moment, max_files: Int) -> List<Text> {
+  var due = List<Text>()
   for row in @places.all_with_key(it => it.unpinned, key).limit(max_files) {
     // Once one isn't due, nor is any after it.
     id = row.key().3
     if not @may_retire(id, now) { break }
-    due.add(id)
+    due.push(id)
   }
 
-  @delete_all(due, now)
-  @set_alarm(key, now)
+  due
 }
 
 // Whether the file is due, going by `places`.

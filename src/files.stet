@@ -4,7 +4,6 @@
 part file_laws, file_bytes, file_space, file_retention
 
 import error
-import system
 import server/saved_state { Tx }
 import server/store
 import ./chunks { ChunkId, Chunks, Content, all_of, id_limit, times, Usage, Uses }

@@ -428,7 +428,8 @@ fn Archive.take_step(edit self, edit files: Files, new_id: Str, step: RetentionS
     :upload(team, stems) => for at, stem in stems.first_items(6) {
       (id, name) = ("{new_id}-{at}", "{stem.text}.csv")
       files.begin_upload(id, team.name, @time)
-      files.retire_beside(files.finish_upload(id, Label { ..label, name }, @time), @time)
+      _ = files.finish_upload(id, Label { ..label, name }, @time)
+      files.retire_after_upload(id, @time)
       @exports.push(Export { id, team: team.name, name, uploaded_at: @time })
       @follow(files, overdue)
     }
@@ -479,4 +480,17 @@ test "just the files that a plain model calls due are retired, and on time" (
   // Once nothing more can become due, the job has nothing to wake for.
   for _ in 0..2 { archive.take_step(edit files, "", :wait(3, false)) }
   expect files.alarms.size() == 0
+}
+
+test "while the job is behind, an upload retires the file that it makes due, and not the backlog" {
+  // The id "0" sorts first among files that tie.
+  (id, retired) = each(("9", "4"), ("0", "0"))
+  var files = Files()
+  for old_id in ["1", "2", "3", "4", "5"] { files.add(old_id, "red", []) }
+  rule = Rule { prefix: "", keep_last: 2, keep_seconds: 5 }
+  files.set_policy("red", Policy { rules: [rule] }, now)
+  files.add(id, "red", [])
+  files.retire_after_upload(id, now + 5s)
+  expect files.get(retired) is none
+  expect ["1", "2"].all(old_id => files.get(old_id) is not none)
 }

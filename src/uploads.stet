@@ -147,7 +147,7 @@ pub fn add_file(
 
   file = state.files.finish_upload(id, label, now)
   if file.team != team { panic("an upload is finished by the request that began it") }
-  state.files.retire_beside(file, now)
+  state.files.retire_after_upload(id, now)
   listing.describe(state, id, file)
 }
 
