@@ -42,9 +42,7 @@ pub fn Files.unpin(edit self, id: Str, now: Moment) {
   file = @existing(id)
   @pins.remove(id)
   @put_place(id, file)
-  key = @rule_for(file.team, file.label.name) else return
-  if @may_retire(id, now) { @delete(id, now) }
-  @set_alarm(key, now)
+  @retire_if_due(id, now)
 }
 
 fn Files.check_unpinned(self, id: Str) {
@@ -87,7 +85,7 @@ pub fn Files.set_policy(edit self, team: Str, policy: Policy, now: Moment) {
   _ = @places.remove_range(:under(team))
   for id in @finished.all_with_key(it => it.team, team).keys() { @put_place(id, @listed(id)) }
   _ = @alarms.remove_range(:under(team))
-  for position in 0..policy.rules.size { @set_alarm((team, position), now) }
+  for position in 0..policy.rules.size { @set_alarm((team, position)) }
 }
 
 fn Files.listed(self, id: Str) -> File { @finished.get(id) else panic("a listed file has a row") }
@@ -118,42 +116,61 @@ fn Files.time_of_upload(self, team: Str, name: Str, now: Moment) -> Moment {
   max(now, latest)
 }
 
-// Deletes any file that became due as this upload was finished.
+// Deletes the file, if any, that became due as this upload was finished.
 pub fn Files.retire_after_upload(edit self, id: Str, now: Moment) {
   file = @listed(id)
-  key = @rule_for(file.team, file.label.name) else return
-  var due = @oldest_due(key, now, 2)
+  place = @place_of(id, file) else return
 
-  // More than one means that the job is behind, perhaps by seconds of work, so leave it the others.
-  // The upload's is the one that it pushed out of the last `keep_last`, or itself after a tie.
-  if due.size > 1 {
-    latest = @places.all().under(key).reversed().limit(@rule_at(key).keep_last + 1).keys()
-    pushed_out = latest.last()?.3 else panic("a rule with due files has files")
-    due = [pushed_out, copy id].filter(candidate => @may_retire(candidate, now))
+  // After a tie, it may not be among the last itself.
+  displaced = if @is_surplus(place) {
+    copy id
+  } else {
+    @displaced_in((place.0, place.1), now) else return
   }
 
-  @delete_all(Set.of(due), now)
-  @set_alarm(key, now)
+  if @listed(displaced).team != file.team { panic("a rule's files are its team's") }
+  @retire_if_due(displaced, now)
+}
+
+// If the file that was just pushed out of the rule's last `keep_last` is due, this returns it.
+fn Files.displaced_in(self, key: RuleKey, now: Moment) -> Text? {
+  // Usually it's the only one that's due. Otherwise the job is behind, and it takes a walk to find.
+  oldest = @oldest_unpinned(key, 2)
+  if oldest is [_, second] and @may_retire(second.3, now) {
+    latest = @places.all().under(key).reversed().limit(@rule_at(key).keep_last + 1).keys()
+    return latest.last()?.3
+  }
+
+  oldest.first()?.3
+}
+
+fn Files.retire_if_due(edit self, id: Str, now: Moment) {
+  file = @listed(id)
+  key = @rule_for(file.team, file.label.name) else return
+  if @may_retire(id, now) { @delete(id, now) }
+  @set_alarm(key)
 }
 
 pub fn Files.alarm_times(self) -> store.Times<RuleKey> { @alarms.times(it => it.time) }
 
 // Deletes up to `max_files` of a rule's due files, and sets its alarm for the next.
 pub fn Files.retire(edit self, key: RuleKey, now: Moment, max_files: Int) {
-  @delete_all(Set.of(@oldest_due(key, now, max_files)), now)
-  @set_alarm(key, now)
-}
-
-fn Files.oldest_due(self, key: RuleKey, now: Moment, max_files: Int) -> List<Text> {
-  var due = List<Text>()
-  for row in @places.all_with_key(it => it.unpinned, key).limit(max_files) {
+  var due = Set<Text>()
+  for (_, _, _, id) in @oldest_unpinned(key, max_files) {
     // Once one isn't due, nor is any after it.
-    id = row.key().3
     if not @may_retire(id, now) { break }
-    due.push(id)
+    due.add(id)
   }
 
-  due
+  @delete_all(due, now)
+  @set_alarm(key)
+
+  // A step has to move its time on, to be run again.
+  _ = @alarms.update(key, time => { time = max(time, now + 1ms) })
+}
+
+fn Files.oldest_unpinned(self, key: RuleKey, max_files: Int) -> List<PlaceKey> {
+  @places.all_with_key(it => it.unpinned, key).limit(max_files).keys()
 }
 
 // Whether the file is due, going by `places`.
@@ -165,11 +182,9 @@ fn Files.may_retire(self, id: Str, now: Moment) -> Bool {
     and not @is_pinned(id)
 }
 
-fn Files.set_alarm(edit self, key: RuleKey, now: Moment) {
-  oldest = @places.all_with_key(it => it.unpinned, key).limit(1).keys()
-  if oldest is [place] and @is_surplus(place) {
-    // A step has to move its time on, to be run again.
-    @alarms.put(key, max(@rule_at(key).old_enough_at(place.2), now + 1ms))
+fn Files.set_alarm(edit self, key: RuleKey) {
+  if @oldest_unpinned(key, 1) is [place] and @is_surplus(place) {
+    @alarms.put(key, @rule_at(key).old_enough_at(place.2))
   } else {
     @alarms.remove(key)
   }

@@ -492,5 +492,5 @@ test "while the job is behind, an upload retires the file that it makes due, and
   files.add(id, "red", [])
   files.retire_after_upload(id, now + 5s)
   expect files.get(retired) is none
-  expect ["1", "2"].all(old_id => files.get(old_id) is not none)
+  expect ["1", "2", "3"].all(old_id => files.get(old_id) is not none)
 }
