@@ -184,3 +184,14 @@ proof fn pieces_follow(files: Files, batch: [Piece], at: Int, id: Str, offset: S
     prove files.piece_at(id, end) is not none
   }
 }
+
+// Pins, rules, places and alarms have no bearing on whether the store is whole.
+proof fn same_files_stay_whole(before: Files, after: Files) {
+  require identical(after.pieces, before.pieces), identical(after.chunks, before.chunks)
+  require identical(after.uploads, before.uploads),
+    identical(after.finished, before.finished),
+    identical(after.trash, before.trash)
+  claim if before.is_whole() { after.is_whole() and after.keeps_bytes_of(before) }
+
+  same_pieces_stay_valid(before, after)
+}

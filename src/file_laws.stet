@@ -79,8 +79,5 @@ pub spec fn Files.lists_same_files_as(self, other: Files) -> Bool {
   identical(@uploads, other.uploads)
     and identical(@running, other.running)
     and identical(@finished, other.finished)
-    and identical(@pins, other.pins)
-    and identical(@policies, other.policies)
-    and identical(@places, other.places)
-    and identical(@alarms, other.alarms)
+    and identical(@retention, other.retention)
 }

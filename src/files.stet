@@ -1,7 +1,7 @@
 // Teams' files, each of which is a list of chunks. A file may be too large for one change, so it's
 // built up as an upload, which nobody can see until it's finished. For the same reason, a deleted
 // file goes in the trash, from which its chunks are released a batch at a time.
-part file_laws, file_bytes, file_space, file_retention
+part file_laws, file_bytes, file_space, file_retention, file_places, file_due
 
 import error
 import server/saved_state { Tx }
@@ -80,16 +80,7 @@ pub type Files {
   // counts as trash. That takes no write, which the store may refuse after a crash on a full disk.
   running: store.Table<Text, Upload, store.Unsaved, RunningIndexes> = store.Table(),
 
-  pins: store.Table<Text, Pin> = store.Table(),         // by file id
-  policies: store.Table<Text, Policy> = store.Table(),  // by team
-
-  // Each file that falls under a rule. It's worked out from the three tables above, so that an
-  // upload needn't look through its team's files.
-  places: store.Table<PlaceKey, Place, store.InMemory, PlaceIndexes> = store.Table(),
-
-  // When each rule may next have a file that's due by age. A deletion or a pin can only put that
-  // off, so they leave it as it is.
-  alarms: store.Table<RuleKey, Moment, store.InMemory, AlarmIndexes> = store.Table(),
+  retention: Retention = Retention {},
 
   // A piece is one use of a chunk.
   pieces: Uses = store.Table(),
@@ -217,17 +208,23 @@ pub fn Files.finish_upload(edit self, id: Str, label: Label, now: Moment) -> Fil
   claim succeeds == ((old self).uploads.row(id) is not none)
   claim if (old self).is_whole() { @is_whole() and @keeps_bytes_of(old self) }
   claim @has_same_pieces(id, old self)
+  claim if (old self).has_true_places() { @has_true_places() }
+  claim @finished.differs_only_at(old @finished, id)
+  claim if succeeds {
+    (old self).finished.row(id) is none and (old self).uploads.row(id)?.team == some(result.team)
+  }
+
   claim if succeeds {
     @finished.row(id) == some(result) and (old self).size_of(id) == some(result.size)
   }
 
   upload = @upload(id)
-  uploaded_at = @time_of_upload(upload.team, label.name, now)
+  uploaded_at = @retention.time_of_upload(upload.team, label.name, now)
   file = File { team: upload.team, size: upload.size, label, uploaded_at }
   @uploads.remove(id)
   @running.remove(id)
   @finished.insert(id, file)
-  @put_place(id, file)
+  @retention.put_place(id, file)
   proof same_pieces_stay_valid(old self, self)
   proof same_pieces_cover(old self, self, id, file.size)
   proof others_stay_whole(old self, self, id)
@@ -345,12 +342,13 @@ pub fn Files.delete(edit self, id: Str, now: Moment) {
 
   claim if fails { identical(self, old self) }
   claim succeeds == (old self).is_deletable(id)
+  claim if (old self).has_true_places() { @has_true_places() }
   claim if (old self).is_whole() { @is_whole() and @keeps_bytes_of(old self) }
 
   file = @existing(id)
   @check_unpinned(id)
   @finished.remove(id)
-  if @place_of(id, file) is some(place) { @places.remove(place) }
+  @retention.remove_place(id, file)
   @trash.insert(id, Discarded { team: file.team, size: file.size, sweep_at: now })
   proof others_stay_whole(old self, self, id)
   proof trashed_is_gone(old self, [id], self)
@@ -363,6 +361,8 @@ pub fn Files.delete_all(edit self, ids: Set<Text>, now: Moment) {
   }
 
   claim if succeeds and (old self).is_whole() { @is_whole() and @keeps_bytes_of(old self) }
+  claim succeeds == every id in ids { (old self).is_deletable(id) }
+  claim if (old self).has_true_places() { @has_true_places() }
 
   @check_deletable(ids)
   for id in ids.keys() { @delete(id, now) }
@@ -550,20 +550,7 @@ pub fn Files.check_rules(
   is_member: fn(Str) -> Bool,
 ) {
   // A new table won't compile until it's listed here.
-  Files {
-    uploads,
-    finished,
-    trash,
-    running: _,
-    pins,
-    policies,
-    places: _,
-    alarms: _,
-    pieces,
-    chunks,
-    padding: _,
-  } = self
-
+  Files { uploads, finished, trash, running: _, retention, pieces, chunks, padding: _ } = self
   chunks.check_rules(before.chunks, pieces, before.pieces, edit tx)
 
   changed_at = tx.now
@@ -580,24 +567,14 @@ pub fn Files.check_rules(
   )
   proved require kept_by_owners
 
-  pinned_by_owners = pins.all_changes(before.pins, (id, _, _) => {
+  retention.check_rules(before.retention, edit tx, is_admin, id => {
     before.finished.get(id) is some(file) and (is_admin or is_member(file.team))
   })
 
-  kept_pinned_by_owners = tx.keeps_rule(
-    "a file is only pinned or unpinned by its team or an administrator",
-    pinned_by_owners,
-  )
-  proved require kept_pinned_by_owners
-
   pinned_stay =
-    finished.all_changes(before.finished, (id, _, now) => now is not none or not pins.has(id))
+    finished.all_changes(before.finished, (id, _, now) => now is not none or not @is_pinned(id))
   kept_pinned = tx.keeps_rule("a pinned file is never deleted", pinned_stay)
   proved require kept_pinned
-
-  set_by_admin = policies.all_changes(before.policies, (_, _, _) => is_admin)
-  kept_set_by_admin = tx.keeps_rule("only an administrator changes a team's rules", set_by_admin)
-  proved require kept_set_by_admin
 
   files_fixed = pieces.all_changes(before.pieces, ((id, _), _, _) => not finished.has(id))
   tx.guard_rule("a finished file's pieces never change", files_fixed)

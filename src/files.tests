@@ -177,7 +177,7 @@ test "a change that has no caller deletes only files that are due" {
 test "a pinned file is never deleted" {
   expect broken_rule(files => {
     files.delete("a", now)
-    files.pins.put("a", Pin {})
+    files.retention.pins.put("a", Pin {})
   }) == "a pinned file is never deleted"
 }
 
@@ -415,9 +415,9 @@ fn Archive.follow(edit self, files: Files, overdue: [Text]) {
 fn Archive.run_job(edit self, edit files: Files) {
   for _ in 0..100 {
     @time += 1ms
-    for (key, _) in files.alarms.all().to_list().filter(alarm => alarm.1 <= @time) {
+    for (key, _) in files.retention.alarms.all().to_list().filter(alarm => alarm.1 <= @time) {
       files.retire(key, @time, 2)
-      expect not (files.alarms.get(key) is some(next) and next <= @time)
+      expect not (files.retention.alarms.get(key) is some(next) and next <= @time)
     }
   }
 }
@@ -457,7 +457,7 @@ fn Archive.take_step(edit self, edit files: Files, new_id: Str, step: RetentionS
 
       @rules[team.name] = rules
       own = @due_ids().filter(id => files.get(id)?.team == some(team.name))
-      expect files.due_under(team.name, Policy { rules }, @time) == own
+      expect files.due_under(team.name, Policy { rules }, @time).keys() == own
       files.set_policy(team.name, Policy { rules }, @time)
       overdue.retain(id => not own.has(id))
     }
@@ -479,7 +479,7 @@ test "just the files that a plain model calls due are retired, and on time" (
 
   // Once nothing more can become due, the job has nothing to wake for.
   for _ in 0..2 { archive.take_step(edit files, "", :wait(3, false)) }
-  expect files.alarms.size() == 0
+  expect files.retention.alarms.size() == 0
 }
 
 test "while the job is behind, an upload retires the file that it makes due, and not the backlog" {

@@ -17,6 +17,13 @@ pub fn Policy.sorted(self) -> Policy { Policy { rules: @rules.sorted_by(rule => 
 
 // Returns the position of the rule that a file of this name falls under.
 pub fn Policy.position_for(self, name: Str) -> Size? {
+  claim (result is none) == every rule in @rules { not name.starts_with(rule.prefix) }
+  claim if result is some(at) {
+    at < @rules.size and name.starts_with(@rules[at].prefix) and every rule in @rules {
+      if name.starts_with(rule.prefix) { rule.prefix.size <= @rules[at].prefix.size }
+    }
+  }
+
   var best: Size? = none
   for at, rule in @rules {
     if not name.starts_with(rule.prefix) { continue }
@@ -29,7 +36,7 @@ pub fn Policy.position_for(self, name: Str) -> Size? {
 
 // With no `keep_seconds`, a file is old enough even if the clock has since been set back.
 pub fn Rule.is_old_enough(self, uploaded_at: Moment, now: Moment) -> Bool {
-  @keep_seconds == 0 or now >= @old_enough_at(uploaded_at)
+  @keep_seconds == 0 or now - uploaded_at >= 1s * @keep_seconds
 }
 
 pub fn Rule.old_enough_at(self, uploaded_at: Moment) -> Moment { uploaded_at + 1s * @keep_seconds }

@@ -124,6 +124,13 @@ pub fn finish_upload(
   )
 }
 
+pub fn retire_after_upload(edit one: State, edit other: State, call: Call) -> ProofOnly<Bool>
+    fails nothing {
+  claim if are_alike(old one, old other) { result and are_alike(one, other) }
+
+  agree(edit one, edit other, state => state.files.retire_after_upload(call.id, call.now))
+}
+
 pub fn abandon_upload(edit one: State, edit other: State, call: Call) -> ProofOnly<Bool>
     fails nothing {
   claim if are_alike(old one, old other) { result and are_alike(one, other) }

@@ -77,9 +77,8 @@ fn preview_rules(_: Staff<Text>, request: Request, team: Str, proposed: Policy) 
   now = Clock.now()
   database.read(request, state => {
     _ = error.found(state.teams.get(team))
-    ids = state.files.due_under(team, proposed, now)
-    totals = preview_of(state, Set.of(ids))
-    RulesPreview { ids, totals: format.Flat(totals) }
+    due = state.files.due_under(team, proposed, now)
+    RulesPreview { ids: due.keys(), totals: format.Flat(preview_of(state, due)) }
   })
 }
 

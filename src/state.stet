@@ -70,6 +70,8 @@ pub State is saved_state.Stored {
       proved require if before.files.is_whole() {
         files.is_whole() and files.keeps_bytes_of(before.files)
       }
+
+      proved require if before.files.has_true_places() { files.has_true_places() }
     }
   }
 }

@@ -126,7 +126,13 @@ pub fn add_upload(edit state: State, user_id: Str, team: Str, id: Str, now: Mome
 }
 
 fn finish(caller: SignedIn<Text>, team: Str, id: Str, label: Label) -> FileResponse {
-  database.change(caller, (state, tx) => add_file(edit state, tx.user_id, team, id, label, tx.now))
+  database.change(caller, (state, tx) => {
+    saved = add_file(edit state, tx.user_id, team, id, label, tx.now)
+
+    // A repeat gets the earlier file, and retires nothing.
+    if saved.id == id { state.files.retire_after_upload(id, tx.now) }
+    saved
+  })
 }
 
 pub fn add_file(
@@ -147,7 +153,6 @@ pub fn add_file(
 
   file = state.files.finish_upload(id, label, now)
   if file.team != team { panic("an upload is finished by the request that began it") }
-  state.files.retire_after_upload(id, now)
   listing.describe(state, id, file)
 }
 
