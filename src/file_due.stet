@@ -148,9 +148,6 @@ proof fn later_entries_are_peers(
   peers = files.later_peers(policy, listing[at].1, file)
   entries = listing[at + 1..].filter(entry => files.falls_under(entry.1, policy, position))
   prove listing.all_distinct(entry => entry.1)
-  prove listing[at + 1..].all_distinct(entry => entry.1)
-  prove entries.all_distinct(entry => entry.1)
-  prove every entry in listing[at + 1..] { entry > listing[at] and listing.has(entry) }
   prove every entry in entries {
     files.finished.row(entry.1) is some(other)
       and is_later_peer(policy, entry.1, other, listing[at].1, file)
@@ -161,7 +158,6 @@ proof fn later_entries_are_peers(
     files.finished.row(entry.1) is some(other) and peers.has((entry.1, other))
   }
 
-  prove every entry in entries { peers.map(peer => peer.0).has(entry.1) }
   pigeonhole(entries, entry => entry.1, peers.map(peer => peer.0))
   pigeonhole(peers, peer => peer.0, entries.map(entry => entry.1))
 }

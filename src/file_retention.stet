@@ -47,7 +47,6 @@ pub fn Files.due_under(self, team: Str, policy: Policy, now: Moment) -> Set<Text
   listing = @listing_of(team)
   var later_counts = List.filled(policy.rules.size, 0), due = List<Text>()
   for at, (_, id) in reverse listing {
-    invariant later_counts.size == policy.rules.size
     invariant every position, count in later_counts {
       count == listing[at..].count(entry => @falls_under(entry.1, policy, position))
     }

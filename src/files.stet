@@ -458,6 +458,7 @@ pub fn Files.predict_deletion(self, ids: Set<Text>) -> Int {
     pieces_add_up(self, trashed, group)
   }
 
+  // Each of the two releases leaves just what's then needed, so their difference is the group's.
   proof release_leaves_what_is_needed(self, in_trash, [], id_limit)
   proof release_leaves_what_is_needed(self, with_group, group, id_limit)
   @chunks.predict_release(with_group) - @chunks.predict_release(in_trash)
