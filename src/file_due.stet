@@ -52,8 +52,8 @@ spec fn Files.is_true_place(self, place: PlaceKey) -> Bool {
     and policy.position_for(file.label.name) == some(place.1)
 }
 
-// That's also true of data from before there were rules.
-pub proof fn no_places_are_true(files: Files) {
+// Data from before there were rules has no places.
+pub proof fn old_data_has_true_places(files: Files) {
   require every place: PlaceKey { files.retention.places.row(place) is none }
   claim files.has_true_places()
 }

@@ -7,10 +7,17 @@ spec fn Files.is_deletable(self, id: Str) -> Bool {
   @finished.row(id) is not none and @retention.pins.row(id) is none
 }
 
-pub fn Files.pin(edit self, id: Str) { @retention.set_pinned(id, @existing(id), is_pinned: true) }
+pub fn Files.pin(edit self, id: Str) {
+  claim if succeeds { @is_pinned(id) }
+  claim @retention.pins.differs_only_at(old @retention.pins, id)
+
+  @retention.set_pinned(id, @existing(id), is_pinned: true)
+}
 
 // This deletes the file if it's then due.
 pub fn Files.unpin(edit self, id: Str, now: Moment) {
+  claim if succeeds { not @is_pinned(id) }
+  claim @retention.pins.differs_only_at(old @retention.pins, id)
   claim if (old self).has_true_places() {
     every other: Text {
       @finished.row(other) == (old self).finished.row(other)

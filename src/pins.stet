@@ -1,7 +1,9 @@
 // The routes that pin and unpin a file.
 import server/http { Request, Response, SignedIn, Staff }
+import server/saved_state { Tx }
 import server/verbs { Verbs }
 import ./access
+import ./files { Files }
 import ./state { database, State }
 
 pub fn add_routes(edit router: http.Router<Text>) {
@@ -19,6 +21,8 @@ fn pin(caller: SignedIn<Text>, request: Request, team: Str, id: Str) -> Response
 }
 
 fn unpin(caller: SignedIn<Text>, request: Request, team: Str, id: Str) -> Response {
+  claim before Files.unpin(_, _, _) { Tx.allow_when_full called }
+
   database.write(request, caller, (state, tx) => {
     tx.allow_when_full()
     unpin_own(edit state, tx.user_id, team, id, tx.now)
@@ -49,6 +53,8 @@ fn pin_for_admin(admin: Staff<Text>, request: Request, team: Str, id: Str) -> Re
 }
 
 fn unpin_for_admin(admin: Staff<Text>, request: Request, team: Str, id: Str) -> Response {
+  claim before Files.unpin(_, _, _) { Tx.allow_when_full called }
+
   database.write(request, admin, (state, tx) => {
     tx.allow_when_full()
     _ = access.file_of_team(state, team, id)

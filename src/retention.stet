@@ -6,7 +6,7 @@ import server/jobs
 import server/saved_state { Tx }
 import server/verbs { Verbs }
 import ./access
-import ./files { RuleKey }
+import ./files { Files, RuleKey }
 import ./policies { Policy }
 import ./space
 import ./state { database, State }
@@ -26,6 +26,8 @@ pub fn add_routes(edit router: http.Router<Text>) {
 }
 
 fn set_rules(admin: Staff<Text>, request: Request, team: Str, wanted: Policy) -> Response {
+  claim before Files.set_policy(_, _, _, _) { Tx.allow_when_full called }
+
   database.write(request, admin, (state, tx) => {
     tx.allow_when_full()
     _ = error.found(state.teams.get(team))
@@ -52,6 +54,8 @@ pub fn own_policy(state: State, user_id: Str, team: Str) -> Policy {
 }
 
 fn retire(edit state: State, edit tx: Tx, key: RuleKey) {
+  claim before Files.retire(_, _, _, _) { Tx.allow_when_full called }
+
   tx.allow_when_full()
   state.files.retire(key, tx.now, retire_batch_files)
 }
