@@ -96,8 +96,8 @@ def uploads_stay_quick(process, root, ann, files):
 
     with concurrent.futures.ThreadPoolExecutor(32) as pool:
         list(pool.map(lambda file: call(ann, "PUT", f"{FILES}/{file['id']}/pin", None, 204), files[SPARE:]))
-    with timed("setting rules"):
-        call(root, "PUT", RULES, policy(1))
+    with timed("setting rules in another order, which moves every file"):
+        call(root, "PUT", RULES, {"rules": policy(1)["rules"][::-1]})
     assert upload_time(ann, "all pinned") < 1.2 * usual
     assert file_count(ann) == len(files) - SPARE + 1
 
