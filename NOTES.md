@@ -73,7 +73,10 @@
 - An upload needs room in the quota before anything is retired for it. A refused, broken or repeated one
   retires nothing. A retired file's idempotency key goes with it, so sending that again is a new upload.
 - With 100,000 files under rules, an upload takes about as long as with none, and an idle server stays idle.
-- Deleting, unpinning, setting rules and retiring by age all work on a full disk.
+- Unpinning, setting rules and retiring by age work on a full disk, as deleting does. Like a cleanup, rules
+  that would delete many thousands of files at once can still get 507 there.
+- After a crash on a full disk, nothing can be saved until there's room. For about a second more, a team
+  that has rules gets 503 `busy` for an upload or an unpinning.
 - A team's *shared* bytes are those that another team holds too. A chunk that only repeats within one
   team's files is *exclusive* to it, and counts once.
 - A shared chunk counts in full for each team that holds it, so the teams' figures can add up to more

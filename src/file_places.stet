@@ -3,6 +3,7 @@
 part of files
 
 data Pin {}
+data Placed {}
 
 // A team, and the position of one of its rules.
 pub type RuleKey = (Text, Size)
@@ -30,12 +31,16 @@ type Retention {
   pins: store.Table<Text, Pin> = store.Table(),         // by file id
   policies: store.Table<Text, Policy> = store.Table(),  // by team
 
+  // The tables below are worked out again at each start. If they were saved, new rules could write
+  // more than a full disk's reserve takes. This has the teams for which that has been done.
+  placed_teams: store.Table<Text, Placed, store.Unsaved> = store.Table(),
+
   // A row for each file that falls under a rule.
-  places: store.Table<PlaceKey, Place, store.InMemory, PlaceIndexes> = store.Table(),
+  places: store.Table<PlaceKey, Place, store.Unsaved, PlaceIndexes> = store.Table(),
 
   // When each rule may next have a file that's due by age. A deletion or a pin can only put that
   // off, so they leave it as it is.
-  alarms: store.Table<RuleKey, Moment, store.InMemory, AlarmIndexes> = store.Table(),
+  alarms: store.Table<RuleKey, Moment, store.Unsaved, AlarmIndexes> = store.Table(),
 }
 
 pub Retention is store.Tables
@@ -155,7 +160,7 @@ fn Retention.check_rules(
   may_pin: fn(Str) -> Bool,
 ) {
   // A new table won't compile until it's listed here.
-  Retention { pins, policies, places: _, alarms: _ } = self
+  Retention { pins, policies, placed_teams: _, places: _, alarms: _ } = self
 
   pinned_by_owners = pins.all_changes(before.pins, (id, _, _) => may_pin(id))
   kept_pinned_by_owners = tx.keeps_rule(

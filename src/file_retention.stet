@@ -28,7 +28,9 @@ pub fn Files.unpin(edit self, id: Str, now: Moment) {
   claim if (old self).is_whole() { @is_whole() and @keeps_bytes_of(old self) }
   claim if (old self).has_true_places() { @has_true_places() }
 
-  @retention.set_pinned(id, @existing(id), is_pinned: false)
+  file = @existing(id)
+  @check_placed(file.team)
+  @retention.set_pinned(id, file, is_pinned: false)
   proof same_files_stay_whole(old self, self)
   @retire_if_due(id, now)
 }
@@ -96,13 +98,36 @@ pub fn Files.set_policy(edit self, team: Str, policy: Policy, now: Moment) {
   @delete_all(@due_under(team, policy, now), now)
   @retention.policies.put(team, policy)
   _ = @retention.places.remove_range(:under(team))
+  @place_files(team)
+  proof trashed_is_gone(old self, previewed, self)
+}
+
+pub fn Files.unplaced_teams(self) -> List<Text> {
+  @retention.policies.all().keys().filter(team => not @is_placed(team))
+}
+
+pub fn Files.is_placed(self, team: Str) -> Bool {
+  @retention.placed_teams.has(team) or not @retention.policies.has(team)
+}
+
+// Until then, a request couldn't find the file that it makes due.
+pub fn Files.check_placed(self, team: Str) {
+  if not @is_placed(team) {
+    fail error.unavailable("the team's rules aren't ready yet", code: "busy")
+  }
+}
+
+// Gives each of the team's files its place, and each of its rules its alarm.
+pub fn Files.place_files(edit self, team: Str) {
+  claim if (old self).has_true_places() { @has_true_places() }
+
   for id in @finished.all_with_key(it => it.team, team).keys() {
     @retention.put_place(id, @listed(id))
   }
 
   _ = @retention.alarms.remove_range(:under(team))
-  for position in 0..policy.rules.size { @retention.set_alarm((team, position)) }
-  proof trashed_is_gone(old self, previewed, self)
+  for position in 0..@policy_of(team).rules.size { @retention.set_alarm((team, position)) }
+  @retention.placed_teams.put(team, Placed {})
 }
 
 // Returns each of a team's files with its `uploaded_at`, in the listing's order. A proof doesn't

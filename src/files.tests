@@ -373,6 +373,7 @@ type RetentionStep =
   | delete(Slot)
   | set_rules(Side, Map<Stem, (Few, Slot)>)
   | wait(Few, is_job_late: Bool)
+  | restart
 
 data Export { id: Text, team: Text, name: Text, uploaded_at: Moment, is_pinned: Bool = false }
 
@@ -381,6 +382,13 @@ data Archive {
   exports: List<Export> = [],
   rules: Map<Text, List<Rule>> = Map(),
   time: Moment = now,
+}
+
+// A restart does this.
+pub fn forget_places(edit files: Files) {
+  files.retention.placed_teams.clear()
+  files.retention.places.clear()
+  files.retention.alarms.clear()
 }
 
 fn Archive.rule_of(self, export: Export) -> Rule? {
@@ -460,6 +468,10 @@ fn Archive.take_step(edit self, edit files: Files, new_id: Str, step: RetentionS
       expect files.due_under(team.name, Policy { rules }, @time).keys() == own
       files.set_policy(team.name, Policy { rules }, @time)
       overdue.retain(id => not own.has(id))
+    }
+    :restart => {
+      forget_places(edit files)
+      for team in files.unplaced_teams() { files.place_files(team) }
     }
     :wait(seconds, is_job_late) => {
       @time += 1s * seconds

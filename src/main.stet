@@ -54,6 +54,7 @@ fn main() {
   http_config.validate(host)
   with saved_state.Store = saved_state_disk.open(database) {
     members.add_admin_from_env("ADMIN_NAME", "ADMIN_PASSWORD", database, admin_role)
+    _ = retention.try_to_place_files()  // If it can't, a background task keeps trying.
     cores.each(config.core_count(port), _ => {
       http.serve(
         host,

@@ -884,10 +884,12 @@ fn set_up_customer(name: Str) -> Customer {
   unwanted = ["unwanted", "also unwanted"].map(text => upload(member, name, text))
   _ = predict(root, unwanted)
   expect root.post("/admin/cleanups", cleanup_of(unwanted)).status() == 204
-  rules = policy([rule("{name}.", 2), rule("export", 1)])
+
+  // These leave the first two files, whose ids the tests reuse.
+  rules = policy([rule("{name}.", 50), rule("export", 1)])
   expect preview_rules(root, name, rules).status() == 200
   expect set_rules(root, name, rules).status() == 200
-  pinned = pin_path(name, upload(member, name, "pinned by {name}"))
+  pinned = pin_path(name, upload_as(member, name, "year-end", "pinned by {name}"))
   for method in ["PUT", "DELETE"] { expect member.call(method, pinned, "").status() == 204 }
 
   Customer {
@@ -1426,6 +1428,38 @@ test "whatever fails, files go together with what made them due, and a pinned on
     expect listed == after or (listed == before and not is_promised)
     expect (rules_of(ann, "red") == new_rules) == (trigger is :new_rules and listed == after)
     expect download(ann, "red", ids[0]) == "0".bytes
+
+    // The rule still knows its files.
+    if trigger is :upload {
+      for name in ["5", "6"] { _ = upload_as(ann, "red", name, name) }
+      expect listed_names(ann, "red") == ["0*", "1*", "5", "6"]
+    }
+  })
+}
+
+test "after a start on a full disk, the first upload that's taken retires its file" with scenarios {
+  loses_power = each(false, true)
+  with_server(() => {
+    root = log_in("root")
+    ann = join_team(root, "ann", "red")
+    expect set_rules(root, "red", policy([rule("a", 1), rule("b", 1, 30)])).status() == 200
+    for name in ["a1", "b1", "b2"] { _ = upload_as(ann, "red", name, name) }
+    set_disk_fault(:full)
+    if loses_power { power_loss() } else { kill() }
+    start([])
+    wait(5m)
+    expect listed_names(ann, "red") == ["a1", "b1", "b2"]
+
+    set_disk_fault(:ok)
+    expect becomes_true(minute, () => {
+      status = ann.post("/teams/red/files?name=a2", "a2", :text).status()
+      expect status is 201 | 503 | 507
+      status == 201
+    })
+
+    expect not listed_names(ann, "red").has("a1")
+    wait(minute)
+    expect listed_names(ann, "red") == ["b2", "a2"]
   })
 }
 

@@ -38,7 +38,8 @@ pub fn pin_own(edit state: State, user_id: Str, team: Str, id: Str) {
 }
 
 pub fn unpin_own(edit state: State, user_id: Str, team: Str, id: Str, now: Moment) {
-  claim succeeds == access.is_own_file(old state, user_id, team, id)
+  claim succeeds
+    == (access.is_own_file(old state, user_id, team, id) and (old state).files.is_placed(team))
 
   _ = access.file(state, access.teammate(state, user_id, team), id)
   state.files.unpin(id, now)

@@ -1,8 +1,10 @@
 // The routes that set and show a team's retention rules, and the job that retires files by age. The
 // preview of rules is in space.stet.
 import error
+import tasks
 import server/http { Request, Response, SignedIn, Staff }
 import server/jobs
+import server/rules
 import server/saved_state { Tx }
 import server/verbs { Verbs }
 import ./access
@@ -23,6 +25,24 @@ pub fn add_routes(edit router: http.Router<Text>) {
   router.read("GET /admin/teams/:team/retention", show_for_admin)
   router.read("GET /teams/:team/retention", show_for_member)
   router.background(() => jobs.when_due(database, state => state.files.alarm_times(), retire))
+  router.background(() => {
+    while not try_to_place_files() and tasks.sleep(1s) is :woke {}
+  })
+}
+
+// Makes every team's rules ready, and returns whether it could. This saves nothing, but after a
+// crash on a full disk the store refuses any change until it has room.
+pub fn try_to_place_files() -> Bool {
+  for team in database.state().files.unplaced_teams() {
+    database.change(rules.no_caller(), (state, tx) => {
+      tx.allow_when_full()
+      state.files.place_files(team)
+    }) catch _ {
+      return false
+    }
+  }
+
+  true
 }
 
 fn set_rules(admin: Staff<Text>, request: Request, team: Str, wanted: Policy) -> Response {

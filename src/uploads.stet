@@ -122,6 +122,7 @@ fn begin(caller: SignedIn<Text>, team: Str) -> Text {
 pub fn add_upload(edit state: State, user_id: Str, team: Str, id: Str, now: Moment) {
   _ = access.teammate(state, user_id, team)
   check_quota(state, team, more_files: 1, more_bytes: 0)
+  state.files.check_placed(team)
   state.files.begin_upload(id, team, now)
 }
 

@@ -1,3 +1,4 @@
+import ./policies { Policy }
 import ./state { Membership, Team }
 
 const now = Moment.epoch()
@@ -44,4 +45,20 @@ test "of two uploads with one key, the later is dropped and gets the earlier's f
   }
 
   expect state.files.holdings_of("red").files == 1
+}
+
+test "no upload begins and no file is unpinned until the team's rules are ready" {
+  var state = State {}
+  state.teams.put("red", Team { quota_bytes: 0 })
+  state.memberships.put(("ann", "red"), Membership {})
+  add_upload(edit state, "ann", "red", "a", now)
+  _ = add_file(edit state, "ann", "red", "a", Label { name: "export.csv", sha256: "" }, now)
+  state.files.set_policy("red", Policy { rules: [] }, now)
+
+  files.forget_places(edit state.files)
+  expect add_upload(edit state, "ann", "red", "b", now) fails error.Error { status: 503, .. }
+  expect state.files.unpin("a", now) fails error.Error { status: 503, .. }
+  state.files.place_files("red")
+  expect add_upload(edit state, "ann", "red", "b", now) succeeds
+  expect state.files.unpin("a", now) succeeds
 }
