@@ -885,8 +885,8 @@ fn set_up_customer(name: Str) -> Customer {
   _ = predict(root, unwanted)
   expect root.post("/admin/cleanups", cleanup_of(unwanted)).status() == 204
 
-  // These leave the first two files, whose ids the tests reuse.
-  rules = policy([rule("{name}.", 50), rule("export", 1)])
+  // These keep many files, since the tests reuse their ids.
+  rules = policy([rule("{name}.", 50), rule("export", 50)])
   expect preview_rules(root, name, rules).status() == 200
   expect set_rules(root, name, rules).status() == 200
   pinned = pin_path(name, upload_as(member, name, "year-end", "pinned by {name}"))
