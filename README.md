@@ -3,7 +3,8 @@
 An HTTP service for teams that keep uploading large, similar files. It cuts each upload wherever a
 rolling checksum hits a pattern (chunks of 4 to 128 KiB, about 20 KiB on average), and keeps one copy
 of each distinct chunk. Members get their team's files back whole. Administrators see each team's
-shared and exclusive bytes, and can ask what deleting any group of files would free.
+shared and exclusive bytes, and can ask what deleting any group of files would free. They can also
+set rules that retire a team's old exports, and a pin keeps a file from being deleted.
 
 ## Running it
 
@@ -32,6 +33,17 @@ above create the first administrator, and a restart with a new name adds another
 
 Monday's file is 6.9 MB, but the preview says that deleting it frees only its first chunk.
 
+To keep Tuesday's file for good, and each export named `orders-…` until it's 30 days old and no longer
+among the last seven:
+
+    tuesday=$(curl -s -H "$ann" $url/teams/red/files | python3 -c "import json, sys; print(json.load(sys.stdin)['files'][-1]['id'])")
+    curl -X PUT -H "$ann" $url/teams/red/files/$tuesday/pin
+    rules='{"rules":[{"prefix":"orders-","keep_last":7,"keep_seconds":2592000}]}'
+    curl -H "$root" $url/admin/teams/red/retention/preview --json "$rules"
+    curl -X PUT -H "$root" $url/admin/teams/red/retention --json "$rules"
+
+NOTES.md says exactly when a file is due.
+
 ## Routes
 
 | Route | What it does |
@@ -39,10 +51,12 @@ Monday's file is 6.9 MB, but the preview says that deleting it frees only its fi
 | `POST /join`, `POST /login` | Take `name` and `password`, and return a bearer `token` |
 | `POST /logout`, `DELETE /me` | End the session, or close the account. The last administrator can't close theirs |
 | `GET /teams` | The caller's teams, with `quota_bytes` and `used_bytes` |
-| `POST /teams/:team/files?name=…` | Uploads the body, and returns `id`, `name`, `size`, `sha256` and `uploaded_at`. With an `Idempotency-Key` header, it's safe to retry |
+| `POST /teams/:team/files?name=…` | Uploads the body, and returns `id`, `name`, `size`, `sha256`, `uploaded_at` and `pinned`. With an `Idempotency-Key` header, it's safe to retry |
 | `GET /teams/:team/files?limit=…&from=…` | A page of `files`, oldest first by `uploaded_at`, which is when the upload ended. Pass its `next` as `from` |
 | `GET /teams/:team/files/:id` | Downloads the file |
-| `DELETE /teams/:team/files/:id` | Deletes it |
+| `DELETE /teams/:team/files/:id` | Deletes it, unless it's pinned |
+| `PUT` or `DELETE /teams/:team/files/:id/pin` | Pins or unpins it. Unpinning deletes it if it's then due |
+| `GET /teams/:team/retention` | The team's `rules` |
 | `GET /healthz` | Says that the server is up |
 
 These are for administrators:
@@ -53,6 +67,9 @@ These are for administrators:
 | `GET /admin/teams/:team/members` | Lists its members |
 | `PUT` or `DELETE /admin/teams/:team/members/:name` | Adds or removes one |
 | `GET /admin/teams/:team/files` | Lists its files, as above |
+| `PUT` or `DELETE /admin/teams/:team/files/:id/pin` | Pins or unpins one, as above |
+| `GET` or `PUT /admin/teams/:team/retention` | Shows its `rules`, sorted by prefix, or replaces them all and deletes what's then due. Each has `prefix`, `keep_last` and an optional `keep_seconds` |
+| `POST /admin/teams/:team/retention/preview` | Takes the same, and returns the `ids` that those rules would retire now, with `files`, `file_bytes` and `freed_bytes` |
 | `GET /admin/usage` | `stored_bytes` in all, and each team's `files`, `file_bytes`, `exclusive_bytes` and `shared_bytes`. `reclaiming_bytes` have been deleted, and are being removed in the background |
 | `POST /admin/cleanups/preview` | Takes `{"files": [ids]}`, from any teams, and returns the `freed_bytes` that deleting them all would take off `stored_bytes` |
 | `POST /admin/cleanups` | Takes the same, and deletes all of the files or none |
@@ -62,12 +79,16 @@ One member's transfers can hold about 160 MB of memory. A preview, or a usage re
 being swept, needs memory for each piece of those files, and gets 507 past 4 GiB or the server's own
 limit. That's very roughly 1 TB of files, so clean up more than that in several groups.
 
+For a team of 100,000 files, setting rules holds up other writers for 1 to 3 seconds, and having rules
+adds about a second to each start.
+
 ## What's proved, and what isn't
 
 The rules are numbered as in NOTES.md. Every proof takes the store library's word for what its tables
 do, and says nothing of a call that panics, which saves nothing. Most rest on `Files.is_whole`, which
 is proved of a new store and of every route's and job's changes. Nothing tests it of data that an
-earlier build saved.
+earlier build saved. Rule 10 also rests on `Files.has_true_places`, which is proved of every start and
+every change.
 
 **1. Files come back whole** (src/file_bytes.stet)
 - Proved: cutting loses, repeats and moves no byte. An upload's pieces have the bytes that it was
@@ -110,10 +131,12 @@ earlier build saved.
 
 **6. Files are their team's**
 - Proved for every route and job, and checked at every change: only a team adds its files, and only it
-  or an administrator deletes them. Only an administrator changes a team or adds a member.
-- Proved: the functions that download or delete a file let in its team's members and refuse everyone
-  else. The one that lists a member's files refuses outsiders too, and lists only that team's files. The
-  download and listing routes pass these their own caller.
+  or an administrator deletes them, unless they're due. Only those two pin or unpin them. Only an
+  administrator changes a team or its rules, or adds a member.
+- Proved: the functions that download, delete, pin or unpin a file, or show a team's rules, refuse
+  everyone outside the team. They let in its members, except to delete a pinned file, or to unpin before
+  the team's rules are ready. The one that lists a member's files refuses outsiders too, and lists only
+  that team's files. The download and listing routes pass these their own caller.
 - Only tested: signing in, that the `/admin` routes refuse members, that a listing leaves out none of
   its team's files, and that no other route shows a file.
 
@@ -131,6 +154,29 @@ earlier build saved.
 **9. An administrator remains**
 - Only tested, with races and crashes. The build also refuses a call that removes an account from outside
   src/accounts.stet, and any that changes a role or disables an account.
+
+**10. A rule deletes only files that are due** (src/file_due.stet)
+- Proved: the functions that retire files for an upload, an unpinning, new rules and the job each delete
+  only files that are due at the time that they're given. That's worked out from the files, pins and rules
+  alone, in order of `uploaded_at` and then id. A file falls under the longest prefix that matches.
+- Checked on every call: that the count of a file's newer ones begins after that file.
+- Only tested, against a plain model and with crashes and races: that every due file does go, with its
+  request or within ten seconds. So is that this order is the listing's, that the routes pass the time of
+  their change, and that the newest files stay when the clock is set back.
+
+**11. A pinned file is never deleted**
+- Proved for every route and job, and checked at every change: no change deletes a file and leaves its pin.
+- Proved: pinning and unpinning set or remove just that file's pin, and a deletion, a cleanup and its
+  preview all refuse a pinned file. The build refuses a call that unpins from outside src/pins.stet.
+- Only tested: the 409 and its message, which refusal comes first, and `pinned` in replies.
+
+**12. Setting rules does what was previewed** (src/file_retention.stet)
+- Proved: a preview finds exactly the files that are due under its rules. Setting those rules on the same
+  store at the same time deletes exactly those, and lowers `stored_bytes` by what's predicted for them.
+- Only tested: the limits on rules, and the routes' replies, including the order of `ids`.
+
+Unpinning, setting rules and the job are proved to ask for the space that the store holds back for
+deletions. No test in the gate shows that they get it, since a simulated full disk has none.
 
 Quotas, the limit on files, idempotency keys and the order of a listing are only tested. So is that one
 team can't crowd out the others on disk (test/churn.py) or in memory (test/crowding.py). Each change is
@@ -165,3 +211,6 @@ store spends on their batch, by watching `used_bytes` or by timing another write
   that's kept at its limit.
 
 slow/largest.py runs the largest file and the largest cleanup through the built program.
+slow/retention.py does that for 100,000 files under 100 rules. It checks that an upload takes about as
+long as with none (23 ms), that an idle server stays idle, and that all of the files go within ten seconds
+of a start if they became due while it was down (about 6 s).

@@ -52,8 +52,8 @@ spec fn Files.is_true_place(self, place: PlaceKey) -> Bool {
     and policy.position_for(file.label.name) == some(place.1)
 }
 
-// Data from before there were rules has no places.
-pub proof fn old_data_has_true_places(files: Files) {
+// Places aren't saved, so a server starts with none, whatever data it has.
+pub proof fn a_start_has_true_places(files: Files) {
   require every place: PlaceKey { files.retention.places.row(place) is none }
   claim files.has_true_places()
 }
