@@ -1,10 +1,10 @@
 # Notes
 
 ## Open questions about the spec
-- **What if the clock is set back?** A new export would be listed before older ones, so its rule could
-  retire it at once. To keep the newest, a file under a rule is never stamped earlier than that rule's
-  last file, and `keep_seconds` 0 asks for no age at all. But after a clock that ran far ahead, that
-  rule's files age late, until those with future stamps are deleted. Is that the right trade?
+- **Should an offer match another team's file?** The ticket says "already stored", but a 201 would tell a
+  member that another team holds the content, and let them read it knowing only its SHA-256 (rules 5 and
+  6). So an offer matches only the files of the team in its path, and otherwise gets `send_it`. That's so
+  even if the sender is in both teams, since no reply may depend on another team's files. Should it be?
 
 ## What must always hold
 1. I get my file back whole, byte for byte, whatever anyone else uploads or deletes.
@@ -22,6 +22,9 @@
 11. Nothing deletes a file while it's pinned, whoever asks, and whatever races or crashes.
 12. If nothing changes or becomes due in between, setting rules deletes exactly the previewed files, and
     frees the previewed bytes.
+13. A file that I got by an offer has exactly the bytes that its SHA-256 names, even after the file that
+    it matched is deleted or retired.
+14. A refused offer adds nothing, retires nothing and uses none of my quota.
 
 ## Other rules
 - An administrator runs the whole service, and not one team.
@@ -50,6 +53,13 @@
 - An upload's idempotency key belongs to its sender and team, and lasts as long as the file. Using it
   with another name or body gets 409 `key_reused`. A retry waits for a try that's still running, and
   gets 409 `deleted` if its file goes while it arrives. Sending it once more then stores it.
+- An *offer* of a SHA-256 gets the team a new file, if one of its own files has that content, however old
+  or large. Otherwise it gets 404 `send_it`. Deleted files and unfinished uploads don't count, and if the
+  last match is deleted during the offer, it may get either reply.
+- In every other way an offer is an upload, and it takes no longer. A key works across both routes. A repeat
+  or `key_reused` comes before `send_it`, and that before a refusal for room.
+- An offer needs room for its full size throughout, but its bytes count in the quota only once it's a file.
+  While it runs, it counts as one empty file.
 - A download whose file is deleted breaks off short of its `Content-Length`.
 - A prediction is for the store as it is then. It reserves nothing, so an upload or a deletion that
   comes before the cleanup can change what that frees.
@@ -70,6 +80,9 @@
   One that becomes due by age goes within ten seconds, counted from the server's start if it was down.
 - Files with the same `uploaded_at` are listed in the order that their uploads began. So of two uploads
   that end in the same millisecond, one can be retired as it's acknowledged.
+- If the clock is set back, a file under a rule is never stamped earlier than that rule's last file, and
+  `keep_seconds` 0 asks for no age at all. So the newest files stay. After a clock that ran far ahead, that
+  rule's files age late, until those with future stamps are deleted.
 - An upload needs room in the quota before anything is retired for it. A refused, broken or repeated one
   retires nothing. A retired file's idempotency key goes with it, so sending that again is a new upload.
 - With 100,000 files under rules, an upload takes about as long as with none, and an idle server stays idle.
