@@ -173,6 +173,14 @@ pub fn Chunks.add(edit self, team: Str, content: Content) -> ChunkId {
   id
 }
 
+// Adds a use of a stored chunk by `team`, and returns its size.
+pub fn Chunks.reuse(edit self, team: Str, id: ChunkId) -> Size {
+  var chunk = @record(id)
+  chunk.add_use(team)
+  @records.put(id, chunk)
+  chunk.size
+}
+
 fn Chunks.store_unused(edit self, content: Content) -> ChunkId {
   id = @next_id
   @next_id += 1

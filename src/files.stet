@@ -1,7 +1,7 @@
 // Teams' files, each of which is a list of chunks. A file may be too large for one change, so it's
 // built up as an upload, which nobody can see until it's finished. For the same reason, a deleted
 // file goes in the trash, from which its chunks are released a batch at a time.
-part file_laws, file_bytes, file_space, file_retention, file_places, file_due
+part file_laws, file_bytes, file_space, file_retention, file_places, file_due, file_copies
 
 import error
 import server/saved_state { Tx }
@@ -24,6 +24,7 @@ pub data File { team: Text, size: Size, label: Label, uploaded_at: Moment }
 data FileIndexes {
   team: store.Index<Text>,
   age: store.Index<(Text, Moment)>,
+  content: store.Index<(Text, Text)>,
   retry_key: store.Index<(Text, Text, Text)>,
 }
 
@@ -31,6 +32,7 @@ FileIndexes is store.Indexes<Text, File> {
   fn add_keys(edit self, _id: Text, file: File) {
     @team.add_amount(file.team, file.size)
     @age.add((file.team, file.uploaded_at))
+    @content.add((file.team, file.label.sha256))
     if file.label.retry_key is some((user_id, key)) {
       @retry_key.add_unique((file.team, user_id, key))
     }
@@ -76,8 +78,9 @@ pub type Files {
   finished: store.Table<Text, File, store.InMemory, FileIndexes> = store.Table(),
   trash: store.Table<Text, Discarded, store.InMemory, TrashIndexes> = store.Table(),
 
-  // A copy of each upload that was begun since the server started. Any other was cut off, and
-  // counts as trash. That takes no write, which the store may refuse after a crash on a full disk.
+  // Each upload that was begun since the server started, with the size that it has in the quota.
+  // Any other was cut off, and counts as trash. That takes no write, which the store may refuse
+  // after a crash on a full disk.
   running: store.Table<Text, Upload, store.Unsaved, RunningIndexes> = store.Table(),
 
   retention: Retention = Retention {},

@@ -118,6 +118,32 @@ test "abandoning an upload that was finished leaves the file" {
   expect files.get("a") is not none and files.trash.size() == 0
 }
 
+test "a copy is made in parts, stores no chunk, and outlasts its source" {
+  var files = Files()
+  files.add("a", "red", ["one ", "two ", "one ", "three"])
+  files.begin_upload("b", "red", now)
+  expect files.copy_part("b", "a", 5, now) == :partial
+  expect files.read_part("b", 0, 9) == "one two ".bytes and files.holdings_of("red").bytes == 17
+  expect files.copy_part("b", "a", 5, now) == :complete
+  expect files.finish_upload("b", label, now).size == 17 and files.holdings_of("red").bytes == 34
+
+  files.delete("a", now)
+  files.sweep("a", 9)
+  expect files.read_part("b", 0, 9) == "one two one three".bytes and files.held_bytes() == 13
+}
+
+test "a copy goes on from another source, unless that was cut in other places" {
+  var files = Files()
+  files.add("a", "red", ["one ", "two"])
+  files.add("alike", "red", ["one ", "t", "wo"])
+  files.add("unlike", "red", each(["on", "e two"], ["one two"], ["on"], []))
+  files.begin_upload("b", "red", now)
+  expect files.copy_part("b", "a", 1, now) == :partial
+  expect files.copy_part("b", "unlike", 9, now) == :stuck
+  expect files.copy_part("b", "alike", 9, now) == :complete
+  expect files.read_part("b", 0, 9) == "one two".bytes
+}
+
 test "an upload can't take the id of another upload, a file or the trash" {
   var files = Files()
   files.begin_upload("a", "red", now)
@@ -229,8 +255,41 @@ type Step =
   | sweep(Slot)
   | crash
   | reclaim(Slot)
+  | offer(TeamName?, Slot)
 
-data ModelFile { id: Text, team: Text, words: List<Word>, is_finished: Bool = false }
+// An upload that has `offered` words is a copy, and has the first few of them so far.
+data ModelFile {
+  id: Text,
+  team: Text,
+  words: List<Word>,
+  is_finished: Bool = false,
+  offered: List<Word>? = none,
+}
+
+fn digest_of(words: [Word]) -> Text { words.map(word => word.name).join("") }
+
+// Returns the file that the team's offer of these words matches.
+fn match_of(files: Files, model: [ModelFile], team: Str, words: [Word]) -> Text? {
+  held = model.filter(file => file.is_finished and file.team == team and file.words == words)
+  found = files.find_content(team, digest_of(words))?.0
+  expect if found is some(id) { held.any(file => file.id == id) } else { held.is_empty() }
+  found
+}
+
+// Copies one more word, and ends the offer if that was its last or it has no match any more.
+fn continue_offer(edit files: Files, edit model: List<ModelFile>, at: Int, offered: [Word]) {
+  source = match_of(files, model, model[at].team, offered)
+    else return files.abandon_upload(model.remove(at).id, now)
+
+  edit file = model[at]
+  file.words = copy offered.first_items(file.words.size + 1)
+  file.is_finished = file.words == offered
+  expect files.copy_part(file.id, source, 1, now)
+    == if file.is_finished { :complete } else { :partial }
+  if file.is_finished {
+    _ = files.finish_upload(file.id, Label { ..label, sha256: digest_of(offered) }, now)
+  }
+}
 
 fn size_of(words: [Word]) -> Int { words.sum(word => Int(word.name.size)) }
 
@@ -250,11 +309,22 @@ fn take_step(edit files: Files, edit model: List<ModelFile>, new_id: Str, step: 
       if words.size % 3 != 0 { take_step(edit files, edit model, "", :finish(0)) }
     }
     :append(slot, word) => if open_upload(model, slot) is some(at) {
+      if copy model[at].offered is some(offered) {
+        return continue_offer(edit files, edit model, at, offered)
+      }
+
       files.append(model[at].id, colliding([word]), now)
       model[at].words.push(word)
     }
     :finish(slot) => if open_upload(model, slot) is some(at) {
-      _ = files.finish_upload(model[at].id, label, now)
+      while copy model[at].offered is some(offered) {
+        count = model.size
+        continue_offer(edit files, edit model, at, offered)
+        if model.size < count or model[at].is_finished { return }
+      }
+
+      sha256 = digest_of(model[at].words)
+      _ = files.finish_upload(model[at].id, Label { ..label, sha256 }, now)
       model[at].is_finished = true
     }
     :abandon(slot) => if open_upload(model, slot) is some(at) {
@@ -277,6 +347,13 @@ fn take_step(edit files: Files, edit model: List<ModelFile>, new_id: Str, step: 
     :reclaim(slot) => if files.cut_off_uploads().get(slot) is some(id) {
       files.abandon_upload(id, now)
     }
+    :offer(other_team, slot) => if copy model.get(slot) is some(wanted) {
+      team = other_team?.name else wanted.team
+      if match_of(files, model, team, wanted.words) is none { return }
+      files.begin_upload(new_id, team, now)
+      model.push(ModelFile { id: new_id, team, words: [], offered: wanted.words })
+      continue_offer(edit files, edit model, model.size - 1, wanted.words)
+    }
   }
 }
 
@@ -295,8 +372,9 @@ fn expect_agreement(files: Files, model: [ModelFile]) {
     expect share.exclusive_bytes == size_of(own.filter(word => not others.has(word)))
 
     held = model.filter(file => file.team == team)
+    charged = held.filter(file => file.is_finished or file.offered is none)
     expect files.holdings_of(team)
-      == Holdings { files: held.size, bytes: held.sum(file => size_of(file.words)) }
+      == Holdings { files: held.size, bytes: charged.sum(file => size_of(file.words)) }
   }
 
   for file in model {
