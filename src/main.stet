@@ -2,6 +2,7 @@
 // always hold, and README.md says what checks it.
 
 import cores
+import error
 import settings
 import system
 import server/auth
@@ -14,6 +15,7 @@ import ./accounts
 import ./deletions
 import ./downloads
 import ./listing
+import ./offers
 import ./pins
 import ./privacy
 import ./retention
@@ -26,6 +28,7 @@ fn add_routes(edit router: http.Router<Text>) {
   accounts.add_routes(edit router)
   teams.add_routes(edit router)
   uploads.add_routes(edit router)
+  offers.add_routes(edit router)
   downloads.add_routes(edit router)
   listing.add_routes(edit router)
   deletions.add_routes(edit router)
@@ -37,6 +40,10 @@ fn add_routes(edit router: http.Router<Text>) {
 
 fn sign_in(request: http.SignInRequest) -> auth.SignIn<Text> {
   members.identify_caller(request, database.members())
+}
+
+fn errors(request: http.Request, failure: error.Error) -> http.Response {
+  http.coded_errors(request, offers.reword(request, failure))
 }
 
 fn main() {
@@ -56,15 +63,7 @@ fn main() {
     members.add_admin_from_env("ADMIN_NAME", "ADMIN_PASSWORD", database, admin_role)
     _ = retention.try_to_place_files()  // If it can't, a background task keeps trying.
     cores.each(config.core_count(port), _ => {
-      http.serve(
-        host,
-        port,
-        http_config,
-        sign_in,
-        http.coded_errors,
-        add_routes,
-        store: database.upkeep(),
-      )
+      http.serve(host, port, http_config, sign_in, errors, add_routes, store: database.upkeep())
     })
   }
 }

@@ -881,6 +881,7 @@ fn set_up_customer(name: Str) -> Customer {
     expect member.post("/teams/{name}/files?name={name}.csv", text, :text).status() == 201
   }
 
+  _ = offer_as(member, name, "{name}.copy", "written by {name}")
   unwanted = ["unwanted", "also unwanted"].map(text => upload(member, name, text))
   _ = predict(root, unwanted)
   expect root.post("/admin/cleanups", cleanup_of(unwanted)).status() == 204
@@ -1485,5 +1486,138 @@ test "a pin that races every way to delete either keeps its file or gets 404" wi
     } else {
       expect statuses[0] == 404 and listed_names(ann, "red") == ["newest"]
     }
+  })
+}
+
+fn digest_of(bytes: [u8]) -> Text { codec.hex(sha256.sha256(bytes)) }
+
+fn offer_of(digest: Str) -> Text { json.object().put("sha256", digest).finish() }
+
+fn try_offer(member: TestClient, team: Str, name: Str, bytes: [u8]) -> Reply {
+  member.post("/teams/{team}/known-files?name={name}", offer_of(digest_of(bytes)))
+}
+
+// Returns the new file's id.
+fn offer_as(member: TestClient, team: Str, name: Str, bytes: [u8]) -> Text {
+  reply = try_offer(member, team, name, bytes)
+  expect reply.status() == 201
+  expect reply.text_at("name") == name and reply.json_at("pinned") == "false"
+  expect reply.int_at("size") == bytes.size and reply.text_at("sha256") == digest_of(bytes)
+  reply.text_at("id")
+}
+
+fn is_refusal(reply: Reply, status: Int, code: Str) -> Bool {
+  reply.status() == status and reply.text_at("error") == code
+}
+
+fn is_send_it(reply: Reply) -> Bool { is_refusal(reply, 404, "send_it") }
+
+fn is_swept(root: TestClient) -> Bool { root.get("/admin/usage").int_at("reclaiming_bytes") == 0 }
+
+test "an export that its team already has is offered, and not sent again" with scenarios {
+  set_time_limit(5m)
+  with_server(() => {
+    root = log_in("root")
+    (ann, amy) = (join_team(root, "ann", "red"), join_team(root, "amy", "red"))
+    expect root.put("/admin/teams/red", `{"quota_bytes":3500000}`).status() == 200
+    (a, b, c) = (noise(1, 1_000_000), noise(2, 1_000_000), noise(3, 1_000_000))
+    expect is_send_it(try_offer(ann, "red", "orders-1", a)) and listed_names(ann, "red").is_empty()
+    first = upload_as(ann, "red", "orders-1", a)
+    second = offer_as(amy, "red", "orders-2", a)
+    expect second != first and download(amy, "red", second) == a
+    expect used_bytes(ann) == 2_000_000 and stored_bytes(root) == 1_000_000
+
+    // The new file outlasts the one that it matched.
+    expect predict(root, [first]) == 0 and predict(root, [first, second]) == 1_000_000
+    expect ann.delete("/teams/red/files/{first}").status() == 204
+    crash()
+    expect becomes_true(minute, () => is_swept(root))
+    expect download(ann, "red", second) == a
+
+    // A key works across both routes.
+    retrying = ann.with_header("idempotency-key", "k")
+    third = offer_as(retrying, "red", "orders-3", a)
+    expect offer_as(retrying, "red", "orders-3", a) == third
+    expect upload_as(retrying, "red", "orders-3", a) == third
+    expect is_refusal(try_offer(retrying, "red", "orders-3", b), 409, "key_reused")
+    expect listed_names(ann, "red") == ["orders-2", "orders-3"]
+
+    // `send_it` comes before a refusal for room, and a deleted file isn't stored.
+    notes = upload_as(ann, "red", "notes", b)
+    expect is_refusal(try_offer(ann, "red", "orders-4", a), 403, "over_quota")
+    expect is_send_it(try_offer(ann, "red", "orders-4", c))
+    expect ann.delete("/teams/red/files/{notes}").status() == 204
+    expect is_send_it(try_offer(ann, "red", "notes", b)) and used_bytes(ann) == 2_000_000
+
+    // An offer retires files, even the one that it matched.
+    expect ann.put(pin_path("red", second), "").status() == 204
+    expect set_rules(root, "red", policy([rule("orders-", 1)])).status() == 200
+    _ = offer_as(ann, "red", "orders-4", a)
+    expect listed_names(ann, "red") == ["orders-2*", "orders-4"]
+    expect ann.delete(pin_path("red", second)).status() == 204
+    fifth = offer_as(ann, "red", "orders-5", a)
+    expect listed_names(ann, "red") == ["orders-5"]
+    expect download(ann, "red", fifth) == a and stored_bytes(root) == 1_000_000
+
+    // An empty file is stored, and an unfinished upload isn't.
+    _ = upload_as(ann, "red", "empty-1", "")
+    expect download(ann, "red", offer_as(ann, "red", "empty-2", "")).is_empty()
+    send_part("half", ann, "red", c, 500_000)
+    expect is_send_it(try_offer(amy, "red", "orders-6", c))
+
+    (path, digest) = ("/teams/red/known-files", digest_of(a))
+    with_size = json.object().put("sha256", digest).put("size", 1_000_000).finish()
+    for body in [offer_of(digest[1..]), offer_of(digest.upper_ascii()), with_size] {
+      expect ann.post("{path}?name=orders-6", body).status() == 400
+    }
+
+    expect ann.post(path, offer_of(digest)).status() == 400
+    expect try_offer(anonymous(), "red", "orders-6", a).status() == 401
+    expect is_refusal(try_offer(sign_up("bob"), "red", "orders-6", c), 404, "not_found")
+    expect listed_names(ann, "red") == ["orders-5", "empty-1", "empty-2"]
+  })
+}
+
+test "an offer needs a name that can be shown, and a body with just a digest" with scenarios {
+  with_server(() => {
+    ann = join_team(log_in("root"), "ann", "red")
+    _ = upload(ann, "red", "12345")
+    (path, digest) = ("/teams/red/known-files", digest_of("12345"))
+    for query in ["?name=", "?name=a%0Ab", "?name={"a".repeat(256)}"] {
+      expect ann.post("{path}{query}", offer_of(digest)).status() == 400
+    }
+
+    good = offer_of(digest)
+    bad_digests: List<Text> = [
+      "",
+      "{digest}0",
+      "{digest[1..]}g",
+      "{digest[1..]}\n",
+      "{digest[2..]}é",
+    ]
+    bad_bodies: List<Text> = [
+      "",
+      "\{}",
+      "null",
+      `{"sha256":null}`,
+      `{"sha256":1}`,
+      digest,
+      json.quote(digest),
+      "[{good}]",
+      "[{json.quote(digest)}]",
+      good + good,
+      good.replace("}", ",") + good[1..],
+      good.replace("sha256", "SHA256"),
+    ]
+
+    for body in bad_digests.map(bad => offer_of(bad)) + bad_bodies {
+      expect ann.post("{path}?name=a", body).status() == 400
+    }
+
+    expect ann.post("{path}?name=a", "sha256={digest}", :form).status() == 400
+    expect ann.post("{path}?name=a", "12345", :text).status() == 400
+    expect ann.call_with_bytes("POST", "{path}?name=a", noise(1, 100_000)).status() == 400
+    expect ann.call_with_bytes("POST", "/join", noise(1, 100_000)).status() == 413
+    expect listed_names(ann, "red") == ["export.csv"]
   })
 }

@@ -19,7 +19,7 @@ import ./transfers
 
 const max_file_bytes = 16 << 30
 const max_files_per_team = 100_000
-const batch_bytes = 2 << 20
+pub const batch_bytes = 2 << 20
 
 // A slow upload saves a batch this often, even an empty one, so that it doesn't expire.
 const save_interval = files.upload_idle_limit / 5
@@ -43,11 +43,11 @@ pub fn add_routes(edit router: http.Router<Text>) {
   })
 }
 
-data NewFile is http.Query { name: FileName }
+pub data NewFile is http.Query { name: FileName }
 
 // The library can't compare a streamed body with an earlier one, so this route keeps its own keys.
-data Retry is http.Header { idempotency_key: IdempotencyKey? }
-type IdempotencyKey = Text where it.size <= 255
+pub data Retry is http.Header { idempotency_key: IdempotencyKey? }
+pub type IdempotencyKey = Text where it.size <= 255
 
 fn upload(
   caller: SignedIn<Text>,
@@ -87,17 +87,26 @@ fn save(
     return out.send(Created(repeated).respond())
   }
 
-  id = begin(caller, team)
-  saved = {
+  saved = with_new_upload(caller, team, id => {
     digest = receive(caller, edit out, request, team, id)
     finish(caller, team, id, Label { name, sha256: digest, retry_key })
-  } catch failure {
+  })
+
+  out.send(Created(saved).respond())
+}
+
+// Begins an upload, and passes its id to `fill`. If that fails, the upload is abandoned.
+pub inline fn with_new_upload(
+  caller: SignedIn<Text>,
+  team: Str,
+  fill: fn(Str) -> FileResponse fails error.Error,
+) -> FileResponse {
+  id = begin(caller, team)
+  fill(id) catch failure {
     // If this fails too, the upload is abandoned when it expires.
     as_cleanup(() => abandon_now(id)) catch _ {}
     fail failure
   }
-
-  out.send(Created(saved).respond())
 }
 
 pub fn find_earlier(state: State, user_id: Str, team: Str, retry_key: RetryKey?) -> (Text, File)? {
@@ -157,7 +166,7 @@ pub fn add_file(
   listing.describe(state, id, file)
 }
 
-fn answer_repeat(state: State, id: Str, first: File, repeat: Label) -> FileResponse {
+pub fn answer_repeat(state: State, id: Str, first: File, repeat: Label) -> FileResponse {
   if repeat != first.label {
     fail error.conflict("that key was used for a different upload", code: "key_reused")
   }
@@ -167,7 +176,7 @@ fn answer_repeat(state: State, id: Str, first: File, repeat: Label) -> FileRespo
 
 // Fails unless the team has room for this much more. Every file counts at its full size, because a
 // discount for stored chunks would tell a member what other teams hold.
-fn check_quota(state: State, team: Str, more_files: Int, more_bytes: Int) {
+pub fn check_quota(state: State, team: Str, more_files: Int, more_bytes: Int) {
   holdings = state.files.holdings_of(team)
   if holdings.bytes + more_bytes > state.quota_of(team) {
     fail error.forbidden("the team's files would exceed its quota", code: "over_quota")
@@ -245,7 +254,7 @@ fn save_batch(caller: SignedIn<Text>, team: Str, id: Str, take batch: List<List<
 // The trash isn't in the quota, and uploads can outrun the sweeps, so a team could fill the disk by
 // uploading and deleting. This holds a batch back while the team's trash is larger than its quota.
 // It gives up in time for the upload not to expire, and by then has slowed it to a trickle.
-fn wait_for_sweeps(team: Str) {
+pub fn wait_for_sweeps(team: Str) {
   give_up_at = Clock.monotonic() + save_interval
   while has_too_much_trash(database.state(), team) and Clock.monotonic() < give_up_at {
     if tasks.sleep(100ms) is not :woke { return }

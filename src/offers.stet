@@ -1,0 +1,129 @@
+// The route that makes a file from its SHA-256 alone, if the team already has that content. An
+// offer is an upload whose batches are copied from a stored file.
+import error
+import json { Json }
+import server/http { Created, Reply, Request, SignedIn }
+import server/verbs { Verbs }
+import ./access
+import ./files { File, Label, RetryKey }
+import ./listing { FileResponse }
+import ./state { database, State }
+import ./transfers
+import ./uploads { NewFile, Retry }
+
+pub fn add_routes(edit router: http.Router<Text>) {
+  router.with(http.Options { time_limit: transfers.time_limit }, group => {
+    group.write_stream("POST /teams/:team/known-files", offer)
+  })
+}
+
+type Digest = Text
+  where it.size == 64 and it.bytes.all(digit => digit is '0'..='9' | 'a'..='f'),
+    "must be 64 lowercase hex digits"
+
+data Offer is Json { sha256: Digest }
+
+// A body that's too large is no offer either, but the library refuses it before the handler runs.
+pub fn reword(request: Request, failure: error.Error) -> error.Error {
+  is_offer = request.path.split('/').list() is ["", "teams", _, "known-files"]
+  if is_offer and failure.status == 413 { error.bad_request("send just a sha256") } else { failure }
+}
+
+fn offer(
+  caller: SignedIn<Text>,
+  edit out: http.Stream,
+  request: Request,
+  team: Str,
+  new: NewFile,
+  retry: Retry,
+  offered: Offer,
+) {
+  retry_key: RetryKey? = retry.idempotency_key.map(key => (caller.id, key))
+  label = Label { name: new.name, sha256: offered.sha256, retry_key }
+  transfers.after_earlier_tries(team, retry_key, () => {
+    transfers.in_turn(caller.id, :up, () => {
+      repeated = database.read(request, state => look_up(state, caller.id, team, label))
+      out.send(Created(repeated else save(caller, team, label)).respond())
+    })
+  })
+}
+
+// Fails if the offer would be refused, and returns the first file if it's a repeat.
+pub fn look_up(state: State, user_id: Str, team: Str, label: Label) -> FileResponse? {
+  if uploads.find_earlier(state, user_id, team, label.retry_key) is some((id, first)) {
+    return uploads.answer_repeat(state, id, first, label)
+  }
+
+  (_, source) = find_source(state, team, label.sha256)
+  uploads.check_quota(state, team, more_files: 1, more_bytes: source.size)
+  none
+}
+
+fn find_source(state: State, team: Str, sha256: Str) -> (Text, File) {
+  state.files.find_content(team, sha256) else fail send_it()
+}
+
+fn send_it() -> error.Error {
+  error.new(404, "the team doesn't have that content, so upload it", code: "send_it")
+}
+
+fn save(caller: SignedIn<Text>, team: Str, label: Label) -> FileResponse {
+  uploads.with_new_upload(caller, team, id => {
+    while not save_batch(caller, team, id, label.sha256) {}
+    finish(caller, team, id, label)
+  })
+}
+
+fn save_batch(caller: SignedIn<Text>, team: Str, id: Str, sha256: Str) -> Bool {
+  uploads.wait_for_sweeps(team)
+  database.change(
+    caller,
+    (state, tx) => copy_batch(edit state, tx.user_id, team, id, sha256, tx.now),
+  )
+}
+
+// Returns whether the copy is complete. Each batch looks for a source again, since another offer
+// may have retired the last one, and left a file that does as well.
+pub fn copy_batch(
+  edit state: State,
+  user_id: Str,
+  team: Str,
+  id: Str,
+  sha256: Str,
+  now: Moment,
+) -> Bool {
+  _ = access.teammate(state, user_id, team)
+  (source_id, source) = find_source(state, team, sha256)
+  uploads.check_quota(state, team, more_files: 0, more_bytes: source.size)
+  match state.files.copy_part(id, source_id, uploads.batch_bytes, now) {
+    :partial => false
+    :complete => true
+    :stuck => fail send_it()
+  }
+}
+
+fn finish(caller: SignedIn<Text>, team: Str, id: Str, label: Label) -> FileResponse {
+  database.change(caller, (state, tx) => {
+    saved = add_file(edit state, tx.user_id, team, id, label, tx.now)
+    if saved.id == id { state.files.retire_after_upload(id, tx.now) }
+    saved
+  })
+}
+
+// A copy's bytes count in the quota from here on, so this is the check for room that decides. If it
+// fails, the caller has to discard the change.
+pub fn add_file(
+  edit state: State,
+  user_id: Str,
+  team: Str,
+  id: Str,
+  label: Label,
+  now: Moment,
+) -> FileResponse {
+  saved = uploads.add_file(edit state, user_id, team, id, label, now)
+  if saved.id == id {
+    uploads.check_quota(state, team, more_files: 0, more_bytes: 0)
+  }
+
+  saved
+}
