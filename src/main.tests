@@ -1621,3 +1621,216 @@ test "an offer needs a name that can be shown, and a body with just a digest" wi
     expect listed_names(ann, "red") == ["export.csv"]
   })
 }
+
+test "an offer matches no other team's file, even for someone who is in both" with scenarios {
+  with_server(() => {
+    root = log_in("root")
+    (ann, bo) = (join_team(root, "ann", "red"), join_team(root, "bo", "red2"))
+    expect root.put("/admin/teams/red2/members/ann", "").status() == 204
+    for text in ["secret", ""] {
+      _ = upload(ann, "red", text)
+      for member in [bo, ann] { expect is_send_it(try_offer(member, "red2", "guess", text)) }
+      for outsider in [bo, root] {
+        expect is_refusal(try_offer(outsider, "red", "guess", text), 404, "not_found")
+      }
+    }
+
+    expect is_refusal(try_offer(ann, "green", "guess", "secret"), 404, "not_found")
+    expect listed_names(bo, "red2").is_empty()
+  })
+}
+
+test "an offer doesn't tell whether another team holds its content" with scenarios {
+  set_time_limit(5m)
+  two_worlds.run(with_server, worlds => {
+    root = log_in("root")
+    (ann, bo) = (join_team(root, "ann", "red"), join_team(root, "bo", "blue"))
+    expect root.put("/admin/teams/blue", `{"quota_bytes":25000}`).status() == 200
+    (guess, too_large) = (noise(1, 10_000), noise(2, 30_000))
+    _ = worlds.secretly_either(
+      owner: ann,
+      outsiders: [bo],
+      () => [guess, too_large].map(bytes => try_upload(ann, "red", bytes))[0],
+      () => [noise(3, 10_000), noise(4, 30_000)].map(bytes => try_upload(ann, "red", bytes))[0],
+    )
+
+    for bytes in [guess, too_large] { expect is_send_it(try_offer(bo, "blue", "guess", bytes)) }
+    _ = upload(bo, "blue", guess)
+    expect download(bo, "blue", offer_as(bo, "blue", "guess", guess)) == guess
+    expect is_refusal(try_offer(bo, "blue", "guess", guess), 403, "over_quota")
+  })
+}
+
+test "an offer and an upload with one key make one file, and a repeat needs no room"
+    with scenarios {
+  with_server(() => {
+    root = log_in("root")
+    ann = join_team(root, "ann", "red")
+    for text in ["12345", "54321"] { _ = upload(ann, "red", text) }
+    expect root.put("/admin/teams/red", `{"quota_bytes":15}`).status() == 200
+    retrying = ann.with_header("idempotency-key", "k")
+
+    // A refused offer leaves its key unused.
+    expect is_send_it(try_offer(retrying, "red", "a", "other"))
+    ids = simulate(only: [], () => tasks.map_index(3, task => {
+      if task == 1 {
+        upload_as(retrying, "red", "a", "12345")
+      } else {
+        offer_as(retrying, "red", "a", "12345")
+      }
+    }))
+
+    expect ids.all(id => id == ids[0]) and used_bytes(ann) == 15
+    for (name, text) in [("b", "12345"), ("a", "54321"), ("a", "other")] {
+      expect is_refusal(try_offer(retrying, "red", name, text), 409, "key_reused")
+    }
+
+    expect ann.put(pin_path("red", ids[0]), "").status() == 204
+    expect try_offer(retrying, "red", "a", "12345").json_at("pinned") == "true"
+  })
+}
+
+test "offers and an upload at the same time fill the quota, and don't pass it" with scenarios {
+  with_server(() => {
+    root = log_in("root")
+    ann = join_team(root, "ann", "red")
+    expect root.put("/admin/teams/red", `{"quota_bytes":14}`).status() == 200
+    _ = upload(ann, "red", "1234")
+    statuses = simulate(only: [], () => tasks.map_index(4, task => {
+      if task == 0 {
+        try_upload(ann, "red", "4321").status()
+      } else {
+        try_offer(ann, "red", "a", "1234").status()
+      }
+    }))
+
+    expect statuses.sorted() == [201, 201, 403, 403]
+    expect used_bytes(ann) == 12 and figures_of(root, 0)[0] == 3
+  })
+}
+
+test "an offer goes on when another retires the file that it's copying" with scenarios {
+  set_time_limit(5m)
+  with_server(() => {
+    root = log_in("root")
+    ann = join_team(root, "ann", "red")
+    bytes = noise(1, 7_000_000)
+    expect set_rules(root, "red", policy([rule("", 1)])).status() == 200
+    _ = upload(ann, "red", bytes)
+    set_disk_fault(:slow(1s))
+    ids = tasks.map_index(3, task => {
+      wait(3s * task)
+      offer_as(ann.with_timeout(1h), "red", "{task}", bytes)
+    })
+
+    set_disk_fault(:ok)
+    expect becomes_true(minute, () => is_swept(root))
+    expect listed_names(ann, "red") == ["2"] and download(ann, "red", ids[2]) == bytes
+  })
+}
+
+type Setback = source_is_deleted | member_is_removed | quota_is_lowered | server_is_killed
+
+test "an offer that's stopped partway adds nothing, retires nothing and never uses the quota"
+    with scenarios {
+  setback = each(Setback.all)
+  set_time_limit(5m)
+  with_server(() => {
+    root = log_in("root")
+    (ann, al) = (join_team(root, "ann", "red"), join_team(root, "al", "red"))
+    bytes = noise(1, 7_000_000)
+    (source, older) = (upload(ann, "red", bytes), upload_as(ann, "red", "orders-1", "1"))
+    expect set_rules(root, "red", policy([rule("orders-", 1)])).status() == 200
+    set_disk_fault(:slow(1s))
+    _ = tasks.map_index(2, task => {
+      if task == 0 {
+        reply = try_offer(ann.with_timeout(1h), "red", "orders-2", bytes)
+        expect match setback {
+          :source_is_deleted => is_send_it(reply)
+          :member_is_removed => is_refusal(reply, 404, "not_found")
+          :quota_is_lowered => is_refusal(reply, 403, "over_quota")
+          :server_is_killed => reply.end is not :status(_)
+        }
+      } else {
+        // Once it has copied a batch, deleting its source would free less.
+        while predict(root, [source]) == bytes.size { wait(100ms) }
+        expect used_bytes(al) == bytes.size + 1
+        match setback {
+          :source_is_deleted => expect al.delete("/teams/red/files/{source}").status() == 204
+          :member_is_removed => expect root.delete("/admin/teams/red/members/ann").status() == 204
+          :quota_is_lowered =>
+            expect root.put("/admin/teams/red", `{"quota_bytes":14000000}`).status() == 200
+          :server_is_killed => {
+            kill()
+            set_disk_fault(:ok)  // On the slow one, a start takes longer than a scene waits.
+            start([])
+          }
+        }
+      }
+    })
+
+    set_disk_fault(:ok)
+    if setback is not :source_is_deleted {
+      expect figures_of(root, 0)[..2] == [2, bytes.size + 1]
+        and download(al, "red", source) == bytes
+      expect al.delete("/teams/red/files/{source}").status() == 204
+    }
+
+    expect listed_ids(al, "red") == [older] and figures_of(root, 0) == [1, 1, 1, 0]
+    expect becomes_true(minute, () => is_swept(root)) and stored_bytes(root) == 1
+  })
+}
+
+test "an offer that races its source's deletion gets the whole file or `send_it`" with scenarios {
+  with_server(() => {
+    root = log_in("root")
+    ann = join_team(root, "ann", "red")
+    bytes = noise(1, 30_000)
+    source = upload(ann, "red", bytes)
+    replies = simulate(only: [], () => tasks.map_index(3, task => {
+      if task == 2 {
+        ann.delete("/teams/red/files/{source}")
+      } else {
+        try_offer(ann, "red", "a", bytes)
+      }
+    }))
+
+    expect replies[2].status() == 204 and becomes_true(minute, () => is_swept(root))
+    saved = replies[..2].filter(reply => not is_send_it(reply))
+    for reply in saved { expect download(ann, "red", reply.text_at("id")) == bytes }
+    expect used_bytes(ann) == saved.size * bytes.size
+    expect stored_bytes(root) == min(saved.size, 1) * bytes.size
+  })
+}
+
+// `simulate` tries a crash, a power loss, a full disk and a failed sync at each write in turn.
+test "whatever fails, an offer is all or nothing, and a retry that just fits is saved"
+    with scenarios {
+  set_time_limit(5m)
+  with_server(() => {
+    root = log_in("root")
+    ann = join_team(root, "ann", "red")
+    bytes = noise(1, 60_000)
+    _ = upload_as(ann, "red", "old", bytes)
+    expect root.put("/admin/teams/red", `{"quota_bytes":120000}`).status() == 200
+    expect set_rules(root, "red", policy([rule("", 1)])).status() == 200
+    retrying = ann.with_header("idempotency-key", "k")
+    reply = simulate(() => try_offer(retrying, "red", "new", bytes))
+
+    listed = listed_names(ann, "red")
+    expect match reply.end {
+      :status(201) => listed == ["new"]
+      :status(400..=499 | 507) => listed == ["old"]
+      else => listed == ["old"] or listed == ["new"]
+    }
+
+    expect used_bytes(ann) == bytes.size
+
+    id = offer_as(retrying, "red", "new", bytes)
+    if reply.end is :status(201) { expect id == reply.text_at("id") }
+    wait(7m)
+    expect listed_ids(ann, "red") == [id] and download(ann, "red", id) == bytes
+    expect ann.delete("/teams/red/files/{id}").status() == 204
+    expect becomes_true(minute, () => is_store_empty(root))
+  })
+}
