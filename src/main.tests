@@ -1729,7 +1729,12 @@ test "an offer goes on when another retires the file that it's copying" with sce
   })
 }
 
-type Setback = source_is_deleted | member_is_removed | quota_is_lowered | server_is_killed
+type Setback =
+  | source_is_deleted
+  | member_is_removed
+  | quota_is_lowered
+  | client_hangs_up
+  | server_is_killed
 
 test "an offer that's stopped partway adds nothing, retires nothing and never uses the quota"
     with scenarios {
@@ -1744,12 +1749,13 @@ test "an offer that's stopped partway adds nothing, retires nothing and never us
     set_disk_fault(:slow(1s))
     _ = tasks.map_index(2, task => {
       if task == 0 {
-        reply = try_offer(ann.with_timeout(1h), "red", "orders-2", bytes)
+        sender = ann.with_timeout(if setback is :client_hangs_up { 4s } else { 1h })
+        reply = try_offer(sender, "red", "orders-2", bytes)
         expect match setback {
           :source_is_deleted => is_send_it(reply)
           :member_is_removed => is_refusal(reply, 404, "not_found")
           :quota_is_lowered => is_refusal(reply, 403, "over_quota")
-          :server_is_killed => reply.end is not :status(_)
+          :client_hangs_up | :server_is_killed => reply.end is not :status(_)
         }
       } else {
         // Once it has copied a batch, deleting its source would free less.
@@ -1760,6 +1766,7 @@ test "an offer that's stopped partway adds nothing, retires nothing and never us
           :member_is_removed => expect root.delete("/admin/teams/red/members/ann").status() == 204
           :quota_is_lowered =>
             expect root.put("/admin/teams/red", `{"quota_bytes":14000000}`).status() == 200
+          :client_hangs_up => wait(10s)
           :server_is_killed => {
             kill()
             set_disk_fault(:ok)  // On the slow one, a start takes longer than a scene waits.

@@ -2,7 +2,7 @@
 // offer is an upload whose batches are copied from a stored file.
 import error
 import json { Json }
-import server/http { Created, Reply, Request, SignedIn }
+import server/http { Created, Request, SignedIn }
 import server/verbs { Verbs }
 import ./access
 import ./files { File, Label, RetryKey }
@@ -12,9 +12,9 @@ import ./transfers
 import ./uploads { NewFile, Retry }
 
 pub fn add_routes(edit router: http.Router<Text>) {
-  router.with(http.Options { time_limit: transfers.time_limit }, group => {
-    group.write_stream("POST /teams/:team/known-files", offer)
-  })
+  // This can't be a stream as an upload is, since that may only compute for so long between reads.
+  options = http.Options { time_limit: transfers.time_limit, cancel_on_disconnect: true }
+  router.with(options, group => group.write("POST /teams/:team/known-files", offer))
 }
 
 type Digest = Text
@@ -31,19 +31,18 @@ pub fn reword(request: Request, failure: error.Error) -> error.Error {
 
 fn offer(
   caller: SignedIn<Text>,
-  edit out: http.Stream,
   request: Request,
   team: Str,
   new: NewFile,
   retry: Retry,
   offered: Offer,
-) {
+) -> Created<FileResponse> {
   retry_key: RetryKey? = retry.idempotency_key.map(key => (caller.id, key))
   label = Label { name: new.name, sha256: offered.sha256, retry_key }
   transfers.after_earlier_tries(team, retry_key, () => {
     transfers.in_turn(caller.id, :up, () => {
       repeated = database.read(request, state => look_up(state, caller.id, team, label))
-      out.send(Created(repeated else save(caller, team, label)).respond())
+      Created(repeated else save(caller, team, label))
     })
   })
 }

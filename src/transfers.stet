@@ -12,18 +12,26 @@ pub type Direction = up | down
 const max_running = 16
 
 // Runs `transfer` once the member has room for it.
-pub inline fn in_turn<E>(user_id: Str, direction: Direction, transfer: fn() fails E) {
+pub inline fn in_turn<R: Owned, E>(
+  user_id: Str,
+  direction: Direction,
+  transfer: fn() -> R fails E,
+) -> R {
   when_free("{direction.name} {user_id}", max_running, transfer)
 }
 
 // Runs `upload` once no other has its key, so that the quota is never charged for two tries at
 // once.
-pub inline fn after_earlier_tries<E>(team: Str, retry_key: RetryKey?, upload: fn() fails E) {
+pub inline fn after_earlier_tries<R: Owned, E>(
+  team: Str,
+  retry_key: RetryKey?,
+  upload: fn() -> R fails E,
+) -> R {
   (user_id, key) = retry_key else return upload()
   when_free("try {user_id} {team} {key}", 1, upload)
 }
 
-inline fn when_free<E>(queue: Str, slot_count: Int, transfer: fn() fails E) {
+inline fn when_free<R: Owned, E>(queue: Str, slot_count: Int, transfer: fn() -> R fails E) -> R {
   slots.run_when_free(queue, () => slot_count, time_limit, transfer)
     else fail error.new(503, "it didn't get a turn", code: "busy")
 }
