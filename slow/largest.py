@@ -12,6 +12,7 @@ PORT = int(os.environ.get("PORT", 8124))
 MAX_FILE_BYTES = 16 << 30
 MAX_FILES = 100_000
 FILES = "/teams/red/files"
+OFFER = "/teams/red/known-files?name=offered"
 
 
 def send(token, method, path, body=None, headers={}):
@@ -58,7 +59,7 @@ def largest_file(root, ann, gib):
     too_long = {"Content-Length": str(MAX_FILE_BYTES + 1)}
     call(ann, "POST", FILES + "?name=large", None, 413, too_long)
 
-    sent, received = hashlib.sha256(), hashlib.sha256()
+    sent = hashlib.sha256()
 
     def blocks():
         for _ in range(gib << 10):
@@ -66,12 +67,26 @@ def largest_file(root, ann, gib):
             sent.update(block)
             yield block
 
+    def check_download(file):
+        received = hashlib.sha256()
+        with timed("download"), send(ann, "GET", f"{FILES}/{file['id']}") as response:
+            while block := response.read(1 << 20):
+                received.update(block)
+        assert file["sha256"] == sent.hexdigest() == received.hexdigest()
+
+    began = time.monotonic()
     with timed(f"upload of {gib} GiB"):
-        file = call(ann, "POST", FILES + "?name=large", blocks(), 201)
-    with timed("download"), send(ann, "GET", f"{FILES}/{file['id']}") as response:
-        while block := response.read(1 << 20):
-            received.update(block)
-    assert file["sha256"] == sent.hexdigest() == received.hexdigest()
+        uploaded = call(ann, "POST", FILES + "?name=large", blocks(), 201)
+    ended = time.monotonic()
+    with timed("offer"):
+        file = call(ann, "POST", OFFER, {"sha256": sent.hexdigest()}, 201)
+    assert time.monotonic() - ended < ended - began
+    check_download(uploaded)
+
+    with timed("deleting the file that it matched"):
+        call(ann, "DELETE", f"{FILES}/{uploaded['id']}", None, 204)
+        assert call(root, "GET", "/admin/usage")["stored_bytes"] == gib << 30
+    check_download(file)
 
     # A download whose file is deleted has to break off, and not look complete.
     with send(ann, "GET", f"{FILES}/{file['id']}") as response:
@@ -90,6 +105,10 @@ def most_files(root, ann):
     with timed(f"{MAX_FILES} uploads"), concurrent.futures.ThreadPoolExecutor(64) as pool:
         ids = list(pool.map(upload, range(MAX_FILES)))
     assert call(ann, "POST", FILES + "?name=small", b"", 403)["error"] == "too_many_files"
+    with timed("two refused offers"):
+        for content, status, code in [(b"00000007", 403, "too_many_files"), (b"new", 404, "send_it")]:
+            offer = {"sha256": hashlib.sha256(content).hexdigest()}
+            assert call(ann, "POST", OFFER, offer, status)["error"] == code
     with timed("a page of 1,000"):
         assert len(call(ann, "GET", FILES + "?limit=1000")["files"]) == 1000
     clean_up(root, ids, 8 * MAX_FILES)
@@ -103,7 +122,7 @@ def main(program, gib="16"):
             server.stdout.readline()
             root = call(None, "POST", "/login", {"name": "root", "password": "root password"})["token"]
             ann = call(None, "POST", "/join", {"name": "ann", "password": "ann password"})["token"]
-            call(root, "PUT", "/admin/teams/red", {"quota_bytes": MAX_FILE_BYTES}, 201)
+            call(root, "PUT", "/admin/teams/red", {"quota_bytes": 2 * MAX_FILE_BYTES}, 201)
             call(root, "PUT", "/admin/teams/red/members/ann", None, 204)
             most_files(root, ann)
             largest_file(root, ann, int(gib))

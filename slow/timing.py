@@ -7,7 +7,7 @@ Each attack is tried on content that another team holds, and on new content. For
 the median times, and how often the held content was the faster of a pair, which is 50% if the member
 learns nothing. It fails if any is outside 20% to 80%. Run it on a quiet machine.
 """
-import concurrent.futures, http.client, json, os, random, statistics, subprocess, sys, tempfile, time
+import concurrent.futures, hashlib, http.client, json, os, random, statistics, subprocess, sys, tempfile, time
 
 PORT = int(os.environ.get("PORT", 8125))
 MIB = 1 << 20
@@ -106,6 +106,20 @@ def fastest_download(token, contents):
     return min(download_times(token, contents[0], 15))
 
 
+def offer(token, content, status):
+    body = {"sha256": hashlib.sha256(content).hexdigest()}
+    return time_of(lambda: Client(token).call("POST", "/teams/blue/known-files?name=guess", body, status))
+
+
+def fastest_refused_offer(token, contents):
+    return min(offer(token, contents[0], 404) for _ in range(15))
+
+
+def offer_after_an_upload(token, contents):
+    upload(token, "blue", contents[0])
+    return offer(token, contents[0], 201)
+
+
 # Each has the number of files that it uses, and their size.
 ATTACKS = [
     (one_upload, 1, 2 * MIB),
@@ -117,6 +131,8 @@ ATTACKS = [
     (first_download, 1, 2 * MIB),
     (fastest_download, 1, 2 * MIB),
     (fastest_download, 1, 300_000),
+    (fastest_refused_offer, 1, 2 * MIB),
+    (offer_after_an_upload, 1, 2 * MIB),
 ]
 
 
