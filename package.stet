@@ -9,7 +9,8 @@ limits src/main.stet
   only src/access may use src/files.Files.read_part
   only src/access, src/space may use src/files.Files.get, src/files.Files.existing
   only src/uploads may use src/files.Files.append, src/files.Files.finish_upload
-  only src/offers may use src/files.Files.find_content, src/files.Files.copy_part
+  only src/offers may use src/files.Files.find_content
+  only src/offers, src/privacy may use src/files.Files.copy_part
   only src/retention may use src/files.Files.set_policy, src/files.Files.retire
   only src/space may use src/files.Files.predict_deletion, src/files.Files.usage, src/files.Files.held_bytes
   only src/pins may use src/files.Files.pin, src/files.Files.unpin, src/access.file_of_team

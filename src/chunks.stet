@@ -175,9 +175,25 @@ pub fn Chunks.add(edit self, team: Str, content: Content) -> ChunkId {
 
 // Adds a use of a stored chunk by `team`, and returns its size.
 pub fn Chunks.reuse(edit self, team: Str, id: ChunkId) -> Size {
+  claim every other: ChunkId { @bytes_at(other) == (old self).bytes_at(other) }
+  claim if (old self).is_valid() {
+    @is_valid() and @bytes_at(id) is some(bytes) and result == bytes.size
+  }
+
+  claim every other: ChunkId {
+    @uses_of(other) == (old self).uses_of(other) + Int(other == id)
+  }
+
+  claim every other: ChunkId {
+    every user: Text {
+      @uses_by(user, other) == (old self).uses_by(user, other) + Int(other == id and user == team)
+    }
+  }
+
   var chunk = @record(id)
   chunk.add_use(team)
   @records.put(id, chunk)
+  proof total_differs_at(old self, self, id, id_limit)
   chunk.size
 }
 

@@ -3,7 +3,7 @@
 part of files
 
 // The size of an upload so far, or of a file.
-spec fn Files.size_of(self, id: Str) -> Size? {
+pub spec fn Files.size_of(self, id: Str) -> Size? {
   @uploads.row(id)?.size else @finished.row(id)?.size
 }
 

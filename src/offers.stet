@@ -5,7 +5,7 @@ import json { Json }
 import server/http { Created, Request, SignedIn }
 import server/verbs { Verbs }
 import ./access
-import ./files { File, Label, RetryKey }
+import ./files { Label, RetryKey }
 import ./listing { FileResponse }
 import ./state { database, State }
 import ./transfers
@@ -53,13 +53,26 @@ pub fn look_up(state: State, user_id: Str, team: Str, label: Label) -> FileRespo
     return uploads.answer_repeat(state, id, first, label)
   }
 
-  (_, source) = find_source(state, team, label.sha256)
-  uploads.check_quota(state, team, more_files: 1, more_bytes: source.size)
+  _ = choose_source(state, user_id, team, label.sha256, more_files: 1)
   none
 }
 
-fn find_source(state: State, team: Str, sha256: Str) -> (Text, File) {
-  state.files.find_content(team, sha256) else fail send_it()
+// Returns the id of a file to copy, and fails unless the team has room for all of it.
+pub fn choose_source(state: State, user_id: Str, team: Str, sha256: Str, more_files: Int) -> Text {
+  claim if succeeds {
+    access.is_own_file(state, user_id, team, result) and state.files.is_match(result, team, sha256)
+  }
+
+  // Only the team's own files decide whether a member gets `send_it`, and room doesn't.
+  claim if state.memberships.row((user_id, team)) is not none {
+    (fails error.Error { status: 404, .. })
+      == every id: Text { not state.files.is_match(id, team, sha256) }
+  }
+
+  _ = access.teammate(state, user_id, team)
+  (id, source) = state.files.find_content(team, sha256) else fail send_it()
+  uploads.check_quota(state, team, more_files, more_bytes: source.size)
+  id
 }
 
 fn send_it() -> error.Error {
@@ -67,6 +80,11 @@ fn send_it() -> error.Error {
 }
 
 fn save(caller: SignedIn<Text>, team: Str, label: Label) -> FileResponse {
+  // An offer only becomes a file once all of it has been copied.
+  claim before finish(_, _, finished, named) {
+    last save_batch(id: finished, sha256: named.sha256) returned true
+  }
+
   uploads.with_new_upload(caller, team, id => {
     while not save_batch(caller, team, id, label.sha256) {}
     finish(caller, team, id, label)
@@ -91,10 +109,22 @@ pub fn copy_batch(
   sha256: Str,
   now: Moment,
 ) -> Bool {
-  _ = access.teammate(state, user_id, team)
-  (source_id, source) = find_source(state, team, sha256)
-  uploads.check_quota(state, team, more_files: 0, more_bytes: source.size)
-  match state.files.copy_part(id, source_id, uploads.batch_bytes, now) {
+  // If the copy had only bytes that the SHA-256 names, it still does, and it ends with all of them.
+  claim every body: List<u8> {
+    if succeeds
+        and (old state).files.is_whole()
+        and (old state).files.is_name_of(team, sha256, body)
+        and (old state).files.matches(id, body) {
+      state.files.matches(id, body) and result == state.files.has_all_of(id, body)
+    }
+  }
+
+  // Until it's finished, an offer adds no file, retires none and uses no quota.
+  claim state.files.counts_same_as((old state).files)
+  claim if succeeds { state.memberships.row((user_id, team)) is not none }
+
+  source = choose_source(state, user_id, team, sha256, more_files: 0)
+  match state.files.copy_part(id, source, uploads.batch_bytes, now) {
     :partial => false
     :complete => true
     :stuck => fail send_it()
@@ -119,6 +149,19 @@ pub fn add_file(
   label: Label,
   now: Moment,
 ) -> FileResponse {
+  claim if succeeds and result.id == id {
+    state.files.holdings_of(team).bytes <= state.quota_of(team)
+  }
+
+  claim every body: List<u8> {
+    if succeeds
+        and result.id == id
+        and (old state).files.is_whole()
+        and (old state).files.has_all_of(id, body) {
+      state.files.has_all_of(id, body) and state.files.is_match(id, team, label.sha256)
+    }
+  }
+
   saved = uploads.add_file(edit state, user_id, team, id, label, now)
   if saved.id == id {
     uploads.check_quota(state, team, more_files: 0, more_bytes: 0)

@@ -13,6 +13,7 @@ import ./deletions
 import ./downloads
 import ./files { Label, RetryKey }
 import ./listing { Paging }
+import ./offers
 import ./pins
 import ./retention
 import ./state { State }
@@ -121,6 +122,67 @@ pub fn finish_upload(
     edit one,
     edit other,
     state => uploads.add_file(edit state, call.user_id, call.team, call.id, label, call.now),
+  )
+}
+
+pub fn look_up_offer(
+  edit one: State,
+  edit other: State,
+  call: Call,
+  label: Label,
+) -> ProofOnly<Bool> fails nothing {
+  claim if are_alike(old one, old other) { result and are_alike(one, other) }
+
+  agree(edit one, edit other, state => offers.look_up(state, call.user_id, call.team, label))
+}
+
+pub fn choose_source(edit one: State, edit other: State, call: Call, sha256: Str) -> ProofOnly<Bool>
+    fails nothing {
+  claim if are_alike(old one, old other) { result and are_alike(one, other) }
+
+  agree(
+    edit one,
+    edit other,
+    state => offers.choose_source(state, call.user_id, call.team, sha256, more_files: 0),
+  )
+}
+
+// A batch ends where a piece does. So this also supposes that the source, which is the team's own
+// file, is cut alike in both stores, as it is when only its bytes decide that.
+pub fn copy_part(edit one: State, edit other: State, call: Call, source: Str) -> ProofOnly<Bool>
+    fails nothing {
+  claim if are_alike(old one, old other) and (old one).files.cuts_like((old other).files, source) {
+    result and are_alike(one, other)
+  }
+
+  spec alike = are_alike(one, other) and one.files.cuts_like(other.files, source)
+  proof files.copies_keep_pace(one.files, other.files, call.id, source, uploads.batch_bytes)
+  first = outcome(
+    edit one,
+    state => state.files.copy_part(call.id, source, uploads.batch_bytes, call.now),
+  )
+  second = outcome(
+    edit other,
+    state => state.files.copy_part(call.id, source, uploads.batch_bytes, call.now),
+  )
+  prove if alike { (first is :refused(_)) == (second is :refused(_)) }
+  prove if alike { one.files.size_of(call.id) == other.files.size_of(call.id) }
+
+  prove if alike and first is :replied(_) { identical(first, second) }
+  prove if alike and first is :refused(_) { identical(first, second) }
+  prove if alike { one.files.counts_same_as(other.files) }
+  prove if alike { one.files.lists_same_files_as(other.files) }
+  proof_only(identical(first, second))
+}
+
+// An offer does this after `finish_upload`.
+pub fn check_room(edit one: State, edit other: State, call: Call) -> ProofOnly<Bool> fails nothing {
+  claim if are_alike(old one, old other) { result and are_alike(one, other) }
+
+  agree(
+    edit one,
+    edit other,
+    state => uploads.check_quota(state, call.team, more_files: 0, more_bytes: 0),
   )
 }
 
