@@ -193,7 +193,6 @@ pub fn Chunks.reuse(edit self, team: Str, id: ChunkId) -> Size {
   var chunk = @record(id)
   chunk.add_use(team)
   @records.put(id, chunk)
-  proof total_differs_at(old self, self, id, id_limit)
   chunk.size
 }
 

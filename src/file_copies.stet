@@ -108,6 +108,7 @@ pub fn Files.copy_part(edit self, id: Str, source: Str, max_bytes: Size, now: Mo
         }
     }
 
+    // Each piece has the bytes that the source has at the same offset.
     invariant every body: List<u8> {
       if (old self).is_whole()
           and (old self).matches(id, body)
