@@ -12,8 +12,9 @@ import ./transfers
 import ./uploads { NewFile, Retry }
 
 pub fn add_routes(edit router: http.Router<Text>) {
-  // This can't be a stream as an upload is, since that may only compute for so long between reads.
-  options = http.Options { time_limit: transfers.time_limit, cancel_on_disconnect: true }
+  // An upload's CPU time is counted afresh at each read, but an offer reads nothing as it works.
+  // The largest takes about a minute of it. A route that isn't a stream gets 40 times `cpu` in all.
+  options = http.Options { time_limit: transfers.time_limit, cpu: 60s, cancel_on_disconnect: true }
   router.with(options, group => group.write("POST /teams/:team/known-files", offer))
 }
 
