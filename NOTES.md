@@ -59,7 +59,7 @@
 - In every other way an offer is an upload, and it takes no longer. A key works across both routes. A repeat
   or `key_reused` comes before `send_it`, and that before a refusal for room.
 - An offer needs room for its full size throughout, but its bytes count in the quota only once it's a file.
-  While it runs, it counts as one empty file.
+  While it runs, it counts as one empty file. If its client hangs up, it stops.
 - A download whose file is deleted breaks off short of its `Content-Length`.
 - A prediction is for the store as it is then. It reserves nothing, so an upload or a deletion that
   comes before the cleanup can change what that frees.

@@ -4,7 +4,8 @@ An HTTP service for teams that keep uploading large, similar files. It cuts each
 rolling checksum hits a pattern (chunks of 4 to 128 KiB, about 20 KiB on average), and keeps one copy
 of each distinct chunk. Members get their team's files back whole. Administrators see each team's
 shared and exclusive bytes, and can ask what deleting any group of files would free. They can also
-set rules that retire a team's old exports, and a pin keeps a file from being deleted.
+set rules that retire a team's old exports, and a pin keeps a file from being deleted. An export that
+its team already has needn't be sent again: a client can offer its SHA-256 first.
 
 ## Running it
 
@@ -44,6 +45,11 @@ among the last seven:
 
 NOTES.md says exactly when a file is due.
 
+If Wednesday's export may not have changed, offer it first. Upload it only if that gets 404 `send_it`:
+
+    digest=$(sha256sum < /tmp/tuesday.csv | cut -c1-64)
+    curl -H "$ann" "$url/teams/red/known-files?name=wednesday.csv" --json "{\"sha256\":\"$digest\"}"
+
 ## Routes
 
 | Route | What it does |
@@ -52,6 +58,7 @@ NOTES.md says exactly when a file is due.
 | `POST /logout`, `DELETE /me` | End the session, or close the account. The last administrator can't close theirs |
 | `GET /teams` | The caller's teams, with `quota_bytes` and `used_bytes` |
 | `POST /teams/:team/files?name=…` | Uploads the body, and returns `id`, `name`, `size`, `sha256`, `uploaded_at` and `pinned`. With an `Idempotency-Key` header, it's safe to retry |
+| `POST /teams/:team/known-files?name=…` | Takes `sha256`, as 64 lowercase hex digits. If one of this team's files has it, makes a new file with those bytes, and replies as an upload does. Otherwise it's 404 `send_it`. An `Idempotency-Key` works across both routes |
 | `GET /teams/:team/files?limit=…&from=…` | A page of `files`, oldest first by `uploaded_at`, which is when the upload ended. Pass its `next` as `from` |
 | `GET /teams/:team/files/:id` | Downloads the file |
 | `DELETE /teams/:team/files/:id` | Deletes it, unless it's pinned |
@@ -81,6 +88,9 @@ limit. That's very roughly 1 TB of files, so clean up more than that in several 
 
 For a team of 100,000 files, setting rules holds up other writers for 1 to 3 seconds, and having rules
 adds about a second to each start.
+
+An offer of 16 GiB takes about a minute, against eight to upload it. Nothing is sent meanwhile, so give
+the client and any proxy a timeout that allows for that.
 
 ## What's proved, and what isn't
 
@@ -124,7 +134,10 @@ every change.
   chunks are stored, for any number of batches. The lookup behind a repeated upload returns only files
   of the team that it's asked about, and so does the one behind a listing.
 - That proof covers the steps that it lists, and not the store's own refusals, as for a full disk. It
-  compares two stores that list the same files, so it doesn't vary another team's `sha256` or sizes.
+  compares two stores that list the same files, so it doesn't vary another team's `sha256` or sizes. For
+  an offer's batches, it supposes that both have cut the matching file in the same places.
+- Proved: an offer copies only from a file of the team that it's for, and only for a member. Its lookup
+  gives 404 exactly when that team has no file with the SHA-256, whatever other teams have.
 - Only tested: that every route sends the same bytes whether or not another team holds the content.
   The build also refuses a call for usage or a prediction from outside the administrators' module.
 - Timing is only masked and measured. See below.
@@ -175,13 +188,26 @@ every change.
   store at the same time deletes exactly those, and lowers `stored_bytes` by what's predicted for them.
 - Only tested: the limits on rules, and the routes' replies, including the order of `ids`.
 
+**13. An offered file has the bytes that its SHA-256 names** (src/file_copies.stet, src/offers.stet)
+- Proved: if the team's files with that SHA-256 have certain bytes, each batch gives the copy only those,
+  and says that it's done exactly when it has them all. Only then is it finished, under that SHA-256. From
+  then on it's a file like any other, so by rule 1 no deletion or retiring alters it.
+- Only tested: that an upload's `sha256` is that of its bytes, and that the route passes each step its
+  arguments. Unlike a chunk, an offer has no bytes to compare, so it trusts SHA-256 not to collide.
+
+**14. A refused offer changes nothing**
+- Proved: an offer's batches add no file, delete none and use no quota. Finishing one fails unless the
+  team's files then fit its quota.
+- Only tested, with crashes and races: that beginning one uses no quota, that a refused finish is discarded
+  and retires nothing, and that what was copied is released. So are the 400s and the order of refusals.
+
 Unpinning, setting rules and the job are proved to ask for the space that the store holds back for
 deletions. No test in the gate shows that they get it, since a simulated full disk has none.
 
 Quotas, the limit on files, idempotency keys and the order of a listing are only tested. So is that one
-team can't crowd out the others on disk (test/churn.py) or in memory (test/crowding.py). Each change is
-also checked, as it runs, against the rules for chunks and pieces in `Chunks.check_rules` and
-`Files.check_rules`.
+team can't crowd out the others on disk (test/churn.py) or in memory (test/crowding.py), and that an offer
+is quicker than an upload (test/offers.py). Each change is also checked, as it runs, against the rules for
+chunks and pieces in `Chunks.check_rules` and `Files.check_rules`.
 
 ### Timing
 Content that's already stored would be saved about twice as fast, and every other writer waits for
@@ -200,6 +226,8 @@ to about 150 MB/s. slow/timing.py plays a member with a clock. On a quiet server
 | The first download of a 2 MiB file | 14.2 ms | 14.3 ms | 58% |
 | The fastest of 15 such downloads | 14.0 ms | 13.9 ms | 55% |
 | The same, of 300 KB | 3.4 ms | 3.4 ms | 52% |
+| The fastest of 15 offers that get `send_it` | 0.7 ms | 0.7 ms | 52% |
+| An offer of a 2 MiB file that they've just uploaded | 5.6 ms | 5.7 ms | 51% |
 
 **This isn't a guarantee.** The work is similar and not the same, and a member can see how long the
 store spends on their batch, by watching `used_bytes` or by timing another write.
@@ -207,10 +235,11 @@ store spends on their batch, by watching `used_bytes` or by timing another write
   runs, and the script sometimes fails on it.
 - It's plain when many teams hold the content. With 300, the other write took 54 to 73 ms, against 17
   to 28 ms for new content.
+- An offer isn't held up at all. One that's copied rewrites each chunk's list of teams, as an upload does.
 - A guess that has to be read from the disk shows too (47 ms against 39), and so may one on a server
   that's kept at its limit.
 
-slow/largest.py runs the largest file and the largest cleanup through the built program.
+slow/largest.py runs the largest file, an offer of it and the largest cleanup through the built program.
 slow/retention.py does that for 100,000 files under 100 rules. It checks that an upload takes about as
 long as with none (23 ms), that an idle server stays idle, and that all of the files go within ten seconds
 of a start if they became due while it was down (about 6 s).

@@ -3,7 +3,7 @@
 
 Usage: slow/largest.py PROGRAM [GIB]
 
-GIB is the size of the large file, which is 16 by default. That takes about 15 minutes and 40 GB in
+GIB is the size of the large file, which is 16 by default. That takes about 25 minutes and 40 GB in
 the temporary folder.
 """
 import concurrent.futures, contextlib, hashlib, http.client, json, os, subprocess, sys, tempfile, time
