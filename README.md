@@ -86,11 +86,11 @@ One member's transfers can hold about 160 MB of memory. A preview, or a usage re
 being swept, needs memory for each piece of those files, and gets 507 past 4 GiB or the server's own
 limit. That's very roughly 1 TB of files, so clean up more than that in several groups.
 
-For a team of 100,000 files, setting rules holds up other writers for 1 to 3 seconds, and having rules
+For a team of 100,000 files, setting rules holds up other writers for 1 to 4 seconds, and having rules
 adds about a second to each start.
 
-An offer of 16 GiB takes about a minute, against eight to upload it. Nothing is sent meanwhile, so give
-the client and any proxy a timeout that allows for that.
+An offer of 16 GiB takes 35 to 75 seconds, against eight minutes to upload it. Nothing is sent meanwhile, so
+give the client and any proxy a timeout that allows for that.
 
 ## What's proved, and what isn't
 
@@ -242,4 +242,4 @@ store spends on their batch, by watching `used_bytes` or by timing another write
 slow/largest.py runs the largest file, an offer of it and the largest cleanup through the built program.
 slow/retention.py does that for 100,000 files under 100 rules. It checks that an upload takes about as
 long as with none (23 ms), that an idle server stays idle, and that all of the files go within ten seconds
-of a start if they became due while it was down (about 6 s).
+of a start if they became due while it was down (about 7 s).
