@@ -95,10 +95,13 @@ give the client and any proxy a timeout that allows for that.
 ## What's proved, and what isn't
 
 The rules are numbered as in NOTES.md. Every proof takes the store library's word for what its tables
-do, and says nothing of a call that panics, which saves nothing. Most rest on `Files.is_whole`, which
-is proved of a new store and of every route's and job's changes. Nothing tests it of data that an
-earlier build saved. Rule 10 also rests on `Files.has_true_places`, which is proved of every start and
-every change.
+do. None rules out a request failing because it panics, runs out of CPU time or memory, or meets a full
+disk. Most suppose that the saved data is consistent (`Files.is_whole`). That's proved of a new store, and
+every change is proved to keep it so, but nothing checks it of data that an earlier build saved.
+
+A file is stored as *pieces*, each of which is one use of a chunk. It's saved in *batches* of about 2 MiB.
+A deleted file goes in the *trash*, and a background *sweep* then frees its chunks. An upload is *cut off*
+if the server stopped while it was running.
 
 **1. Files come back whole** (src/file_bytes.stet)
 - Proved: cutting loses, repeats and moves no byte. An upload's pieces have the bytes that it was
@@ -125,19 +128,20 @@ every change.
   doesn't change it. Once the trash is empty and no cut-off upload is left, it's the number of bytes
   that the stored chunks really have.
 - Proved: each chunk's count of uses by a team is the number of that team's pieces that have it, and
-  it counts as shared exactly when two teams do.
+  it counts as shared exactly when two or more teams use it.
 - Only tested, against a plain model in which every checksum collides: adding those up into each
   team's `shared_bytes` and `exclusive_bytes`. Putting the figures in a reply is only tested too.
 
 **5. Members aren't told what other teams hold** (src/privacy.stet)
-- Proved: no read or change that a member's routes make has a reply or a refusal that depends on which
-  chunks are stored, for any number of batches. The lookup behind a repeated upload returns only files
-  of the team that it's asked about, and so does the one behind a listing.
-- That proof covers the steps that it lists, and not the store's own refusals, as for a full disk. It
-  compares two stores that list the same files, so it doesn't vary another team's `sha256` or sizes. For
-  an offer's batches, it supposes that both have cut the matching file in the same places.
-- Proved: an offer copies only from a file of the team that it's for, and only for a member. Its lookup
-  gives 404 exactly when that team has no file with the SHA-256, whatever other teams have.
+- Proved: each step of a member's request that src/privacy.stet lists gives the same reply or refusal,
+  whichever chunks are stored. The proof compares two stores that list the same files, so it wouldn't catch
+  a reply that depends on another team's `sha256` or sizes. For an offer, it covers the steps one by one,
+  and not the code that joins them. It also supposes that both stores cut the matched file in the same places.
+- Proved: a listing, a repeated upload and an offer find only files of the team that was asked about, and
+  an offer copies only for a member. Its search finds nothing exactly when that team has no file with the
+  SHA-256, whatever other teams have.
+- **Known not to hold at the limit on CPU time.** An upload can get 500 because many hundreds of other
+  teams hold its content. See REVIEWS.md.
 - Only tested: that every route sends the same bytes whether or not another team holds the content.
   The build also refuses a call for usage or a prediction from outside the administrators' module.
 - Timing is only masked and measured. See below.
@@ -154,7 +158,7 @@ every change.
   its team's files, and that no other route shows a file.
 
 **7. Uploads are all or nothing**
-- Proved: an upload is only finished after its body was read, and its batches saved, with no failure.
+- Proved: an upload never becomes a file if reading its body or saving one of its batches failed.
 - Only tested: crashes, power failures, full disks and races lose no acknowledged file and strand no
   chunk.
 
@@ -169,10 +173,10 @@ every change.
   src/accounts.stet, and any that changes a role or disables an account.
 
 **10. A rule deletes only files that are due** (src/file_due.stet)
-- Proved: the functions that retire files for an upload, an unpinning, new rules and the job each delete
-  only files that are due at the time that they're given. That's worked out from the files, pins and rules
-  alone, in order of `uploaded_at` and then id. A file falls under the longest prefix that matches.
-- Checked on every call: that the count of a file's newer ones begins after that file.
+- Proved: the functions that retire files delete only those that are due, whether for an upload, an
+  unpinning, new rules or age. What's due is worked out from the files, pins and rules alone, in order of
+  `uploaded_at` and then id. A file falls under the longest prefix that matches.
+- Checked on every call: that only files after this one are counted as newer than it.
 - Only tested, against a plain model and with crashes and races: that every due file does go, with its
   request or within ten seconds. So is that this order is the listing's, that the routes pass the time of
   their change, and that the newest files stay when the clock is set back.
@@ -189,20 +193,21 @@ every change.
 - Only tested: the limits on rules, and the routes' replies, including the order of `ids`.
 
 **13. An offered file has the bytes that its SHA-256 names** (src/file_copies.stet, src/offers.stet)
-- Proved: if the team's files with that SHA-256 have certain bytes, each batch gives the copy only those,
-  and says that it's done exactly when it has them all. Only then is it finished, under that SHA-256. From
-  then on it's a file like any other, so by rule 1 no deletion or retiring alters it.
-- Only tested: that an upload's `sha256` is that of its bytes, and that the route passes each step its
-  arguments. Unlike a chunk, an offer has no bytes to compare, so it trusts SHA-256 not to collide.
+- Proved: an offer copies exactly the bytes of the team's file with that SHA-256, and reports that it's
+  done just when it has them all. Only after that report does the copy become a file. From then on it's a
+  file like any other, so by rule 1 deleting or retiring the first doesn't alter it.
+- Only tested: that an upload's `sha256` is that of its bytes, that an offer of stored content succeeds,
+  and that the route passes each step's arguments and answer along.
+- Unlike a chunk, an offer has no bytes to compare, so it trusts SHA-256 not to collide.
 
-**14. A refused offer changes nothing**
-- Proved: an offer's batches add no file, delete none and use no quota. Finishing one fails unless the
-  team's files then fit its quota.
+**14. A refused offer adds nothing, retires nothing and uses no quota**
+- Proved: an offer's batches add no file, delete none and use no quota.
+- Checked on every call: as an offer ends, it's refused unless the team's files then fit its quota.
 - Only tested, with crashes and races: that beginning one uses no quota, that a refused finish is discarded
   and retires nothing, and that what was copied is released. So are the 400s and the order of refusals.
 
-Unpinning, setting rules and the job are proved to ask for the space that the store holds back for
-deletions. No test in the gate shows that they get it, since a simulated full disk has none.
+Unpinning, setting rules and retiring by age are proved to ask for the disk space that the store holds back
+for deletions. No test in the gate shows that they get it, since a simulated full disk has none.
 
 Quotas, the limit on files, idempotency keys and the order of a listing are only tested. So is that one
 team can't crowd out the others on disk (test/churn.py) or in memory (test/crowding.py), and that an offer
