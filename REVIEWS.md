@@ -51,3 +51,77 @@ All of it was run against the built server.
 - 129 GiB of files, made by offers. Each preview, and a usage report during the sweep, took about 3 s.
 
 Not tried: a full disk, a power failure, a clock that's set back, and a file over 1 GiB.
+
+## 2027-01-07, of f07c507
+
+A second review of the same code, so the two bugs above still stand. The clock was moved with `move_clock`, in
+scenario tests that aren't committed. All else ran against the built server. For a full disk, a wrapper
+gave its writes ENOSPC once the data folder reached a set size, so no real disk was filled.
+
+### Bugs
+
+**3. After the clock is set back, the newest export can be deleted as it's acknowledged.**
+- Input: red has the one rule `{"prefix":"","keep_last":1}`. Ann uploads `old`, and the clock is set back
+  30 seconds. She begins `slow`, whose body takes 20 seconds. Five seconds into it, she uploads `quick`.
+- Right answer: red keeps `slow`, as it does when the clock is left alone. Rule 10 says that the newest
+  exports always stay, and NOTES.md says so of a clock that's set back. It allows a tie between uploads that
+  end in the same millisecond, but these end 15 seconds apart.
+- What it did: `slow` got 201, and its download then got 404. Red listed only `quick`. A step of two hours
+  did the same.
+
+**4. After the clock is set back a little, setting rules deletes a file that their preview didn't list.**
+- Input: Ann uploads `1`, and 3,610 seconds later `2`. The clock is set back 30 seconds. Root previews
+  `{"prefix":"","keep_last":1,"keep_seconds":3600}`, and at once sets it.
+- Right answer: the two agree, by rule 12, since nothing changed in between. With no step, `1` is previewed
+  and deleted. With a step of two minutes, it's neither.
+- What it did: the preview had `files` 0, and setting the rule deleted `1`.
+
+**5. On a nearly full disk, an upload's status tells a member whether another team holds its content.**
+- Input: the disk has 1,500 MiB. Blue uploads `X`, which is 300 MiB of random bytes, and 800 MiB of others.
+  Ann is in red, whose quota is 400 MiB. She uploads `X`, and then 300 MiB of new random bytes, five times
+  over. She deletes whatever is stored, and each try waits until 15 seconds after the sweep.
+- Right answer: the same status for both. SPEC.md says that members are never told, and rule 5 says that's
+  exact for every reply. README.md puts a full disk outside the proofs, but makes no exception to the rule.
+- What it did: `X` got 201 in four tries of five. The new content got 507 `full` in all five.
+
+**6. Inserting one row in an export with few distinct rows stores the whole file again.**
+- Input: take the six rows `{a},warehouse-{b},standard shipping\n`, for `a` in `paid`, `delivered` and
+  `cancelled`, and within that for `b` in `north` and `south`. Upload Python's
+  `random.Random(1).choices(rows, k=200_000)`, joined, which is 8,467,510 bytes. Then upload it with its first
+  row doubled.
+- Right answer: `stored_bytes` grows by a chunk or two, since SPEC.md says that an insertion disturbs only
+  nearby chunks. With a row number at the start of each line, it grew by 10,527.
+- What it did: it grew by 8,467,549, so the two files shared nothing. Nor did two versions of a 10 MB
+  one-hot matrix, as a CSV of 500 or 1,000 columns or as 256 floats a row. Of six exports with four distinct rows,
+  all failed in this way. With 12 distinct rows one of six did, and with 40, none.
+
+### For the owner to decide
+- **A rule that's set after the clock went back can keep the oldest files.** With no rules, Ann uploaded `1`
+  and `2`, the clock went back two hours, and she uploaded `3`, `4` and `5`. Three hours later, `keep_last` 2
+  deleted `3`, `4` and `5`. That fits the definition of *due*, but doesn't "err toward keeping files".
+- **A resumed upload is stored as if it were whole.** `curl -X POST -T file -C 3000000` sends the tail with a
+  `Content-Range`. It got 201, and under `keep_last` 1 those 145,728 bytes retired the last good export.
+  Should that header get 400?
+- **A late retry retires a newer export.** Under `keep_last` 1, Ann uploaded `mon` with a key, then `tue`, and
+  then repeated `mon` with its key. Red was left with only `mon`. NOTES.md allows it.
+- **On a full disk, pinning is refused while rules go on deleting.** Ann's three tries to pin a file got 507,
+  and its rule then retired it by age.
+- **Deleting can stop working on a full disk, with no crash.** Another program filled the disk, and did so again
+  after the store had given up its reserve. In three runs of four, sweeps then stalled and deletions began to get 507.
+  The two that were watched stayed so for five minutes and through a restart, while `/healthz` gave 200.
+  NOTES.md warns of this only after a crash.
+
+### What else was tried, with no bug found
+- Cleanups on a disk that was filled once, with and without a kill. Uploads worked again by themselves.
+- Eight callers through 31 fillings of the disk and 25 kills and stops. No acknowledged file was lost or
+  wrong, none came back after its deletion, and the store ended empty.
+- Each saved file but the reserves, with a bit flipped, cut short or removed. The server refused to start,
+  served every file whole or failed the one download, and never sent a wrong file.
+- A 5 GiB file: its upload, an offer, a kill, its download piped into a new upload, and the cleanup.
+- Uploads of a byte every 50 seconds, a retry and a 17th upload that waited six minutes, and logging out
+  during an upload. Downloads at 4 KB/s finish, and the server library cuts off one at 1 KB/s.
+- Bodies that are cut short or badly chunked, odd names of files and accounts, a closed account's name
+  taken again, and a stranger who takes the next `ADMIN_NAME`.
+- Another team's uploads and rules during a sweep of 62 GiB, and sweeping a chunk that 3,000 teams hold.
+
+Not tried: a real power failure, and a server that's short of memory.
