@@ -1841,3 +1841,27 @@ test "whatever fails, an offer is all or nothing, and a retry that just fits is 
     expect becomes_true(minute, () => is_store_empty(root))
   })
 }
+
+fn try_upload_range(member: TestClient, name: Str, range: Str, bytes: [u8]) -> Reply {
+  member.with_header("content-range", range)
+    .call_with_bytes("POST", "/teams/red/files?name={name}", bytes)
+}
+
+test "a resumed upload is refused, and doesn't retire the good export" with scenarios {
+  with_server(() => {
+    root = log_in("root")
+    ann = join_team(root, "ann", "red")
+    expect set_rules(root, "red", policy([rule("", 1)])).status() == 200
+    bytes = noise(1, 3_145_728)
+    _ = upload_as(ann, "red", "good", bytes)
+
+    retrying = ann.with_header("idempotency-key", "k")
+    tail = try_upload_range(retrying, "tail", "bytes 3000000-3145727/3145728", bytes[3_000_000..])
+    expect tail.status() == 400
+    expect try_upload_range(ann, "all", "bytes 0-3145727/3145728", bytes).status() == 400
+    expect listed_names(ann, "red") == ["good"] and used_bytes(ann) == 3_145_728
+
+    _ = upload_as(retrying, "red", "whole", bytes)
+    expect listed_names(ann, "red") == ["whole"]
+  })
+}
