@@ -1865,3 +1865,44 @@ test "a resumed upload is refused, and doesn't retire the good export" with scen
     expect listed_names(ann, "red") == ["whole"]
   })
 }
+
+type RangeForm = of_total | of_unknown | unsatisfied | other_unit | bare | blank
+
+fn range_text(form: RangeForm, first: Int, last: Int, total: Int) -> Text {
+  match form {
+    :of_total => "bytes {first}-{last}/{total}"
+    :of_unknown => "bytes {first}-{last}/*"
+    :unsatisfied => "bytes */{total}"
+    :other_unit => "rows {first}-{last}/{total}"
+    :bare => "{first}"
+    :blank => ""
+  }
+}
+
+type Offset = Int where 0 <= it <= 5
+
+test "no upload with a range changes anything, and offers and downloads ignore one" (
+  first: Offset,
+  last: Offset,
+) with scenarios {
+  with_server(() => {
+    root = log_in("root")
+    ann = join_team(root, "ann", "red")
+    expect set_rules(root, "red", policy([rule("", 1)])).status() == 200
+    retrying = ann.with_header("idempotency-key", "k")
+    _ = upload_as(retrying, "red", "good", "12345")
+
+    for form in RangeForm.all {
+      range = range_text(form, first, last, 5)
+      before = (ann.get("/teams/red/files").body, root.get("/admin/usage").body)
+      for sender in [ann, retrying] {
+        expect try_upload_range(sender, "good", range, "12345"[first..]).status() == 400
+      }
+
+      expect (ann.get("/teams/red/files").body, root.get("/admin/usage").body) == before
+    }
+
+    ranged = ann.with_header("content-range", range_text(:of_total, first, last, 5))
+    expect download(ranged, "red", offer_as(ranged, "red", "copy", "12345")) == "12345".bytes
+  })
+}
