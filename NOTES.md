@@ -40,6 +40,8 @@
   member is removed.
 - A file's name is 1 to 255 bytes with no control or direction characters. It needn't be unique, and
   may be blank or have slashes, so don't use it as a path. Files may be empty, and are never replaced.
+- An upload can't be resumed. One with a `Content-Range` header gets 400, whatever the range and even if its
+  key has been used, and stores and retires nothing. Offers and downloads ignore that header.
 - A quota counts each file at its full size, shared or not. Past it, an upload gets 403 `over_quota`,
   and past the limit on files, 403 `too_many_files`. Lowering a quota deletes nothing.
 - An upload in progress counts in quotas and usage, and keeps its chunks from being freed. One that

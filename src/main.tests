@@ -1875,7 +1875,7 @@ fn range_text(form: RangeForm, first: Int, last: Int, total: Int) -> Text {
     :unsatisfied => "bytes */{total}"
     :other_unit => "rows {first}-{last}/{total}"
     :bare => "{first}"
-    :blank => ""
+    :blank => " "  // The client leaves out a header whose value is empty.
   }
 }
 

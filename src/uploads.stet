@@ -57,6 +57,10 @@ fn upload(
   new: NewFile,
   retry: Retry,
 ) {
+  // A client that resumes sends only the tail, which would pass for the newest export.
+  is_whole = request.header("content-range") is none
+  error.check(is_whole, "send the whole file, with no Content-Range")
+
   retry_key: RetryKey? = retry.idempotency_key.map(key => (caller.id, key))
   transfers.after_earlier_tries(team, retry_key, () => {
     transfers.in_turn(caller.id, :up, () => {
