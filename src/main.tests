@@ -1346,6 +1346,65 @@ test "the newest exports stay, though the clock is set back" with scenarios {
   })
 }
 
+test "after the clock is set back, a slow upload is newer than a quick one that it overlapped"
+    with scenarios {
+  step = each(30s, 2h)
+  with_server(() => {
+    root = log_in("root")
+    ann = join_team(root, "ann", "red")
+    expect set_rules(root, "red", policy([rule("", 1)])).status() == 200
+    _ = upload_as(ann, "red", "old", "old")
+    move_clock(0s - step)
+    ids = tasks.map_index(2, task => {
+      if task == 0 {
+        return upload_as(ann.with_slow_body(20s), "red", "slow", "slow")
+      }
+
+      wait(5s)
+      upload_as(ann, "red", "quick", "quick")
+    })
+
+    expect listed_names(ann, "red") == ["slow"] and download(ann, "red", ids[0]) == "slow".bytes
+  })
+}
+
+test "a rule that's set long after the clock went back keeps the newest exports" with scenarios {
+  is_restarted = each(false, true)
+  with_server(() => {
+    root = log_in("root")
+    ann = join_team(root, "ann", "red")
+    for name in ["1", "2"] { _ = upload_as(ann, "red", name, name) }
+    move_clock(-2h)
+    if is_restarted { crash() }
+    for name in ["3", "4", "5"] { _ = upload_as(ann, "red", name, name) }
+    expect listed_names(ann, "red") == ["1", "2", "3", "4", "5"]
+
+    wait(3h)
+    expect set_rules(root, "red", policy([rule("", 2)])).status() == 200
+    expect listed_names(ann, "red") == ["4", "5"]
+  })
+}
+
+test "after the clock is set back a little, setting a rule deletes what was previewed"
+    with scenarios {
+  with_server(() => {
+    root = log_in("root")
+    ann = join_team(root, "ann", "red")
+    first = upload_as(ann, "red", "1", "1")
+    wait(3610s)
+    _ = upload_as(ann, "red", "2", "2")
+    move_clock(-30s)
+
+    rules = policy([rule("", 1, 3600)])
+    is_previewed = preview_rules(root, "red", rules).contains(first)
+    expect set_rules(root, "red", rules).status() == 200
+    for delay in [0s, 10s] {
+      wait(delay)
+      expect listed_names(ann, "red").has("1") == not is_previewed
+    }
+  })
+}
+
 test "a file is retired by age with no request, unless it's among the last again" with scenarios {
   with_server(() => {
     (root, _, bob) = set_up_exporters()
