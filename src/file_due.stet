@@ -68,6 +68,21 @@ pub spec fn Files.lost_only_due(self, before: Files, now: Moment) -> Bool {
   }
 }
 
+// Whether each file that's new since `before` is listed after all that its team had then.
+pub spec fn Files.adds_only_newest(self, before: Files) -> Bool {
+  every id: Text {
+    if @finished.row(id) is some(file) and before.finished.row(id) is none {
+      before.are_all_before(file.team, file.uploaded_at)
+    }
+  }
+}
+
+spec fn Files.are_all_before(self, team: Str, time: Moment) -> Bool {
+  every id: Text {
+    if @finished.row(id) is some(file) and file.team == team { file.uploaded_at < time }
+  }
+}
+
 spec fn is_later_place(other: PlaceKey, place: PlaceKey) -> Bool {
   other.0 == place.0
     and other.1 == place.1

@@ -213,6 +213,7 @@ pub fn Files.finish_upload(edit self, id: Str, label: Label, now: Moment) -> Fil
   claim @has_same_pieces(id, old self)
   claim if (old self).has_true_places() { @has_true_places() }
   claim @finished.differs_only_at(old @finished, id)
+  claim if succeeds { (old self).are_all_before(result.team, result.uploaded_at) }
   claim if succeeds {
     (old self).finished.row(id) is none and (old self).uploads.row(id)?.team == some(result.team)
   }

@@ -1405,6 +1405,89 @@ test "after the clock is set back a little, setting a rule deletes what was prev
   })
 }
 
+// The store's own time stands still through a step back of up to a minute, and follows a longer
+// one.
+table ClockStep | by: Duration {
+  back_a_little | -30s
+  back_further  | -70s
+  back_far      | -2h
+  still         | 0s
+  ahead         | 3h
+}
+
+type Arrival = overlapping | uploaded | offered | after_a_crash
+type Arrivals = List<(ClockStep, Arrival)> where 1 <= it.size <= 5
+
+// Returns the names of the files that it adds, in the order that they ended.
+fn arrive(arrival: Arrival, ann: TestClient, name: Str) -> List<Text> {
+  if arrival is :after_a_crash { crash() }
+  match arrival {
+    :uploaded | :after_a_crash => _ = upload_as(ann, "red", name, "same")
+    :offered => _ = offer_as(ann, "red", name, "same")
+    :overlapping => {
+      _ = tasks.map_index(2, task => {
+        if task == 0 {
+          return upload_as(ann.with_slow_body(20s), "red", name, "same")
+        }
+
+        wait(5s)
+        upload_as(ann, "red", "{name}-quick", "same")
+      })
+
+      return ["{name}-quick", name]
+    }
+  }
+
+  [name]
+}
+
+test "whatever the clock does, files are listed and kept in the order that they ended" (
+  arrivals: Arrivals,
+) with scenarios {
+  keep_last = each(none, some(2))
+  with_server(() => {
+    root = log_in("root")
+    ann = join_team(root, "ann", "red")
+    if keep_last is some(count) {
+      expect set_rules(root, "red", policy([rule("", count)])).status() == 200
+    }
+
+    var names = arrive(:uploaded, ann, "first")
+    for number, (step, arrival) in arrivals {
+      move_clock(step.by)
+      names.append(arrive(arrival, ann, "{number}"))
+      expect listed_names(ann, "red") == names.last_items(keep_last else names.size)
+    }
+  })
+}
+
+test "whatever the clock did, setting rules deletes just what was previewed" (arrivals: Arrivals)
+    with scenarios {
+  // By the clock, the first file comes of age `margin` after the preview.
+  (last_step, margin) = (each(ClockStep.all), each(-10s, 10s))
+  with_server(() => {
+    root = log_in("root")
+    ann = join_team(root, "ann", "red")
+    first_at = Clock.now()
+    first = upload_as(ann, "red", "first", "same")
+    move_clock(day)
+    for number, (step, arrival) in arrivals {
+      move_clock(step.by)
+      _ = arrive(arrival, ann, "{number}")
+    }
+
+    move_clock(last_step.by)
+    wait(15s)
+    rules = policy([rule("", 1, (Clock.now() + margin - first_at).seconds())])
+    before = listed_ids(ann, "red")
+    previewed = preview_rules(root, "red", rules)
+    expect previewed.contains(first) == (margin < 0s)
+    expect set_rules(root, "red", rules).status() == 200
+    wait(5s)
+    expect listed_ids(ann, "red") == before.filter(id => not previewed.contains(id))
+  })
+}
+
 test "a file is retired by age with no request, unless it's among the last again" with scenarios {
   with_server(() => {
     (root, _, bob) = set_up_exporters()

@@ -72,6 +72,7 @@ pub State is saved_state.Stored {
       }
 
       proved require if before.files.has_true_places() { files.has_true_places() }
+      proved require files.adds_only_newest(before.files)
     }
   }
 }
