@@ -18,7 +18,8 @@
 7. An upload that was acknowledged survives a crash, and one that broke off never shows as a file.
 8. A crash costs me only the uploads that it cut off, and I can send those again at once.
 9. Closing an account never leaves the service without an administrator.
-10. A rule deletes only files that are due at that moment, so my newest exports always stay.
+10. A rule deletes only files that are due at that moment, so my newest exports always stay. Within a team,
+    the upload or offer that ends later is the newer, whatever the clock does.
 11. Nothing deletes a file while it's pinned, whoever asks, and whatever races or crashes.
 12. If nothing changes or becomes due in between, setting rules deletes exactly the previewed files, and
     frees the previewed bytes.
@@ -80,11 +81,11 @@
   any other, and unfinished uploads take none.
 - Files that a finished upload, new rules or an unpinning makes due go with that request, all or nothing.
   One that becomes due by age goes within ten seconds, counted from the server's start if it was down.
-- Files with the same `uploaded_at` are listed in the order that their uploads began. So of two uploads
-  that end in the same millisecond, one can be retired as it's acknowledged.
-- If the clock is set back, a file under a rule is never stamped earlier than that rule's last file, and
-  `keep_seconds` 0 asks for no age at all. So the newest files stay. After a clock that ran far ahead, that
-  rule's files age late, until those with future stamps are deleted.
+- A new file's `uploaded_at` is the clock's time, or a millisecond after its team's newest file if that's
+  later. So files age late after the clock is set back, and slightly if a team adds over 1,000 a second.
+  After a clock that ran far ahead, they do so until all of the team's files with future stamps are deleted.
+- `keep_seconds` 0 asks for no age at all, even of a file that's stamped ahead of the clock.
+- A file never gets another stamp. Older files whose stamps tie are listed in the order that their uploads began.
 - An upload needs room in the quota before anything is retired for it. A refused, broken or repeated one
   retires nothing. A retired file's idempotency key goes with it, so sending that again is a new upload.
 - With 100,000 files under rules, an upload takes about as long as with none, and an idle server stays idle.

@@ -72,14 +72,6 @@ fn Retention.set_pinned(edit self, id: Str, file: File, is_pinned: Bool) {
   @put_place(id, file)
 }
 
-// That's `now`, unless the clock has been set back. The newest file would then be listed before
-// older ones, and its rule would retire it and keep them.
-fn Retention.time_of_upload(self, team: Str, name: Str, now: Moment) -> Moment {
-  key = @rule_for(team, name) else return now
-  [(_, _, latest, _)] = @newest(key, 1) else return now
-  max(now, latest)
-}
-
 fn Retention.newest(self, key: RuleKey, max_files: Int) -> List<PlaceKey> {
   @places.all().under(key).reversed().limit(max_files).keys()
 }
@@ -90,12 +82,8 @@ fn Retention.oldest_unpinned(self, key: RuleKey, max_files: Int) -> List<PlaceKe
 
 // If adding this file has made one due, this returns its id. Otherwise it may return any of its
 // rule's.
-fn Retention.displaced_by(self, id: Str, file: File, now: Moment) -> Text? {
-  place = try @place_of(id, file)
-  key = (place.0, place.1)
-
-  // After a tie, it may not be among the last itself.
-  if @is_surplus(place) { return place.3 }
+fn Retention.displaced_by(self, file: File, now: Moment) -> Text? {
+  key = try @rule_for(file.team, file.label.name)
 
   // Usually no other file is due. If one is, the job is behind, and this has to walk.
   oldest = @oldest_unpinned(key, 2)

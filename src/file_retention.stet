@@ -157,7 +157,7 @@ pub fn Files.retire_after_upload(edit self, id: Str, now: Moment) {
   }
 
   file = @listed(id)
-  displaced = @retention.displaced_by(id, file, now) else return
+  displaced = @retention.displaced_by(file, now) else return
   if @listed(displaced).team != file.team { panic("a rule's files are its team's") }
   @retire_if_due(displaced, now)
 }

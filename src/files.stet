@@ -223,7 +223,7 @@ pub fn Files.finish_upload(edit self, id: Str, label: Label, now: Moment) -> Fil
   }
 
   upload = @upload(id)
-  uploaded_at = @retention.time_of_upload(upload.team, label.name, now)
+  uploaded_at = @time_of_upload(upload.team, now)
   file = File { team: upload.team, size: upload.size, label, uploaded_at }
   @uploads.remove(id)
   @running.remove(id)
@@ -233,6 +233,23 @@ pub fn Files.finish_upload(edit self, id: Str, label: Label, now: Moment) -> Fil
   proof same_pieces_cover(old self, self, id, file.size)
   proof others_stay_whole(old self, self, id)
   file
+}
+
+// That's `now`, unless the team has a file that's stamped as late, as after the clock is set back.
+// A tie won't do, since files that tie are listed in the order that their uploads began.
+fn Files.time_of_upload(self, team: Str, now: Moment) -> Moment {
+  claim @are_all_before(team, result)
+  claim if @are_all_before(team, now) { result == now }
+
+  [newest] = @finished.all_by(it => it.age).under(team).reversed().limit(1).keys() else return now
+  latest = @listed(newest).uploaded_at
+  if latest + 1ms == latest { panic("no stamp is as late as a Moment can be") }
+  prove @listed(newest).team == team
+  prove every id: Text {
+    if @finished.row(id) is some(file) and file.team == team { file.uploaded_at <= latest }
+  }
+
+  if latest < now { now } else { latest + 1ms }
 }
 
 fn Files.upload(self, id: Str) -> Upload {

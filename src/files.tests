@@ -27,6 +27,13 @@ test "a file is read back in parts, and only once its upload is finished" {
 
 type Second = Int where 0 <= it <= 5
 
+// Earlier builds saved files with stamps that tie, or are out of order.
+fn Files.add_stamped(edit self, id: Str, team: Str, uploaded_at: Moment) {
+  file = File { team, size: 0, label, uploaded_at }
+  @finished.insert(id, file)
+  @retention.put_place(id, file)
+}
+
 test "a team's pages have each of its files once, oldest first" (
   uploads: List<(TeamName, Second)>,
   limit: Slot,
@@ -35,8 +42,7 @@ test "a team's pages have each of its files once, oldest first" (
   var files = Files(), expected = List<(Moment, Text)>()
   for number, (team, second) in uploads {
     (id, uploaded_at) = (number.zero_pad(6), now + 1s * second)
-    files.begin_upload(id, team.name, now)
-    _ = files.finish_upload(id, label, uploaded_at)
+    files.add_stamped(id, team.name, uploaded_at)
     if team == listed_team { expected.push((uploaded_at, id)) }
   }
 
@@ -451,6 +457,7 @@ type RetentionStep =
   | delete(Slot)
   | set_rules(Side, Map<Stem, (Few, Slot)>)
   | wait(Few, is_job_late: Bool)
+  | set_clock_back(Few)
   | restart
 
 data Export { id: Text, team: Text, name: Text, uploaded_at: Moment, is_pinned: Bool = false }
@@ -479,7 +486,7 @@ fn Archive.due_ids(self) -> List<Text> {
     rule = try @rule_of(export)
     peers = @exports.filter(other => other.team == export.team and @rule_of(other) == some(rule))
     is_kept = peers.last_items(rule.keep_last).has(export)
-      or (@time - export.uploaded_at).seconds() < rule.keep_seconds
+      or (rule.keep_seconds > 0 and @time - export.uploaded_at < 1s * rule.keep_seconds)
       or export.is_pinned
     if is_kept { none } else { some(copy export.id) }
   })
@@ -512,11 +519,16 @@ fn Archive.take_step(edit self, edit files: Files, new_id: Str, step: RetentionS
   var overdue = @due_ids()
   match step {
     :upload(team, stems) => for at, stem in stems.first_items(6) {
-      (id, name) = ("{new_id}-{at}", "{stem.text}.csv")
+      // These end in the opposite order to their ids.
+      (id, name) = ("{new_id}-{9 - at}", "{stem.text}.csv")
       files.begin_upload(id, team.name, @time)
-      _ = files.finish_upload(id, Label { ..label, name }, @time)
+      uploaded_at = files.finish_upload(id, Label { ..label, name }, @time).uploaded_at
       files.retire_after_upload(id, @time)
-      @exports.push(Export { id, team: team.name, name, uploaded_at: @time })
+
+      // A stamp runs no further ahead of the clock than it has to.
+      newest = @exports.last_where(export => export.team == team.name)
+      expect uploaded_at == max(@time, newest.map(export => export.uploaded_at + 1ms) else @time)
+      @exports.push(Export { id, team: team.name, name, uploaded_at })
       @follow(files, overdue)
     }
     :begin(team) => files.begin_upload(new_id, team.name, @time)
@@ -547,6 +559,7 @@ fn Archive.take_step(edit self, edit files: Files, new_id: Str, step: RetentionS
       files.set_policy(team.name, Policy { rules }, @time)
       overdue.retain(id => not own.has(id))
     }
+    :set_clock_back(seconds) => @time -= 1s * seconds
     :restart => {
       forget_places(edit files)
       for team in files.unplaced_teams() { files.place_files(team) }
@@ -568,19 +581,20 @@ test "just the files that a plain model calls due are retired, and on time" (
   for number, step in steps { archive.take_step(edit files, number.zero_pad(6), step) }
 
   // Once nothing more can become due, the job has nothing to wake for.
+  archive.time += 3s * steps.size
   for _ in 0..2 { archive.take_step(edit files, "", :wait(3, false)) }
   expect files.retention.alarms.size() == 0
 }
 
 test "while the job is behind, an upload retires the file that it makes due, and not the backlog" {
-  // The id "0" sorts first among files that tie.
-  (id, retired) = each(("9", "4"), ("0", "0"))
+  // It's the newest, though the older files tie and the id "0" sorts before theirs.
+  id = each("9", "0")
   var files = Files()
-  for old_id in ["1", "2", "3", "4", "5"] { files.add(old_id, "red", []) }
+  for old_id in ["1", "2", "3", "4", "5"] { files.add_stamped(old_id, "red", now) }
   rule = Rule { prefix: "", keep_last: 2, keep_seconds: 5 }
   files.set_policy("red", Policy { rules: [rule] }, now)
   files.add(id, "red", [])
   files.retire_after_upload(id, now + 5s)
-  expect files.get(retired) is none
-  expect ["1", "2", "3"].all(old_id => files.get(old_id) is not none)
+  expect files.get("4") is none
+  expect ["1", "2", "3", "5", id].all(kept => files.get(kept) is not none)
 }
