@@ -81,9 +81,12 @@
   any other, and unfinished uploads take none.
 - Files that a finished upload, new rules or an unpinning makes due go with that request, all or nothing.
   One that becomes due by age goes within ten seconds, counted from the server's start if it was down.
+  After the clock is set back by up to a minute, it may wait until the clock has caught up.
 - A new file's `uploaded_at` is the clock's time, or a millisecond after its team's newest file if that's
   later. So files age late after the clock is set back, and slightly if a team adds over 1,000 a second.
   After a clock that ran far ahead, they do so until all of the team's files with future stamps are deleted.
+- A preview and every way of retiring go by the machine's clock. If it's set back between a preview and the
+  setting of its rules, some of the previewed files may not be due again yet, and go once they are.
 - `keep_seconds` 0 asks for no age at all, even of a file that's stamped ahead of the clock.
 - A file never gets another stamp. Older files whose stamps tie are listed in the order that their uploads began.
 - An upload needs room in the quota before anything is retired for it. A refused, broken or repeated one

@@ -177,8 +177,9 @@ fn Files.retire_if_due(edit self, id: Str, now: Moment) {
 
 pub fn Files.alarm_times(self) -> store.Times<RuleKey> { @retention.alarms.times(it => it.time) }
 
-// Deletes up to `max_files` of a rule's due files, and sets its alarm for the next.
-pub fn Files.retire(edit self, key: RuleKey, now: Moment, max_files: Int) {
+// Deletes up to `max_files` of a rule's due files, and sets its alarm for the next. Alarms go by
+// the store's time, so `rang_at` can be later than `now`.
+pub fn Files.retire(edit self, key: RuleKey, now: Moment, rang_at: Moment, max_files: Int) {
   claim succeeds and every id: Text {
     @finished.row(id) == (old self).finished.row(id)
       or (@finished.row(id) is none and (old self).may_retire(id, now))
@@ -199,7 +200,7 @@ pub fn Files.retire(edit self, key: RuleKey, now: Moment, max_files: Int) {
   @retention.set_alarm(key)
 
   // A step has to move its time on, to be run again.
-  _ = @retention.alarms.update(key, time => { time = max(time, now + 1ms) })
+  _ = @retention.alarms.update(key, time => { time = max(time, rang_at + 1ms) })
 }
 
 // Whether the file is due, going by `places`.

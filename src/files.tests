@@ -509,7 +509,7 @@ fn Archive.run_job(edit self, edit files: Files) {
   for _ in 0..100 {
     @time += 1ms
     for (key, _) in files.retention.alarms.all().to_list().filter(alarm => alarm.1 <= @time) {
-      files.retire(key, @time, 2)
+      files.retire(key, @time, @time, 2)
       expect not (files.retention.alarms.get(key) is some(next) and next <= @time)
     }
   }

@@ -1488,6 +1488,30 @@ test "whatever the clock did, setting rules deletes just what was previewed" (ar
   })
 }
 
+test "after the clock is set back a little, nothing retires a file before a preview would list it"
+    with scenarios {
+  with_server(() => {
+    root = log_in("root")
+    ann = join_team(root, "ann", "red")
+    ids = ["a1", "b1", "c1", "c2", "d1", "d2"].map(name => upload_as(ann, "red", name, "same"))
+    for id in [ids[2], ids[4]] { expect ann.put(pin_path("red", id), "").status() == 204 }
+    wait(3610s)
+    rules = policy(["a", "b", "c", "d"].map(prefix => rule(prefix, 1, 3600)))
+    expect set_rules(root, "red", rules).status() == 200
+    move_clock(-30s)
+
+    _ = (upload_as(ann, "red", "a2", "same"), offer_as(ann, "red", "b2", "same"))
+    expect ann.delete(pin_path("red", ids[2])).status() == 204
+    expect root.delete("/admin" + pin_path("red", ids[4])).status() == 204
+    wait(10s)
+    expect preview_rules(root, "red", rules).int_at("files") == 0
+    expect listed_names(ann, "red").size == 8
+
+    wait(20s)
+    expect listed_names(ann, "red") == ["c2", "d2", "a2", "b2"]
+  })
+}
+
 test "a file is retired by age with no request, unless it's among the last again" with scenarios {
   with_server(() => {
     (root, _, bob) = set_up_exporters()

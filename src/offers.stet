@@ -7,6 +7,7 @@ import server/verbs { Verbs }
 import ./access
 import ./files { Label, RetryKey }
 import ./listing { FileResponse }
+import ./retention
 import ./state { database, State }
 import ./transfers
 import ./uploads { NewFile, Retry }
@@ -135,7 +136,7 @@ pub fn copy_batch(
 fn finish(caller: SignedIn<Text>, team: Str, id: Str, label: Label) -> FileResponse {
   database.change(caller, (state, tx) => {
     saved = add_file(edit state, tx.user_id, team, id, label, tx.now)
-    if saved.id == id { state.files.retire_after_upload(id, tx.now) }
+    if saved.id == id { state.files.retire_after_upload(id, retention.time_of(tx)) }
     saved
   })
 }

@@ -4,6 +4,7 @@ import server/saved_state { Tx }
 import server/verbs { Verbs }
 import ./access
 import ./files { Files }
+import ./retention
 import ./state { database, State }
 
 pub fn add_routes(edit router: http.Router<Text>) {
@@ -25,7 +26,7 @@ fn unpin(caller: SignedIn<Text>, request: Request, team: Str, id: Str) -> Respon
 
   database.write(request, caller, (state, tx) => {
     tx.allow_when_full()
-    unpin_own(edit state, tx.user_id, team, id, tx.now)
+    unpin_own(edit state, tx.user_id, team, id, retention.time_of(tx))
     http.empty(204)
   })
 }
@@ -59,7 +60,7 @@ fn unpin_for_admin(admin: Staff<Text>, request: Request, team: Str, id: Str) -> 
   database.write(request, admin, (state, tx) => {
     tx.allow_when_full()
     _ = access.file_of_team(state, team, id)
-    state.files.unpin(id, tx.now)
+    state.files.unpin(id, retention.time_of(tx))
     http.empty(204)
   })
 }

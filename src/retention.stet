@@ -30,6 +30,10 @@ pub fn add_routes(edit router: http.Router<Text>) {
   })
 }
 
+// The time by which a change decides what's due. A preview is a read, and only has the clock, but
+// `tx.now` stays ahead of that for up to a minute after it's set back.
+pub fn time_of(tx: Tx) -> Moment { min(tx.now, Clock.now()) }
+
 // Makes every team's rules ready, and returns whether it could. This saves nothing, but after a
 // crash on a full disk the store refuses any change until it has room.
 pub fn try_to_place_files() -> Bool {
@@ -51,7 +55,7 @@ fn set_rules(admin: Staff<Text>, request: Request, team: Str, wanted: Policy) ->
   database.write(request, admin, (state, tx) => {
     tx.allow_when_full()
     _ = error.found(state.teams.get(team))
-    state.files.set_policy(team, wanted, tx.now)
+    state.files.set_policy(team, wanted, time_of(tx))
     http.json_of(200, wanted.sorted())
   })
 }
@@ -74,8 +78,8 @@ pub fn own_policy(state: State, user_id: Str, team: Str) -> Policy {
 }
 
 fn retire(edit state: State, edit tx: Tx, key: RuleKey) {
-  claim before Files.retire(_, _, _, _) { Tx.allow_when_full called }
+  claim before Files.retire(_, _, _, _, _) { Tx.allow_when_full called }
 
   tx.allow_when_full()
-  state.files.retire(key, tx.now, retire_batch_files)
+  state.files.retire(key, time_of(tx), tx.now, retire_batch_files)
 }

@@ -14,6 +14,7 @@ import ./chunker
 import ./chunks { Content }
 import ./files { File, FileName, Label, RetryKey }
 import ./listing { FileResponse }
+import ./retention
 import ./state { database, State }
 import ./transfers
 
@@ -144,7 +145,7 @@ fn finish(caller: SignedIn<Text>, team: Str, id: Str, label: Label) -> FileRespo
     saved = add_file(edit state, tx.user_id, team, id, label, tx.now)
 
     // A repeat gets the earlier file, and retires nothing.
-    if saved.id == id { state.files.retire_after_upload(id, tx.now) }
+    if saved.id == id { state.files.retire_after_upload(id, retention.time_of(tx)) }
     saved
   })
 }
