@@ -1,3 +1,5 @@
+import codec
+
 fn noise(seed: Int, size: Size) -> List<u8> {
   var rng = random.new(seed)
   rng.bytes(size)
@@ -66,6 +68,66 @@ test "an insertion or a removal disturbs only nearby chunks" {
   for edited in [inserted, removed] {
     expect 1 <= chunks_of(edited).count(chunk => not known.has(chunk)) <= 2
   }
+}
+
+// Any window that ends with these bytes hits the pattern.
+fn hit_bytes() -> List<u8> {
+  bytes = noise(1, 50_000)
+  end = plain_sizes(bytes)[0]
+  copy bytes[end - 64..end]
+}
+
+type Shape = few_rows | grouped_rows | rows_that_hit | zeros_and_ones | numbered_zeros_and_ones
+
+// The number of distinct rows, or of a table's columns in hundreds.
+type Variety = Int where 1 <= it <= 40
+
+// Returns the rows of a repetitive export of about `size` bytes.
+fn repetitive_rows(shape: Shape, variety: Variety, seed: Int, size: Size) -> List<List<u8>> {
+  var rng = random.new(seed)
+  if shape is :zeros_and_ones | :numbered_zeros_and_ones {
+    width = 100 * variety
+    return List.filled_by(size / (2 * width), number => {
+      id = if shape is :zeros_and_ones { "" } else { "{number}," }
+      column = rng.below(width)
+      concat([id, "0,".repeat(column), "1", ",0".repeat(width - 1 - column), "\n"])
+    })
+  }
+
+  ending = if shape is :rows_that_hit { hit_bytes() } else { copy ",shipped".bytes }
+  length = rng.between(2, 40)
+  distinct = List.filled_by(variety, _ => concat([codec.hex(rng.bytes(length)), ending, "\n"]))
+  rows = List.filled_by(size / distinct[0].size, _ => copy distinct[rng.below(variety)])
+  if shape is :grouped_rows { rows.sorted() } else { rows }
+}
+
+test "inserting or removing a row of a repetitive export adds at most 500,000 bytes" (
+  variety: Variety,
+  seed: u16,
+) {
+  set_time_limit(120s)
+  rows = repetitive_rows(each(Shape.all), variety, seed, 1_000_000)
+  known = Set.of(chunks_of(rows.flat_map(row => row)))
+
+  // Most of the export comes after the edit.
+  at = seed % (rows.size / 3)
+  for edited in [rows[..at + 1] + rows[at..], rows[..at] + rows[at + 1..]] {
+    added = Set.of(chunks_of(edited.flat_map(row => row))).difference(known)
+    expect added.keys().sum(chunk => Int(chunk.size)) <= 500_000
+  }
+}
+
+// Each of these shared well when it was stored by the plain version's cuts alone.
+test "a short repetitive stretch, a blank one and numbered rows that all hit keep their cuts" {
+  hit = hit_bytes()
+  middle = each(
+    repetitive_rows(:few_rows, 6, 1, 200_000).flat_map(row => row),
+    List.filled(600_000, u8(' ')),
+    List.filled_by(3000, number => concat(["{number},", hit])).flat_map(row => row),
+  )
+
+  bytes = concat([noise(4, 50_000), middle, noise(5, 150_000)])
+  expect chunks_of(bytes).map(chunk => Int(chunk.size)) == plain_sizes(bytes)
 }
 
 // If this changes, new uploads stop sharing chunks with the ones that are already stored.
