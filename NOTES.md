@@ -96,6 +96,8 @@
   that would delete many thousands of files at once can still get 507 there.
 - After a crash on a full disk, nothing can be saved until there's room. For about a second more, a team
   that has rules gets 503 `busy` for an upload or an unpinning.
+- In an export with few distinct rows, or a wide table of zeros and ones, inserting or removing one row
+  adds at most 500,000 stored bytes. Content that isn't repetitive is cut as earlier builds cut it.
 - A team's *shared* bytes are those that another team holds too. A chunk that only repeats within one
   team's files is *exclusive* to it, and counts once.
 - A shared chunk counts in full for each team that holds it, so the teams' figures can add up to more

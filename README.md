@@ -92,6 +92,22 @@ adds about a second to each start.
 An offer of 16 GiB takes 35 to 75 seconds, against eight minutes to upload it. Nothing is sent meanwhile, so
 give the client and any proxy a timeout that allows for that.
 
+## What shares poorly
+
+An edit usually adds a chunk or two. Repetitive content, such as an export with few distinct rows or a
+wide table of zeros and ones, may never hit the pattern, or hit it in every row. That's cut by a hash of
+32 KiB instead, which makes its upload about 15% slower. Inserting or removing a row then adds about
+80 KB, and under 500,000 bytes in all of our trials. These still share poorly:
+- A compressed or encrypted file, in which one edit changes all that follows.
+- An export whose rows are reordered, or that has an edit every few KiB, such as a new date in each row.
+- A file that's mostly runs of one byte, each of 64 KiB or more, such as a sparse binary matrix with
+  very long rows. An insertion can add a megabyte or more.
+- Rows of nearly one length that all have some 64 bytes which happen to hit the pattern, if no row comes
+  twice within 4 KiB. One more row can then move every later cut. It takes long text that's the same in
+  each row, and about one such text in 16,000 hits for each byte that it has past 63.
+- Repetitive content that an earlier build stored. The first new upload stores it again, and later ones
+  share with that. Other content is cut as it always was.
+
 ## What's proved, and what isn't
 
 The rules are numbered as in NOTES.md. Every proof takes the store library's word for what its tables

@@ -16,7 +16,8 @@ fn chunks_of(bytes: [u8], part_size: Int = 1 << 30) -> List<List<u8>> {
   chunks + take_chunks(edit pending, has_ended: true)
 }
 
-// The plain version, which works out each window's checksum from nothing.
+// The plain version, which works out each window's checksum from nothing. It's for content that
+// isn't repetitive.
 fn plain_sizes(bytes: [u8]) -> List<Int> {
   var sizes = List<Int>(), start = 0
   for end in 1..=bytes.size {
@@ -117,7 +118,13 @@ test "inserting or removing a row of a repetitive export adds at most 500,000 by
   }
 }
 
-// Each of these shared well when it was stored by the plain version's cuts alone.
+test "a repetitive export is cut alike, however its bytes arrive" {
+  rows = repetitive_rows(each(Shape.all), 6, 1, 600_000).flat_map(row => row)
+  bytes = concat([rows, noise(6, 50_000), rows[..each(100_000, max_stretch + 1)]])
+  expect chunks_of(bytes, each(20_000, 131_072)) == chunks_of(bytes)
+}
+
+// These share well as they are, and other cuts wouldn't share with the files that are stored.
 test "a short repetitive stretch, a blank one and numbered rows that all hit keep their cuts" {
   hit = hit_bytes()
   middle = each(
@@ -134,4 +141,9 @@ test "a short repetitive stretch, a blank one and numbered rows that all hit kee
 test "the boundaries stay where they have been" {
   expect chunks_of(export_rows(3000)).map(chunk => chunk.size)
     == [37365, 7510, 17545, 19935, 10549, 13247]
+}
+
+test "so do the boundaries of a repetitive export" {
+  bytes = repetitive_rows(:zeros_and_ones, 10, 1, 400_000).flat_map(row => row)
+  expect chunks_of(bytes).map(chunk => chunk.size) == [36128, 64671, 41156, 131072, 126973]
 }
