@@ -437,6 +437,30 @@ test "each report takes little memory for each piece, however its chunks are sha
   expect tasks.isolated(limits, () => files.predict(group)) succeeds
 }
 
+type ChunkWork = upload | offer | sweep
+
+// Returns the bytes that red's work on the chunk "one " allocates, if each other team has `theirs`.
+fn cost_of(work: ChunkWork, other_teams: Int, theirs: Str) -> Int {
+  var files = Files()
+  for number in 0..other_teams { files.add("{number}", "team-{number}", [theirs]) }
+  texts = List.filled(50, "one "[..])
+  if work is not :upload { files.add("first", "red", texts) }
+  if work is :sweep { files.delete("first", now) }
+  files.begin_upload("second", "red", now)
+  sim.bytes_allocated(() => match work {
+    :upload => files.append("second", contents(texts), now)
+    :offer => _ = files.copy_part("second", "first", 200, now)
+    :sweep => files.sweep("first", 50)
+  })
+}
+
+// Computing meets no limit on CPU time here, but work for each team would allocate for each too.
+test "a member's work on a chunk costs much the same, however many teams hold it" {
+  set_time_limit(120s)
+  (work, other_teams) = (each(ChunkWork.all), each(1, 2, 3, 300, 3000))
+  expect cost_of(work, other_teams, "one ") <= 3 * cost_of(work, other_teams, "two ")
+}
+
 // This model of retiring is written from the ticket's words alone, and looks at every file each
 // time.
 table Stem | text: Str {
