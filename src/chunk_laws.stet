@@ -54,13 +54,11 @@ spec fn Chunks.is_after_release_at(self, before: Chunks, ids: [ChunkId], id: Chu
   }
 }
 
-// Whether each chunk that's left has lost those uses from `team`, and none from any other team.
+// Whether each chunk has lost those uses from `team`, and none from any other team.
 pub spec fn Chunks.is_released_by(self, team: Str, before: Chunks, ids: [ChunkId]) -> Bool {
   every id: ChunkId {
     every user: Text {
-      @records.row(id) is none
-        or @uses_by(user, id)
-          == before.uses_by(user, id) - if user == team { times(ids, id) } else { 0 }
+      @uses_by(user, id) == before.uses_by(user, id) - if user == team { times(ids, id) } else { 0 }
     }
   }
 }
@@ -143,4 +141,16 @@ pub proof fn new_chunks_have_no_bytes(limit: Int) {
   claim Chunks().bytes_below(limit) == 0
 
   if limit > 0 { new_chunks_have_no_bytes(limit - 1) }
+}
+
+// A record says that its chunk is shared just when two teams use it, whether it lists them or not.
+pub proof fn shared_means_two_teams(chunks: Chunks, id: ChunkId) {
+  require chunks.is_valid()
+  claim if chunks.records.row(id) is some(chunk) {
+    chunk.is_shared() == any one: Text {
+      any other: Text {
+        one != other and chunks.uses_by(one, id) > 0 and chunks.uses_by(other, id) > 0
+      }
+    }
+  }
 }

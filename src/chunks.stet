@@ -21,6 +21,9 @@ pub fn Content.of(take bytes: List<u8>) -> Content {
 
 // What's known of a chunk, apart from its bytes, which would otherwise be rewritten at each use. A
 // file that has the chunk in three places is three uses.
+//
+// `uses_by_team` lists two of its teams, which is enough to say that it's shared. Any more are in
+// `Chunks.unlisted`, so that the work for a use doesn't grow with the number of teams.
 data Chunk { size: Size, checksum: Checksum, uses: Size = 0, uses_by_team: Map<Text, Int> = Map() }
 
 spec fn Chunk.uses_by(self, team: Str) -> Int { @uses_by_team.get(team) else 0 }
@@ -57,6 +60,9 @@ fn Chunk.is_shared(self) -> Bool {
   @uses_by_team.size > 1
 }
 
+// Whether this team's uses belong in `Chunks.unlisted`.
+fn Chunk.leaves_out(self, team: Str) -> Bool { @is_shared() and not @uses_by_team.has(team) }
+
 // `exclusive` and `shared` add up the sizes of each team's chunks.
 data ChunkIndexes {
   checksum: store.Index<Checksum>,
@@ -72,11 +78,22 @@ ChunkIndexes is store.Indexes<ChunkId, Chunk> {
   }
 }
 
+// One team's uses of a chunk whose record doesn't list that team. `size` is the chunk's.
+data Unlisted { size: Size, uses: Size }
+data UnlistedIndexes { shared: store.Index<Text> }
+
+UnlistedIndexes is store.Indexes<(ChunkId, Text), Unlisted> {
+  fn add_keys(edit self, key: (ChunkId, Text), row: Unlisted) {
+    @shared.add_amount(key.1, row.size)
+  }
+}
+
 pub type Uses = store.Table<(Text, Int), ChunkId, store.OnDisk>
 
 pub type Chunks {
   records: store.Table<ChunkId, Chunk, store.OnDisk, ChunkIndexes> = store.Table(),
   contents: store.Table<ChunkId, List<u8>, store.OnDisk> = store.Table(),
+  unlisted: store.Table<(ChunkId, Text), Unlisted, store.OnDisk, UnlistedIndexes> = store.Table(),
   next_id: ChunkId = 0,
   pub readonly stored_bytes: Int = 0,
 }
@@ -94,13 +111,44 @@ pub spec fn Chunks.bytes_at(self, id: ChunkId) -> List<u8>? { @contents.row(id) 
 pub spec fn Chunks.uses_of(self, id: ChunkId) -> Int { @records.row(id)?.uses else 0 }
 
 pub spec fn Chunks.uses_by(self, team: Str, id: ChunkId) -> Int {
-  if @records.row(id) is some(chunk) { chunk.uses_by(team) } else { 0 }
+  listed = if @records.row(id) is some(chunk) { chunk.uses_by(team) } else { 0 }
+  listed + @unlisted_uses(team, id)
+}
+
+spec fn Chunks.unlisted_uses(self, team: Str, id: ChunkId) -> Int {
+  @unlisted.row((id, team))?.uses else 0
+}
+
+// Whether `chunk` lists two teams if it has unlisted ones, and those are other teams that use it.
+spec fn Chunks.agrees_with_unlisted(self, id: ChunkId, chunk: Chunk) -> Bool {
+  every team: Text {
+    if @unlisted.row((id, team)) is some(row) {
+      chunk.leaves_out(team) and row.uses > 0 and row.size == chunk.size
+    }
+  }
+}
+
+spec fn Chunks.has_true_unlisted(self) -> Bool {
+  every id: ChunkId {
+    match @records.row(id) {
+      some(chunk) => @agrees_with_unlisted(id, chunk)
+      none => every team: Text { @unlisted.row((id, team)) is none }
+    }
+  }
+}
+
+spec fn Chunks.has_same_unlisted_but(self, id: ChunkId, before: Chunks) -> Bool {
+  every other: ChunkId {
+    every team: Text {
+      other == id or @unlisted.row((other, team)) == before.unlisted.row((other, team))
+    }
+  }
 }
 
 // Whether `stored_bytes` is the true total, and each chunk has a record and bytes that agree, and
 // is in use by each team that it lists.
 pub spec fn Chunks.is_valid(self) -> Bool {
-  @stored_bytes == @total_bytes() and every id: ChunkId {
+  @stored_bytes == @total_bytes() and @has_true_unlisted() and every id: ChunkId {
     match (@records.row(id), @contents.row(id)) {
       (some(chunk), some(bytes)) =>
         chunk.size == bytes.size and chunk.uses > 0 and chunk.lists_only_users()
@@ -167,7 +215,7 @@ pub fn Chunks.add(edit self, team: Str, content: Content) -> ChunkId {
 
   id = @find(content) else @store_unused(content)
   var chunk = @record(id)
-  chunk.add_use(team)
+  @add_use(id, edit chunk, team)
   @records.put(id, chunk)
   proof total_differs_at(old self, self, id, id_limit)
   id
@@ -191,9 +239,85 @@ pub fn Chunks.reuse(edit self, team: Str, id: ChunkId) -> Size {
   }
 
   var chunk = @record(id)
-  chunk.add_use(team)
+  @add_use(id, edit chunk, team)
   @records.put(id, chunk)
   chunk.size
+}
+
+// The caller saves `chunk`, which is the record for `id`.
+fn Chunks.add_use(edit self, id: ChunkId, edit chunk: Chunk, team: Str) {
+  claim @has_counted(id, chunk, old self, old chunk, team, 1)
+
+  if not chunk.leaves_out(team) { return chunk.add_use(team) }
+  chunk.uses += 1
+  @add_unlisted(id, team, chunk.size, 1)
+}
+
+fn Chunks.remove_use(edit self, id: ChunkId, edit chunk: Chunk, team: Str) {
+  claim @has_counted(id, chunk, old self, old chunk, team, -1)
+
+  if chunk.leaves_out(team) {
+    chunk.uses -= 1
+    return @add_unlisted(id, team, chunk.size, -1)
+  }
+
+  was_shared = chunk.is_shared()
+  chunk.remove_use(team)
+  prove chunk.uses_by_team.size >= (old chunk).uses_by_team.size - 1
+  prove every user: Text {
+    chunk.uses_by(user) == (old chunk).uses_by(user) - Int(user == team)
+  }
+
+  prove every user: Text {
+    if chunk.uses_by_team.has(user) { (old chunk).uses_by_team.has(user) }
+  }
+
+  if was_shared and not chunk.is_shared() { @list_another_team(id, edit chunk) }
+}
+
+// Moves one of the chunk's unlisted teams, if it has any, into its record.
+fn Chunks.list_another_team(edit self, id: ChunkId, edit chunk: Chunk) {
+  rows = @unlisted.all().under(id).limit(1).to_list()
+  prove if rows.is_empty() {
+    every team: Text { @unlisted.row((id, team)) is none }
+  }
+
+  prove every (key, row) in rows { key.0 == id and @unlisted.row(key) == some(row) }
+  [((_, team), row)] = rows else return
+  @unlisted.remove((id, team))
+  chunk.uses_by_team.get_or_insert(team, 0) += row.uses
+}
+
+// Whether `chunk` and its unlisted teams are as they were, but for `more` uses by `team`.
+spec fn Chunks.has_counted(
+  self,
+  id: ChunkId,
+  chunk: Chunk,
+  before: Chunks,
+  was: Chunk,
+  team: Str,
+  more: Int,
+) -> Bool {
+  chunk.uses == was.uses + more
+    and chunk.size == was.size
+    and chunk.checksum == was.checksum
+    and @has_same_unlisted_but(id, before)
+    and (every user: Text {
+      chunk.uses_by(user) + @unlisted_uses(user, id)
+        == was.uses_by(user) + before.unlisted_uses(user, id) + if user == team { more } else { 0 }
+    })
+    and if was.lists_only_users() and before.agrees_with_unlisted(id, was) {
+      chunk.lists_only_users() and @agrees_with_unlisted(id, chunk)
+    }
+}
+
+fn Chunks.add_unlisted(edit self, id: ChunkId, team: Str, size: Size, more_uses: Int) {
+  uses = (@unlisted.get((id, team))?.uses else 0) + more_uses
+  if uses == 0 {
+    @unlisted.remove((id, team))
+  } else {
+    @unlisted.put((id, team), Unlisted { size, uses })
+  }
 }
 
 fn Chunks.store_unused(edit self, content: Content) -> ChunkId {
@@ -227,8 +351,9 @@ fn Chunks.release_one(edit self, team: Str, id: ChunkId) {
   claim if (old self).is_valid() { @is_valid() }
 
   var chunk = @record(id)
-  chunk.remove_use(team)
+  @remove_use(id, edit chunk, team)
   if chunk.uses == 0 {
+    if not chunk.uses_by_team.is_empty() { panic("a chunk with no uses has no teams") }
     @records.remove(id)
     @contents.remove(id)
     @stored_bytes -= chunk.size
@@ -295,7 +420,7 @@ fn count_in(edit shares: Map<Text, Share>, chunk: Chunk, sign: Int) {
 fn Chunks.share_of(self, team: Str) -> Share {
   Share {
     exclusive_bytes: @records.sum_by(it => it.exclusive, team),
-    shared_bytes: @records.sum_by(it => it.shared, team),
+    shared_bytes: @records.sum_by(it => it.shared, team) + @unlisted.sum_by(it => it.shared, team),
   }
 }
 
@@ -319,13 +444,32 @@ fn Chunks.shares_after(self, teams: [Text], releases: [(Text, List<ChunkId>)]) -
   uses.sort_by_int(use => use.0)
   var shares = Map.of(teams, team => (team, @share_of(team)))
   for of_one_chunk in uses.chunks_by(use => use.0) {
-    var chunk = @record(of_one_chunk[0].0)
+    var chunk =
+      @record_for_release(of_one_chunk[0].0, of_one_chunk.map(use => releases[use.1].0[..]))
     count_in(edit shares, chunk, -1)
     for (_, at) in of_one_chunk { chunk.remove_use(releases[at].0) }
     count_in(edit shares, chunk, 1)
   }
 
   shares
+}
+
+// Returns the chunk's record, with each of the `releasing` teams listed in it. Any team that's
+// still left out shares the chunk afterward too, since two that are listed release nothing.
+fn Chunks.record_for_release(self, id: ChunkId, releasing: [Str]) -> Chunk {
+  var chunk = @record(id)
+  if not chunk.is_shared() { return chunk }
+  for ((_, team), row) in @unlisted.all().under(id).limit(releasing.size).to_list() {
+    chunk.uses_by_team[team] = row.uses
+  }
+
+  for team in releasing {
+    if chunk.leaves_out(team) and @unlisted.get((id, team)) is some(row) {
+      chunk.uses_by_team[team] = row.uses
+    }
+  }
+
+  chunk
 }
 
 pub fn Chunks.bytes_of(self, id: ChunkId) -> List<u8> {

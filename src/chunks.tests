@@ -30,6 +30,47 @@ test "chunks whose checksums collide are shared only if their bytes match" {
   expect chunks.stored_bytes == 8
 }
 
+const teams: List<Text> = ["0", "1", "2", "3", "4", "5"]
+
+type Holder = Int where 0 <= it <= 5
+
+// `uses` has the team of each of the one chunk's uses.
+fn expect_shares(usage: Usage, uses: [Holder]) {
+  holders = Set.of(uses)
+  expect usage.stored_bytes == if uses.is_empty() { 0 } else { 5 }
+  for at, team in teams {
+    own = if uses.any(holder => holder == at) { 5 } else { 0 }
+    expect usage.shares.get(team)
+      == if holders.size > 1 {
+        some(Share { exclusive_bytes: 0, shared_bytes: own })
+      } else {
+        some(Share { exclusive_bytes: own, shared_bytes: 0 })
+      }
+  }
+}
+
+// Releases the uses in an order of their own. Each step's shares are also predicted from the start.
+fn release_in_turn(edit chunks: Chunks, uses: [(Holder, u8)]) {
+  order = uses.sorted_by(use => use.1).map(use => use.0)
+  start = copy chunks
+  for done in 0..=order.size {
+    releases: List<(Text, List<ChunkId>)> = order[..done].map(holder => (teams[holder], [0]))
+    expect_shares(start.usage_after(teams, releases), order[done..])
+    expect_shares(chunks.usage_after(teams, []), order[done..])
+    if done < order.size { chunks.release(teams[order[done]], [0]) }
+  }
+
+  expect chunks.records.size() == 0 and chunks.unlisted.size() == 0
+}
+
+test "a chunk is shared just while two teams use it, in whatever order they come and go" (
+  uses: List<(Holder, u8)>,
+) {
+  var chunks = Chunks()
+  for (holder, _) in uses { _ = chunks.add(teams[holder], content("apple")) }
+  release_in_turn(edit chunks, uses)
+}
+
 // Returns the name of a rule that refuses this edit of a store with one chunk, or "" if none does.
 fn broken_rule(make_edit: fn(edit Chunks)) -> Text {
   var before = Chunks(), uses: Uses = store.Table()

@@ -248,7 +248,7 @@ test "a group frees the chunks that only its files have" {
 }
 
 // The model is written from the spec alone. It keeps each file's texts, and counts nothing.
-type TeamName = red | green | blue
+type TeamName = red | green | blue | gray | pink
 type Slot = Int where 0 <= it <= 3
 type Word = a | bb | bc | dddd | eeeeeeee
 
