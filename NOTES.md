@@ -103,6 +103,8 @@
 - A shared chunk counts in full for each team that holds it, so the teams' figures can add up to more
   than `stored_bytes`.
 - The work for an upload, an offer or a sweep doesn't grow with the number of teams that hold its content.
+  That needs an earlier build's data to be gone through once, which the first start does before it serves.
+  On a full disk it serves anyway, and finishes once there's room.
 - Uploading content that's already stored takes about as long as new content, and writes as much to
   the journal.
 - A download runs at about 150 MB/s at most, so that its speed doesn't show where its chunks came from.

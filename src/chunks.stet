@@ -96,6 +96,9 @@ pub type Chunks {
   unlisted: store.Table<(ChunkId, Text), Unlisted, store.OnDisk, UnlistedIndexes> = store.Table(),
   next_id: ChunkId = 0,
   pub readonly stored_bytes: Int = 0,
+
+  // An earlier build may have listed more than two teams in the records from this one on.
+  untrimmed_from: ChunkId? = 0,
 }
 
 pub Chunks is store.Tables
@@ -365,6 +368,58 @@ fn Chunks.release_one(edit self, team: Str, id: ChunkId) {
   }
 
   proof total_differs_at(old self, self, id, id_limit)
+}
+
+pub fn Chunks.is_trimmed(self) -> Bool { @untrimmed_from is none }
+
+// Leaves two teams in each of the next records, until it has been through about `max_rows` rows.
+pub fn Chunks.trim_records(edit self, max_rows: Int) {
+  claim @has_same_uses(old self)
+
+  var rows = 0
+  while rows < max_rows and @untrimmed_from is some(start) {
+    invariant @has_same_uses(old self)
+
+    next = @records.all().from(start).limit(1).keys().first()
+    if next is some(id) { rows += @trim_record(id) }
+    @untrimmed_from = next.map(id => id + 1)
+  }
+}
+
+// Returns the number of teams that it listed.
+fn Chunks.trim_record(edit self, id: ChunkId) -> Size {
+  claim @has_same_uses(old self)
+
+  var chunk = @record(id)
+  listed = chunk.uses_by_team.size
+  if listed <= 2 { return listed }
+  spec was = chunk
+  for team in chunk.uses_by_team.keys()[2..] {
+    invariant @has_counted(id, chunk, old self, was, "", 0)
+
+    @unlist(id, edit chunk, team)
+  }
+
+  @records.put(id, chunk)
+  listed
+}
+
+fn Chunks.unlist(edit self, id: ChunkId, edit chunk: Chunk, team: Str) {
+  require chunk.uses_by_team.size > 2
+  claim @has_counted(id, chunk, old self, old chunk, team, 0)
+
+  uses = chunk.uses_by_team.swap_remove(team) else panic("a team is only unlisted once")
+  @add_unlisted(id, team, chunk.size, uses)
+}
+
+// Whether this differs from `before` only in where teams' uses are kept.
+pub spec fn Chunks.has_same_uses(self, before: Chunks) -> Bool {
+  identical(@contents, before.contents)
+    and (if before.is_valid() { @is_valid() })
+    and every id: ChunkId {
+      @uses_of(id) == before.uses_of(id)
+        and every team: Text { @uses_by(team, id) == before.uses_by(team, id) }
+    }
 }
 
 // Returns the bytes that would be freed by releasing one use for each item of `ids`.

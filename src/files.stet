@@ -463,6 +463,16 @@ fn Files.remove_pieces(edit self, id: Str, team: Str, batch: [Piece]) {
   proof pieces_have_chunks(self)
 }
 
+pub fn Files.is_trimmed(self) -> Bool { @chunks.is_trimmed() }
+
+pub fn Files.trim_records(edit self, max_rows: Int) {
+  claim if (old self).is_whole() { @is_whole() and @keeps_bytes_of(old self) }
+
+  @chunks.trim_records(max_rows)
+  proof others_stay_whole(old self, self, "")
+  proof same_pieces_cover(old self, self, "", @size_of("") else 0)
+}
+
 // Returns the chunk bytes that deleting these files would free. What's discarded is as good as
 // gone, so it doesn't keep a chunk, and what it frees by itself isn't credited to these files.
 pub fn Files.predict_deletion(self, ids: Set<Text>) -> Int {

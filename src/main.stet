@@ -22,6 +22,7 @@ import ./retention
 import ./space
 import ./state { admin_role, database }
 import ./teams
+import ./upgrades
 import ./uploads
 
 fn add_routes(edit router: http.Router<Text>) {
@@ -35,6 +36,7 @@ fn add_routes(edit router: http.Router<Text>) {
   pins.add_routes(edit router)
   retention.add_routes(edit router)
   space.add_routes(edit router)
+  upgrades.add_routes(edit router)
   router.health("/healthz", () => true)
 }
 
@@ -61,7 +63,10 @@ fn main() {
   http_config.validate(host)
   with saved_state.Store = saved_state_disk.open(database) {
     members.add_admin_from_env("ADMIN_NAME", "ADMIN_PASSWORD", database, admin_role)
-    _ = retention.try_to_place_files()  // If it can't, a background task keeps trying.
+
+    // If either of these can't be done yet, a background task keeps trying.
+    _ = retention.try_to_place_files()
+    _ = database.upkeep().run(() => upgrades.try_to_trim_records())
     cores.each(config.core_count(port), _ => {
       http.serve(host, port, http_config, sign_in, errors, add_routes, store: database.upkeep())
     })
