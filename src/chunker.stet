@@ -23,6 +23,7 @@ const pattern_bits = 14
 // size, so an edit disturbs the rest of it. Ordinary content has those too, and has to keep its
 // cuts.
 const max_stretch = 256 << 10
+const blank_size = 64 << 10
 
 // The wide window has to span a few rows, or each row would have the same least hash.
 const wide_window_size = 32 << 10
@@ -56,17 +57,17 @@ fn first_chunk_size(bytes: [u8], hit: Size) -> Size {
   claim min(min_chunk_size, bytes.size) <= result <= min(max_chunk_size, bytes.size)
 
   if bytes.size < max_chunk_size { return hit }
-  if hits_repeat(bytes[..min_chunk_size]) { return repetitive_chunk_size(bytes) }
-
-  // A run of one byte is the same wherever it's cut.
-  if hit > max_stretch and not is_run(bytes[max_chunk_size / 2..max_chunk_size]) {
-    return repetitive_chunk_size(bytes)
-  }
-
-  min(hit, max_chunk_size)
+  is_repetitive =
+    hits_repeat(bytes[..min_chunk_size]) or (hit > max_stretch and not is_blank(bytes))
+  if is_repetitive { repetitive_chunk_size(bytes) } else { min(hit, max_chunk_size) }
 }
 
-fn is_run(bytes: [u8]) -> Bool { bytes.all(byte => byte == bytes[0]) }
+// Whether a cut at the largest size would be next to a long run of one byte. Such a run is the same
+// wherever it's cut, so it shares well as it is.
+fn is_blank(bytes: [u8]) -> Bool {
+  around_cut = bytes[max_chunk_size - blank_size..max_chunk_size + blank_size]
+  around_cut.chunks(blank_size).any(side => side.all(byte => byte == side[0]))
+}
 
 // Whether the bytes from one hit to the next ever come twice. Cutting at such hits would count off
 // the same number of rows each time, and one more row would move every cut after it.

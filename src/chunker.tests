@@ -128,8 +128,10 @@ test "a repetitive export is cut alike, however its bytes arrive" {
 test "a short repetitive stretch, a blank one and numbered rows that all hit keep their cuts" {
   hit = hit_bytes()
   middle = each(
-    repetitive_rows(:few_rows, 6, 1, 200_000).flat_map(row => row),
+    repetitive_rows(:zeros_and_ones, 10, 1, 200_000).flat_map(row => row),
     List.filled(600_000, u8(' ')),
+    repetitive_rows(:zeros_and_ones, 10, 1, 80_000).flat_map(row => row)
+      + List.filled(600_000, u8(0)),
     List.filled_by(3000, number => concat(["{number},", hit])).flat_map(row => row),
   )
 
