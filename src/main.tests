@@ -196,6 +196,19 @@ test "the last administrator needs the right password before they're told so" wi
   })
 }
 
+test "a wrong password closes no account, however recent the login" with scenarios {
+  with_server(() => {
+    (ann, root) = (sign_up("ann"), log_in("root"))
+    for person in [ann, root] {
+      wrong = person.call("DELETE", "/me", `{"password":"not the password"}`)
+      expect is_refusal(wrong, 403, "bad_password") and person.get("/teams").status() == 200
+    }
+
+    expect is_last_admin(root.delete("/me"))
+    expect ann.delete("/me").status() == 204
+  })
+}
+
 test "when everyone leaves, in turn or at once, just one administrator is refused" with scenarios {
   (admin_count, is_reversed, is_at_once) = (each(1, 2, 3), each(false, true), each(false, true))
   set_time_limit(5m)
