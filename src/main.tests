@@ -209,6 +209,23 @@ test "a wrong password closes no account, however recent the login" with scenari
   })
 }
 
+test "whenever it's sent, only the right password closes an account" (guess: Text) with scenarios {
+  since_login = each(0s, 9m, 11m, -2h)
+  with_server(() => {
+    ann = sign_up("ann")
+    move_clock(since_login)
+    for wrong in [json.quote("{guess}?"), `""`, "12345678", `["ann password"]`] {
+      expect is_refusal(
+        ann.call("DELETE", "/me", `{"password":` + wrong + "}"),
+        403,
+        "bad_password",
+      )
+    }
+
+    expect ann.call("DELETE", "/me", `{"password":"ann password"}`).status() == 204
+  })
+}
+
 test "when everyone leaves, in turn or at once, just one administrator is refused" with scenarios {
   (admin_count, is_reversed, is_at_once) = (each(1, 2, 3), each(false, true), each(false, true))
   set_time_limit(5m)
