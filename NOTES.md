@@ -32,6 +32,8 @@
 - A member's own files are their team's. Any member of it may read or delete them.
 - Anyone may sign up, but can store nothing until an administrator adds them to a team. Nobody signs
   up by email address. Nothing shows who chose a name, so an administrator has to ask before adding it.
+- Closing an account takes its password, unless the login was under ten minutes ago. One that's sent has to
+  be right even then, or it gets 403 `bad_password` and nothing changes. A `null` counts as not sent.
 - The last administrator gets 409 `last_admin` for closing their account, and nothing changes. Any other
   refusal, as for a wrong password, comes first.
 - A team's name is 1 to 64 of `a-z`, `0-9`, `-` and `_`. Teams can't be removed or renamed.

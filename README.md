@@ -55,7 +55,7 @@ If Wednesday's export may not have changed, offer it first. Upload it only if th
 | Route | What it does |
 |-|-|
 | `POST /join`, `POST /login` | Take `name` and `password`, and return a bearer `token` |
-| `POST /logout`, `DELETE /me` | End the session, or close the account. The last administrator can't close theirs |
+| `POST /logout`, `DELETE /me` | End the session, or close the account. That takes `password`, which may be left out within ten minutes of logging in. The last administrator can't close theirs |
 | `GET /teams` | The caller's teams, with `quota_bytes` and `used_bytes` |
 | `POST /teams/:team/files?name=…` | Uploads the body, and returns `id`, `name`, `size`, `sha256`, `uploaded_at` and `pinned`. With an `Idempotency-Key` header, it's safe to retry. It can't be resumed, so a `Content-Range` gets 400 |
 | `POST /teams/:team/known-files?name=…` | Takes `sha256`, as 64 lowercase hex digits. If one of this team's files has it, makes a new file with those bytes, and replies as an upload does. Otherwise it's 404 `send_it`. An `Idempotency-Key` works across both routes |

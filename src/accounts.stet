@@ -1,5 +1,6 @@
 // Signing up, logging in and leaving.
 import error
+import json
 import server/account
 import server/http { Anyone, NoLimit, Request, Response, SignedIn }
 import server/members
@@ -37,10 +38,16 @@ fn log_out(caller: SignedIn<Text>, request: Request) -> Response {
   members.log_out(request, caller, database)
 }
 
-// Ten minutes after logging in, a member has to send their password to do this.
-fn leave(caller: SignedIn<Text>, request: Request) -> Response {
-  password = account.password_if_sent(request)
-  members.confirm_caller(request, caller, password, database, grace: 600s)
+// A password that's sent has to be right. Ten minutes after logging in, a member has to send one.
+fn leave(caller: SignedIn<Text>, request: Request, body: http.Body) -> Response {
+  if account.password_if_sent(request) is some(password) {
+    members.confirm_password(request, caller, password, database)
+  } else if has_password_field(body.bytes) {
+    fail error.forbidden("the password is wrong", code: "bad_password")
+  } else {
+    members.confirm_caller(request, caller, none, database, grace: 600s)
+  }
+
   fellow_ids = access.fellow_admins(caller, request)
   database.write(request, caller, (_, tx) => {
     if access.is_last_admin(tx, fellow_ids) {
@@ -51,4 +58,10 @@ fn leave(caller: SignedIn<Text>, request: Request) -> Response {
     members.remove_account(edit tx, caller.id, members.as_self(), database)
     http.empty(204)
   })
+}
+
+// The library takes a password that isn't text, such as a number, for one that wasn't sent.
+fn has_password_field(body: [u8]) -> Bool {
+  fields = json.parse(body) catch _ { return false }
+  fields.at("password").has_value()
 }
