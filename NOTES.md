@@ -1,10 +1,7 @@
 # Notes
 
 ## Open questions about the spec
-- **Should an offer match another team's file?** The ticket says "already stored", but a 201 would tell a
-  member that another team holds the content, and let them read it knowing only its SHA-256 (rules 5 and
-  6). So an offer matches only the files of the team in its path, and otherwise gets `send_it`. That's so
-  even if the sender is in both teams, since no reply may depend on another team's files. Should it be?
+None.
 
 ## What must always hold
 1. I get my file back whole, byte for byte, whatever anyone else uploads or deletes.
@@ -12,7 +9,8 @@
 3. Each distinct chunk is kept once, and only while a file needs it.
 4. The space predicted for a deletion equals the chunk bytes that it frees.
 5. As a member, I'm never told whether another team holds the same content. That's exact for every
-   reply. Timing is only masked and measured, with no promise, and nothing more is to be slowed for it.
+   reply, with one limit: on a nearly full disk, content that another team holds can fit where new content
+   gets 507. Timing is only masked and measured, with no promise, and nothing more is to be slowed for it.
 6. Nobody outside my team reads my files, and only my team, an administrator or a rule that an
    administrator set deletes them.
 7. An upload that was acknowledged survives a crash, and one that broke off never shows as a file.
@@ -61,6 +59,7 @@
 - An *offer* of a SHA-256 gets the team a new file, if one of its own files has that content, however old
   or large. Otherwise it gets 404 `send_it`. Deleted files and unfinished uploads don't count, and if the
   last match is deleted during the offer, it may get either reply.
+- An offer never matches another team's file, even for someone who is in both teams.
 - In every other way an offer is an upload, and it takes no longer. A key works across both routes. A repeat
   or `key_reused` comes before `send_it`, and that before a refusal for room.
 - An offer needs room for its full size throughout, but its bytes count in the quota only once it's a file.

@@ -92,6 +92,10 @@ adds about a second to each start.
 An offer of 16 GiB takes 35 to 75 seconds, against eight minutes to upload it. Nothing is sent meanwhile, so
 give the client and any proxy a timeout that allows for that.
 
+**Keep the disk from filling up.** On a nearly full disk, an upload of content that another team holds can
+fit where new content gets 507, and that tells the member that it's held. This comes of sharing chunks at
+all. Quotas that add up to well under the disk's size make it unlikely.
+
 ## What shares poorly
 
 An edit usually adds a chunk or two. Repetitive content, such as an export with few distinct rows or a
