@@ -46,7 +46,8 @@ None.
 - A quota counts each file at its full size, shared or not. Past it, an upload gets 403 `over_quota`,
   and past the limit on files, 403 `too_many_files`. Lowering a quota deletes nothing.
 - An upload in progress counts in quotas and usage, and keeps its chunks from being freed. One that
-  fails stops counting at once, or within five minutes if that can't be saved. A transfer may take a day.
+  fails stops counting at once, or within five minutes if that can't be saved or its request panicked or ran
+  out of memory or CPU time. A transfer may take a day.
 - From a restarted server's first reply, an upload that a crash cut off counts in no quota, limit on
   files, usage figure or prediction, even if the disk is full. Its chunks are reclaimed like a deleted file's.
 - While a team has more than its quota waiting to be swept, each batch of its uploads waits for up to
@@ -98,7 +99,8 @@ None.
 - After a crash on a full disk, nothing can be saved until there's room. For about a second more, a team
   that has rules gets 503 `busy` for an upload or an unpinning.
 - In an export with few distinct rows, or a wide table of zeros and ones, inserting or removing one row
-  adds at most 500,000 stored bytes. Content that isn't repetitive is cut as earlier builds cut it.
+  adds at most 500,000 stored bytes, apart from the cases in README.md. Content that isn't repetitive is cut
+  as earlier builds cut it.
 - A team's *shared* bytes are those that another team holds too. A chunk that only repeats within one
   team's files is *exclusive* to it, and counts once.
 - A shared chunk counts in full for each team that holds it, so the teams' figures can add up to more

@@ -86,6 +86,10 @@ One member's transfers can hold about 160 MB of memory. A preview, or a usage re
 being swept, needs memory for each piece of those files, and gets 507 past 4 GiB or the server's own
 limit. That's very roughly 1 TB of files, so clean up more than that in several groups.
 
+There's no limit on how many teams may hold the same content, and it's tested with 3,000. The first start on
+an earlier build's data goes through every chunk before it serves, which takes very roughly a second for each
+100,000 chunks, counting each team's apart. Earlier builds can't open the data after that, so take a backup first.
+
 For a team of 100,000 files, setting rules holds up other writers for 1 to 4 seconds, and having rules
 adds about a second to each start.
 
@@ -108,7 +112,7 @@ wide table of zeros and ones, may never hit the pattern, or hit it in every row.
   very long rows. An insertion can add a megabyte or more.
 - Rows of nearly one length that all have some 64 bytes which happen to hit the pattern, if no row comes
   twice within 4 KiB. One more row can then move every later cut. It takes long text that's the same in
-  each row, and about one such text in 16,000 hits for each byte that it has past 63.
+  each row, and about one 200-byte text in a hundred hits.
 - Repetitive content that an earlier build stored. The first new upload stores it again, and later ones
   share with that. Other content is cut as it always was.
 
@@ -140,7 +144,7 @@ if the server stopped while it was running.
 - Proved if the checksum index on disk misses no chunk: stored content isn't stored again.
 - Checked at every change, through that same index: no new chunk has another's checksum and bytes.
 - Only tested: that index, that sweeps and expiries are run, and that an edit disturbs only nearby
-  chunks.
+  chunks, in repetitive exports too.
 
 **4. A prediction is exact** (src/file_space.stet)
 - Proved: the usage report's `stored_bytes` is the size of the distinct chunks that running uploads and
@@ -148,7 +152,8 @@ if the server stopped while it was running.
   doesn't change it. Once the trash is empty and no cut-off upload is left, it's the number of bytes
   that the stored chunks really have.
 - Proved: each chunk's count of uses by a team is the number of that team's pieces that have it, and
-  it counts as shared exactly when two or more teams use it.
+  it counts as shared exactly when two or more teams use it. Bringing an earlier build's records up to date
+  changes no count.
 - Only tested, against a plain model in which every checksum collides: adding those up into each
   team's `shared_bytes` and `exclusive_bytes`. Putting the figures in a reply is only tested too.
 
@@ -160,8 +165,9 @@ if the server stopped while it was running.
 - Proved: a listing, a repeated upload and an offer find only files of the team that was asked about, and
   an offer copies only for a member. Its search finds nothing exactly when that team has no file with the
   SHA-256, whatever other teams have.
-- **Known not to hold at the limit on CPU time.** An upload can get 500 because many hundreds of other
-  teams hold its content. See REVIEWS.md.
+- **It doesn't hold on a nearly full disk,** as the warning above says.
+- Only tested: that an upload, an offer and a sweep cost much the same however many teams hold the content,
+  so that those teams can't push an upload past its limit on CPU time (test/many_teams.py).
 - Only tested: that every route sends the same bytes whether or not another team holds the content.
   The build also refuses a call for usage or a prediction from outside the administrators' module.
 - Timing is only masked and measured. See below.
@@ -180,7 +186,7 @@ if the server stopped while it was running.
 **7. Uploads are all or nothing**
 - Proved: an upload never becomes a file if reading its body or saving one of its batches failed.
 - Only tested: crashes, power failures, full disks and races lose no acknowledged file and strand no
-  chunk.
+  chunk. So is that an upload with a `Content-Range` is refused.
 
 **8. A crash costs only the uploads that it cut off**
 - Proved, as part of rule 4: an upload that isn't running counts in neither `stored_bytes` nor a
@@ -189,17 +195,19 @@ if the server stopped while it was running.
   of a team's figures, and that its chunks are freed.
 
 **9. An administrator remains**
-- Only tested, with races and crashes. The build also refuses a call that removes an account from outside
-  src/accounts.stet, and any that changes a role or disables an account.
+- Only tested, with races and crashes. So is that a wrong password closes no account. The build also refuses
+  a call that removes an account from outside src/accounts.stet, and any that changes a role or disables one.
 
 **10. A rule deletes only files that are due** (src/file_due.stet)
 - Proved: the functions that retire files delete only those that are due, whether for an upload, an
   unpinning, new rules or age. What's due is worked out from the files, pins and rules alone, in order of
   `uploaded_at` and then id. A file falls under the longest prefix that matches.
+- Proved for every route and job: a new file is stamped later than every file that its team has, whatever
+  the clock says, and no stamp ever changes. It gets the time of its change whenever that's late enough.
 - Checked on every call: that only files after this one are counted as newer than it.
 - Only tested, against a plain model and with crashes and races: that every due file does go, with its
-  request or within ten seconds. So is that this order is the listing's, that the routes pass the time of
-  their change, and that the newest files stay when the clock is set back.
+  request or within ten seconds. So is that this order is the listing's, and that the routes and the job
+  pass the clock's time.
 
 **11. A pinned file is never deleted**
 - Proved for every route and job, and checked at every change: no change deletes a file and leaves its pin.
@@ -210,7 +218,8 @@ if the server stopped while it was running.
 **12. Setting rules does what was previewed** (src/file_retention.stet)
 - Proved: a preview finds exactly the files that are due under its rules. Setting those rules on the same
   store at the same time deletes exactly those, and lowers `stored_bytes` by what's predicted for them.
-- Only tested: the limits on rules, and the routes' replies, including the order of `ids`.
+- Only tested: that both routes go by the same clock, even after it's set back. So are the limits on rules,
+  and the routes' replies, including the order of `ids`.
 
 **13. An offered file has the bytes that its SHA-256 names** (src/file_copies.stet, src/offers.stet)
 - Proved: an offer copies exactly the bytes of the team's file with that SHA-256, and reports that it's
@@ -238,29 +247,29 @@ chunks and pieces in `Chunks.check_rules` and `Files.check_rules`.
 Content that's already stored would be saved about twice as fast, and every other writer waits for
 that. So a batch writes zeros in place of each stored chunk, a sweep reads the chunks that it keeps,
 and each upload is held to about 35 MB/s. It would also be read more slowly, so each download is held
-to about 150 MB/s. slow/timing.py plays a member with a clock. On a quiet server, over 60 tries each:
+to about 150 MB/s. slow/timing.py plays a member with a clock. On a quiet server, over 30 tries each:
 
 | What the member times | Held | New | Held was faster in |
 |-|-|-|-|
-| A 2 MiB upload | 84 ms | 84 ms | 51% of pairs |
-| Eight 4 MiB uploads at once | 473 ms | 439 ms | 36% |
-| Their slowest other write, during a 2 MiB upload | 22.4 ms | 22.0 ms | 45% |
-| The same, during a 20 KB upload | 1.7 ms | 1.7 ms | 48% |
-| How soon a 2 MiB upload counts in `used_bytes` | 34 ms | 31 ms | 21% |
-| Their slowest other write, while a 4 MiB file is swept | 18.2 ms | 17.6 ms | 49% |
-| The first download of a 2 MiB file | 14.2 ms | 14.3 ms | 58% |
-| The fastest of 15 such downloads | 14.0 ms | 13.9 ms | 55% |
-| The same, of 300 KB | 3.4 ms | 3.4 ms | 52% |
-| The fastest of 15 offers that get `send_it` | 0.7 ms | 0.7 ms | 52% |
-| An offer of a 2 MiB file that they've just uploaded | 5.6 ms | 5.7 ms | 51% |
+| A 2 MiB upload | 79 ms | 79 ms | 48% of pairs |
+| Eight 4 MiB uploads at once | 249 ms | 238 ms | 44% |
+| Their slowest other write, during a 2 MiB upload | 11.6 ms | 12.0 ms | 64% |
+| The same, during a 20 KB upload | 1.1 ms | 0.9 ms | 35% |
+| How soon a 2 MiB upload counts in `used_bytes` | 18 ms | 17 ms | 24% |
+| Their slowest other write, while a 4 MiB file is swept | 9.4 ms | 8.7 ms | 30% |
+| The first download of a 2 MiB file | 13.4 ms | 13.4 ms | 46% |
+| The fastest of 15 such downloads | 12.9 ms | 13.0 ms | 51% |
+| The same, of 300 KB | 2.8 ms | 2.8 ms | 53% |
+| The fastest of 15 offers that get `send_it` | 0.3 ms | 0.3 ms | 50% |
+| An offer of a 2 MiB file that they've just uploaded | 3.3 ms | 3.0 ms | 35% |
 
 **This isn't a guarantee.** The work is similar and not the same, and a member can see how long the
 store spends on their batch, by watching `used_bytes` or by timing another write.
 - That can tell even on a quiet server. The `used_bytes` row has been from 20% to 44% in different
   runs, and the script sometimes fails on it.
-- It's plain when many teams hold the content. With 300, the other write took 54 to 73 ms, against 17
-  to 28 ms for new content.
-- An offer isn't held up at all. One that's copied rewrites each chunk's list of teams, as an upload does.
+- With 300 or 3,000 teams holding the content, the other write took 10 to 11 ms, against 9.5 to 10 ms for new
+  content.
+- An offer isn't held up at all. One of 2 MiB took 5 to 6 ms if that many teams held it, and about 4.5 if none did.
 - A guess that has to be read from the disk shows too (47 ms against 39), and so may one on a server
   that's kept at its limit.
 
@@ -268,3 +277,5 @@ slow/largest.py runs the largest file, an offer of it and the largest cleanup th
 slow/retention.py does that for 100,000 files under 100 rules. It checks that an upload takes about as
 long as with none (23 ms), that an idle server stays idle, and that all of the files go within ten seconds
 of a start if they became due while it was down (about 7 s).
+slow/upgrade.py checks that files which an earlier build stored still download, can be offered and share
+with new uploads.

@@ -1,5 +1,8 @@
 # Reviews
 
+Of the bugs below, 5 is now a documented limit, and the others are fixed. A `Content-Range` now gets 400, and
+a rule that's set after the clock went back keeps the newest files.
+
 ## 2027-01-07, of 9e0d01f
 
 ### Bugs
