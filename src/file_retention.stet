@@ -135,11 +135,20 @@ pub fn Files.place_files(edit self, team: Str) {
 fn Files.listing_of(self, team: Str) -> List<(Moment, Text)> {
   claim @is_listing(result, team)
 
-  @finished
-    .all_with_key(it => it.team, team)
-    .keys()
-    .map(id => (@listed(id).uploaded_at, id))
-    .sorted()
+  ids = @finished.all_with_key(it => it.team, team).keys()
+  prove every id: Text { ids.has(id) == (@finished.row(id)?.team == some(team)) }
+  prove ids.all_distinct(id => id)
+  entries = ids.map(id => (@listed(id).uploaded_at, id))
+  prove every i in 0..ids.size {
+    entries[i].1 == ids[i] and @finished.row(ids[i])?.uploaded_at == some(entries[i].0)
+  }
+
+  prove entries.all_distinct(entry => entry)
+  prove every id: Text {
+    if @finished.row(id) is some(file) and file.team == team { entries.has((file.uploaded_at, id)) }
+  }
+
+  entries.sorted()
 }
 
 fn Files.listed(self, id: Str) -> File { @finished.get(id) else panic("a listed file has a row") }
