@@ -93,8 +93,6 @@ pub fn Chunks.trim_records(edit self, max_rows: Int) {
 
   var rows = 0
   while rows < max_rows and @untrimmed_from is some(start) {
-    invariant @has_same_uses(old self)
-
     next = @records.all().from(start).limit(1).keys().first()
     if next is some(id) { rows += @trim_record(id) }
     @untrimmed_from = next.map(id => id + 1)

@@ -137,11 +137,7 @@ fn Files.listing_of(self, team: Str) -> List<(Moment, Text)> {
 
   ids = @finished.all_with_key(it => it.team, team).keys()
   prove every id: Text { ids.has(id) == (@finished.row(id)?.team == some(team)) }
-  prove ids.all_distinct(id => id)
   entries = ids.map(id => (@listed(id).uploaded_at, id))
-  prove every i in 0..ids.size {
-    entries[i].1 == ids[i] and @finished.row(ids[i])?.uploaded_at == some(entries[i].0)
-  }
 
   prove entries.all_distinct(entry => entry)
   prove every id: Text {

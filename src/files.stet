@@ -229,7 +229,6 @@ pub fn Files.finish_upload(edit self, id: Str, label: Label, now: Moment) -> Fil
   @running.remove(id)
   @finished.insert(id, file)
   @retention.put_place(id, file)
-  proof same_pieces_stay_valid(old self, self)
   proof same_pieces_cover(old self, self, id, file.size)
   proof others_stay_whole(old self, self, id)
   file
@@ -489,8 +488,10 @@ pub fn Files.predict_deletion(self, ids: Set<Text>) -> Int {
     pieces_add_up(self, trashed, group)
   }
 
-  // Each of the two releases leaves just what's then needed, so their difference is the group's.
+  // Releasing the trash leaves just what's needed.
   proof release_leaves_what_is_needed(self, in_trash, [], id_limit)
+
+  // Releasing the group too leaves what's needed without it, so the difference is the group's.
   proof release_leaves_what_is_needed(self, with_group, group, id_limit)
   @chunks.predict_release(with_group) - @chunks.predict_release(in_trash)
 }
