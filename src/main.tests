@@ -1,7 +1,5 @@
 // These tests run the real server on a simulated network, disk and clock.
-import codec
 import json
-import random
 import sha256
 import sim
 import tasks
@@ -12,81 +10,26 @@ import server/scenarios {
   Reply, TestClient, becomes_true, close, kill, minute, move_clock, power_loss, set_disk_fault,
   start, anonymous, as_user, day, wait, write_bytes, write_bytes_until,
 }
+import ./scenes/helpers {
+  Interruption, add_admin, cleanup_of, crash, digest_of, download, figures_of, head_of, interrupt,
+  is_last_admin_refusal, is_pinned_refusal, is_refusal, is_send_it, is_store_empty, is_swept,
+  join_team, listed_ids, listed_names, log_in, noise, offer, offer_of, overlap, pin, pin_path,
+  policy, predict, preview_rules, put_team, rule, send_part, set_quota, set_rules, sign_up,
+  stored_bytes, try_offer, try_set_rules, try_upload, unpin, upload, upload_each, used_bytes,
+}
 
-fn with_server(scene: fn()) {
+pub fn with_server(scene: fn()) {
   scenarios.run(main, settings: ["ADMIN_NAME=root", "ADMIN_PASSWORD=root password"], scene)
-}
-
-fn sign_up(name: Str) -> TestClient {
-  as_user(name).with_login(anonymous().post("/join", "name={name}&password={name}+password", :form))
-}
-
-fn log_in(name: Str) -> TestClient {
-  as_user(name)
-    .with_login(anonymous().post("/login", "name={name}&password={name}+password", :form))
-}
-
-// Signs up `name`, and has the administrator put them in `team`, which is created if it's new.
-fn join_team(root: TestClient, name: Str, team: Str) -> TestClient {
-  member = sign_up(name)
-  expect root.put("/admin/teams/{team}", `{"quota_bytes":100000000}`).status() is 200 | 201
-  expect root.put("/admin/teams/{team}/members/{name}", "").status() == 204
-  member
-}
-
-fn noise(seed: Int, size: Size) -> List<u8> {
-  var rng = random.new(seed)
-  rng.bytes(size)
-}
-
-fn try_upload(member: TestClient, team: Str, bytes: [u8]) -> Reply {
-  member.call_with_bytes("POST", "/teams/{team}/files?name=export.csv", bytes)
-}
-
-// Returns the new file's id.
-fn upload(member: TestClient, team: Str, bytes: [u8]) -> Text {
-  reply = try_upload(member, team, bytes)
-  expect reply.status() == 201
-  reply.text_at("id")
-}
-
-fn download(member: TestClient, team: Str, id: Str) -> List<u8> {
-  reply = member.get("/teams/{team}/files/{id}")
-  expect reply.status() == 200
-  copy reply.bytes()
-}
-
-fn cleanup_of(ids: [Text]) -> Text { json.object().put("files", copy ids).finish() }
-
-fn predict(root: TestClient, ids: [Text]) -> Int {
-  root.post("/admin/cleanups/preview", cleanup_of(ids)).int_at("freed_bytes")
-}
-
-fn stored_bytes(root: TestClient) -> Int { root.get("/admin/usage").int_at("stored_bytes") }
-
-// Whether the store has no file, no upload and no chunk, even one that's waiting to be swept.
-fn is_store_empty(root: TestClient) -> Bool {
-  usage = root.get("/admin/usage")
-  files_by_team = List.filled_by(usage.int_at("teams.size"), at => usage.int_at("teams.{at}.files"))
-  usage.int_at("stored_bytes") == 0
-    and usage.int_at("reclaiming_bytes") == 0
-    and files_by_team.all(count => count == 0)
-}
-
-// The head of a request, for a test that has to send or read the rest by itself.
-fn head_of(member: TestClient, method: Str, path: Str) -> Text {
-  headers = member.headers.map(((name, value)) => "{name}: {value}\r\n").join("")
-  "{method} {path} HTTP/1.1\r\nhost: 127.0.0.1\r\n{headers}\r\n"
 }
 
 test "only an administrator creates a team or changes its quota" with scenarios {
   with_server(() => {
     root = log_in("root")
-    expect sign_up("ann").put("/admin/teams/red", `{"quota_bytes":5}`).status() == 403
-    expect root.put("/admin/teams/red", `{"quota_bytes":5}`).status() == 201
-    expect root.put("/admin/teams/red", `{"quota_bytes":6}`).status() == 200
-    expect root.put("/admin/teams/red", `{"quota_bytes":-1}`).status() == 400
-    expect root.put("/admin/teams/Red", `{"quota_bytes":5}`).status() == 400
+    expect put_team(sign_up("ann"), "red", 5).status() == 403
+    expect put_team(root, "red", 5).status() == 201
+    expect put_team(root, "red", 6).status() == 200
+    expect put_team(root, "red", -1).status() == 400
+    expect put_team(root, "Red", 5).status() == 400
   })
 }
 
@@ -124,14 +67,14 @@ test "signing up shows the account as logging in does" with scenarios {
 test "an email address is refused as a name" with scenarios {
   with_server(() => {
     reply = anonymous().post("/join", "name=ann@example.com&password=ann+password", :form)
-    expect reply.status() == 400 and reply.text_at("error") == "bad_name"
+    expect is_refusal(reply, 400, "bad_name")
   })
 }
 
 test "whoever can sign up can be added to a team, and removed from it" with scenarios {
   with_server(() => {
     root = log_in("root")
-    expect root.put("/admin/teams/red", `{"quota_bytes":5}`).status() == 201
+    expect put_team(root, "red", 5).status() == 201
     marks = List.filled_by(95, at => "{Char(u8(32 + at))}") + ["é", "İ", "＠"]
     for name in marks.flat_map(mark => ["{mark}a", "b{mark}c", "d{mark}"]) {
       login = json.object().put("name", name).put("password", "a long password").finish()
@@ -156,22 +99,12 @@ test "an old session needs the password to delete the account" with scenarios {
   })
 }
 
-// Restarts the server with the settings that add this administrator.
-fn add_admin(name: Str) -> TestClient {
-  start(["ADMIN_NAME={name}", "ADMIN_PASSWORD={name} password"])
-  log_in(name)
-}
-
-fn is_last_admin(reply: Reply) -> Bool {
-  reply.status() == 409 and reply.text_at("error") == "last_admin"
-}
-
 test "the last administrator can't close their account" with scenarios {
   with_server(() => {
     root = log_in("root")
     bob = join_team(root, "bob", "blue")
     for text in ["1", "2", "3"] { _ = upload(bob, "blue", text) }
-    expect is_last_admin(root.delete("/me"))
+    expect is_last_admin_refusal(root.delete("/me"))
     expect root.get("/admin/usage").status() == 200
     expect bob.delete("/me").status() == 204
     expect root.get("/admin/teams/blue/files").int_at("files.size") == 3
@@ -179,7 +112,7 @@ test "the last administrator can't close their account" with scenarios {
     admins = [root, add_admin("second")]
     replies = simulate(only: [], () => tasks.map(admins, admin => admin.delete("/me")))
     stayed = replies.find_where(reply => reply.status() != 204) else panic("both have left")
-    expect is_last_admin(replies[stayed]) and replies[1 - stayed].status() == 204
+    expect is_last_admin_refusal(replies[stayed]) and replies[1 - stayed].status() == 204
     expect admins[stayed].get("/admin/usage").status() == 200
     expect admins[1 - stayed].get("/admin/usage").status() == 401
   })
@@ -191,8 +124,8 @@ test "the last administrator needs the right password before they're told so" wi
     wait(day)
     expect root.delete("/me").status() == 403
     wrong = root.call("DELETE", "/me", `{"password":"ann password"}`)
-    expect wrong.status() == 403 and wrong.text_at("error") == "bad_password"
-    expect is_last_admin(root.call("DELETE", "/me", `{"password":"root password"}`))
+    expect is_refusal(wrong, 403, "bad_password")
+    expect is_last_admin_refusal(root.call("DELETE", "/me", `{"password":"root password"}`))
   })
 }
 
@@ -204,7 +137,7 @@ test "a wrong password closes no account, however recent the login" with scenari
       expect is_refusal(wrong, 403, "bad_password") and person.get("/teams").status() == 200
     }
 
-    expect is_last_admin(root.delete("/me"))
+    expect is_last_admin_refusal(root.delete("/me"))
     expect ann.delete("/me").status() == 204
   })
 }
@@ -246,7 +179,7 @@ test "when everyone leaves, in turn or at once, just one administrator is refuse
     expect replies.count(reply => reply.status() == 204) == people.size - 1
     for at, person in people {
       status = person.get("/admin/usage").status()
-      expect status == if is_last_admin(replies[at]) { 200 } else { 401 }
+      expect status == if is_last_admin_refusal(replies[at]) { 200 } else { 401 }
     }
   })
 }
@@ -266,7 +199,7 @@ test "a file comes back whole, even after a power failure" with scenarios {
     for bytes in [[], noise(1, 1), List.filled(300_000, u8(0)), noise(2, 5_000_000)] {
       reply = try_upload(ann, "red", bytes)
       expect reply.int_at("size") == bytes.size
-      expect reply.text_at("sha256") == codec.hex(sha256.sha256(bytes))
+      expect reply.text_at("sha256") == digest_of(bytes)
       power_loss()
       start([])
       expect download(ann, "red", reply.text_at("id")) == bytes
@@ -322,29 +255,14 @@ test "a team's files are listed in pages, for its members and administrators" wi
   })
 }
 
-// Returns the ids in a team's listing, which it reads one at a time.
-fn listed_ids(member: TestClient, team: Str) -> List<Text> {
-  var ids = List<Text>(), cursor = ""
-  loop {
-    page = member.get("/teams/{team}/files?limit=1&from={cursor}")
-    expect page.int_at("files.size") == 1
-    ids.push(page.text_at("files.0.id"))
-    if page.json_at("next") == "null" { return ids }
-    cursor = page.text_at("next")
-  }
-}
-
 test "a slow upload is listed after a quick one that it overlapped" with scenarios {
   with_server(() => {
     ann = join_team(log_in("root"), "ann", "red")
-    ids = tasks.map_index(2, task => {
-      if task == 0 { return upload(ann.with_slow_body(20s), "red", "slow") }
-      wait(5s)
-      upload(ann, "red", "quick")
-    })
+    (slow, quick) =
+      overlap(ann, sender => upload(sender, "red", "slow"), () => upload(ann, "red", "quick"))
 
     listed = ann.get("/teams/red/files")
-    expect [listed.text_at("files.1.id"), listed.text_at("files.0.id")] == ids
+    expect listed.text_at("files.0.id") == quick and listed.text_at("files.1.id") == slow
   })
 }
 
@@ -364,25 +282,6 @@ test "deleting a file leaves the others that share its chunks whole" with scenar
     wait(minute)
     expect download(bo, "blue", bos) == bytes
   })
-}
-
-type Interruption = file_is_deleted | file_is_cleaned_up | member_is_removed | copy_is_deleted
-
-// `anns` and `bos` are the ids of their files, which have the same content.
-fn interrupt(
-  how: Interruption,
-  root: TestClient,
-  ann: TestClient,
-  bo: TestClient,
-  anns: Str,
-  bos: Str,
-) -> Reply {
-  match how {
-    :file_is_deleted => ann.delete("/teams/red/files/{anns}")
-    :file_is_cleaned_up => root.post("/admin/cleanups", cleanup_of([anns, bos]))
-    :member_is_removed => root.delete("/admin/teams/red/members/ann")
-    :copy_is_deleted => bo.delete("/teams/blue/files/{bos}")
-  }
 }
 
 test "a download stops short once its file or its member goes, and never has a wrong byte"
@@ -450,10 +349,7 @@ test "an upload that breaks off isn't listed, and leaves nothing behind" with sc
         match mishap {
           :client_hangs_up => {}
           :member_is_removed => expect root.delete("/admin/teams/red/members/ann").status() == 204
-          :server_is_killed => {
-            kill()
-            start([])
-          }
+          :server_is_killed => crash()
         }
       }
     })
@@ -464,37 +360,13 @@ test "an upload that breaks off isn't listed, and leaves nothing behind" with sc
   })
 }
 
-// Begins an upload, and leaves it open after the first `sent` of its bytes.
-fn send_part(connection: Str, member: TestClient, team: Str, bytes: [u8], sent: Size) {
-  sender = member.with_header("content-length", "{bytes.size}")
-  head = head_of(sender, "POST", "/teams/{team}/files?name=export.csv")
-  expect write_bytes(connection, concat([head, bytes[..sent]]), 1s).bytes().is_empty()
-}
-
-fn used_bytes(member: TestClient) -> Int { member.get("/teams").int_at("teams.0.used_bytes") }
-
-// The usage report's `files`, `file_bytes`, `exclusive_bytes` and `shared_bytes` for a team.
-fn figures_of(root: TestClient, team_at: Int) -> List<Int> {
-  usage = root.get("/admin/usage")
-  ["files", "file_bytes", "exclusive_bytes", "shared_bytes"].map(
-    field => usage.int_at("teams.{team_at}.{field}")
-  )
-}
-
-fn crash() {
-  kill()
-  start([])
-}
-
 test "an upload that a crash cut off counts nowhere, and can be sent again at once" with scenarios {
   set_time_limit(5m)
   with_server(() => {
     root = log_in("root")
     (ann, bob) = (join_team(root, "ann", "red"), join_team(root, "bob", "blue"))
     (blue_at, red_at) = (0, 1)
-    for team in ["red", "blue"] {
-      expect root.put("/admin/teams/{team}", `{"quota_bytes":10000000}`).status() == 200
-    }
+    for team in ["red", "blue"] { set_quota(root, team, 10_000_000) }
 
     (a, b) = (noise(1, 8_000_000), noise(2, 8_000_000))
     retrying = ann.with_header("idempotency-key", "k")
@@ -520,7 +392,7 @@ test "an upload that a crash cut off counts nowhere, and can be sent again at on
     crash()
     crash()
     expect stored_bytes(root) == 8_000_000
-    expect becomes_true(5s, () => root.get("/admin/usage").int_at("reclaiming_bytes") == 0)
+    expect becomes_true(5s, () => is_swept(root))
 
     // An upload that was begun since the restart is left alone.
     send_part("fourth", bob, "blue", b, 4_000_000)
@@ -598,7 +470,7 @@ test "however many uploads are cut off, only files count, even while nothing can
 
     set_disk_fault(:ok)
     wait(minute)
-    expect root.get("/admin/usage").int_at("reclaiming_bytes") == 0
+    expect is_swept(root)
     expect_only_listed_files_count(root, ann, bo, anns, content)
   })
 }
@@ -611,7 +483,7 @@ test "wherever crashes fall, only files count, and a retry that just fits is sav
     (ann, bo) = (join_team(root, "ann", "red"), join_team(root, "bo", "blue"))
     content = noise(1, 200_000)
     anns = upload(ann, "red", content)
-    expect root.put("/admin/teams/blue", `{"quota_bytes":200000}`).status() == 200
+    set_quota(root, "blue", 200_000)
     retrying = bo.with_header("idempotency-key", "k")
     send_part("first", retrying, "blue", content, 150_000)
     for at in [150_000, 160_000] {
@@ -649,11 +521,11 @@ test "every file counts in full against the quota, even if its chunks are stored
   with_server(() => {
     root = log_in("root")
     ann = join_team(root, "ann", "red")
-    expect root.put("/admin/teams/red", `{"quota_bytes":10}`).status() == 200
+    set_quota(root, "red", 10)
     id = upload(ann, "red", "12345")
-    expect try_upload(ann, "red", "123456").text_at("error") == "over_quota"
+    expect is_refusal(try_upload(ann, "red", "123456"), 403, "over_quota")
     _ = upload(ann, "red", "12345")
-    expect ann.get("/teams").int_at("teams.0.used_bytes") == 10
+    expect used_bytes(ann) == 10
     expect try_upload(ann, "red", "12345").status() == 403
 
     expect ann.delete("/teams/red/files/{id}").status() == 204
@@ -665,11 +537,11 @@ test "uploads at the same time can't pass the quota between them" with scenarios
   with_server(() => {
     root = log_in("root")
     ann = join_team(root, "ann", "red")
-    expect root.put("/admin/teams/red", `{"quota_bytes":10}`).status() == 200
+    set_quota(root, "red", 10)
     statuses =
       simulate(only: [], () => tasks.map_index(3, _ => try_upload(ann, "red", "1234").status()))
     expect statuses.sorted() == [201, 201, 403]
-    expect ann.get("/teams").int_at("teams.0.used_bytes") == 8
+    expect used_bytes(ann) == 8
   })
 }
 
@@ -682,11 +554,11 @@ test "an upload that's repeated under its idempotency key is saved once" with sc
     expect ids[0] == ids[1]
     expect upload(al, "red", "12345") != ids[0]
 
-    expect root.put("/admin/teams/red", `{"quota_bytes":10}`).status() == 200
+    set_quota(root, "red", 10)
     expect upload(ann, "red", "12345") == ids[0]
-    expect try_upload(ann, "red", "54321").text_at("error") == "key_reused"
-    expect ann.post("/teams/red/files?name=other", "12345", :text).status() == 409
-    expect ann.get("/teams").int_at("teams.0.used_bytes") == 10
+    expect is_refusal(try_upload(ann, "red", "54321"), 409, "key_reused")
+    expect try_upload(ann, "red", "12345", name: "other").status() == 409
+    expect used_bytes(ann) == 10
   })
 }
 
@@ -694,7 +566,7 @@ test "a retry that overlaps its first try needs no room of its own in the quota"
   with_server(() => {
     root = log_in("root")
     ann = join_team(root, "ann", "red").with_header("idempotency-key", "k")
-    expect root.put("/admin/teams/red", `{"quota_bytes":5}`).status() == 200
+    set_quota(root, "red", 5)
     ids = tasks.map([10s, 20s], duration => upload(ann.with_slow_body(duration), "red", "12345"))
     expect ids[0] == ids[1]
   })
@@ -710,7 +582,7 @@ test "however two tries overlap, each that's sent whole gets the one file that f
     root = log_in("root")
     ann = join_team(root, "ann", "red").with_header("idempotency-key", "k").with_timeout(1h)
     bytes = noise(1, 3_000_000)
-    expect root.put("/admin/teams/red", `{"quota_bytes":3000000}`).status() == 200
+    set_quota(root, "red", 3_000_000)
     first = ann.with_slow_body(20s).with_timeout(if first_gives_up { 18s } else { 1h })
     replies = tasks.map_index(2, task => {
       if task == 0 { return try_upload(first, "red", bytes) }
@@ -733,15 +605,13 @@ test "a repeat isn't acknowledged if its file is deleted while it arrives" with 
     ann = join_team(log_in("root"), "ann", "red")
     retrying = ann.with_header("idempotency-key", "k")
     id = upload(retrying, "red", "12345")
-    _ = tasks.map_index(2, task => {
-      if task == 0 {
-        expect try_upload(retrying.with_slow_body(20s), "red", "12345").status() == 409
-      } else {
-        wait(5s)
-        expect ann.delete("/teams/red/files/{id}").status() == 204
-      }
-    })
+    (repeat, deletion) = overlap(
+      retrying,
+      sender => try_upload(sender, "red", "12345"),
+      () => ann.delete("/teams/red/files/{id}"),
+    )
 
+    expect repeat.status() == 409 and deletion.status() == 204
     expect download(ann, "red", upload(retrying, "red", "12345")) == "12345".bytes
   })
 }
@@ -754,22 +624,20 @@ test "an upload, repeated or not, is acknowledged just if its sender can then do
     (ann, bo) = (join_team(root, "ann", "red"), join_team(root, "bo", "blue"))
     (anns, bos) =
       (upload(ann.with_header("idempotency-key", "k"), "red", "12345"), upload(bo, "blue", "12345"))
-    slow =
-      ann.with_header("idempotency-key", if is_repeat { "k" } else { "new" }).with_slow_body(20s)
-    replies = tasks.map_index(2, task => {
-      if task == 0 { return try_upload(slow, "red", "12345") }
-      wait(5s)
-      interrupt(interruption, root, ann, bo, anns, bos)
-    })
+    (reply, interrupted) = overlap(
+      ann.with_header("idempotency-key", if is_repeat { "k" } else { "new" }),
+      sender => try_upload(sender, "red", "12345"),
+      () => interrupt(interruption, root, ann, bo, anns, bos),
+    )
 
-    expect replies[1].status() == 204
+    expect interrupted.status() == 204
     listed = ann.get("/teams/red/files")
-    if replies[0].status() == 201 {
-      expect download(ann, "red", replies[0].text_at("id")) == "12345".bytes
+    if reply.status() == 201 {
+      expect download(ann, "red", reply.text_at("id")) == "12345".bytes
     } else if interruption is :member_is_removed {
-      expect replies[0].status() == 404
+      expect reply.status() == 404
     } else {
-      expect is_repeat and listed.int_at("files.size") == 0 and replies[0].status() == 409
+      expect is_repeat and listed.int_at("files.size") == 0 and reply.status() == 409
     }
   })
 }
@@ -833,7 +701,7 @@ test "an edited export stores little, and deleting the old one frees what was pr
       expect stored_bytes(root) == expected
       wait(minute)
       expect stored_bytes(root) == expected
-      expect root.get("/admin/usage").int_at("reclaiming_bytes") == 0
+      expect is_swept(root)
     }
 
     expect is_store_empty(root)
@@ -847,7 +715,7 @@ test "a member can't tell whether another team holds the same content" with scen
   two_worlds.run(with_server, worlds => {
     root = log_in("root")
     (ann, bo) = (join_team(root, "ann", "red"), join_team(root, "bo", "blue"))
-    expect root.put("/admin/teams/blue", `{"quota_bytes":150000}`).status() == 200
+    set_quota(root, "blue", 150_000)
     guess = noise(1, 60_000)
     _ = worlds.secretly_either(
       owner: ann,
@@ -869,7 +737,7 @@ test "nor can a member tell from a file of several batches that's partly held" w
   two_worlds.run(with_server, worlds => {
     root = log_in("root")
     (ann, bo) = (join_team(root, "ann", "red"), join_team(root, "bo", "blue"))
-    expect root.put("/admin/teams/blue", `{"quota_bytes":400000}`).status() == 200
+    set_quota(root, "blue", 400_000)
     guess = noise(1, 280_000)
     _ = worlds.secretly_either(
       owner: ann,
@@ -880,7 +748,7 @@ test "nor can a member tell from a file of several batches that's partly held" w
 
     slow = bo.with_slow_body(3m).with_timeout(1h)
     id = upload(slow, "blue", guess)
-    expect try_upload(slow, "blue", guess).text_at("error") == "over_quota"
+    expect is_refusal(try_upload(slow, "blue", guess), 403, "over_quota")
     expect download(bo, "blue", id) == guess
     expect bo.delete("/teams/blue/files/{id}").status() == 204
   })
@@ -911,7 +779,7 @@ fn set_up_customer(name: Str) -> Customer {
     expect member.post("/teams/{name}/files?name={name}.csv", text, :text).status() == 201
   }
 
-  _ = offer_as(member, name, "{name}.copy", "written by {name}")
+  _ = offer(member, name, "written by {name}", name: "{name}.copy")
   unwanted = ["unwanted", "also unwanted"].map(text => upload(member, name, text))
   _ = predict(root, unwanted)
   expect root.post("/admin/cleanups", cleanup_of(unwanted)).status() == 204
@@ -919,8 +787,8 @@ fn set_up_customer(name: Str) -> Customer {
   // These keep many files, since the tests reuse their ids.
   rules = policy([rule("{name}.", 50), rule("export", 50)])
   expect preview_rules(root, name, rules).status() == 200
-  expect set_rules(root, name, rules).status() == 200
-  pinned = pin_path(name, upload_as(member, name, "year-end", "pinned by {name}"))
+  set_rules(root, name, rules)
+  pinned = pin_path(name, upload(member, name, "pinned by {name}", name: "year-end"))
   for method in ["PUT", "DELETE"] { expect member.call(method, pinned, "").status() == 204 }
 
   Customer {
@@ -1024,14 +892,6 @@ test "a sweep that's cut off by a power failure goes on after the restart" with 
   })
 }
 
-fn pin_path(team: Str, id: Str) -> Text { "/teams/{team}/files/{id}/pin" }
-
-fn is_pinned_refusal(reply: Reply, id: Str) -> Bool {
-  reply.status() == 409
-    and reply.text_at("error") == "pinned"
-    and reply.text_at("message").contains(id)
-}
-
 test "a team or an administrator pins its files, and anyone else gets 404" with scenarios {
   with_server(() => {
     root = log_in("root")
@@ -1074,7 +934,7 @@ test "a pinned file can't be deleted or cleaned up, even once its pinner has lef
     root = log_in("root")
     (ann, al) = (join_team(root, "ann", "red"), join_team(root, "al", "red"))
     (other, id) = (upload(ann, "red", "1"), upload(ann, "red", "22"))
-    expect al.put(pin_path("red", id), "").status() == 204
+    pin(al, "red", id)
     expect al.delete("/me").status() == 204
     wait(minute)
     crash()
@@ -1088,30 +948,9 @@ test "a pinned file can't be deleted or cleaned up, even once its pinner has lef
     }
 
     expect used_bytes(ann) == 3
-    expect ann.delete(pin_path("red", id)).status() == 204
+    unpin(ann, "red", id)
     expect ann.delete("/teams/red/files/{id}").status() == 204
   })
-}
-
-// Returns the new file's id.
-fn upload_as(member: TestClient, team: Str, name: Str, bytes: [u8]) -> Text {
-  reply = member.call_with_bytes("POST", "/teams/{team}/files?name={name}", bytes)
-  expect reply.status() == 201
-  reply.text_at("id")
-}
-
-fn rule(prefix: Str, keep_last: Int, keep_seconds: Int = 0) -> Text {
-  json.object()
-    .put("prefix", prefix)
-    .put("keep_last", keep_last)
-    .put("keep_seconds", keep_seconds)
-    .finish()
-}
-
-fn policy(rules: [Text]) -> Text { `{"rules":[` + rules.join(",") + "]}" }
-
-fn preview_rules(root: TestClient, team: Str, body: Str) -> Reply {
-  root.post("/admin/teams/{team}/retention/preview", body)
 }
 
 fn rules_preview(ids: [Text], file_bytes: Int, freed_bytes: Int) -> Text {
@@ -1128,14 +967,12 @@ test "a preview of rules lists the files that are due under them, and changes no
   with_server(() => {
     root = log_in("root")
     (ann, bo) = (join_team(root, "ann", "red"), join_team(root, "bo", "red2"))
-    _ = upload_as(bo, "red2", "a-1", "a-1")
-    ids = ["a-1", "b-1", "a-2", "a-x-1", "b-2", "a-3"].map(
-      name => upload_as(ann, "red", name, name)
-    )
+    _ = upload(bo, "red2", "a-1", name: "a-1")
+    ids = upload_each(ann, "red", ["a-1", "b-1", "a-2", "a-x-1", "b-2", "a-3"])
     body = policy([rule("b", 1), rule("a-x", 1), rule("a", 1)])
     expect preview_rules(root, "red", body).body == rules_preview(ids[..3], 9, 6)
 
-    expect ann.put(pin_path("red", ids[2]), "").status() == 204
+    pin(ann, "red", ids[2])
     expect preview_rules(root, "red", body).body == rules_preview(ids[..2], 6, 3)
 
     by_age = policy([rule("", 5, 60)])
@@ -1192,20 +1029,7 @@ test "only an administrator previews rules, and only those within the limits" wi
   })
 }
 
-fn set_rules(root: TestClient, team: Str, body: Str) -> Reply {
-  root.put("/admin/teams/{team}/retention", body)
-}
-
 fn rules_of(member: TestClient, team: Str) -> Text { member.get("/teams/{team}/retention").body }
-
-// Returns the names in a team's listing, with a * after each that's pinned.
-fn listed_names(member: TestClient, team: Str) -> List<Text> {
-  listed = member.get("/teams/{team}/files")
-  List.filled_by(listed.int_at("files.size"), at => {
-    mark = if listed.json_at("files.{at}.pinned") == "true" { "*" } else { "" }
-    listed.text_at("files.{at}.name") + mark
-  })
-}
 
 test "rules are shown in full and in order, and outlast a new quota and their administrator"
     with scenarios {
@@ -1215,24 +1039,24 @@ test "rules are shown in full and in order, and outlast a new quota and their ad
     expect rules_of(ann, "red") == policy([])
     sent = policy([rule("é", 1), `{"prefix":"a","keep_last":2}`, rule("Z", 3, 4), rule("", 5)])
     shown = policy([rule("", 5), rule("Z", 3, 4), rule("a", 2), rule("é", 1)])
-    expect set_rules(root, "red", sent).body == shown
+    expect try_set_rules(root, "red", sent).body == shown
 
-    for body in bad_policies() { expect set_rules(root, "red", body).status() == 400 }
-    expect set_rules(ann, "red", policy([])).status() == 403
+    for body in bad_policies() { expect try_set_rules(root, "red", body).status() == 400 }
+    expect try_set_rules(ann, "red", policy([])).status() == 403
     expect ann.get("/admin/teams/red/retention").status() == 403
-    expect set_rules(root, "green", policy([])).status() == 404
+    expect try_set_rules(root, "green", policy([])).status() == 404
     expect root.get("/admin/teams/green/retention").status() == 404
     for outsider in [bo, root] { expect outsider.get("/teams/red/retention").status() == 404 }
 
-    expect root.put("/admin/teams/red", `{"quota_bytes":5}`).status() == 200
+    set_quota(root, "red", 5)
     second = add_admin("second")
     expect root.delete("/me").status() == 204
     wait(minute)
     expect rules_of(ann, "red") == shown and second.get("/admin/teams/red/retention").body == shown
     expect rules_of(bo, "blue") == policy([])
 
-    expect set_rules(second, "red", largest_policy()).int_at("rules.size") == 100
-    expect set_rules(second, "red", policy([])).body == policy([])
+    expect try_set_rules(second, "red", largest_policy()).int_at("rules.size") == 100
+    expect try_set_rules(second, "red", policy([])).body == policy([])
   })
 }
 
@@ -1240,14 +1064,14 @@ test "setting rules deletes the previewed files and frees their bytes" with scen
   with_server(() => {
     root = log_in("root")
     (ann, bo) = (join_team(root, "ann", "red"), join_team(root, "bo", "blue"))
-    for name in ["a-1", "a-2"] { _ = upload_as(bo, "blue", name, "a-1") }
-    ids = ["a-1", "a-2", "b", "a-3", "a-4"].map(name => upload_as(ann, "red", name, name))
-    expect ann.put(pin_path("red", ids[3]), "").status() == 204
+    for name in ["a-1", "a-2"] { _ = upload(bo, "blue", "a-1", name) }
+    ids = upload_each(ann, "red", ["a-1", "a-2", "b", "a-3", "a-4"])
+    pin(ann, "red", ids[3])
 
     body = policy([rule("a-", 1)])
     expect preview_rules(root, "red", body).body == rules_preview(ids[..2], 6, 3)
     stored_before = stored_bytes(root)
-    expect set_rules(root, "red", body).status() == 200
+    set_rules(root, "red", body)
     expect listed_names(ann, "red") == ["b", "a-3*", "a-4"]
     expect stored_bytes(root) == stored_before - 3
     expect listed_names(bo, "blue") == ["a-1", "a-2"]
@@ -1258,9 +1082,7 @@ test "setting rules deletes the previewed files and frees their bytes" with scen
 fn set_up_exporters() -> (TestClient, TestClient, TestClient) {
   root = log_in("root")
   (ann, bob) = (join_team(root, "ann", "red"), join_team(root, "bob", "blue"))
-  for team in ["red", "blue"] {
-    expect root.put("/admin/teams/{team}", `{"quota_bytes":6000000}`).status() == 200
-  }
+  for team in ["red", "blue"] { set_quota(root, team, 6_000_000) }
 
   (root, ann, bob)
 }
@@ -1270,7 +1092,7 @@ fn export_named(name: Str) -> List<u8> {
 }
 
 fn export(member: TestClient, team: Str, name: Str) -> Text {
-  upload_as(member, team, name, export_named(name))
+  upload(member, team, export_named(name), name)
 }
 
 test "a team's old exports are retired, apart from the pinned ones" with scenarios {
@@ -1287,7 +1109,7 @@ test "a team's old exports are retired, apart from the pinned ones" with scenari
     expect listed_names(ann, "red").size == 5 and rules_of(ann, "red") == `{"rules":[]}`
 
     // A pin outranks every way to delete.
-    for _ in 0..2 { expect ann.put(pin_path("red", second), "").status() == 204 }
+    for _ in 0..2 { pin(ann, "red", second) }
     expect preview_rules(root, "red", orders).body == rules_preview([first], 1_000_000, 0)
     expect is_pinned_refusal(ann.delete("/teams/red/files/{second}"), second)
     for path in ["/admin/cleanups", "/admin/cleanups/preview"] {
@@ -1299,7 +1121,7 @@ test "a team's old exports are retired, apart from the pinned ones" with scenari
 
     // Setting the rule retires files, and so does an upload.
     shown = `{"rules":[{"prefix":"orders-","keep_last":2,"keep_seconds":0}]}`
-    expect set_rules(root, "red", orders).body == shown
+    expect try_set_rules(root, "red", orders).body == shown
     expect listed_names(ann, "red") == ["orders-2*", "orders-3", "orders-4", "notes"]
     expect stored_bytes(root) == 5_000_000
     expect download(bob, "blue", bobs) == export_named("orders-1")
@@ -1310,32 +1132,30 @@ test "a team's old exports are retired, apart from the pinned ones" with scenari
 
     // One that's repeated, refused or cut off retires nothing.
     expect export(retrying, "red", "orders-5") == fifth and listed_names(ann, "red") == kept
-    sixth = "/teams/red/files?name=orders-6"
-    refused = ann.call_with_bytes("POST", sixth, noise(6, 2_000_001))
-    expect refused.status() == 403 and refused.text_at("error") == "over_quota"
-    head = head_of(ann.with_header("content-length", "1000000"), "POST", sixth)
-    expect write_bytes("half", concat([head, noise(6, 500_000)]), 1s).bytes().is_empty()
+    refused = try_upload(ann, "red", noise(6, 2_000_001), name: "orders-6")
+    expect is_refusal(refused, 403, "over_quota")
+    send_part("half", ann, "red", noise(6, 1_000_000), 500_000, name: "orders-6")
     crash()
     expect listed_names(ann, "red") == kept and rules_of(ann, "red") == shown
 
     // Each file falls under its longest prefix alone.
     two_rules = policy([rule("", 1), rule("orders-", 2)])
-    expect set_rules(root, "red", policy([rule("orders-", 2), rule("", 1)])).body == two_rules
+    expect try_set_rules(root, "red", policy([rule("orders-", 2), rule("", 1)])).body == two_rules
     expect listed_names(ann, "red") == kept
     _ = export(ann, "red", "Orders-7")
     expect listed_names(ann, "red") == ["orders-2*", "orders-4", "orders-5", "Orders-7"]
     expect root.put("/admin" + pin_path("red", fifth), "").status() == 204
     _ = export(ann, "red", "orders-8")
     expect listed_names(ann, "red") == ["orders-2*", "orders-5*", "Orders-7", "orders-8"]
-    expect ann.delete(pin_path("red", second)).status() == 204
+    unpin(ann, "red", second)
     expect ann.get("/teams/red/files/{second}").status() == 404
     expect listed_names(ann, "red") == ["orders-5*", "Orders-7", "orders-8"]
     expect stored_bytes(root) == 4_000_000
 
     // Refused rules change nothing, and with no rules nothing is retired.
-    for body in bad_policies() { expect set_rules(root, "red", body).status() == 400 }
+    for body in bad_policies() { expect try_set_rules(root, "red", body).status() == 400 }
     expect rules_of(ann, "red") == two_rules
-    expect set_rules(root, "red", policy([])).status() == 200
+    set_rules(root, "red", policy([]))
     _ = export(ann, "red", "orders-9")
     expect listed_names(ann, "red") == ["orders-5*", "Orders-7", "orders-8", "orders-9"]
   })
@@ -1346,17 +1166,15 @@ test "an unfinished upload takes no place, and a slow one is the newest once it 
   with_server(() => {
     root = log_in("root")
     ann = join_team(root, "ann", "red")
-    expect set_rules(root, "red", policy([rule("", 1)])).status() == 200
-    _ = tasks.map_index(2, task => {
-      if task == 0 {
-        return upload_as(ann.with_slow_body(20s), "red", "slow", "slow")
-      }
-
-      wait(5s)
-      id = upload_as(ann, "red", "quick", "quick")
-      expect listed_names(ann, "red") == ["quick"]
-      id
-    })
+    set_rules(root, "red", policy([rule("", 1)]))
+    _ = overlap(
+      ann,
+      sender => upload(sender, "red", "slow", name: "slow"),
+      () => {
+        _ = upload(ann, "red", "quick", name: "quick")
+        expect listed_names(ann, "red") == ["quick"]
+      },
+    )
 
     expect listed_names(ann, "red") == ["slow"]
   })
@@ -1367,11 +1185,11 @@ test "the newest exports stay, though the clock is set back" with scenarios {
   with_server(() => {
     root = log_in("root")
     ann = join_team(root, "ann", "red")
-    expect set_rules(root, "red", policy([rule("", 2)])).status() == 200
+    set_rules(root, "red", policy([rule("", 2)]))
     wait(3h)
-    for name in ["1", "2"] { _ = upload_as(ann, "red", name, name) }
+    _ = upload_each(ann, "red", ["1", "2"])
     move_clock(0s - step)
-    for name in ["3", "4", "5"] { _ = upload_as(ann, "red", name, name) }
+    _ = upload_each(ann, "red", ["3", "4", "5"])
     expect listed_names(ann, "red") == ["4", "5"]
   })
 }
@@ -1382,19 +1200,16 @@ test "after the clock is set back, a slow upload is newer than a quick one that 
   with_server(() => {
     root = log_in("root")
     ann = join_team(root, "ann", "red")
-    expect set_rules(root, "red", policy([rule("", 1)])).status() == 200
-    _ = upload_as(ann, "red", "old", "old")
+    set_rules(root, "red", policy([rule("", 1)]))
+    _ = upload(ann, "red", "old", name: "old")
     move_clock(0s - step)
-    ids = tasks.map_index(2, task => {
-      if task == 0 {
-        return upload_as(ann.with_slow_body(20s), "red", "slow", "slow")
-      }
+    (slow, _) = overlap(
+      ann,
+      sender => upload(sender, "red", "slow", name: "slow"),
+      () => upload(ann, "red", "quick", name: "quick"),
+    )
 
-      wait(5s)
-      upload_as(ann, "red", "quick", "quick")
-    })
-
-    expect listed_names(ann, "red") == ["slow"] and download(ann, "red", ids[0]) == "slow".bytes
+    expect listed_names(ann, "red") == ["slow"] and download(ann, "red", slow) == "slow".bytes
   })
 }
 
@@ -1403,14 +1218,14 @@ test "a rule that's set long after the clock went back keeps the newest exports"
   with_server(() => {
     root = log_in("root")
     ann = join_team(root, "ann", "red")
-    for name in ["1", "2"] { _ = upload_as(ann, "red", name, name) }
+    _ = upload_each(ann, "red", ["1", "2"])
     move_clock(-2h)
     if is_restarted { crash() }
-    for name in ["3", "4", "5"] { _ = upload_as(ann, "red", name, name) }
+    _ = upload_each(ann, "red", ["3", "4", "5"])
     expect listed_names(ann, "red") == ["1", "2", "3", "4", "5"]
 
     wait(3h)
-    expect set_rules(root, "red", policy([rule("", 2)])).status() == 200
+    set_rules(root, "red", policy([rule("", 2)]))
     expect listed_names(ann, "red") == ["4", "5"]
   })
 }
@@ -1420,14 +1235,14 @@ test "after the clock is set back a little, setting a rule deletes what was prev
   with_server(() => {
     root = log_in("root")
     ann = join_team(root, "ann", "red")
-    first = upload_as(ann, "red", "1", "1")
+    first = upload(ann, "red", "1", name: "1")
     wait(3610s)
-    _ = upload_as(ann, "red", "2", "2")
+    _ = upload(ann, "red", "2", name: "2")
     move_clock(-30s)
 
     rules = policy([rule("", 1, 3600)])
     is_previewed = preview_rules(root, "red", rules).contains(first)
-    expect set_rules(root, "red", rules).status() == 200
+    set_rules(root, "red", rules)
     for delay in [0s, 10s] {
       wait(delay)
       expect listed_names(ann, "red").has("1") == not is_previewed
@@ -1452,17 +1267,14 @@ type Arrivals = List<(ClockStep, Arrival)> where 1 <= it.size <= 5
 fn arrive(arrival: Arrival, ann: TestClient, name: Str) -> List<Text> {
   if arrival is :after_a_crash { crash() }
   match arrival {
-    :uploaded | :after_a_crash => _ = upload_as(ann, "red", name, "same")
-    :offered => _ = offer_as(ann, "red", name, "same")
+    :uploaded | :after_a_crash => _ = upload(ann, "red", "same", name)
+    :offered => _ = offer(ann, "red", "same", name)
     :overlapping => {
-      _ = tasks.map_index(2, task => {
-        if task == 0 {
-          return upload_as(ann.with_slow_body(20s), "red", name, "same")
-        }
-
-        wait(5s)
-        upload_as(ann, "red", "{name}-quick", "same")
-      })
+      _ = overlap(
+        ann,
+        sender => upload(sender, "red", "same", name),
+        () => upload(ann, "red", "same", name: "{name}-quick"),
+      )
 
       return ["{name}-quick", name]
     }
@@ -1478,9 +1290,7 @@ test "whatever the clock does, files are listed and kept in the order that they 
   with_server(() => {
     root = log_in("root")
     ann = join_team(root, "ann", "red")
-    if keep_last is some(count) {
-      expect set_rules(root, "red", policy([rule("", count)])).status() == 200
-    }
+    if keep_last is some(count) { set_rules(root, "red", policy([rule("", count)])) }
 
     var names = arrive(:uploaded, ann, "first")
     for number, (step, arrival) in arrivals {
@@ -1499,7 +1309,7 @@ test "whatever the clock did, setting rules deletes just what was previewed" (ar
     root = log_in("root")
     ann = join_team(root, "ann", "red")
     first_at = Clock.now()
-    first = upload_as(ann, "red", "first", "same")
+    first = upload(ann, "red", "same", name: "first")
     move_clock(day)
     for number, (step, arrival) in arrivals {
       move_clock(step.by)
@@ -1512,7 +1322,7 @@ test "whatever the clock did, setting rules deletes just what was previewed" (ar
     before = listed_ids(ann, "red")
     previewed = preview_rules(root, "red", rules)
     expect previewed.contains(first) == (margin < 0s)
-    expect set_rules(root, "red", rules).status() == 200
+    set_rules(root, "red", rules)
     wait(5s)
     expect listed_ids(ann, "red") == before.filter(id => not previewed.contains(id))
   })
@@ -1523,15 +1333,15 @@ test "after the clock is set back a little, nothing retires a file before a prev
   with_server(() => {
     root = log_in("root")
     ann = join_team(root, "ann", "red")
-    ids = ["a1", "b1", "c1", "c2", "d1", "d2"].map(name => upload_as(ann, "red", name, "same"))
-    for id in [ids[2], ids[4]] { expect ann.put(pin_path("red", id), "").status() == 204 }
+    ids = ["a1", "b1", "c1", "c2", "d1", "d2"].map(name => upload(ann, "red", "same", name))
+    for id in [ids[2], ids[4]] { pin(ann, "red", id) }
     wait(3610s)
     rules = policy(["a", "b", "c", "d"].map(prefix => rule(prefix, 1, 3600)))
-    expect set_rules(root, "red", rules).status() == 200
+    set_rules(root, "red", rules)
     move_clock(-30s)
 
-    _ = (upload_as(ann, "red", "a2", "same"), offer_as(ann, "red", "b2", "same"))
-    expect ann.delete(pin_path("red", ids[2])).status() == 204
+    _ = (upload(ann, "red", "same", name: "a2"), offer(ann, "red", "same", name: "b2"))
+    unpin(ann, "red", ids[2])
     expect root.delete("/admin" + pin_path("red", ids[4])).status() == 204
     wait(10s)
     expect preview_rules(root, "red", rules).int_at("files") == 0
@@ -1546,7 +1356,7 @@ test "a file is retired by age with no request, unless it's among the last again
   with_server(() => {
     (root, _, bob) = set_up_exporters()
     _ = export(bob, "blue", "orders-1")
-    expect set_rules(root, "blue", policy([rule("log-", 1, 5)])).status() == 200
+    set_rules(root, "blue", policy([rule("log-", 1, 5)]))
     for name in ["log-1", "log-2"] { _ = export(bob, "blue", name) }
     expect listed_names(bob, "blue") == ["orders-1", "log-1", "log-2"]
     crash()
@@ -1566,10 +1376,10 @@ test "a file goes within ten seconds of its time or of a start, and not before" 
   with_server(() => {
     root = log_in("root")
     ann = join_team(root, "ann", "red")
-    ids = ["a-1", "a-2", "a-3", "b-1", "b-2"].map(name => upload_as(ann, "red", name, name))
+    ids = upload_each(ann, "red", ["a-1", "a-2", "a-3", "b-1", "b-2"])
     rules = policy([rule("a-", 1, 3600), rule("b-", 1, 3_000_000_000)])
-    expect set_rules(root, "red", rules).status() == 200
-    expect ann.put(pin_path("red", ids[0]), "").status() == 204
+    set_rules(root, "red", rules)
+    pin(ann, "red", ids[0])
     wait(1h - 10s)
     expect listed_names(ann, "red").size == 5
 
@@ -1596,16 +1406,16 @@ test "whatever fails, files go together with what made them due, and a pinned on
   with_server(() => {
     root = log_in("root")
     ann = join_team(root, "ann", "red")
-    ids = ["0", "1", "2", "3"].map(name => upload_as(ann, "red", name, name))
-    for id in ids[..2] { expect ann.put(pin_path("red", id), "").status() == 204 }
+    ids = upload_each(ann, "red", ["0", "1", "2", "3"])
+    for id in ids[..2] { pin(ann, "red", id) }
     (first_rules, new_rules) =
       (policy([if trigger is :age { rule("", 1, 5) } else { rule("", 2) }]), policy([rule("", 1)]))
-    expect set_rules(root, "red", first_rules).status() == 200
+    set_rules(root, "red", first_rules)
     before = listed_names(ann, "red")
 
     reply = simulate(() => match trigger {
-      :upload => ann.post("/teams/red/files?name=4", "4", :text)
-      :new_rules => set_rules(root, "red", new_rules)
+      :upload => try_upload(ann, "red", "4", name: "4")
+      :new_rules => try_set_rules(root, "red", new_rules)
       :unpinning => ann.delete(pin_path("red", ids[1]))
       :age => {
         wait(6s)
@@ -1628,7 +1438,7 @@ test "whatever fails, files go together with what made them due, and a pinned on
 
     // The rule still knows its files.
     if trigger is :upload {
-      for name in ["5", "6"] { _ = upload_as(ann, "red", name, name) }
+      _ = upload_each(ann, "red", ["5", "6"])
       expect listed_names(ann, "red") == ["0*", "1*", "5", "6"]
     }
   })
@@ -1639,8 +1449,8 @@ test "after a start on a full disk, the first upload that's taken retires its fi
   with_server(() => {
     root = log_in("root")
     ann = join_team(root, "ann", "red")
-    expect set_rules(root, "red", policy([rule("a", 1), rule("b", 1, 30)])).status() == 200
-    for name in ["a1", "b1", "b2"] { _ = upload_as(ann, "red", name, name) }
+    set_rules(root, "red", policy([rule("a", 1), rule("b", 1, 30)]))
+    _ = upload_each(ann, "red", ["a1", "b1", "b2"])
     set_disk_fault(:full)
     if loses_power { power_loss() } else { kill() }
     start([])
@@ -1649,7 +1459,7 @@ test "after a start on a full disk, the first upload that's taken retires its fi
 
     set_disk_fault(:ok)
     expect becomes_true(minute, () => {
-      status = ann.post("/teams/red/files?name=a2", "a2", :text).status()
+      status = try_upload(ann, "red", "a2", name: "a2").status()
       expect status is 201 | 503 | 507
       status == 201
     })
@@ -1665,14 +1475,14 @@ test "a pin that races every way to delete either keeps its file or gets 404" wi
   with_server(() => {
     root = log_in("root")
     ann = join_team(root, "ann", "red")
-    ids = ["old", "new"].map(name => upload_as(ann, "red", name, name))
-    expect set_rules(root, "red", policy([rule("", 2)])).status() == 200
+    ids = upload_each(ann, "red", ["old", "new"])
+    set_rules(root, "red", policy([rule("", 2)]))
     replies = simulate(only: [], () => tasks.map_index(6, task => match task {
       0 => ann.put(pin_path("red", ids[0]), "")
       1 => ann.delete("/teams/red/files/{ids[0]}")
       2 => root.post("/admin/cleanups", cleanup_of(ids[..1]))
-      3 => set_rules(root, "red", policy([rule("", 1)]))
-      else => ann.post("/teams/red/files?name=newest", "newest", :text)
+      3 => try_set_rules(root, "red", policy([rule("", 1)]))
+      else => try_upload(ann, "red", "newest", name: "newest")
     }))
 
     statuses = replies.map(reply => reply.status())
@@ -1685,41 +1495,17 @@ test "a pin that races every way to delete either keeps its file or gets 404" wi
   })
 }
 
-fn digest_of(bytes: [u8]) -> Text { codec.hex(sha256.sha256(bytes)) }
-
-fn offer_of(digest: Str) -> Text { json.object().put("sha256", digest).finish() }
-
-fn try_offer(member: TestClient, team: Str, name: Str, bytes: [u8]) -> Reply {
-  member.post("/teams/{team}/known-files?name={name}", offer_of(digest_of(bytes)))
-}
-
-// Returns the new file's id.
-fn offer_as(member: TestClient, team: Str, name: Str, bytes: [u8]) -> Text {
-  reply = try_offer(member, team, name, bytes)
-  expect reply.status() == 201
-  expect reply.text_at("name") == name and reply.json_at("pinned") == "false"
-  expect reply.int_at("size") == bytes.size and reply.text_at("sha256") == digest_of(bytes)
-  reply.text_at("id")
-}
-
-fn is_refusal(reply: Reply, status: Int, code: Str) -> Bool {
-  reply.status() == status and reply.text_at("error") == code
-}
-
-fn is_send_it(reply: Reply) -> Bool { is_refusal(reply, 404, "send_it") }
-
-fn is_swept(root: TestClient) -> Bool { root.get("/admin/usage").int_at("reclaiming_bytes") == 0 }
-
 test "an export that its team already has is offered, and not sent again" with scenarios {
   set_time_limit(5m)
   with_server(() => {
     root = log_in("root")
     (ann, amy) = (join_team(root, "ann", "red"), join_team(root, "amy", "red"))
-    expect root.put("/admin/teams/red", `{"quota_bytes":3500000}`).status() == 200
+    set_quota(root, "red", 3_500_000)
     (a, b, c) = (noise(1, 1_000_000), noise(2, 1_000_000), noise(3, 1_000_000))
-    expect is_send_it(try_offer(ann, "red", "orders-1", a)) and listed_names(ann, "red").is_empty()
-    first = upload_as(ann, "red", "orders-1", a)
-    second = offer_as(amy, "red", "orders-2", a)
+    expect is_send_it(try_offer(ann, "red", a, name: "orders-1"))
+      and listed_names(ann, "red").is_empty()
+    first = upload(ann, "red", a, name: "orders-1")
+    second = offer(amy, "red", a, name: "orders-2")
     expect second != first and download(amy, "red", second) == a
     expect used_bytes(ann) == 2_000_000 and stored_bytes(root) == 1_000_000
 
@@ -1732,34 +1518,34 @@ test "an export that its team already has is offered, and not sent again" with s
 
     // A key works across both routes.
     retrying = ann.with_header("idempotency-key", "k")
-    third = offer_as(retrying, "red", "orders-3", a)
-    expect offer_as(retrying, "red", "orders-3", a) == third
-    expect upload_as(retrying, "red", "orders-3", a) == third
-    expect is_refusal(try_offer(retrying, "red", "orders-3", b), 409, "key_reused")
+    third = offer(retrying, "red", a, name: "orders-3")
+    expect offer(retrying, "red", a, name: "orders-3") == third
+    expect upload(retrying, "red", a, name: "orders-3") == third
+    expect is_refusal(try_offer(retrying, "red", b, name: "orders-3"), 409, "key_reused")
     expect listed_names(ann, "red") == ["orders-2", "orders-3"]
 
     // `send_it` comes before a refusal for room, and a deleted file isn't stored.
-    notes = upload_as(ann, "red", "notes", b)
-    expect is_refusal(try_offer(ann, "red", "orders-4", a), 403, "over_quota")
-    expect is_send_it(try_offer(ann, "red", "orders-4", c))
+    notes = upload(ann, "red", b, name: "notes")
+    expect is_refusal(try_offer(ann, "red", a, name: "orders-4"), 403, "over_quota")
+    expect is_send_it(try_offer(ann, "red", c, name: "orders-4"))
     expect ann.delete("/teams/red/files/{notes}").status() == 204
-    expect is_send_it(try_offer(ann, "red", "notes", b)) and used_bytes(ann) == 2_000_000
+    expect is_send_it(try_offer(ann, "red", b, name: "notes")) and used_bytes(ann) == 2_000_000
 
     // An offer retires files, even the one that it matched.
-    expect ann.put(pin_path("red", second), "").status() == 204
-    expect set_rules(root, "red", policy([rule("orders-", 1)])).status() == 200
-    _ = offer_as(ann, "red", "orders-4", a)
+    pin(ann, "red", second)
+    set_rules(root, "red", policy([rule("orders-", 1)]))
+    _ = offer(ann, "red", a, name: "orders-4")
     expect listed_names(ann, "red") == ["orders-2*", "orders-4"]
-    expect ann.delete(pin_path("red", second)).status() == 204
-    fifth = offer_as(ann, "red", "orders-5", a)
+    unpin(ann, "red", second)
+    fifth = offer(ann, "red", a, name: "orders-5")
     expect listed_names(ann, "red") == ["orders-5"]
     expect download(ann, "red", fifth) == a and stored_bytes(root) == 1_000_000
 
     // An empty file is stored, and an unfinished upload isn't.
-    _ = upload_as(ann, "red", "empty-1", "")
-    expect download(ann, "red", offer_as(ann, "red", "empty-2", "")).is_empty()
+    _ = upload(ann, "red", "", name: "empty-1")
+    expect download(ann, "red", offer(ann, "red", "", name: "empty-2")).is_empty()
     send_part("half", ann, "red", c, 500_000)
-    expect is_send_it(try_offer(amy, "red", "orders-6", c))
+    expect is_send_it(try_offer(amy, "red", c, name: "orders-6"))
 
     (path, digest) = ("/teams/red/known-files", digest_of(a))
     with_size = json.object().put("sha256", digest).put("size", 1_000_000).finish()
@@ -1768,8 +1554,8 @@ test "an export that its team already has is offered, and not sent again" with s
     }
 
     expect ann.post(path, offer_of(digest)).status() == 400
-    expect try_offer(anonymous(), "red", "orders-6", a).status() == 401
-    expect is_refusal(try_offer(sign_up("bob"), "red", "orders-6", c), 404, "not_found")
+    expect try_offer(anonymous(), "red", a, name: "orders-6").status() == 401
+    expect is_refusal(try_offer(sign_up("bob"), "red", c, name: "orders-6"), 404, "not_found")
     expect listed_names(ann, "red") == ["orders-5", "empty-1", "empty-2"]
   })
 }
@@ -1825,13 +1611,16 @@ test "an offer matches no other team's file, even for someone who is in both" wi
     expect root.put("/admin/teams/red2/members/ann", "").status() == 204
     for text in ["secret", ""] {
       _ = upload(ann, "red", text)
-      for member in [bo, ann] { expect is_send_it(try_offer(member, "red2", "guess", text)) }
+      for member in [bo, ann] {
+        expect is_send_it(try_offer(member, "red2", text, name: "guess"))
+      }
+
       for outsider in [bo, root] {
-        expect is_refusal(try_offer(outsider, "red", "guess", text), 404, "not_found")
+        expect is_refusal(try_offer(outsider, "red", text, name: "guess"), 404, "not_found")
       }
     }
 
-    expect is_refusal(try_offer(ann, "green", "guess", "secret"), 404, "not_found")
+    expect is_refusal(try_offer(ann, "green", "secret", name: "guess"), 404, "not_found")
     expect listed_names(bo, "red2").is_empty()
   })
 }
@@ -1841,7 +1630,7 @@ test "an offer doesn't tell whether another team holds its content" with scenari
   two_worlds.run(with_server, worlds => {
     root = log_in("root")
     (ann, bo) = (join_team(root, "ann", "red"), join_team(root, "bo", "blue"))
-    expect root.put("/admin/teams/blue", `{"quota_bytes":25000}`).status() == 200
+    set_quota(root, "blue", 25_000)
     (guess, too_large) = (noise(1, 10_000), noise(2, 30_000))
     _ = worlds.secretly_either(
       owner: ann,
@@ -1850,10 +1639,13 @@ test "an offer doesn't tell whether another team holds its content" with scenari
       () => [noise(3, 10_000), noise(4, 30_000)].map(bytes => try_upload(ann, "red", bytes))[0],
     )
 
-    for bytes in [guess, too_large] { expect is_send_it(try_offer(bo, "blue", "guess", bytes)) }
+    for bytes in [guess, too_large] {
+      expect is_send_it(try_offer(bo, "blue", bytes, name: "guess"))
+    }
+
     _ = upload(bo, "blue", guess)
-    expect download(bo, "blue", offer_as(bo, "blue", "guess", guess)) == guess
-    expect is_refusal(try_offer(bo, "blue", "guess", guess), 403, "over_quota")
+    expect download(bo, "blue", offer(bo, "blue", guess, name: "guess")) == guess
+    expect is_refusal(try_offer(bo, "blue", guess, name: "guess"), 403, "over_quota")
   })
 }
 
@@ -1863,26 +1655,26 @@ test "an offer and an upload with one key make one file, and a repeat needs no r
     root = log_in("root")
     ann = join_team(root, "ann", "red")
     for text in ["12345", "54321"] { _ = upload(ann, "red", text) }
-    expect root.put("/admin/teams/red", `{"quota_bytes":15}`).status() == 200
+    set_quota(root, "red", 15)
     retrying = ann.with_header("idempotency-key", "k")
 
     // A refused offer leaves its key unused.
-    expect is_send_it(try_offer(retrying, "red", "a", "other"))
+    expect is_send_it(try_offer(retrying, "red", "other", name: "a"))
     ids = simulate(only: [], () => tasks.map_index(3, task => {
       if task == 1 {
-        upload_as(retrying, "red", "a", "12345")
+        upload(retrying, "red", "12345", name: "a")
       } else {
-        offer_as(retrying, "red", "a", "12345")
+        offer(retrying, "red", "12345", name: "a")
       }
     }))
 
     expect ids.all(id => id == ids[0]) and used_bytes(ann) == 15
     for (name, text) in [("b", "12345"), ("a", "54321"), ("a", "other")] {
-      expect is_refusal(try_offer(retrying, "red", name, text), 409, "key_reused")
+      expect is_refusal(try_offer(retrying, "red", text, name), 409, "key_reused")
     }
 
-    expect ann.put(pin_path("red", ids[0]), "").status() == 204
-    expect try_offer(retrying, "red", "a", "12345").json_at("pinned") == "true"
+    pin(ann, "red", ids[0])
+    expect try_offer(retrying, "red", "12345", name: "a").json_at("pinned") == "true"
   })
 }
 
@@ -1890,13 +1682,13 @@ test "offers and an upload at the same time fill the quota, and don't pass it" w
   with_server(() => {
     root = log_in("root")
     ann = join_team(root, "ann", "red")
-    expect root.put("/admin/teams/red", `{"quota_bytes":14}`).status() == 200
+    set_quota(root, "red", 14)
     _ = upload(ann, "red", "1234")
     statuses = simulate(only: [], () => tasks.map_index(4, task => {
       if task == 0 {
         try_upload(ann, "red", "4321").status()
       } else {
-        try_offer(ann, "red", "a", "1234").status()
+        try_offer(ann, "red", "1234", name: "a").status()
       }
     }))
 
@@ -1911,12 +1703,12 @@ test "an offer goes on when another retires the file that it's copying" with sce
     root = log_in("root")
     ann = join_team(root, "ann", "red")
     bytes = noise(1, 7_000_000)
-    expect set_rules(root, "red", policy([rule("", 1)])).status() == 200
+    set_rules(root, "red", policy([rule("", 1)]))
     _ = upload(ann, "red", bytes)
     set_disk_fault(:slow(1s))
     ids = tasks.map_index(3, task => {
       wait(3s * task)
-      offer_as(ann.with_timeout(1h), "red", "{task}", bytes)
+      offer(ann.with_timeout(1h), "red", bytes, name: "{task}")
     })
 
     set_disk_fault(:ok)
@@ -1940,13 +1732,13 @@ test "an offer that's stopped partway adds nothing, retires nothing and never us
     root = log_in("root")
     (ann, al) = (join_team(root, "ann", "red"), join_team(root, "al", "red"))
     bytes = noise(1, 7_000_000)
-    (source, older) = (upload(ann, "red", bytes), upload_as(ann, "red", "orders-1", "1"))
-    expect set_rules(root, "red", policy([rule("orders-", 1)])).status() == 200
+    (source, older) = (upload(ann, "red", bytes), upload(ann, "red", "1", name: "orders-1"))
+    set_rules(root, "red", policy([rule("orders-", 1)]))
     set_disk_fault(:slow(1s))
     _ = tasks.map_index(2, task => {
       if task == 0 {
         sender = ann.with_timeout(if setback is :client_hangs_up { 4s } else { 1h })
-        reply = try_offer(sender, "red", "orders-2", bytes)
+        reply = try_offer(sender, "red", bytes, name: "orders-2")
         expect match setback {
           :source_is_deleted => is_send_it(reply)
           :member_is_removed => is_refusal(reply, 404, "not_found")
@@ -1960,8 +1752,7 @@ test "an offer that's stopped partway adds nothing, retires nothing and never us
         match setback {
           :source_is_deleted => expect al.delete("/teams/red/files/{source}").status() == 204
           :member_is_removed => expect root.delete("/admin/teams/red/members/ann").status() == 204
-          :quota_is_lowered =>
-            expect root.put("/admin/teams/red", `{"quota_bytes":14000000}`).status() == 200
+          :quota_is_lowered => set_quota(root, "red", 14_000_000)
           :client_hangs_up => wait(10s)
           :server_is_killed => {
             kill()
@@ -1994,7 +1785,7 @@ test "an offer that races its source's deletion gets the whole file or `send_it`
       if task == 2 {
         ann.delete("/teams/red/files/{source}")
       } else {
-        try_offer(ann, "red", "a", bytes)
+        try_offer(ann, "red", bytes, name: "a")
       }
     }))
 
@@ -2014,11 +1805,11 @@ test "whatever fails, an offer is all or nothing, and a retry that just fits is 
     root = log_in("root")
     ann = join_team(root, "ann", "red")
     bytes = noise(1, 60_000)
-    _ = upload_as(ann, "red", "old", bytes)
-    expect root.put("/admin/teams/red", `{"quota_bytes":120000}`).status() == 200
-    expect set_rules(root, "red", policy([rule("", 1)])).status() == 200
+    _ = upload(ann, "red", bytes, name: "old")
+    set_quota(root, "red", 120_000)
+    set_rules(root, "red", policy([rule("", 1)]))
     retrying = ann.with_header("idempotency-key", "k")
-    reply = simulate(() => try_offer(retrying, "red", "new", bytes))
+    reply = simulate(() => try_offer(retrying, "red", bytes, name: "new"))
 
     listed = listed_names(ann, "red")
     expect match reply.end {
@@ -2029,7 +1820,7 @@ test "whatever fails, an offer is all or nothing, and a retry that just fits is 
 
     expect used_bytes(ann) == bytes.size
 
-    id = offer_as(retrying, "red", "new", bytes)
+    id = offer(retrying, "red", bytes, name: "new")
     if reply.end is :status(201) { expect id == reply.text_at("id") }
     wait(7m)
     expect listed_ids(ann, "red") == [id] and download(ann, "red", id) == bytes
@@ -2038,26 +1829,31 @@ test "whatever fails, an offer is all or nothing, and a retry that just fits is 
   })
 }
 
-fn try_upload_range(member: TestClient, name: Str, range: Str, bytes: [u8]) -> Reply {
-  member.with_header("content-range", range)
-    .call_with_bytes("POST", "/teams/red/files?name={name}", bytes)
-}
-
 test "a resumed upload is refused, and doesn't retire the good export" with scenarios {
   with_server(() => {
     root = log_in("root")
     ann = join_team(root, "ann", "red")
-    expect set_rules(root, "red", policy([rule("", 1)])).status() == 200
+    set_rules(root, "red", policy([rule("", 1)]))
     bytes = noise(1, 3_145_728)
-    _ = upload_as(ann, "red", "good", bytes)
+    _ = upload(ann, "red", bytes, name: "good")
 
     retrying = ann.with_header("idempotency-key", "k")
-    tail = try_upload_range(retrying, "tail", "bytes 3000000-3145727/3145728", bytes[3_000_000..])
+    tail = try_upload(
+      retrying.with_header("content-range", "bytes 3000000-3145727/3145728"),
+      "red",
+      bytes[3_000_000..],
+      name: "tail",
+    )
     expect tail.status() == 400
-    expect try_upload_range(ann, "all", "bytes 0-3145727/3145728", bytes).status() == 400
+    expect try_upload(
+      ann.with_header("content-range", "bytes 0-3145727/3145728"),
+      "red",
+      bytes,
+      name: "all",
+    ).status() == 400
     expect listed_names(ann, "red") == ["good"] and used_bytes(ann) == 3_145_728
 
-    _ = upload_as(retrying, "red", "whole", bytes)
+    _ = upload(retrying, "red", bytes, name: "whole")
     expect listed_names(ann, "red") == ["whole"]
   })
 }
@@ -2084,21 +1880,26 @@ test "no upload with a range changes anything, and offers and downloads ignore o
   with_server(() => {
     root = log_in("root")
     ann = join_team(root, "ann", "red")
-    expect set_rules(root, "red", policy([rule("", 1)])).status() == 200
+    set_rules(root, "red", policy([rule("", 1)]))
     retrying = ann.with_header("idempotency-key", "k")
-    _ = upload_as(retrying, "red", "good", "12345")
+    _ = upload(retrying, "red", "12345", name: "good")
 
     for form in RangeForm.all {
       range = range_text(form, first, last, 5)
       before = (ann.get("/teams/red/files").body, root.get("/admin/usage").body)
       for sender in [ann, retrying] {
-        expect try_upload_range(sender, "good", range, "12345"[first..]).status() == 400
+        expect try_upload(
+          sender.with_header("content-range", range),
+          "red",
+          "12345"[first..],
+          name: "good",
+        ).status() == 400
       }
 
       expect (ann.get("/teams/red/files").body, root.get("/admin/usage").body) == before
     }
 
     ranged = ann.with_header("content-range", range_text(:of_total, first, last, 5))
-    expect download(ranged, "red", offer_as(ranged, "red", "copy", "12345")) == "12345".bytes
+    expect download(ranged, "red", offer(ranged, "red", "12345", name: "copy")) == "12345".bytes
   })
 }
