@@ -1,196 +1,26 @@
-// These tests run the real server on a simulated network, disk and clock.
+// A scene runs the real server on a simulated network, disk and clock. Those here try every route,
+// and scenes/ has a file for each subject.
 import json
 import sha256
 import sim
 import tasks
 import server/access_test { Customer }
 import server/request_search
-import server/two_worlds
 import server/scenarios {
-  Reply, TestClient, becomes_true, close, kill, minute, move_clock, power_loss, set_disk_fault,
-  start, anonymous, as_user, day, wait, write_bytes, write_bytes_until,
+  TestClient, anonymous, becomes_true, close, day, kill, minute, move_clock, power_loss,
+  set_disk_fault, start, wait, write_bytes, write_bytes_until,
 }
+import server/two_worlds
 import ./scenes/helpers {
   Interruption, add_admin, cleanup_of, crash, digest_of, download, figures_of, head_of, interrupt,
-  is_last_admin_refusal, is_pinned_refusal, is_refusal, is_send_it, is_store_empty, is_swept,
-  join_team, listed_ids, listed_names, log_in, noise, offer, offer_of, overlap, pin, pin_path,
-  policy, predict, preview_rules, put_team, rule, send_part, set_quota, set_rules, sign_up,
-  stored_bytes, try_offer, try_set_rules, try_upload, unpin, upload, upload_each, used_bytes,
+  is_pinned_refusal, is_refusal, is_send_it, is_store_empty, is_swept, join_team, listed_ids,
+  listed_names, log_in, noise, offer, offer_of, overlap, pin, pin_path, policy, predict,
+  preview_rules, rule, send_part, set_quota, set_rules, sign_up, stored_bytes, try_offer,
+  try_set_rules, try_upload, unpin, upload, upload_each, used_bytes,
 }
 
 pub fn with_server(scene: fn()) {
   scenarios.run(main, settings: ["ADMIN_NAME=root", "ADMIN_PASSWORD=root password"], scene)
-}
-
-test "only an administrator creates a team or changes its quota" with scenarios {
-  with_server(() => {
-    root = log_in("root")
-    expect put_team(sign_up("ann"), "red", 5).status() == 403
-    expect put_team(root, "red", 5).status() == 201
-    expect put_team(root, "red", 6).status() == 200
-    expect put_team(root, "red", -1).status() == 400
-    expect put_team(root, "Red", 5).status() == 400
-  })
-}
-
-test "an administrator adds and removes a team's members" with scenarios {
-  with_server(() => {
-    root = log_in("root")
-    (ann, bo) = (join_team(root, "ann", "red"), join_team(root, "bo", "red"))
-    expect ann.get("/teams").body
-      == `{"teams":[{"name":"red","quota_bytes":100000000,"used_bytes":0}]}`
-    expect root.get("/admin/teams/red/members").body == `{"members":["ann","bo"]}`
-    expect root.put("/admin/teams/red/members/nobody", "").status() == 404
-    expect root.put("/admin/teams/blue/members/ann", "").status() == 404
-    expect ann.delete("/admin/teams/red/members/bo").status() == 403
-
-    expect root.delete("/admin/teams/red/members/ann").status() == 204
-    expect root.delete("/admin/teams/red/members/ann").status() == 404
-    expect ann.get("/teams").int_at("teams.size") == 0
-
-    // Someone who takes the name of a closed account doesn't get its teams.
-    expect bo.delete("/me").status() == 204
-    expect sign_up("bo").get("/teams").int_at("teams.size") == 0
-    expect root.get("/admin/teams/red/members").int_at("members.size") == 0
-  })
-}
-
-test "signing up shows the account as logging in does" with scenarios {
-  with_server(() => {
-    for path in ["/join", "/login"] {
-      reply = anonymous().post(path, "name=ann&password=ann+password", :form)
-      expect reply.text_at("name") == "ann" and reply.json_at("disabled") == "false"
-    }
-  })
-}
-
-test "an email address is refused as a name" with scenarios {
-  with_server(() => {
-    reply = anonymous().post("/join", "name=ann@example.com&password=ann+password", :form)
-    expect is_refusal(reply, 400, "bad_name")
-  })
-}
-
-test "whoever can sign up can be added to a team, and removed from it" with scenarios {
-  with_server(() => {
-    root = log_in("root")
-    expect put_team(root, "red", 5).status() == 201
-    marks = List.filled_by(95, at => "{Char(u8(32 + at))}") + ["é", "İ", "＠"]
-    for name in marks.flat_map(mark => ["{mark}a", "b{mark}c", "d{mark}"]) {
-      login = json.object().put("name", name).put("password", "a long password").finish()
-      status = anonymous().post("/join", login).status()
-      expect status is 200 | 400 | 409
-      if status != 200 { continue }
-
-      path = "/admin/teams/red/members/{name.percent_encode()}"
-      expect root.put(path, "").status() == 204
-      expect root.get("/admin/teams/red/members").text_at("members.0") == name
-      expect root.delete(path).status() == 204
-    }
-  })
-}
-
-test "an old session needs the password to delete the account" with scenarios {
-  with_server(() => {
-    ann = sign_up("ann")
-    wait(day)
-    expect ann.delete("/me").status() == 403
-    expect ann.call("DELETE", "/me", `{"password":"ann password"}`).status() == 204
-  })
-}
-
-test "the last administrator can't close their account" with scenarios {
-  with_server(() => {
-    root = log_in("root")
-    bob = join_team(root, "bob", "blue")
-    for text in ["1", "2", "3"] { _ = upload(bob, "blue", text) }
-    expect is_last_admin_refusal(root.delete("/me"))
-    expect root.get("/admin/usage").status() == 200
-    expect bob.delete("/me").status() == 204
-    expect root.get("/admin/teams/blue/files").int_at("files.size") == 3
-
-    admins = [root, add_admin("second")]
-    replies = simulate(only: [], () => tasks.map(admins, admin => admin.delete("/me")))
-    stayed = replies.find_where(reply => reply.status() != 204) else panic("both have left")
-    expect is_last_admin_refusal(replies[stayed]) and replies[1 - stayed].status() == 204
-    expect admins[stayed].get("/admin/usage").status() == 200
-    expect admins[1 - stayed].get("/admin/usage").status() == 401
-  })
-}
-
-test "the last administrator needs the right password before they're told so" with scenarios {
-  with_server(() => {
-    root = log_in("root")
-    wait(day)
-    expect root.delete("/me").status() == 403
-    wrong = root.call("DELETE", "/me", `{"password":"ann password"}`)
-    expect is_refusal(wrong, 403, "bad_password")
-    expect is_last_admin_refusal(root.call("DELETE", "/me", `{"password":"root password"}`))
-  })
-}
-
-test "a wrong password closes no account, however recent the login" with scenarios {
-  with_server(() => {
-    (ann, root) = (sign_up("ann"), log_in("root"))
-    for person in [ann, root] {
-      wrong = person.call("DELETE", "/me", `{"password":"not the password"}`)
-      expect is_refusal(wrong, 403, "bad_password") and person.get("/teams").status() == 200
-    }
-
-    expect is_last_admin_refusal(root.delete("/me"))
-    expect ann.delete("/me").status() == 204
-  })
-}
-
-test "whenever it's sent, only the right password closes an account" (guess: Text) with scenarios {
-  since_login = each(0s, 9m, 11m, -2h)
-  with_server(() => {
-    ann = sign_up("ann")
-    move_clock(since_login)
-    for wrong in [json.quote("{guess}?"), `""`, "12345678", `["ann password"]`] {
-      expect is_refusal(
-        ann.call("DELETE", "/me", `{"password":` + wrong + "}"),
-        403,
-        "bad_password",
-      )
-    }
-
-    expect ann.call("DELETE", "/me", `{"password":"ann password"}`).status() == 204
-  })
-}
-
-test "when everyone leaves, in turn or at once, just one administrator is refused" with scenarios {
-  (admin_count, is_reversed, is_at_once) = (each(1, 2, 3), each(false, true), each(false, true))
-  set_time_limit(5m)
-  with_server(() => {
-    var people = List<TestClient>()
-    for number in 0..admin_count {
-      people.push(if number == 0 { log_in("root") } else { add_admin("admin{number}") })
-      people.push(sign_up("member{number}"))
-    }
-
-    if is_reversed { people.reverse() }
-    replies = if is_at_once {
-      simulate(only: [], () => tasks.map(people, person => person.delete("/me")))
-    } else {
-      people.map(person => person.delete("/me"))
-    }
-
-    expect replies.count(reply => reply.status() == 204) == people.size - 1
-    for at, person in people {
-      status = person.get("/admin/usage").status()
-      expect status == if is_last_admin_refusal(replies[at]) { 200 } else { 401 }
-    }
-  })
-}
-
-test "whatever fails as every administrator leaves, one remains" with scenarios {
-  set_time_limit(5m)
-  with_server(() => {
-    admins = [log_in("root"), add_admin("second")]
-    _ = simulate(() => tasks.map(admins, admin => admin.delete("/me")))
-    expect admins.any(admin => admin.get("/admin/usage").status() == 200)
-  })
 }
 
 test "a file comes back whole, even after a power failure" with scenarios {
@@ -216,53 +46,6 @@ test "an upload needs a name that can be shown" with scenarios {
 
     expect ann.post("/teams/red/files?name=caf%C3%A9+1.csv", "text", :text).text_at("name")
       == "café 1.csv"
-  })
-}
-
-test "only a team's current members upload and download its files" with scenarios {
-  with_server(() => {
-    root = log_in("root")
-    (ann, al) = (join_team(root, "ann", "red"), join_team(root, "al", "red"))
-    bo = join_team(root, "bo", "blue")
-    id = upload(ann, "red", "secret")
-    expect download(al, "red", id) == "secret".bytes
-    expect bo.get("/teams/blue/files/{id}").status() == 404
-
-    expect root.delete("/admin/teams/red/members/ann").status() == 204
-    for outsider in [ann, bo, root] {
-      expect outsider.get("/teams/red/files/{id}").status() == 404
-      expect try_upload(outsider, "red", "more").status() == 404
-    }
-  })
-}
-
-test "a team's files are listed in pages, for its members and administrators" with scenarios {
-  with_server(() => {
-    root = log_in("root")
-    (ann, bo) = (join_team(root, "ann", "red"), join_team(root, "bo", "red2"))
-    ids = ["a", "b", "c"].map(text => upload(ann, "red", text))
-    _ = upload(bo, "red2", "a")
-
-    first = ann.get("/teams/red/files?limit=2")
-    second = ann.get("/teams/red/files?limit=2&from={first.text_at("next")}")
-    expect [first.text_at("files.0.id"), first.text_at("files.1.id"), second.text_at("files.0.id")]
-      == ids
-    expect second.int_at("files.size") == 1 and second.json_at("next") == "null"
-
-    expect root.get("/admin/teams/red/files").body == ann.get("/teams/red/files").body
-    expect root.get("/admin/teams/green/files").status() == 404
-    expect bo.get("/teams/red/files").status() == 404
-  })
-}
-
-test "a slow upload is listed after a quick one that it overlapped" with scenarios {
-  with_server(() => {
-    ann = join_team(log_in("root"), "ann", "red")
-    (slow, quick) =
-      overlap(ann, sender => upload(sender, "red", "slow"), () => upload(ann, "red", "quick"))
-
-    listed = ann.get("/teams/red/files")
-    expect listed.text_at("files.0.id") == quick and listed.text_at("files.1.id") == slow
   })
 }
 
