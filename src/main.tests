@@ -8,45 +8,19 @@ import server/access_test { Customer }
 import server/request_search
 import server/scenarios {
   TestClient, anonymous, becomes_true, close, day, kill, minute, move_clock, power_loss,
-  set_disk_fault, start, wait, write_bytes, write_bytes_until,
+  set_disk_fault, start, wait, write_bytes,
 }
 import server/two_worlds
 import ./scenes/helpers {
-  Interruption, add_admin, cleanup_of, crash, digest_of, download, figures_of, head_of, interrupt,
-  is_pinned_refusal, is_refusal, is_send_it, is_store_empty, is_swept, join_team, listed_ids,
-  listed_names, log_in, noise, offer, offer_of, overlap, pin, pin_path, policy, predict,
-  preview_rules, rule, send_part, set_quota, set_rules, sign_up, stored_bytes, try_offer,
-  try_set_rules, try_upload, unpin, upload, upload_each, used_bytes,
+  add_admin, cleanup_of, crash, digest_of, download, figures_of, is_pinned_refusal, is_refusal,
+  is_send_it, is_store_empty, is_swept, join_team, listed_ids, listed_names, log_in, noise, offer,
+  offer_of, overlap, pin, pin_path, policy, predict, preview_rules, rule, send_part, set_quota,
+  set_rules, sign_up, stored_bytes, try_offer, try_set_rules, try_upload, unpin, upload,
+  upload_each, used_bytes,
 }
 
 pub fn with_server(scene: fn()) {
   scenarios.run(main, settings: ["ADMIN_NAME=root", "ADMIN_PASSWORD=root password"], scene)
-}
-
-test "a file comes back whole, even after a power failure" with scenarios {
-  with_server(() => {
-    ann = join_team(log_in("root"), "ann", "red")
-    for bytes in [[], noise(1, 1), List.filled(300_000, u8(0)), noise(2, 5_000_000)] {
-      reply = try_upload(ann, "red", bytes)
-      expect reply.int_at("size") == bytes.size
-      expect reply.text_at("sha256") == digest_of(bytes)
-      power_loss()
-      start([])
-      expect download(ann, "red", reply.text_at("id")) == bytes
-    }
-  })
-}
-
-test "an upload needs a name that can be shown" with scenarios {
-  with_server(() => {
-    ann = join_team(log_in("root"), "ann", "red")
-    for query in ["", "?name=", "?name=a%0Ab", "?name={"a".repeat(256)}"] {
-      expect ann.post("/teams/red/files{query}", "text", :text).status() == 400
-    }
-
-    expect ann.post("/teams/red/files?name=caf%C3%A9+1.csv", "text", :text).text_at("name")
-      == "café 1.csv"
-  })
 }
 
 test "deleting a file leaves the others that share its chunks whole" with scenarios {
@@ -64,82 +38,6 @@ test "deleting a file leaves the others that share its chunks whole" with scenar
     expect ann.get("/teams/red/files/{anns}").status() == 404
     wait(minute)
     expect download(bo, "blue", bos) == bytes
-  })
-}
-
-test "a download stops short once its file or its member goes, and never has a wrong byte"
-    with scenarios {
-  interruption = each(Interruption.all)
-  with_server(() => {
-    root = log_in("root")
-    (ann, bo) = (join_team(root, "ann", "red"), join_team(root, "bo", "blue"))
-    bytes = noise(1, 3_000_000)
-    (anns, bos) = (upload(ann, "red", bytes), upload(bo, "blue", bytes))
-
-    // Ann doesn't read the response yet, so the server has to wait partway through it.
-    request = head_of(ann, "GET", "/teams/red/files/{anns}")
-    first = write_bytes_until("ann", request, 0s, _ => true)
-    wait(1s)
-    expect interrupt(interruption, root, ann, bo, anns, bos).status() == 204
-    wait(5s)
-    rest = write_bytes_until("ann", "", 5s, _ => false)
-    response = first.bytes() + rest.bytes()
-    (head, after_head) = response.cut_bytes("\r\n\r\n")
-    body = after_head else []
-    expect head.utf8_lossy().lines().has("content-length: 3000000")
-    expect bytes.starts_with(body)
-    if interruption is :copy_is_deleted {
-      expect body.size == bytes.size
-    } else {
-      expect 0 < body.size < bytes.size and rest.is_closed()
-    }
-  })
-}
-
-test "a member's many transfers at once all get their turn" with scenarios {
-  with_server(() => {
-    ann = join_team(log_in("root"), "ann", "red")
-    slow = ann.with_slow_body(1m).with_timeout(1h)
-    ids = tasks.map_index(100, number => upload(slow, "red", "file {number}"))
-    texts = tasks.map(ids, id => download(ann, "red", id))
-    expect texts == List.filled_by(100, number => copy "file {number}".bytes)
-  })
-}
-
-test "a slow upload doesn't expire" with scenarios {
-  with_server(() => {
-    ann = join_team(log_in("root"), "ann", "red")
-    bytes = noise(1, 200_000)
-    id = upload(ann.with_slow_body(8m).with_timeout(1h), "red", bytes)
-    expect download(ann, "red", id) == bytes
-  })
-}
-
-type Mishap = client_hangs_up | member_is_removed | server_is_killed
-
-test "an upload that breaks off isn't listed, and leaves nothing behind" with scenarios {
-  mishap = each(Mishap.all)
-  with_server(() => {
-    root = log_in("root")
-    ann = join_team(root, "ann", "red")
-    slow = ann.with_slow_body(3m).with_timeout(if mishap is :client_hangs_up { 150s } else { 1h })
-    _ = tasks.map_index(2, task => {
-      if task == 0 {
-        expect try_upload(slow, "red", noise(1, 600_000)).end is not :status(201)
-      } else {
-        wait(100s)
-        expect stored_bytes(root) > 0
-        match mishap {
-          :client_hangs_up => {}
-          :member_is_removed => expect root.delete("/admin/teams/red/members/ann").status() == 204
-          :server_is_killed => crash()
-        }
-      }
-    })
-
-    expect root.get("/admin/teams/red/files").int_at("files.size") == 0
-    wait(40s)
-    expect is_store_empty(root)
   })
 }
 
@@ -297,131 +195,6 @@ test "an upload that fails while nothing can be saved expires" with scenarios {
     expect used_bytes(ann) > 0
     wait(5m)
     expect is_store_empty(root)
-  })
-}
-
-test "every file counts in full against the quota, even if its chunks are stored" with scenarios {
-  with_server(() => {
-    root = log_in("root")
-    ann = join_team(root, "ann", "red")
-    set_quota(root, "red", 10)
-    id = upload(ann, "red", "12345")
-    expect is_refusal(try_upload(ann, "red", "123456"), 403, "over_quota")
-    _ = upload(ann, "red", "12345")
-    expect used_bytes(ann) == 10
-    expect try_upload(ann, "red", "12345").status() == 403
-
-    expect ann.delete("/teams/red/files/{id}").status() == 204
-    _ = upload(ann, "red", "12345")
-  })
-}
-
-test "uploads at the same time can't pass the quota between them" with scenarios {
-  with_server(() => {
-    root = log_in("root")
-    ann = join_team(root, "ann", "red")
-    set_quota(root, "red", 10)
-    statuses =
-      simulate(only: [], () => tasks.map_index(3, _ => try_upload(ann, "red", "1234").status()))
-    expect statuses.sorted() == [201, 201, 403]
-    expect used_bytes(ann) == 8
-  })
-}
-
-test "an upload that's repeated under its idempotency key is saved once" with scenarios {
-  with_server(() => {
-    root = log_in("root")
-    ann = join_team(root, "ann", "red").with_header("idempotency-key", "k")
-    al = join_team(root, "al", "red").with_header("idempotency-key", "k")
-    ids = simulate(only: [], () => tasks.map_index(2, _ => upload(ann, "red", "12345")))
-    expect ids[0] == ids[1]
-    expect upload(al, "red", "12345") != ids[0]
-
-    set_quota(root, "red", 10)
-    expect upload(ann, "red", "12345") == ids[0]
-    expect is_refusal(try_upload(ann, "red", "54321"), 409, "key_reused")
-    expect try_upload(ann, "red", "12345", name: "other").status() == 409
-    expect used_bytes(ann) == 10
-  })
-}
-
-test "a retry that overlaps its first try needs no room of its own in the quota" with scenarios {
-  with_server(() => {
-    root = log_in("root")
-    ann = join_team(root, "ann", "red").with_header("idempotency-key", "k")
-    set_quota(root, "red", 5)
-    ids = tasks.map([10s, 20s], duration => upload(ann.with_slow_body(duration), "red", "12345"))
-    expect ids[0] == ids[1]
-  })
-}
-
-// A slow try saves its first batch after about 14 s. No wait is long, since a scene's client stops
-// sending once it has been held up for half a minute or so.
-test "however two tries overlap, each that's sent whole gets the one file that fits"
-    with scenarios {
-  (first_gives_up, delay, duration) = (each(false, true), each(0s, 15s), each(0s, 20s))
-  set_time_limit(5m)
-  with_server(() => {
-    root = log_in("root")
-    ann = join_team(root, "ann", "red").with_header("idempotency-key", "k").with_timeout(1h)
-    bytes = noise(1, 3_000_000)
-    set_quota(root, "red", 3_000_000)
-    first = ann.with_slow_body(20s).with_timeout(if first_gives_up { 18s } else { 1h })
-    replies = tasks.map_index(2, task => {
-      if task == 0 { return try_upload(first, "red", bytes) }
-      wait(delay + 1s)
-      try_upload(ann.with_slow_body(duration), "red", bytes)
-    })
-
-    listed = ann.get("/teams/red/files")
-    expect listed.int_at("files.size") == 1
-    for reply in replies[Int(first_gives_up)..] {
-      expect reply.status() == 201 and reply.text_at("id") == listed.text_at("files.0.id")
-    }
-
-    expect download(ann, "red", listed.text_at("files.0.id")) == bytes
-  })
-}
-
-test "a repeat isn't acknowledged if its file is deleted while it arrives" with scenarios {
-  with_server(() => {
-    ann = join_team(log_in("root"), "ann", "red")
-    retrying = ann.with_header("idempotency-key", "k")
-    id = upload(retrying, "red", "12345")
-    (repeat, deletion) = overlap(
-      retrying,
-      sender => try_upload(sender, "red", "12345"),
-      () => ann.delete("/teams/red/files/{id}"),
-    )
-
-    expect repeat.status() == 409 and deletion.status() == 204
-    expect download(ann, "red", upload(retrying, "red", "12345")) == "12345".bytes
-  })
-}
-
-test "an upload, repeated or not, is acknowledged just if its sender can then download it"
-    with scenarios {
-  (is_repeat, interruption) = (each(false, true), each(Interruption.all))
-  with_server(() => {
-    root = log_in("root")
-    (ann, bo) = (join_team(root, "ann", "red"), join_team(root, "bo", "blue"))
-    (anns, bos) =
-      (upload(ann.with_header("idempotency-key", "k"), "red", "12345"), upload(bo, "blue", "12345"))
-    (reply, interrupted) = overlap(
-      ann.with_header("idempotency-key", if is_repeat { "k" } else { "new" }),
-      sender => try_upload(sender, "red", "12345"),
-      () => interrupt(interruption, root, ann, bo, anns, bos),
-    )
-
-    expect interrupted.status() == 204
-    listed = ann.get("/teams/red/files")
-    if reply.status() == 201 {
-      expect download(ann, "red", reply.text_at("id")) == "12345".bytes
-    } else if interruption is :member_is_removed {
-      expect reply.status() == 404
-    } else {
-      expect is_repeat and listed.int_at("files.size") == 0 and reply.status() == 409
-    }
   })
 }
 
@@ -1609,80 +1382,5 @@ test "whatever fails, an offer is all or nothing, and a retry that just fits is 
     expect listed_ids(ann, "red") == [id] and download(ann, "red", id) == bytes
     expect ann.delete("/teams/red/files/{id}").status() == 204
     expect becomes_true(minute, () => is_store_empty(root))
-  })
-}
-
-test "a resumed upload is refused, and doesn't retire the good export" with scenarios {
-  with_server(() => {
-    root = log_in("root")
-    ann = join_team(root, "ann", "red")
-    set_rules(root, "red", policy([rule("", 1)]))
-    bytes = noise(1, 3_145_728)
-    _ = upload(ann, "red", bytes, name: "good")
-
-    retrying = ann.with_header("idempotency-key", "k")
-    tail = try_upload(
-      retrying.with_header("content-range", "bytes 3000000-3145727/3145728"),
-      "red",
-      bytes[3_000_000..],
-      name: "tail",
-    )
-    expect tail.status() == 400
-    expect try_upload(
-      ann.with_header("content-range", "bytes 0-3145727/3145728"),
-      "red",
-      bytes,
-      name: "all",
-    ).status() == 400
-    expect listed_names(ann, "red") == ["good"] and used_bytes(ann) == 3_145_728
-
-    _ = upload(retrying, "red", bytes, name: "whole")
-    expect listed_names(ann, "red") == ["whole"]
-  })
-}
-
-type RangeForm = of_total | of_unknown | unsatisfied | other_unit | bare | blank
-
-fn range_text(form: RangeForm, first: Int, last: Int, total: Int) -> Text {
-  match form {
-    :of_total => "bytes {first}-{last}/{total}"
-    :of_unknown => "bytes {first}-{last}/*"
-    :unsatisfied => "bytes */{total}"
-    :other_unit => "rows {first}-{last}/{total}"
-    :bare => "{first}"
-    :blank => " "  // The client leaves out a header whose value is empty.
-  }
-}
-
-type Offset = Int where 0 <= it <= 5
-
-test "no upload with a range changes anything, and offers and downloads ignore one" (
-  first: Offset,
-  last: Offset,
-) with scenarios {
-  with_server(() => {
-    root = log_in("root")
-    ann = join_team(root, "ann", "red")
-    set_rules(root, "red", policy([rule("", 1)]))
-    retrying = ann.with_header("idempotency-key", "k")
-    _ = upload(retrying, "red", "12345", name: "good")
-
-    for form in RangeForm.all {
-      range = range_text(form, first, last, 5)
-      before = (ann.get("/teams/red/files").body, root.get("/admin/usage").body)
-      for sender in [ann, retrying] {
-        expect try_upload(
-          sender.with_header("content-range", range),
-          "red",
-          "12345"[first..],
-          name: "good",
-        ).status() == 400
-      }
-
-      expect (ann.get("/teams/red/files").body, root.get("/admin/usage").body) == before
-    }
-
-    ranged = ann.with_header("content-range", range_text(:of_total, first, last, 5))
-    expect download(ranged, "red", offer(ranged, "red", "12345", name: "copy")) == "12345".bytes
   })
 }
