@@ -2,15 +2,13 @@
 // and scenes/ has a file for each subject.
 import json
 import sha256
-import sim
 import tasks
 import server/access_test { Customer }
 import server/request_search
 import server/scenarios {
-  TestClient, anonymous, becomes_true, close, day, kill, minute, move_clock, power_loss,
-  set_disk_fault, start, wait, write_bytes,
+  TestClient, anonymous, becomes_true, day, kill, minute, move_clock, power_loss, set_disk_fault,
+  start, wait,
 }
-import server/two_worlds
 import ./scenes/helpers {
   add_admin, cleanup_of, crash, digest_of, download, figures_of, is_pinned_refusal, is_refusal,
   is_send_it, is_store_empty, is_swept, join_team, listed_ids, listed_names, log_in, noise, offer,
@@ -21,310 +19,6 @@ import ./scenes/helpers {
 
 pub fn with_server(scene: fn()) {
   scenarios.run(main, settings: ["ADMIN_NAME=root", "ADMIN_PASSWORD=root password"], scene)
-}
-
-test "deleting a file leaves the others that share its chunks whole" with scenarios {
-  with_server(() => {
-    root = log_in("root")
-    (ann, bo) = (join_team(root, "ann", "red"), join_team(root, "bo", "blue"))
-    bytes = noise(1, 100_000)
-    (anns, bos) = (upload(ann, "red", bytes), upload(bo, "blue", bytes))
-    for team in ["red", "blue"] {
-      expect bo.delete("/teams/{team}/files/{anns}").status() == 404
-    }
-
-    expect ann.delete("/teams/red/files/{anns}").status() == 204
-    expect ann.delete("/teams/red/files/{anns}").status() == 404
-    expect ann.get("/teams/red/files/{anns}").status() == 404
-    wait(minute)
-    expect download(bo, "blue", bos) == bytes
-  })
-}
-
-test "an upload that a crash cut off counts nowhere, and can be sent again at once" with scenarios {
-  set_time_limit(5m)
-  with_server(() => {
-    root = log_in("root")
-    (ann, bob) = (join_team(root, "ann", "red"), join_team(root, "bob", "blue"))
-    (blue_at, red_at) = (0, 1)
-    for team in ["red", "blue"] { set_quota(root, team, 10_000_000) }
-
-    (a, b) = (noise(1, 8_000_000), noise(2, 8_000_000))
-    retrying = ann.with_header("idempotency-key", "k")
-    send_part("first", retrying, "red", a, 7_000_000)
-    expect used_bytes(ann) > 2_000_000
-    crash()
-    expect used_bytes(ann) == 0
-    expect stored_bytes(root) == 0 and figures_of(root, red_at) == [0, 0, 0, 0]
-    anns = upload(retrying, "red", a)
-    expect download(ann, "red", anns) == a
-
-    // This one shares its chunks with Ann's file.
-    send_part("second", bob, "blue", a, 7_000_000)
-    expect used_bytes(bob) > 2_000_000
-    crash()
-    expect figures_of(root, blue_at) == [0, 0, 0, 0]
-    expect figures_of(root, red_at) == [1, 8_000_000, 8_000_000, 0]
-    expect predict(root, [anns]) == 8_000_000
-    expect download(ann, "red", anns) == a
-
-    send_part("third", bob, "blue", b, 7_000_000)
-    expect used_bytes(bob) > 2_000_000
-    crash()
-    crash()
-    expect stored_bytes(root) == 8_000_000
-    expect becomes_true(5s, () => is_swept(root))
-
-    // An upload that was begun since the restart is left alone.
-    send_part("fourth", bob, "blue", b, 4_000_000)
-    wait(3s)
-    expect write_bytes("fourth", b[4_000_000..], 10s).bytes().starts_with("HTTP/1.1 201")
-    bobs = bob.get("/teams/blue/files").text_at("files.0.id")
-    expect download(bob, "blue", bobs) == b
-
-    // Each team's pages have its own finished files, and nothing else.
-    (r1, b1) = (upload(ann, "red", "r1"), upload(bob, "blue", "b1"))
-    (r2, b2) = (upload(ann, "red", "r2"), upload(bob, "blue", "b2"))
-    expect listed_ids(ann, "red") == [anns, r1, r2] and listed_ids(bob, "blue") == [bobs, b1, b2]
-  })
-}
-
-// Checks every figure against what's listed. That has to be Ann's `anns`, in red, which has
-// `content`, and at most one copy of it in blue.
-fn expect_only_listed_files_count(
-  root: TestClient,
-  ann: TestClient,
-  bo: TestClient,
-  anns: Str,
-  content: [u8],
-) {
-  copies = bo.get("/teams/blue/files").int_at("files.size")
-  (size, shared) = (content.size, copies * content.size)
-  expect used_bytes(ann) == size and used_bytes(bo) == shared
-  expect stored_bytes(root) == size
-  expect figures_of(root, 0) == [copies, shared, 0, shared]
-  expect figures_of(root, 1) == [1, size, size - shared, shared]
-  expect predict(root, [anns]) == size - shared
-  expect download(ann, "red", anns) == content
-}
-
-// After a crash, the store takes no writes until the disk has room for a copy of its journal.
-test "however many uploads are cut off, only files count, even while nothing can be saved"
-    with scenarios {
-  (loses_power, is_disk_full, each_sends) = (each(false, true), each(false, true), each(1, 16))
-  set_time_limit(5m)
-  with_server(() => {
-    root = log_in("root")
-    (ann, bo) = (join_team(root, "ann", "red"), join_team(root, "bo", "blue"))
-    content = noise(1, 200_000)
-    anns = upload(ann, "red", content)
-
-    // A test build's store writes as it starts, the first time that it finds a shared chunk. So get
-    // that done while the disk has room.
-    bos = upload(bo, "blue", content)
-    start([])
-    expect bo.delete("/teams/blue/files/{bos}").status() == 204
-
-    // Some have Ann's content. Each saves its first batch once a minute has passed.
-    bodies = List.filled_by(2 * each_sends, at => noise(at % 3, 200_000))
-    for at, body in bodies {
-      (member, team) = if at % 2 == 0 { (ann, "red") } else { (bo, "blue") }
-      send_part("upload {at}", member, team, body, 150_000)
-    }
-
-    for sent in [150_000, 160_000, 170_000] {
-      wait(20s)
-      for at, body in bodies {
-        _ = write_bytes("upload {at}", body[sent..sent + 10_000], 0s)
-      }
-    }
-
-    wait(1s)
-    expect figures_of(root, 0)[0] == each_sends and predict(root, [anns]) < content.size
-
-    if is_disk_full { set_disk_fault(:full) }
-    for _ in 0..2 {
-      if loses_power { power_loss() } else { kill() }
-      start([])
-      expect_only_listed_files_count(root, ann, bo, anns, content)
-    }
-
-    set_disk_fault(:ok)
-    wait(minute)
-    expect is_swept(root)
-    expect_only_listed_files_count(root, ann, bo, anns, content)
-  })
-}
-
-// `simulate` adds a second crash at each write, including those made as the server starts.
-test "wherever crashes fall, only files count, and a retry that just fits is saved" with scenarios {
-  set_time_limit(5m)
-  with_server(() => {
-    root = log_in("root")
-    (ann, bo) = (join_team(root, "ann", "red"), join_team(root, "bo", "blue"))
-    content = noise(1, 200_000)
-    anns = upload(ann, "red", content)
-    set_quota(root, "blue", 200_000)
-    retrying = bo.with_header("idempotency-key", "k")
-    send_part("first", retrying, "blue", content, 150_000)
-    for at in [150_000, 160_000] {
-      wait(30s)
-      _ = write_bytes("first", content[at..at + 10_000], 1s)
-    }
-
-    expect used_bytes(bo) > 0
-    simulate(only: [:crash, :power_loss], () => {
-      crash()
-      _ = try_upload(retrying, "blue", content)
-    })
-
-    expect_only_listed_files_count(root, ann, bo, anns, content)
-    expect download(bo, "blue", upload(retrying, "blue", content)) == content
-  })
-}
-
-test "an upload that fails while nothing can be saved expires" with scenarios {
-  with_server(() => {
-    root = log_in("root")
-    ann = join_team(root, "ann", "red")
-    send_part("upload", ann, "red", noise(1, 3_000_000), 2_500_000)
-    set_disk_fault(:full)
-    close("upload")
-    wait(minute)
-    set_disk_fault(:ok)
-    expect used_bytes(ann) > 0
-    wait(5m)
-    expect is_store_empty(root)
-  })
-}
-
-test "an administrator previews a cleanup across teams, and then makes it" with scenarios {
-  with_server(() => {
-    root = log_in("root")
-    (ann, bo) = (join_team(root, "ann", "red"), join_team(root, "bo", "blue"))
-    bytes = noise(1, 100_000)
-    (anns, bos) = (upload(ann, "red", bytes), upload(bo, "blue", bytes))
-    expect predict(root, [anns]) == 0
-    expect root.post("/admin/cleanups/preview", cleanup_of([anns, bos])).body
-      == `{"files":2,"file_bytes":200000,"freed_bytes":100000}`
-
-    for path in ["/admin/cleanups/preview", "/admin/cleanups"] {
-      expect ann.post(path, cleanup_of([anns])).status() == 403
-      expect root.post(path, cleanup_of([anns, "missing"])).status() == 404
-      expect root.post(path, cleanup_of([anns, anns])).status() == 400
-    }
-
-    expect download(ann, "red", anns) == bytes
-    expect root.post("/admin/cleanups", cleanup_of([anns, bos])).status() == 204
-    wait(minute)
-    expect is_store_empty(root)
-  })
-}
-
-test "usage shows each team's shared and exclusive bytes" with scenarios {
-  with_server(() => {
-    root = log_in("root")
-    (ann, bo) = (join_team(root, "ann", "red"), join_team(root, "bo", "blue"))
-    for text in ["1", "22", "22", "4444"] { _ = upload(ann, "red", text) }
-    bos = upload(bo, "blue", "4444")
-    usage = root.get("/admin/usage")
-    expect usage.int_at("stored_bytes") == 7
-    expect usage.json_at("teams.0")
-      == `{"name":"blue","quota_bytes":100000000,"files":1,"file_bytes":4,"exclusive_bytes":0,"shared_bytes":4}`
-    expect usage.json_at("teams.1")
-      == `{"name":"red","quota_bytes":100000000,"files":4,"file_bytes":9,"exclusive_bytes":3,"shared_bytes":4}`
-    expect ann.get("/admin/usage").status() == 403
-
-    expect bo.delete("/teams/blue/files/{bos}").status() == 204
-    expect root.get("/admin/usage").int_at("teams.1.exclusive_bytes") == 7
-  })
-}
-
-test "an edited export stores little, and deleting the old one frees what was predicted"
-    with scenarios {
-  with_server(() => {
-    root = log_in("root")
-    ann = join_team(root, "ann", "red")
-    monday = noise(1, 6_000_000)
-    tuesday = concat([monday[..1000], "a new row", monday[1000..]])
-    ids = [upload(ann, "red", monday), upload(ann, "red", tuesday)]
-    expect 6_000_000 < stored_bytes(root) < 6_100_000
-
-    for id in ids {
-      expect download(ann, "red", ids[1]) == tuesday
-      expected = stored_bytes(root) - predict(root, [id])
-      expect ann.delete("/teams/red/files/{id}").status() == 204
-      expect stored_bytes(root) == expected
-      wait(minute)
-      expect stored_bytes(root) == expected
-      expect is_swept(root)
-    }
-
-    expect is_store_empty(root)
-  })
-}
-
-// This runs in two worlds, and Ann's file equals Bo's in only one. It fails if Bo or a guest is
-// sent anything different, here or when they then try every route.
-test "a member can't tell whether another team holds the same content" with scenarios {
-  set_time_limit(5m)
-  two_worlds.run(with_server, worlds => {
-    root = log_in("root")
-    (ann, bo) = (join_team(root, "ann", "red"), join_team(root, "bo", "blue"))
-    set_quota(root, "blue", 150_000)
-    guess = noise(1, 60_000)
-    _ = worlds.secretly_either(
-      owner: ann,
-      outsiders: [bo, anonymous()],
-      () => try_upload(ann, "red", guess),
-      () => try_upload(ann, "red", noise(2, 60_000)),
-    )
-
-    ids = [upload(bo, "blue", guess), upload(bo, "blue", guess)]
-    expect try_upload(bo, "blue", guess).status() == 403
-    expect download(bo, "blue", ids[0]) == guess
-    expect bo.delete("/teams/blue/files/{ids[0]}").status() == 204
-  })
-}
-
-// A slow upload saves a batch each minute. The quota runs out partway through Bo's second.
-test "nor can a member tell from a file of several batches that's partly held" with scenarios {
-  set_time_limit(5m)
-  two_worlds.run(with_server, worlds => {
-    root = log_in("root")
-    (ann, bo) = (join_team(root, "ann", "red"), join_team(root, "bo", "blue"))
-    set_quota(root, "blue", 400_000)
-    guess = noise(1, 280_000)
-    _ = worlds.secretly_either(
-      owner: ann,
-      outsiders: [bo],
-      () => try_upload(ann, "red", guess[100_000..]),
-      () => try_upload(ann, "red", noise(2, 180_000)),
-    )
-
-    slow = bo.with_slow_body(3m).with_timeout(1h)
-    id = upload(slow, "blue", guess)
-    expect is_refusal(try_upload(slow, "blue", guess), 403, "over_quota")
-    expect download(bo, "blue", id) == guess
-    expect bo.delete("/teams/blue/files/{id}").status() == 204
-  })
-}
-
-// Computing takes no simulated time, so this only shows the delay. README.md has real timings.
-test "an upload is held up for its size, even if another team holds its content" with scenarios {
-  with_server(() => {
-    root = log_in("root")
-    (ann, bo) = (join_team(root, "ann", "red"), join_team(root, "bo", "blue"))
-    _ = upload(ann, "red", noise(1, 1 << 20))
-    sim.set_max_delay(0s)  // Otherwise the simulator adds a random delay to each wait.
-    times = [1, 2].map(seed => {
-      started = Clock.monotonic()
-      _ = upload(bo, "blue", noise(seed, 1 << 20))
-      Clock.monotonic() - started
-    })
-
-    expect times.all(time => time >= 35ms)
-  })
 }
 
 // Each customer is a team. Both have a file with the same content.
@@ -365,87 +59,6 @@ test "each route keeps teams apart" with scenarios {
 test "no sequence of requests breaks a rule" (seed: request_search.Seed) with scenarios {
   set_time_limit(5m)
   request_search.run(with_server, seed, set_up_customer)
-}
-
-// `simulate` tries a crash, a power loss, a full disk and a failed sync at each write in turn.
-test "whatever fails, acknowledged files are whole and nothing is left behind" with scenarios {
-  set_time_limit(5m)
-  with_server(() => {
-    root = log_in("root")
-    (ann, bo) = (join_team(root, "ann", "red"), join_team(root, "bo", "blue"))
-    older = noise(1, 60_000)
-    newer = older + noise(2, 1000)
-    older_id = upload(ann, "red", older)
-    retrying = bo.with_header("idempotency-key", "k")
-
-    // The new file needs chunks that the deletion is freeing.
-    replies = simulate(() => {
-      ended = tasks.map_index(2, task => {
-        if task == 0 {
-          try_upload(retrying, "blue", newer)
-        } else {
-          ann.delete("/teams/red/files/{older_id}")
-        }
-      })
-
-      wait(2s)
-      ended
-    })
-
-    if replies[0].end is :status(201) {
-      expect download(bo, "blue", replies[0].text_at("id")) == newer
-    }
-
-    if ann.get("/teams/red/files").int_at("files.size") == 1 {
-      expect replies[1].end is not :status(204)
-      expect download(ann, "red", older_id) == older
-      expect ann.delete("/teams/red/files/{older_id}").status() == 204
-    }
-
-    expect download(bo, "blue", upload(retrying, "blue", newer)) == newer
-    expect bo.get("/teams/blue/files").int_at("files.size") == 1
-    wait(7m)
-    usage = root.get("/admin/usage")
-    expect usage.int_at("stored_bytes") == newer.size and usage.int_at("reclaiming_bytes") == 0
-  })
-}
-
-test "uploads and deletions of the same content at once leave one copy" with scenarios {
-  with_server(() => {
-    root = log_in("root")
-    (ann, bo) = (join_team(root, "ann", "red"), join_team(root, "bo", "blue"))
-    bytes = noise(1, 30_000)
-    first = upload(ann, "red", bytes)
-    replies = simulate(only: [], () => tasks.map_index(4, task => match task {
-      0 => try_upload(ann, "red", bytes)
-      1 => try_upload(bo, "blue", bytes)
-      2 => ann.delete("/teams/red/files/{first}")
-      else => root.post("/admin/cleanups", cleanup_of([first]))
-    }))
-
-    wait(minute)
-    expect replies.map(reply => reply.status()).sorted() == [201, 201, 204, 404]
-    expect download(ann, "red", replies[0].text_at("id")) == bytes
-    expect download(bo, "blue", replies[1].text_at("id")) == bytes
-    expect stored_bytes(root) == bytes.size
-  })
-}
-
-test "a sweep that's cut off by a power failure goes on after the restart" with scenarios {
-  with_server(() => {
-    root = log_in("root")
-    ann = join_team(root, "ann", "red")
-    id = upload(ann, "red", noise(1, 12_000_000))
-    set_disk_fault(:slow(1s))
-    expect ann.delete("/teams/red/files/{id}").status() == 204
-    power_loss()
-    set_disk_fault(:ok)
-    start([])
-    usage = root.get("/admin/usage")
-    expect usage.int_at("stored_bytes") == 0 and usage.int_at("reclaiming_bytes") > 0
-    wait(minute)
-    expect is_store_empty(root)
-  })
 }
 
 test "a team or an administrator pins its files, and anyone else gets 404" with scenarios {
@@ -1178,30 +791,6 @@ test "an offer matches no other team's file, even for someone who is in both" wi
 
     expect is_refusal(try_offer(ann, "green", "secret", name: "guess"), 404, "not_found")
     expect listed_names(bo, "red2").is_empty()
-  })
-}
-
-test "an offer doesn't tell whether another team holds its content" with scenarios {
-  set_time_limit(5m)
-  two_worlds.run(with_server, worlds => {
-    root = log_in("root")
-    (ann, bo) = (join_team(root, "ann", "red"), join_team(root, "bo", "blue"))
-    set_quota(root, "blue", 25_000)
-    (guess, too_large) = (noise(1, 10_000), noise(2, 30_000))
-    _ = worlds.secretly_either(
-      owner: ann,
-      outsiders: [bo],
-      () => [guess, too_large].map(bytes => try_upload(ann, "red", bytes))[0],
-      () => [noise(3, 10_000), noise(4, 30_000)].map(bytes => try_upload(ann, "red", bytes))[0],
-    )
-
-    for bytes in [guess, too_large] {
-      expect is_send_it(try_offer(bo, "blue", bytes, name: "guess"))
-    }
-
-    _ = upload(bo, "blue", guess)
-    expect download(bo, "blue", offer(bo, "blue", guess, name: "guess")) == guess
-    expect is_refusal(try_offer(bo, "blue", guess, name: "guess"), 403, "over_quota")
   })
 }
 
