@@ -23,6 +23,18 @@ test "an email address is refused as a name" with scenarios {
   })
 }
 
+test "logging out ends one session, and closing the account ends the rest" with scenarios {
+  with_server(() => {
+    _ = join_team(log_in("root"), "ann", "red")
+    (first, second) = (log_in("ann"), log_in("ann"))
+    expect first.post("/logout", "").status() == 204
+    expect first.get("/teams").status() == 401 and second.get("/teams").status() == 200
+    expect second.call("DELETE", "/me", `{"password":null}`).status() == 204
+    expect second.get("/teams").status() == 401
+    expect anonymous().get("/healthz").status() == 200
+  })
+}
+
 test "an old session needs the password to delete the account" with scenarios {
   with_server(() => {
     ann = sign_up("ann")

@@ -2,7 +2,9 @@
 import tasks
 import server/scenarios
 import /src/main { with_server }
-import ./helpers { is_refusal, join_team, log_in, set_quota, try_upload, upload, used_bytes }
+import ./helpers {
+  download, is_refusal, join_team, log_in, set_quota, try_upload, upload, used_bytes,
+}
 
 test "every file counts in full against the quota, even if its chunks are stored" with scenarios {
   with_server(() => {
@@ -17,6 +19,20 @@ test "every file counts in full against the quota, even if its chunks are stored
 
     expect ann.delete("/teams/red/files/{id}").status() == 204
     _ = upload(ann, "red", "12345")
+  })
+}
+
+test "a team that's over its lowered quota keeps its files, but can't add an empty one"
+    with scenarios {
+  with_server(() => {
+    root = log_in("root")
+    ann = join_team(root, "ann", "red")
+    id = upload(ann, "red", "12345")
+    set_quota(root, "red", 4)
+    expect download(ann, "red", id) == "12345".bytes and used_bytes(ann) == 5
+    expect is_refusal(try_upload(ann, "red", ""), 403, "over_quota")
+    set_quota(root, "red", 5)
+    expect try_upload(ann, "red", "").status() == 201
   })
 }
 

@@ -139,6 +139,12 @@ test "rules are shown in full and in order, and outlast a new quota and their ad
   })
 }
 
+test "a bad rule gets 400, even for a team that doesn't exist" with scenarios {
+  with_server(() => {
+    expect try_set_rules(log_in("root"), "green", policy([rule("", 0)])).status() == 400
+  })
+}
+
 test "setting rules deletes the previewed files and frees their bytes" with scenarios {
   with_server(() => {
     root = log_in("root")

@@ -3,8 +3,8 @@ import tasks
 import server/scenarios { wait }
 import /src/main { with_server }
 import ./helpers {
-  Interruption, download, interrupt, is_refusal, join_team, log_in, noise, overlap, set_quota,
-  try_upload, upload, used_bytes,
+  Interruption, download, interrupt, is_refusal, join_team, listed_names, log_in, noise, overlap,
+  put_team, set_quota, set_rules, try_offer, try_upload, upload, used_bytes,
 }
 
 test "an upload that's repeated under its idempotency key is saved once" with scenarios {
@@ -21,6 +21,37 @@ test "an upload that's repeated under its idempotency key is saved once" with sc
     expect is_refusal(try_upload(ann, "red", "54321"), 409, "key_reused")
     expect try_upload(ann, "red", "12345", name: "other").status() == 409
     expect used_bytes(ann) == 10
+  })
+}
+
+test "a key has at most 255 bytes, and can be used again in another team" with scenarios {
+  with_server(() => {
+    root = log_in("root")
+    ann = join_team(root, "ann", "red")
+    expect put_team(root, "blue", 100).status() == 201
+    expect root.put("/admin/teams/blue/members/ann", "").status() == 204
+    longest = ann.with_header("idempotency-key", "k".repeat(255))
+    for (team, text, name) in [("red", "1", "a"), ("blue", "2", "b")] {
+      reply = try_upload(longest, team, text, name)
+      expect reply.status() == 201 and reply.text_at("name") == name
+    }
+
+    too_long = ann.with_header("idempotency-key", "k".repeat(256))
+    expect try_upload(too_long, "red", "1").status() == 400
+    expect try_offer(too_long, "red", "1").status() == 400
+  })
+}
+
+test "a retry whose file was retired is a new upload, and the newest" with scenarios {
+  with_server(() => {
+    root = log_in("root")
+    ann = join_team(root, "ann", "red")
+    set_rules(root, "red", `{"rules":[{"prefix":"","keep_last":1}]}`)
+    retrying = ann.with_header("idempotency-key", "k")
+    first = upload(retrying, "red", "mon", name: "mon")
+    _ = upload(ann, "red", "tue", name: "tue")
+    expect upload(retrying, "red", "mon", name: "mon") != first
+    expect listed_names(ann, "red") == ["mon"]
   })
 }
 

@@ -88,6 +88,18 @@ test "an administrator previews a cleanup across teams, and then makes it" with 
   })
 }
 
+test "an empty cleanup frees nothing and deletes nothing" with scenarios {
+  with_server(() => {
+    root = log_in("root")
+    ann = join_team(root, "ann", "red")
+    id = upload(ann, "red", "12345")
+    expect root.post("/admin/cleanups/preview", `{"files":[]}`).body
+      == `{"files":0,"file_bytes":0,"freed_bytes":0}`
+    expect root.post("/admin/cleanups", `{"files":[]}`).status() == 204
+    expect download(ann, "red", id) == "12345".bytes
+  })
+}
+
 test "an edited export stores little, and deleting the old one frees what was predicted"
     with scenarios {
   with_server(() => {

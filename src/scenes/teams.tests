@@ -2,7 +2,7 @@
 import json
 import server/scenarios { anonymous }
 import /src/main { with_server }
-import ./helpers { download, join_team, log_in, put_team, sign_up, try_upload, upload }
+import ./helpers { download, is_refusal, join_team, log_in, put_team, sign_up, try_upload, upload }
 
 test "only an administrator creates a team or changes its quota" with scenarios {
   with_server(() => {
@@ -12,6 +12,14 @@ test "only an administrator creates a team or changes its quota" with scenarios 
     expect put_team(root, "red", 6).status() == 200
     expect put_team(root, "red", -1).status() == 400
     expect put_team(root, "Red", 5).status() == 400
+  })
+}
+
+test "a team's name has at most 64 characters" with scenarios {
+  with_server(() => {
+    root = log_in("root")
+    expect put_team(root, "t".repeat(64), 5).status() == 201
+    expect is_refusal(put_team(root, "t".repeat(65), 5), 400, "bad_name")
   })
 }
 

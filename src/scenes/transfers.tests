@@ -51,6 +51,19 @@ test "an upload needs a name that can be shown" with scenarios {
   })
 }
 
+test "a file's name may be blank, long or like a path, but can't change direction" with scenarios {
+  with_server(() => {
+    ann = join_team(log_in("root"), "ann", "red")
+    names: List<Text> = [" ", "../a/b", "a".repeat(255)]
+    for name in names {
+      reply = try_upload(ann, "red", "12345", name)
+      expect reply.status() == 201 and reply.text_at("name") == name
+    }
+
+    expect try_upload(ann, "red", "12345", name: "a\u{202E}b").status() == 400
+  })
+}
+
 test "a member's many transfers at once all get their turn" with scenarios {
   with_server(() => {
     ann = join_team(log_in("root"), "ann", "red")
@@ -153,6 +166,17 @@ test "no upload with a range changes anything, and offers and downloads ignore o
 
     ranged = ann.with_header("content-range", range_text(:of_total, first, last, 5))
     expect download(ranged, "red", offer(ranged, "red", "12345", name: "copy")) == "12345".bytes
+  })
+}
+
+test "a download is the whole file as an attachment, even if it asks for a range" with scenarios {
+  with_server(() => {
+    ann = join_team(log_in("root"), "ann", "red")
+    id = upload(ann, "red", "12345", name: "a")
+    reply = ann.with_header("range", "bytes=2-").get("/teams/red/files/{id}")
+    expect reply.status() == 200 and reply.body == "12345"
+    expect reply.header("content-type") == "application/octet-stream"
+    expect reply.header("content-disposition") == `attachment; filename="a"; filename*=UTF-8''a`
   })
 }
 
