@@ -45,7 +45,12 @@ fn sign_in(request: http.SignInRequest) -> auth.SignIn<Text> {
 }
 
 fn errors(request: http.Request, failure: error.Error) -> http.Response {
-  http.coded_errors(request, offers.reword(request, failure))
+  // The library sends a 413 straight here, past the route and any `with_errors` around it.
+  if failure.status == 413 and "{request.method} {request.route()}" == offers.route {
+    return http.coded_errors(request, offers.body_too_large())
+  }
+
+  http.coded_errors(request, failure)
 }
 
 fn main() {

@@ -12,11 +12,13 @@ import ./state { database, State }
 import ./transfers
 import ./uploads { NewFile, Retry }
 
+pub const route = "POST /teams/:team/known-files"
+
 pub fn add_routes(edit router: http.Router<Text>) {
   // An upload's CPU time is counted afresh at each read, but an offer reads nothing as it works.
   // The largest takes about a minute of it. A route that isn't a stream gets 40 times `cpu` in all.
   options = http.Options { time_limit: transfers.time_limit, cpu: 60s, cancel_on_disconnect: true }
-  router.with(options, group => group.write("POST /teams/:team/known-files", offer))
+  router.with(options, group => group.write(route, offer))
 }
 
 type Digest = Text
@@ -25,11 +27,8 @@ type Digest = Text
 
 data Offer is Json { sha256: Digest }
 
-// A body that's too large is no offer either, but the library refuses it before the handler runs.
-pub fn reword(request: Request, failure: error.Error) -> error.Error {
-  is_offer = request.path.split('/').list() is ["", "teams", _, "known-files"]
-  if is_offer and failure.status == 413 { error.bad_request("send just a sha256") } else { failure }
-}
+// A body that's too large isn't an `Offer`, so it gets 400 as any other such body does.
+pub fn body_too_large() -> error.Error { error.bad_request("send just a sha256") }
 
 fn offer(
   caller: SignedIn<Text>,
