@@ -7,10 +7,12 @@ import server/verbs { Verbs }
 import ./access
 import ./files { Label, RetryKey }
 import ./listing { FileResponse }
+import ./quotas
+import ./repeats { Retry }
 import ./retention
 import ./state { database, State }
 import ./transfers
-import ./uploads { NewFile, Retry }
+import ./uploads { NewFile }
 
 pub const route = "POST /teams/:team/known-files"
 
@@ -50,8 +52,8 @@ fn offer(
 
 // Fails if the offer would be refused, and returns the first file if it's a repeat.
 pub fn look_up(state: State, user_id: Str, team: Str, label: Label) -> FileResponse? {
-  if uploads.find_earlier(state, user_id, team, label.retry_key) is some((id, first)) {
-    return uploads.answer_repeat(state, id, first, label)
+  if repeats.find_earlier(state, user_id, team, label.retry_key) is some((id, first)) {
+    return repeats.answer(state, id, first, label)
   }
 
   _ = choose_source(state, user_id, team, label.sha256, more_files: 1)
@@ -72,7 +74,7 @@ pub fn choose_source(state: State, user_id: Str, team: Str, sha256: Str, more_fi
 
   _ = access.teammate(state, user_id, team)
   (id, source) = state.files.find_content(team, sha256) else fail send_it()
-  uploads.check_quota(state, team, more_files, more_bytes: source.size)
+  quotas.check_room(state, team, more_files, more_bytes: source.size)
   id
 }
 
@@ -93,7 +95,7 @@ fn save(caller: SignedIn<Text>, team: Str, label: Label) -> FileResponse {
 }
 
 fn save_batch(caller: SignedIn<Text>, team: Str, id: Str, sha256: Str) -> Bool {
-  uploads.wait_for_sweeps(team)
+  quotas.wait_for_sweeps(team)
   database.change(
     caller,
     (state, tx) => copy_batch(edit state, tx.user_id, team, id, sha256, tx.now),
@@ -164,9 +166,7 @@ pub fn add_file(
   }
 
   saved = uploads.add_file(edit state, user_id, team, id, label, now)
-  if saved.id == id {
-    uploads.check_quota(state, team, more_files: 0, more_bytes: 0)
-  }
+  if saved.id == id { quotas.check_room(state, team, more_files: 0, more_bytes: 0) }
 
   saved
 }

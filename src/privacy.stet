@@ -15,6 +15,8 @@ import ./files { Label, RetryKey }
 import ./listing { Paging }
 import ./offers
 import ./pins
+import ./quotas
+import ./repeats
 import ./retention
 import ./state { State }
 import ./teams
@@ -67,7 +69,7 @@ pub fn find_earlier_upload(
 ) -> ProofOnly<Bool> fails nothing {
   claim if are_alike(old one, old other) { result and are_alike(one, other) }
 
-  agree(edit one, edit other, state => uploads.find_earlier(state, call.user_id, call.team, key))
+  agree(edit one, edit other, state => repeats.find_earlier(state, call.user_id, call.team, key))
 }
 
 pub fn receive_repeat(edit one: State, edit other: State, call: Call) -> ProofOnly<Bool>
@@ -81,7 +83,11 @@ pub fn end_repeat(edit one: State, edit other: State, call: Call, label: Label) 
     fails nothing {
   claim if are_alike(old one, old other) { result and are_alike(one, other) }
 
-  agree(edit one, edit other, state => uploads.end_repeat(state, call.user_id, call.team, label))
+  agree(
+    edit one,
+    edit other,
+    state => repeats.answer_after_body(state, call.user_id, call.team, label),
+  )
 }
 
 pub fn begin_upload(edit one: State, edit other: State, call: Call) -> ProofOnly<Bool>
@@ -182,7 +188,7 @@ pub fn check_room(edit one: State, edit other: State, call: Call) -> ProofOnly<B
   agree(
     edit one,
     edit other,
-    state => uploads.check_quota(state, call.team, more_files: 0, more_bytes: 0),
+    state => quotas.check_room(state, call.team, more_files: 0, more_bytes: 0),
   )
 }
 

@@ -3,7 +3,6 @@
 import codec
 import error
 import sha256 { Sha256 }
-import tasks
 import server/http { Created, Reply, Request, SignedIn }
 import server/jobs
 import server/rules
@@ -12,14 +11,15 @@ import server/verbs { Verbs }
 import ./access
 import ./chunker
 import ./chunks { Content }
-import ./files { File, FileName, Label, RetryKey }
+import ./files { FileName, Label, RetryKey }
 import ./listing { FileResponse }
+import ./quotas
+import ./repeats { Retry }
 import ./retention
 import ./state { database, State }
 import ./transfers
 
 const max_file_bytes = 16 << 30
-const max_files_per_team = 100_000
 pub const batch_bytes = 2 << 20
 
 // A slow upload saves a batch this often, even an empty one, so that it doesn't expire.
@@ -45,10 +45,6 @@ pub fn add_routes(edit router: http.Router<Text>) {
 }
 
 pub data NewFile is http.Query { name: FileName }
-
-// The library can't compare a streamed body with an earlier one, so this route keeps its own keys.
-pub data Retry is http.Header { idempotency_key: IdempotencyKey? }
-pub type IdempotencyKey = Text where it.size <= 255
 
 fn upload(
   caller: SignedIn<Text>,
@@ -81,14 +77,15 @@ fn save(
   // An upload only becomes a file once all of its body has been saved.
   claim before finish(_, _, finished, _) { receive(id: finished) returned _ }
 
-  earlier = database.read(request, state => find_earlier(state, caller.id, team, retry_key))
+  earlier = database.read(request, state => repeats.find_earlier(state, caller.id, team, retry_key))
 
   // A repeat stores nothing, so it needs no room in the quota.
   if earlier is not none {
     label = Label { name, sha256: receive_repeat(caller, edit out, request, team), retry_key }
 
     // The body may have taken hours, so look again.
-    repeated = database.read(request, state => end_repeat(state, caller.id, team, label))
+    repeated =
+      database.read(request, state => repeats.answer_after_body(state, caller.id, team, label))
     return out.send(Created(repeated).respond())
   }
 
@@ -114,16 +111,6 @@ pub inline fn with_new_upload(
   }
 }
 
-pub fn find_earlier(state: State, user_id: Str, team: Str, retry_key: RetryKey?) -> (Text, File)? {
-  state.files.find_retried(access.teammate(state, user_id, team).team, retry_key)
-}
-
-pub fn end_repeat(state: State, user_id: Str, team: Str, label: Label) -> FileResponse {
-  (id, first) = find_earlier(state, user_id, team, label.retry_key)
-    else fail error.conflict("the file was deleted meanwhile, so send it again", code: "deleted")
-  answer_repeat(state, id, first, label)
-}
-
 // Returns the new upload's id.
 fn begin(caller: SignedIn<Text>, team: Str) -> Text {
   database.change(caller, (state, tx) => {
@@ -135,7 +122,7 @@ fn begin(caller: SignedIn<Text>, team: Str) -> Text {
 
 pub fn add_upload(edit state: State, user_id: Str, team: Str, id: Str, now: Moment) {
   _ = access.teammate(state, user_id, team)
-  check_quota(state, team, more_files: 1, more_bytes: 0)
+  quotas.check_room(state, team, more_files: 1, more_bytes: 0)
   state.files.check_placed(team)
   state.files.begin_upload(id, team, now)
 }
@@ -163,33 +150,12 @@ pub fn add_file(
   // An earlier try that was cut off as it saved may have become a file after this one began.
   if state.files.find_retried(team, label.retry_key) is some((first_id, first)) {
     state.files.abandon_upload(id, now)
-    return answer_repeat(state, first_id, first, label)
+    return repeats.answer(state, first_id, first, label)
   }
 
   file = state.files.finish_upload(id, label, now)
   if file.team != team { panic("an upload is finished by the request that began it") }
   listing.describe(state, id, file)
-}
-
-pub fn answer_repeat(state: State, id: Str, first: File, repeat: Label) -> FileResponse {
-  if repeat != first.label {
-    fail error.conflict("that key was used for a different upload", code: "key_reused")
-  }
-
-  listing.describe(state, id, first)
-}
-
-// Fails unless the team has room for this much more. Every file counts at its full size, because a
-// discount for stored chunks would tell a member what other teams hold.
-pub fn check_quota(state: State, team: Str, more_files: Int, more_bytes: Int) {
-  holdings = state.files.holdings_of(team)
-  if holdings.bytes + more_bytes > state.quota_of(team) {
-    fail error.forbidden("the team's files would exceed its quota", code: "over_quota")
-  }
-
-  if holdings.files + more_files > max_files_per_team {
-    fail error.forbidden("the team has too many files", code: "too_many_files")
-  }
 }
 
 // This has no caller, since the upload's sender may have just lost their access.
@@ -245,7 +211,7 @@ fn receive(
 }
 
 fn save_batch(caller: SignedIn<Text>, team: Str, id: Str, take batch: List<List<u8>>) {
-  wait_for_sweeps(team)
+  quotas.wait_for_sweeps(team)
   var contents = List<Content>()
   for bytes in take batch { contents.push(Content.of(bytes)) }
   ready_at = Clock.monotonic() + least_save_time(size_of(contents))
@@ -254,20 +220,6 @@ fn save_batch(caller: SignedIn<Text>, team: Str, id: Str, take batch: List<List<
     (state, tx) => add_batch(edit state, tx.user_id, team, id, contents, tx.now),
   )
   _ = Timer.sleep(ready_at - Clock.monotonic())
-}
-
-// The trash isn't in the quota, and uploads can outrun the sweeps, so a team could fill the disk by
-// uploading and deleting. This holds a batch back while the team's trash is larger than its quota.
-// It gives up in time for the upload not to expire, and by then has slowed it to a trickle.
-pub fn wait_for_sweeps(team: Str) {
-  give_up_at = Clock.monotonic() + save_interval
-  while has_too_much_trash(database.state(), team) and Clock.monotonic() < give_up_at {
-    if tasks.sleep(100ms) is not :woke { return }
-  }
-}
-
-fn has_too_much_trash(state: State, team: Str) -> Bool {
-  state.files.trash_bytes_of(team) > state.quota_of(team)
 }
 
 pub fn add_batch(
@@ -281,7 +233,7 @@ pub fn add_batch(
   _ = access.teammate(state, user_id, team)
 
   // This comes first, so that the time a refusal takes doesn't depend on what's stored either.
-  check_quota(state, team, more_files: 0, more_bytes: size_of(contents))
+  quotas.check_room(state, team, more_files: 0, more_bytes: size_of(contents))
   state.files.append(id, contents, now)
 }
 
