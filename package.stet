@@ -8,7 +8,8 @@ limits src/main.stet
   may edit ($DATA or data) including $MORE_DATA
   only src/access may use src/files.Files.read_part
   only src/access, src/space may use src/files.Files.get, src/files.Files.existing
-  only src/uploads may use src/files.Files.append, src/files.Files.finish_upload
+  only src/uploads may use src/files.Files.append
+  only src/intake may use src/files.Files.finish_upload, src/intake.finish
   only src/offers may use src/files.Files.find_content
   only src/offers, src/privacy may use src/files.Files.copy_part
   only src/retention may use src/files.Files.set_policy, src/files.Files.retire

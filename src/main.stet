@@ -14,6 +14,7 @@ import server/saved_state_disk
 import ./accounts
 import ./deletions
 import ./downloads
+import ./intake
 import ./listing
 import ./offers
 import ./pins
@@ -30,6 +31,7 @@ fn add_routes(edit router: http.Router<Text>) {
   teams.add_routes(edit router)
   uploads.add_routes(edit router)
   offers.add_routes(edit router)
+  intake.add_background_tasks(edit router)
   downloads.add_routes(edit router)
   listing.add_routes(edit router)
   deletions.add_routes(edit router)

@@ -1,18 +1,17 @@
 // The route that makes a file from its SHA-256 alone, if the team already has that content. An
-// offer is an upload whose batches are copied from a stored file.
+// offer is an upload whose batches are copied from a stored file. intake.stet has its other steps.
 import error
 import json { Json }
 import server/http { Created, Request, SignedIn }
 import server/verbs { Verbs }
 import ./access
-import ./files { Label, RetryKey }
+import ./files { Label }
+import ./intake { NewFile }
 import ./listing { FileResponse }
 import ./quotas
 import ./repeats { Retry }
-import ./retention
 import ./state { database, State }
 import ./transfers
-import ./uploads { NewFile }
 
 pub const route = "POST /teams/:team/known-files"
 
@@ -40,13 +39,10 @@ fn offer(
   retry: Retry,
   offered: Offer,
 ) -> Created<FileResponse> {
-  retry_key: RetryKey? = retry.idempotency_key.map(key => (caller.id, key))
-  label = Label { name: new.name, sha256: offered.sha256, retry_key }
-  transfers.after_earlier_tries(team, retry_key, () => {
-    transfers.in_turn(caller.id, :up, () => {
-      repeated = database.read(request, state => look_up(state, caller.id, team, label))
-      Created(repeated else save(caller, team, label))
-    })
+  intake.in_turn(caller, team, retry, retry_key => {
+    label = Label { name: new.name, sha256: offered.sha256, retry_key }
+    repeated = database.read(request, state => look_up(state, caller.id, team, label))
+    Created(repeated else copy_file(caller, team, label))
   })
 }
 
@@ -82,19 +78,19 @@ fn send_it() -> error.Error {
   error.new(404, "the team doesn't have that content, so upload it", code: "send_it")
 }
 
-fn save(caller: SignedIn<Text>, team: Str, label: Label) -> FileResponse {
-  // An offer only becomes a file once all of it has been copied.
-  claim before finish(_, _, finished, named) {
-    last save_batch(id: finished, sha256: named.sha256) returned true
+fn copy_file(caller: SignedIn<Text>, team: Str, label: Label) -> FileResponse {
+  // An offer only becomes a file once all of it has been copied, and then has its room checked.
+  claim before intake.finish(_, _, finished, named, origin) {
+    origin is :copied and last copy_next_batch(id: finished, sha256: named.sha256) returned true
   }
 
-  uploads.with_new_upload(caller, team, id => {
-    while not save_batch(caller, team, id, label.sha256) {}
-    finish(caller, team, id, label)
+  intake.create_file(caller, team, :copied, id => {
+    while not copy_next_batch(caller, team, id, label.sha256) {}
+    label
   })
 }
 
-fn save_batch(caller: SignedIn<Text>, team: Str, id: Str, sha256: Str) -> Bool {
+fn copy_next_batch(caller: SignedIn<Text>, team: Str, id: Str, sha256: Str) -> Bool {
   quotas.wait_for_sweeps(team)
   database.change(
     caller,
@@ -127,46 +123,9 @@ pub fn copy_batch(
   claim if succeeds { state.memberships.row((user_id, team)) is not none }
 
   source = choose_source(state, user_id, team, sha256, more_files: 0)
-  match state.files.copy_part(id, source, uploads.batch_bytes, now) {
+  match state.files.copy_part(id, source, intake.batch_bytes, now) {
     :partial => false
     :complete => true
     :stuck => fail send_it()
   }
-}
-
-fn finish(caller: SignedIn<Text>, team: Str, id: Str, label: Label) -> FileResponse {
-  database.change(caller, (state, tx) => {
-    saved = add_file(edit state, tx.user_id, team, id, label, tx.now)
-    if saved.id == id { state.files.retire_after_upload(id, retention.time_of(tx)) }
-    saved
-  })
-}
-
-// A copy's bytes count in the quota from here on, so this is the check for room that decides. If it
-// fails, the caller has to discard the change.
-pub fn add_file(
-  edit state: State,
-  user_id: Str,
-  team: Str,
-  id: Str,
-  label: Label,
-  now: Moment,
-) -> FileResponse {
-  claim if succeeds and result.id == id {
-    state.files.holdings_of(team).bytes <= state.quota_of(team)
-  }
-
-  claim every body: List<u8> {
-    if succeeds
-        and result.id == id
-        and (old state).files.is_whole()
-        and (old state).files.has_all_of(id, body) {
-      state.files.has_all_of(id, body) and state.files.is_match(id, team, label.sha256)
-    }
-  }
-
-  saved = uploads.add_file(edit state, user_id, team, id, label, now)
-  if saved.id == id { quotas.check_room(state, team, more_files: 0, more_bytes: 0) }
-
-  saved
 }

@@ -12,6 +12,7 @@ import ./chunks { Content }
 import ./deletions
 import ./downloads
 import ./files { Label, RetryKey }
+import ./intake { Origin }
 import ./listing { Paging }
 import ./offers
 import ./pins
@@ -97,7 +98,7 @@ pub fn begin_upload(edit one: State, edit other: State, call: Call) -> ProofOnly
   agree(
     edit one,
     edit other,
-    state => uploads.add_upload(edit state, call.user_id, call.team, call.id, call.now),
+    state => intake.add_upload(edit state, call.user_id, call.team, call.id, call.now),
   )
 }
 
@@ -121,13 +122,14 @@ pub fn finish_upload(
   edit other: State,
   call: Call,
   label: Label,
+  origin: Origin,
 ) -> ProofOnly<Bool> fails nothing {
   claim if are_alike(old one, old other) { result and are_alike(one, other) }
 
   agree(
     edit one,
     edit other,
-    state => uploads.add_file(edit state, call.user_id, call.team, call.id, label, call.now),
+    state => intake.add_file(edit state, call.user_id, call.team, call.id, label, origin, call.now),
   )
 }
 
@@ -162,14 +164,12 @@ pub fn copy_part(edit one: State, edit other: State, call: Call, source: Str) ->
   }
 
   spec alike = are_alike(one, other) and one.files.cuts_like(other.files, source)
-  proof files.copies_keep_pace(one.files, other.files, call.id, source, uploads.batch_bytes)
-  first = outcome(
-    edit one,
-    state => state.files.copy_part(call.id, source, uploads.batch_bytes, call.now),
-  )
+  proof files.copies_keep_pace(one.files, other.files, call.id, source, intake.batch_bytes)
+  first =
+    outcome(edit one, state => state.files.copy_part(call.id, source, intake.batch_bytes, call.now))
   second = outcome(
     edit other,
-    state => state.files.copy_part(call.id, source, uploads.batch_bytes, call.now),
+    state => state.files.copy_part(call.id, source, intake.batch_bytes, call.now),
   )
   prove if alike { (first is :refused(_)) == (second is :refused(_)) }
   prove if alike { one.files.size_of(call.id) == other.files.size_of(call.id) }
@@ -181,7 +181,7 @@ pub fn copy_part(edit one: State, edit other: State, call: Call, source: Str) ->
   proof_only(identical(first, second))
 }
 
-// An offer does this after `finish_upload`.
+// An offer's `finish_upload` ends with this.
 pub fn check_room(edit one: State, edit other: State, call: Call) -> ProofOnly<Bool> fails nothing {
   claim if are_alike(old one, old other) { result and are_alike(one, other) }
 
