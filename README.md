@@ -127,7 +127,7 @@ A file is stored as *pieces*, each of which is one use of a chunk. It's saved in
 A deleted file goes in the *trash*, and a background *sweep* then frees its chunks. An upload is *cut off*
 if the server stopped while it was running.
 
-**1. Files come back whole** (src/file_bytes.stet)
+**1. Files come back whole** (src/file_byte_laws.stet)
 - Proved: cutting loses, repeats and moves no byte. An upload's pieces have the bytes that it was
   given, and cover exactly its size. No route or job alters them while the file lasts. Reading part
   by part from the start gives those bytes, and ends at the file's end.
@@ -146,7 +146,7 @@ if the server stopped while it was running.
 - Only tested: that index, that sweeps and expiries are run, and that an edit disturbs only nearby
   chunks, in repetitive exports too.
 
-**4. A prediction is exact** (src/file_space.stet)
+**4. A prediction is exact** (src/file_space_laws.stet)
 - Proved: the usage report's `stored_bytes` is the size of the distinct chunks that running uploads and
   files need. Deleting a group of files lowers it by what was predicted for that group, and sweeping
   doesn't change it. Once the trash is empty and no cut-off upload is left, it's the number of bytes
@@ -198,7 +198,7 @@ if the server stopped while it was running.
 - Only tested, with races and crashes. So is that a wrong password closes no account. The build also refuses
   a call that removes an account from outside src/accounts.stet, and any that changes a role or disables one.
 
-**10. A rule deletes only files that are due** (src/file_due.stet)
+**10. A rule deletes only files that are due** (src/file_due_laws.stet)
 - Proved: the functions that retire files delete only those that are due, whether for an upload, an
   unpinning, new rules or age. What's due is worked out from the files, pins and rules alone, in order of
   `uploaded_at` and then id. A file falls under the longest prefix that matches.

@@ -7,7 +7,7 @@ limits src/main.stet
   // `including` lets an operator link a subfolder to another disk, which they name in MORE_DATA.
   may edit ($DATA or data) including $MORE_DATA
   only src/access may use src/files.Files.read_part
-  only src/access, src/space may use src/files.Files.get, src/files.Files.existing
+  only src/access, src/space may use src/files.Files.get, src/files.Files.get_or_404
   only src/uploads may use src/files.Files.append
   only src/intake may use src/files.Files.finish_upload, src/intake.finish
   only src/offers may use src/files.Files.find_content

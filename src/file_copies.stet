@@ -42,7 +42,7 @@ pub fn Files.find_content(self, team: Str, sha256: Str) -> (Text, File)? {
   }
 
   [id] = @finished.all_with_key(it => it.content, (team, sha256)).limit(1).keys() else return none
-  (id, @listed(id))
+  (id, @get_or_panic(id))
 }
 
 // How far a copy has got. It's `stuck` if no piece of the source begins where the copy ends, which
@@ -85,7 +85,7 @@ pub fn Files.copy_part(edit self, id: Str, source: Str, max_bytes: Size, now: Mo
   }
 
   var upload = @upload(id)
-  file = @listed(source)
+  file = @get_or_panic(source)
   if file.team != upload.team { panic("a copy is of its own team's file") }
   proof pieces_have_chunks(self)
   if upload.size != file.size and not @pieces.has((source, upload.size)) { return :stuck }

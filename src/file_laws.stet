@@ -3,7 +3,7 @@
 part of files
 
 pub spec fn Files.is_valid(self) -> Bool {
-  @chunks.is_valid() and @has_one_place_for_each_id() and @counts_every_use()
+  @chunks.is_valid() and @has_each_id_in_one_table() and @counts_every_use()
 }
 
 pub proof fn new_store_is_valid() {
@@ -22,7 +22,7 @@ spec fn Files.owner_of(self, id: Str) -> Text? {
 }
 
 // No id is in two tables, and each piece's is in one.
-spec fn Files.has_one_place_for_each_id(self) -> Bool {
+spec fn Files.has_each_id_in_one_table(self) -> Bool {
   (every id: Text {
     Int(@uploads.row(id) is not none)
         + Int(@finished.row(id) is not none)
@@ -67,7 +67,7 @@ proof fn team_uses_are_uses(files: Files) {
 // Moving an id from one table to another changes no count.
 proof fn same_pieces_stay_valid(before: Files, after: Files) {
   require identical(after.pieces, before.pieces), identical(after.chunks, before.chunks)
-  claim if before.is_valid() and after.has_one_place_for_each_id() and every key: PieceKey {
+  claim if before.is_valid() and after.has_each_id_in_one_table() and every key: PieceKey {
     before.pieces.row(key) is none or after.owner_of(key.0) == before.owner_of(key.0)
   } {
     after.is_valid()

@@ -11,7 +11,7 @@ pub fn Files.pin(edit self, id: Str) {
   claim if succeeds { @is_pinned(id) }
   claim @retention.pins.differs_only_at(old @retention.pins, id)
 
-  @retention.set_pinned(id, @existing(id), is_pinned: true)
+  @retention.set_pinned(id, @get_or_404(id), is_pinned: true)
 }
 
 // This deletes the file if it's then due.
@@ -28,7 +28,7 @@ pub fn Files.unpin(edit self, id: Str, now: Moment) {
   claim if (old self).is_whole() { @is_whole() and @keeps_bytes_of(old self) }
   claim if (old self).has_true_places() { @has_true_places() }
 
-  file = @existing(id)
+  file = @get_or_404(id)
   @check_placed(file.team)
   @retention.set_pinned(id, file, is_pinned: false)
   proof same_files_stay_whole(old self, self)
@@ -43,7 +43,7 @@ fn Files.check_unpinned(self, id: Str) {
 
 // A missing file is refused ahead of a pinned one, wherever each is in the list.
 fn Files.check_deletable(self, ids: Set<Text>) {
-  for id in ids { _ = @existing(id) }
+  for id in ids { _ = @get_or_404(id) }
   for id in ids { @check_unpinned(id) }
 }
 
@@ -65,7 +65,7 @@ pub fn Files.due_under(self, team: Str, policy: Policy, now: Moment) -> Set<Text
         == (listing[at..].any(entry => entry.1 == other) and @is_due_under(policy, other, now))
     }
 
-    file = @listed(id)
+    file = @get_or_panic(id)
     position = policy.position_for(file.label.name) else continue
     rule = policy.rules[position]
     proof later_entries_are_peers(self, policy, listing, at, file, position)
@@ -122,7 +122,7 @@ pub fn Files.place_files(edit self, team: Str) {
   claim if (old self).has_true_places() { @has_true_places() }
 
   for id in @finished.all_with_key(it => it.team, team).keys() {
-    @retention.put_place(id, @listed(id))
+    @retention.put_place(id, @get_or_panic(id))
   }
 
   _ = @retention.alarms.remove_range(:under(team))
@@ -137,7 +137,7 @@ fn Files.listing_of(self, team: Str) -> List<(Moment, Text)> {
 
   ids = @finished.all_with_key(it => it.team, team).keys()
   prove every id: Text { ids.has(id) == (@finished.row(id)?.team == some(team)) }
-  entries = ids.map(id => (@listed(id).uploaded_at, id))
+  entries = ids.map(id => (@get_or_panic(id).uploaded_at, id))
 
   prove entries.all_distinct(entry => entry)
   prove every id: Text {
@@ -146,8 +146,6 @@ fn Files.listing_of(self, team: Str) -> List<(Moment, Text)> {
 
   entries.sorted()
 }
-
-fn Files.listed(self, id: Str) -> File { @finished.get(id) else panic("a listed file has a row") }
 
 // Deletes the file, if any, that became due as this upload was finished.
 pub fn Files.retire_after_upload(edit self, id: Str, now: Moment) {
@@ -161,9 +159,9 @@ pub fn Files.retire_after_upload(edit self, id: Str, now: Moment) {
         and (old self).finished.row(other)?.team == (old self).finished.row(id)?.team)
   }
 
-  file = @listed(id)
+  file = @get_or_panic(id)
   displaced = @retention.displaced_by(file, now) else return
-  if @listed(displaced).team != file.team { panic("a rule's files are its team's") }
+  if @get_or_panic(displaced).team != file.team { panic("a rule's files are its team's") }
   @retire_if_due(displaced, now)
 }
 
@@ -172,7 +170,7 @@ fn Files.retire_if_due(edit self, id: Str, now: Moment) {
   claim if (old self).is_whole() { @is_whole() and @keeps_bytes_of(old self) }
   claim if (old self).has_true_places() { @has_true_places() and @lost_only_due(old self, now) }
 
-  file = @listed(id)
+  file = @get_or_panic(id)
   proof due_by_places_is_due(self, id, file, now)
   if @retention.is_due(id, file, now) { @delete(id, now) }
   spec before = self

@@ -1,7 +1,8 @@
 // Teams' files, each of which is a list of chunks. A file may be too large for one change, so it's
 // built up as an upload, which nobody can see until it's finished. For the same reason, a deleted
 // file goes in the trash, from which its chunks are released a batch at a time.
-part file_laws, file_bytes, file_space, file_retention, file_places, file_due, file_copies
+part file_retention, file_places, file_copies
+part file_laws, file_byte_laws, file_space_laws, file_due_laws
 
 import error
 import server/saved_state { Tx }
@@ -98,6 +99,17 @@ pub type Files {
 pub Files is store.Tables
 
 pub fn Files.new() -> Files { Files {} }
+
+// These three find a finished file. Neither an upload nor what's in the trash is one.
+pub fn Files.get(self, id: Str) -> File? { @finished.get(id) }
+
+// This is for an id that a client sent.
+pub fn Files.get_or_404(self, id: Str) -> File { error.found(@get(id)) }
+
+// This is for an id that the store itself has just given, as from an index.
+fn Files.get_or_panic(self, id: Str) -> File {
+  @finished.get(id) else panic("a listed file has a row")
+}
 
 pub fn Files.begin_upload(edit self, id: Str, team: Str, now: Moment) {
   claim if (old self).is_whole() { @is_whole() and @keeps_bytes_of(old self) }
@@ -241,9 +253,9 @@ fn Files.time_of_upload(self, team: Str, now: Moment) -> Moment {
   claim if @are_all_before(team, now) { result == now }
 
   [newest] = @finished.all_by(it => it.age).under(team).reversed().limit(1).keys() else return now
-  latest = @listed(newest).uploaded_at
+  latest = @get_or_panic(newest).uploaded_at
   if latest + 1ms == latest { panic("no stamp is as late as a Moment can be") }
-  prove @listed(newest).team == team
+  prove @get_or_panic(newest).team == team
   prove every id: Text {
     if @finished.row(id) is some(file) and file.team == team { file.uploaded_at <= latest }
   }
@@ -272,10 +284,6 @@ pub fn Files.abandon_upload(edit self, id: Str, now: Moment) {
   @trash.insert(id, Discarded { team: upload.team, size: upload.size, sweep_at: now })
   proof same_pieces_stay_valid(old self, self)
 }
-
-pub fn Files.get(self, id: Str) -> File? { @finished.get(id) }
-
-pub fn Files.existing(self, id: Str) -> File { error.found(@get(id)) }
 
 // Returns the file that was uploaded with this key, and its id.
 pub fn Files.find_retried(self, team: Str, retry_key: RetryKey?) -> (Text, File)? {
@@ -365,7 +373,7 @@ pub fn Files.delete(edit self, id: Str, now: Moment) {
   claim if (old self).has_true_places() { @has_true_places() }
   claim if (old self).is_whole() { @is_whole() and @keeps_bytes_of(old self) }
 
-  file = @existing(id)
+  file = @get_or_404(id)
   @check_unpinned(id)
   @finished.remove(id)
   @retention.remove_place(id, file)

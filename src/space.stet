@@ -66,7 +66,7 @@ fn preview(_: Staff<Text>, request: Request, proposed: Cleanup) -> Preview {
 fn preview_of(state: State, ids: Set<Text>) -> Preview {
   Preview {
     files: ids.size,
-    file_bytes: ids.keys().sum(id => Int(state.files.existing(id).size)),
+    file_bytes: ids.keys().sum(id => Int(state.files.get_or_404(id).size)),
     freed_bytes: state.files.predict_deletion(ids),
   }
 }
