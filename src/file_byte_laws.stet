@@ -85,6 +85,14 @@ spec fn Files.changed_only(self, id: Str, before: Files) -> Bool {
 
 spec fn joined(contents: [Content]) -> [u8] { contents.flat_map(content => content.bytes) }
 
+spec fn total_size(contents: [Content]) -> Int { contents.sum(content => content.bytes.size) }
+
+spec fn Files.has_piece(self, id: Str, offset: Int, bytes: [u8]) -> Bool {
+  Int.min_value() <= offset <= Int.max_value()
+    and @pieces.row((id, offset)) is some(chunk_id)
+    and @chunks.holds(chunk_id, bytes)
+}
+
 proof fn same_pieces_cover(before: Files, after: Files, id: Str, size: Int) {
   claim if after.has_same_pieces(id, before) and before.covers(id, size) { after.covers(id, size) }
 }

@@ -1,7 +1,7 @@
 // Teams' files, each of which is a list of chunks. A file may be too large for one change, so it's
 // built up as an upload, which nobody can see until it's finished. For the same reason, a deleted
 // file goes in the trash, from which its chunks are released a batch at a time.
-part file_retention, file_places, file_copies
+part file_uploads, file_copies, file_reads, file_retention, file_places
 part file_laws, file_byte_laws, file_space_laws, file_due_laws
 
 import error
@@ -111,188 +111,6 @@ fn Files.get_or_panic(self, id: Str) -> File {
   @finished.get(id) else panic("a listed file has a row")
 }
 
-pub fn Files.begin_upload(edit self, id: Str, team: Str, now: Moment) {
-  claim if (old self).is_whole() { @is_whole() and @keeps_bytes_of(old self) }
-  claim @size_of(id) == some(0)
-  claim every body: List<u8> {
-    if (old self).is_valid() { @matches(id, body) }
-  }
-
-  if @finished.has(id) or @trash.has(id) { panic("an upload has a new id") }
-  upload = Upload { team, expires_at: now + upload_idle_limit }
-  @uploads.insert(id, upload)
-  @running.put(id, upload)
-  proof same_pieces_stay_valid(old self, self)
-}
-
-// Adds these chunks to the end of an upload. It returns nothing, since a member mustn't learn which
-// of them were already stored.
-pub fn Files.append(edit self, id: Str, contents: [Content], now: Moment) {
-  claim succeeds == ((old self).uploads.row(id) is not none)
-
-  // Each content gets a piece, right after the one before, whose chunk has exactly its bytes.
-  claim if succeeds {
-    (old self).uploads.row(id) is some(start) and every i in 0..contents.size {
-      @has_piece(id, start.size + total_size(contents[..i]), contents[i].bytes)
-    }
-  }
-
-  // So if these are the next bytes of `body`, the upload still matches it.
-  claim if succeeds and (old self).is_valid() and (old self).size_of(id) is some(start) {
-    @size_of(id) is some(end) and end == start + total_size(contents) and every body: List<u8> {
-      if (old self).matches(id, body) and appears_at(body, joined(contents), start) {
-        @matches(id, body)
-      }
-    }
-  }
-
-  claim @chunks.keeps_all_of((old self).chunks)
-  claim if (old self).is_whole() { @is_whole() and @keeps_bytes_of(old self) }
-  claim if (old self).is_valid() { @changed_only(id, old self) }
-
-  var upload = @upload(id)
-  spec start_size = upload.size
-  _ = @padding.remove_range(:all)
-  for at, content in contents {
-    invariant upload.size == start_size + total_size(contents[..at])
-    invariant if (old self).is_valid() {
-      @is_valid() and @changed_only(id, old self) and @keeps_bytes_of(old self)
-    }
-
-    invariant if (old self).is_whole() { @covers(id, upload.size) }
-    invariant every body: List<u8> {
-      if (old self).is_valid()
-          and (old self).matches(id, body)
-          and appears_at(body, joined(contents), start_size) {
-        @matches(id, body)
-      }
-    }
-
-    invariant every i in 0..at {
-      @has_piece(id, start_size + total_size(contents[..i]), contents[i].bytes)
-    }
-
-    proof joined_has_each(contents, at, start_size)
-    stored_before = @chunks.stored_bytes
-    @add_piece(id, upload.team, upload.size, content)
-    upload.size += content.bytes.size
-    if @chunks.stored_bytes == stored_before {
-      @padding.put(at, List.filled(content.bytes.size, u8(0)))
-    }
-  }
-
-  upload.expires_at = now + upload_idle_limit
-  spec before = self
-  @uploads.put(id, upload)
-  @running.put(id, upload)
-  proof same_pieces_stay_valid(before, self)
-  proof same_pieces_cover(before, self, id, start_size + total_size(contents))
-  proof others_stay_whole(old self, self, id)
-}
-
-fn Files.add_piece(edit self, id: Str, team: Str, offset: Size, content: Content) {
-  claim @has_piece(id, offset, content.bytes)
-  claim @chunks.keeps_all_of((old self).chunks)
-  claim if (old self).is_valid() and (old self).is_owner(team, id) { @is_valid() }
-  claim (old self).piece_at(id, offset) is none and @piece_at(id, offset) == some(content.bytes)
-  claim if (old self).is_valid() {
-    every key: PieceKey {
-      (key.0 == id and key.1 == offset)
-        or @piece_at(key.0, key.1) == (old self).piece_at(key.0, key.1)
-    }
-  }
-
-  claim if (old self).is_valid() and (old self).covers(id, offset) {
-    @covers(id, offset + content.bytes.size)
-  }
-
-  proof pieces_have_chunks(self)
-  @pieces.insert((id, offset), @chunks.add(team, content))
-  proof next_piece_covers(old self, self, id, offset, content.bytes)
-}
-
-spec fn total_size(contents: [Content]) -> Int { contents.sum(content => content.bytes.size) }
-
-spec fn Files.has_piece(self, id: Str, offset: Int, bytes: [u8]) -> Bool {
-  Int.min_value() <= offset <= Int.max_value()
-    and @pieces.row((id, offset)) is some(chunk_id)
-    and @chunks.holds(chunk_id, bytes)
-}
-
-pub fn Files.finish_upload(edit self, id: Str, label: Label, now: Moment) -> File {
-  claim succeeds == ((old self).uploads.row(id) is not none)
-  claim if (old self).is_whole() { @is_whole() and @keeps_bytes_of(old self) }
-  claim @has_same_pieces(id, old self)
-  claim if (old self).has_true_places() { @has_true_places() }
-  claim @finished.differs_only_at(old @finished, id)
-  claim if succeeds { (old self).are_all_before(result.team, result.uploaded_at) }
-  claim if succeeds {
-    (old self).finished.row(id) is none and (old self).uploads.row(id)?.team == some(result.team)
-  }
-
-  claim if succeeds {
-    @finished.row(id) == some(result) and (old self).size_of(id) == some(result.size)
-  }
-
-  upload = @upload(id)
-  uploaded_at = @time_of_upload(upload.team, now)
-  file = File { team: upload.team, size: upload.size, label, uploaded_at }
-  @uploads.remove(id)
-  @running.remove(id)
-  @finished.insert(id, file)
-  @retention.put_place(id, file)
-  proof same_pieces_cover(old self, self, id, file.size)
-  proof others_stay_whole(old self, self, id)
-  file
-}
-
-// That's `now`, unless the team has a file that's stamped as late, as after the clock is set back.
-// A tie won't do, since files that tie are listed in the order that their uploads began.
-fn Files.time_of_upload(self, team: Str, now: Moment) -> Moment {
-  claim @are_all_before(team, result)
-  claim if @are_all_before(team, now) { result == now }
-
-  [newest] = @finished.all_by(it => it.age).under(team).reversed().limit(1).keys() else return now
-  latest = @get_or_panic(newest).uploaded_at
-  if latest + 1ms == latest { panic("no stamp is as late as a Moment can be") }
-  prove @get_or_panic(newest).team == team
-  prove every id: Text {
-    if @finished.row(id) is some(file) and file.team == team { file.uploaded_at <= latest }
-  }
-
-  if latest < now { now } else { latest + 1ms }
-}
-
-fn Files.upload(self, id: Str) -> Upload {
-  @uploads.get(id) else fail error.new(408, "the upload stalled for too long", code: "expired")
-}
-
-pub fn Files.upload_expiry_times(self) -> store.Times<Text> { @uploads.times(it => it.expiries) }
-
-// Returns the uploads that were begun before the server started, and are still to be abandoned.
-pub fn Files.cut_off_uploads(self) -> List<Text> {
-  @uploads.all().keys().filter(id => not @running.has(id))
-}
-
-// Does nothing if the upload has already been finished or abandoned.
-pub fn Files.abandon_upload(edit self, id: Str, now: Moment) {
-  claim if (old self).is_whole() { @is_whole() and @keeps_bytes_of(old self) }
-
-  upload = @uploads.get(id) else return
-  @uploads.remove(id)
-  @running.remove(id)
-  @trash.insert(id, Discarded { team: upload.team, size: upload.size, sweep_at: now })
-  proof same_pieces_stay_valid(old self, self)
-}
-
-// Returns the file that was uploaded with this key, and its id.
-pub fn Files.find_retried(self, team: Str, retry_key: RetryKey?) -> (Text, File)? {
-  claim if result is some((_, file)) { file.team == team and file.label.retry_key == retry_key }
-
-  (user_id, key) = try retry_key
-  @finished.find(it => it.retry_key, (team, user_id, key))
-}
-
 // The number and the total size of a team's files, counting its running uploads so far.
 pub data Holdings { files: Int, bytes: Int }
 
@@ -305,63 +123,6 @@ pub fn Files.holdings_of(self, team: Str) -> Holdings {
 
 // The total size of what a team has in the trash. Each file counts in full until it's all swept.
 pub fn Files.trash_bytes_of(self, team: Str) -> Size { @trash.sum_by(it => it.team, team) }
-
-// Returns a page of a team's files, oldest first.
-pub fn Files.page(self, team: Str, cursor: Str, limit: Int) -> store.Page<(Text, File)> {
-  claim if succeeds {
-    every (id, file) in result.items { file.team == team and @get(id) == some(file) }
-  }
-
-  rows = @finished.all_by(it => it.age).under(team)
-
-  // This reads no row. A proof only learns which rows an index's range has from a call such as
-  // `keys`, and not from `page`.
-  _ = rows.limit(0).keys()
-  rows.page(cursor, limit, (id, file) => (id, file))
-}
-
-// Returns the bytes of a file's next `max_pieces` pieces. The first part is at offset 0, and each
-// other begins where the one before it ended.
-pub fn Files.read_part(self, id: Str, offset: Size, max_pieces: BatchSize) -> List<u8> {
-  // These are the bytes that were uploaded there.
-  claim every body: List<u8> {
-    if @matches(id, body) and offset <= body.size { appears_at(body, result, offset) }
-  }
-
-  // So a reader that starts at 0 gets to the end of the file, and no further.
-  claim if @is_whole() and @is_boundary(id, offset) {
-    @is_boundary(id, offset + result.size) and (result.size > 0 or @size_of(id) == some(offset))
-  }
-
-  var part = List<u8>()
-  batch = @next_pieces(id, offset, max_pieces)
-  for at, ((_, start), chunk) in batch {
-    invariant every body: List<u8> {
-      if @matches(id, body) and offset <= body.size { appears_at(body, part, offset) }
-    }
-
-    invariant @ends_at(batch[..at], id, offset, offset + part.size)
-
-    // The claims above say nothing of a call that panics, so this shows that it won't here.
-    prove if @is_whole() and @is_boundary(id, offset) { start == offset + part.size } by {
-      pieces_follow(self, batch, at, id, offset, offset + part.size)
-    }
-
-    if start != offset + part.size { panic("a file's pieces follow one another") }
-    bytes = @chunks.bytes_of(chunk)
-    prove @piece_at(id, start) == some(bytes)
-    part.extend(bytes)
-  }
-
-  proof piece_ends_at_boundary(self, id, batch.last()?.0.1 else offset)
-  part
-}
-
-fn Files.next_pieces(self, id: Str, offset: Size, max_pieces: BatchSize) -> List<Piece> {
-  claim @are_next_pieces(result, id, offset)
-
-  @pieces.all().under(id).from((id, offset)).limit(max_pieces).to_list()
-}
 
 pub fn Files.delete(edit self, id: Str, now: Moment) {
   claim if succeeds {

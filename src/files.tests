@@ -19,69 +19,11 @@ pub fn forget_places(edit files: Files) {
   files.retention.alarms.clear()
 }
 
-test "a file is read back in parts, and only once its upload is finished" {
-  var files = Files()
-  files.begin_upload("a", "red", now)
-  files.append("a", contents(["one ", "two "]), now)
-  files.append("a", contents(["one ", "three"]), now)
-  expect files.get("a") is none
-  expect files.finish_upload("a", label, now).size == 17
-
-  expect files.read_part("a", 0, 3) == "one two one ".bytes
-  expect files.read_part("a", 12, 3) == "three".bytes
-  expect files.chunks.stored_bytes == 13
-}
-
-type Second = Int where 0 <= it <= 5
-
 // Earlier builds saved files with stamps that tie, or are out of order.
 fn Files.add_stamped(edit self, id: Str, team: Str, uploaded_at: Moment) {
   file = File { team, size: 0, label, uploaded_at }
   @finished.insert(id, file)
   @retention.put_place(id, file)
-}
-
-test "a team's pages have each of its files once, oldest first" (
-  uploads: List<(TeamName, Second)>,
-  limit: Slot,
-) {
-  listed_team = each(TeamName.all)
-  var files = Files(), expected = List<(Moment, Text)>()
-  for number, (team, second) in uploads {
-    (id, uploaded_at) = (number.zero_pad(6), now + 1s * second)
-    files.add_stamped(id, team.name, uploaded_at)
-    if team == listed_team { expected.push((uploaded_at, id)) }
-  }
-
-  var listed = List<(Moment, Text)>(), cursor = ""
-  loop {
-    page = files.page(listed_team.name, cursor, limit + 1)
-    for (id, file) in page.items { listed.push((file.uploaded_at, id)) }
-    cursor = page.next else break
-  }
-
-  expect listed == expected.sorted()
-}
-
-test "files that share chunks keep their own order" {
-  var files = Files()
-  files.add("a", "red", ["one ", "two "])
-  files.add("ab", "blue", ["two ", "one "])
-  expect files.read_part("a", 0, 9) == "one two ".bytes
-  expect files.read_part("ab", 0, 9) == "two one ".bytes
-  expect files.chunks.stored_bytes == 8
-}
-
-test "a batch saves as many bytes whichever of its chunks were stored, but keeps no second copy" {
-  var files = Files()
-  files.add("a", "red", each([], ["one "], ["three", "one "]))
-  for (id, texts) in [("b", ["one ", "three", "one "]), ("c", ["three", "four", "five"])] {
-    stored_before = files.held_bytes()
-    files.add(id, "blue", texts)
-    padding = files.padding.all().values().flat_map(row => row)
-    expect files.held_bytes() - stored_before + padding.size == 13
-    expect padding.all(byte => byte == 0)
-  }
 }
 
 test "a deleted file's chunks are freed in batches, apart from those that are still used" {
@@ -111,63 +53,6 @@ test "a team's trash counts its files and uploads in full, until they're swept" 
 
   files.sweep("a", 9)
   expect files.trash_bytes_of("red") == 4
-}
-
-test "an abandoned upload can't go on, and frees its chunks" {
-  var files = Files()
-  files.begin_upload("a", "red", now)
-  files.append("a", contents(["one "]), now)
-  files.abandon_upload("a", now)
-  expect files.append("a", contents(["two "]), now) fails error.Error { status: 408, .. }
-  expect files.finish_upload("a", label, now) fails error.Error { status: 408, .. }
-  files.sweep("a", 9)
-  expect files.chunks.stored_bytes == 0
-}
-
-test "abandoning an upload that was finished leaves the file" {
-  var files = Files()
-  files.add("a", "red", ["one "])
-  files.abandon_upload("a", now)
-  expect files.get("a") is not none and files.trash.size() == 0
-}
-
-test "a copy is made in parts, stores no chunk, and outlasts its source" {
-  var files = Files()
-  files.add("a", "red", ["one ", "two ", "one ", "three"])
-  files.begin_upload("b", "red", now)
-  expect files.copy_part("b", "a", 5, now) == :partial
-  expect files.read_part("b", 0, 9) == "one two ".bytes and files.holdings_of("red").bytes == 17
-  expect files.copy_part("b", "a", 5, now) == :complete
-  expect files.finish_upload("b", label, now).size == 17 and files.holdings_of("red").bytes == 34
-
-  files.delete("a", now)
-  files.sweep("a", 9)
-  expect files.read_part("b", 0, 9) == "one two one three".bytes and files.held_bytes() == 13
-}
-
-test "a copy goes on from another source, unless that was cut in other places" {
-  var files = Files()
-  files.add("a", "red", ["one ", "two"])
-  files.add("alike", "red", ["one ", "t", "wo"])
-  files.add("unlike", "red", each(["on", "e two"], ["one two"], ["on"], []))
-  files.begin_upload("b", "red", now)
-  expect files.copy_part("b", "a", 1, now) == :partial
-  expect files.copy_part("b", "unlike", 9, now) == :stuck
-  expect files.copy_part("b", "alike", 9, now) == :complete
-  expect files.read_part("b", 0, 9) == "one two".bytes
-}
-
-test "an upload can't take the id of another upload, a file or the trash" {
-  var files = Files()
-  files.begin_upload("a", "red", now)
-  for id in ["b", "c"] { files.add(id, "red", ["one "]) }
-  files.delete("c", now)
-  id = each("a", "b", "c")
-  sim.allow_panics(1)
-  expect tasks.isolated(() => {
-    var changed = copy files
-    changed.begin_upload(id, "blue", now)
-  }) fails tasks.StopReport { .. }
 }
 
 // Returns the name of a rule that refuses this edit, or "" if none does. It starts from a file "a",
