@@ -1,51 +1,5 @@
-// Which files a team's rules retire, and the pins that keep a file from being deleted.
+// Which files a team's rules retire, and retiring them.
 part of files
-
-pub fn Files.is_pinned(self, id: Str) -> Bool { @retention.pins.has(id) }
-
-spec fn Files.is_deletable(self, id: Str) -> Bool {
-  @finished.row(id) is not none and @retention.pins.row(id) is none
-}
-
-pub fn Files.pin(edit self, id: Str) {
-  claim if succeeds { @is_pinned(id) }
-  claim @retention.pins.differs_only_at(old @retention.pins, id)
-
-  @retention.set_pinned(id, @get_or_404(id), is_pinned: true)
-}
-
-// This deletes the file if it's then due.
-pub fn Files.unpin(edit self, id: Str, now: Moment) {
-  claim if succeeds { not @is_pinned(id) }
-  claim @retention.pins.differs_only_at(old @retention.pins, id)
-  claim if (old self).has_true_places() {
-    every other: Text {
-      @finished.row(other) == (old self).finished.row(other)
-        or (other == id and (old self).is_outdated(id, now))
-    }
-  }
-
-  claim if (old self).is_whole() { @is_whole() and @keeps_bytes_of(old self) }
-  claim if (old self).has_true_places() { @has_true_places() }
-
-  file = @get_or_404(id)
-  @check_placed(file.team)
-  @retention.set_pinned(id, file, is_pinned: false)
-  proof same_files_stay_whole(old self, self)
-  @retire_if_due(id, now)
-}
-
-fn Files.check_unpinned(self, id: Str) {
-  if @is_pinned(id) {
-    fail error.conflict(error.any_text("file {id} is pinned"), code: "pinned")
-  }
-}
-
-// A missing file is refused ahead of a pinned one, wherever each is in the list.
-fn Files.check_deletable(self, ids: Set<Text>) {
-  for id in ids { _ = @get_or_404(id) }
-  for id in ids { @check_unpinned(id) }
-}
 
 // Returns the team's files that would be due under `policy`, in the listing's order.
 pub fn Files.due_under(self, team: Str, policy: Policy, now: Moment) -> Set<Text> {

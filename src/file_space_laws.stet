@@ -27,6 +27,10 @@ spec fn Files.is_discarded(self, id: Str) -> Bool {
   @trash.row(id) is not none or (@uploads.row(id) is not none and @running.row(id) is none)
 }
 
+spec fn Files.is_deletable(self, id: Str) -> Bool {
+  @finished.row(id) is not none and @retention.pins.row(id) is none
+}
+
 // Whether this is `before` with these files, and no others, moved to the trash.
 spec fn Files.has_trashed(self, ids: [Text], before: Files) -> Bool {
   identical(@pieces, before.pieces)
