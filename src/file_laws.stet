@@ -1,5 +1,5 @@
 // What's always true of the stored files. A new store is valid, and `State.rules` has every route
-// and job prove that it stays so. The claims in files.stet rest on that.
+// and job prove that it stays so. The other parts' claims rest on that.
 part of files
 
 pub spec fn Files.is_valid(self) -> Bool {

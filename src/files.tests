@@ -1,5 +1,7 @@
-import sim
-import tasks
+// The helpers that the tests of every part share, and then a plain model of storing files.
+
+type TeamName = red | green | blue | gray | pink
+type Slot = Int where 0 <= it <= 3
 
 const now = Moment.epoch()
 const label = Label { name: "export.csv", sha256: "" }
@@ -26,94 +28,7 @@ fn Files.add_stamped(edit self, id: Str, team: Str, uploaded_at: Moment) {
   @retention.put_place(id, file)
 }
 
-// Returns the name of a rule that refuses this edit, or "" if none does. It starts from a file "a",
-// and a file "b" that's in the trash.
-fn broken_rule(make_edit: fn(edit Files)) -> Text {
-  var before = Files()
-  for id in ["a", "b"] { before.add(id, "red", ["one "]) }
-  before.delete("b", now)
-  var after = copy before, tx = saved_state.fake_tx("ann", now)
-  make_edit(edit after)
-  after.check_rules(before, edit tx, false, _ => true)
-  if tx.broken_rule is some(rule) { "{rule.text()}" } else { "" }
-}
-
-test "a finished file never changes" {
-  expect broken_rule(files => files.sweep("b", 9)) == ""
-  expect broken_rule(
-    files => files.pieces.insert(("a", 4), files.chunks.add("red", contents(["x"])[0]))
-  ) == "a finished file's pieces never change"
-  expect broken_rule(files => {
-    _ = files.finished.update("a", file => { file.size = 1 })
-  }) != ""
-}
-
-test "a change that has no caller deletes only files that are due" {
-  later = now + 5s
-  var before = Files()
-  for id in ["a", "b"] { before.add(id, "red", []) }
-  before.set_policy(
-    "red",
-    Policy { rules: [Rule { prefix: "", keep_last: 1, keep_seconds: 5 }] },
-    now,
-  )
-  for (id, time, is_allowed) in [
-    ("a", later, true),
-    ("a", later - 1ms, false),
-    ("b", later, false),
-  ] {
-    var after = copy before, tx = saved_state.fake_tx("", time)
-    after.delete(id, time)
-    after.check_rules(before, edit tx, false, _ => false)
-    expect (tx.broken_rule is none) == is_allowed
-  }
-}
-
-test "a pinned file is never deleted" {
-  expect broken_rule(files => {
-    files.delete("a", now)
-    files.retention.pins.put("a", Pin {})
-  }) == "a pinned file is never deleted"
-}
-
-test "every piece is part of an upload, a file or the trash" {
-  rule = "every piece is part of an upload, a file or the trash"
-  expect broken_rule(files => files.trash.remove("b")) == rule
-  expect broken_rule(files => files.finished.remove("a")) == rule
-}
-
-test "a chunk's uses are its pieces" {
-  rule = "a chunk counts every use, and isn't freed while it has one"
-  expect broken_rule(files => files.chunks.release("red", [0])) == rule
-  expect broken_rule(files => files.pieces.remove(("b", 0))) == rule
-}
-
-fn Files.predict(self, ids: [Text]) -> Int { @predict_deletion(Set.of(ids)) }
-
-test "a group frees the chunks that only its files have" {
-  var files = Files()
-  files.add("a", "red", ["1", "22", "22", "4444"])
-  files.add("b", "blue", ["22", "4444", "88888888"])
-  files.add("c", "red", ["4444"])
-  expect files.predict([]) == 0 and files.predict(["c"]) == 0
-  expect files.predict(["a"]) == 1 and files.predict(["b"]) == 8
-  expect files.predict(["a", "b"]) == 11 and files.predict(["a", "b", "c"]) == 15
-
-  // An upload keeps its chunks, and the trash doesn't.
-  files.begin_upload("d", "red", now)
-  files.append("d", contents(["1"]), now)
-  expect files.predict(["a"]) == 0
-  files.delete("b", now)
-  expect files.predict(["a"]) == 2
-  for id in ["b", "d", "e"] {
-    expect files.predict([id]) fails error.Error { status: 404, .. }
-  }
-}
-
-// This model of storing files is written from the spec alone. It keeps each file's texts, and
-// counts nothing.
-type TeamName = red | green | blue | gray | pink
-type Slot = Int where 0 <= it <= 3
+// The model is written from the spec alone. It keeps each file's texts, and counts nothing.
 type Word = a | bb | bc | dddd | eeeeeeee
 
 type Step =
@@ -264,63 +179,4 @@ test "files agree with a plain model, though every checksum collides" (steps: Li
   for id in files.trash.all().keys() { files.sweep(id, 1000) }
   expect files.held_bytes() == size_of(words_in(model))
   expect_agreement(files, model)
-}
-
-const many_pieces = 10_000
-
-// A file of 16 GiB has about 800,000 pieces, so this is 120 MB for it.
-const report_bytes = 150 * many_pieces
-
-fn Files.add_many_pieces(edit self, id: Str, team: Str) {
-  @begin_upload(id, team, now)
-  @append(id, List.filled_by(many_pieces, number => Content.of(copy "{number}".bytes)), now)
-  _ = @finish_upload(id, label, now)
-}
-
-test "usage takes little memory while an export that shares its chunks is in the trash" {
-  var files = Files()
-  for id in ["monday", "tuesday"] { files.add_many_pieces(id, "red") }
-  files.delete("monday", now)
-  limits = tasks.Limits { memory: report_bytes }
-  expect tasks.isolated(limits, () => files.usage(["red"])) succeeds
-}
-
-test "each report takes little memory for each piece, however its chunks are shared" {
-  set_time_limit(120s)
-  (other_teams, is_deleted) =
-    (each([], ["red"], ["blue"], ["red", "blue", "green"]), each(false, true))
-  var files = Files()
-  for id in ["first", "second"] { files.add_many_pieces(id, "red") }
-  for team in other_teams { files.add_many_pieces("{team}'s", team) }
-  files.delete("first", now)
-  if is_deleted { files.delete("second", now) }
-
-  limits = tasks.Limits { memory: 2 * report_bytes }
-  expect tasks.isolated(limits, () => files.usage(["red", "blue", "green"])) succeeds
-  group: List<Text> = if is_deleted { [] } else { ["second"] }
-  expect tasks.isolated(limits, () => files.predict(group)) succeeds
-}
-
-type ChunkWork = upload | offer | sweep
-
-// Returns the bytes that red's work on the chunk "one " allocates, if each other team has `theirs`.
-fn cost_of(work: ChunkWork, other_teams: Int, theirs: Str) -> Int {
-  var files = Files()
-  for number in 0..other_teams { files.add("{number}", "team-{number}", [theirs]) }
-  texts = List.filled(50, "one "[..])
-  if work is not :upload { files.add("first", "red", texts) }
-  if work is :sweep { files.delete("first", now) }
-  files.begin_upload("second", "red", now)
-  sim.bytes_allocated(() => match work {
-    :upload => files.append("second", contents(texts), now)
-    :offer => _ = files.copy_part("second", "first", 200, now)
-    :sweep => files.sweep("first", 50)
-  })
-}
-
-// Computing meets no limit on CPU time here, but work for each team would allocate for each too.
-test "a member's work on a chunk costs much the same, however many teams hold it" {
-  set_time_limit(120s)
-  (work, other_teams) = (each(ChunkWork.all), each(1, 2, 3, 300, 3000))
-  expect cost_of(work, other_teams, "one ") <= 3 * cost_of(work, other_teams, "two ")
 }

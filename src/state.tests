@@ -1,6 +1,6 @@
 // These tests break each rule in `State.rules` on purpose. The routes never do, so nothing else
 // would notice if a rule were weakened or removed. The rules on private tables are tested in
-// files.tests and chunks.tests.
+// file_checks.tests and chunks.tests.
 import ./files { Label }
 import ./policies { Policy, Rule }
 
