@@ -85,56 +85,6 @@ fn Chunks.record_for_release(self, id: ChunkId, releasing: [Str]) -> Chunk {
   chunk
 }
 
-pub fn Chunks.is_trimmed(self) -> Bool { @untrimmed_from is none }
-
-// Leaves two teams in each of the next records, until it has been through about `max_rows` rows.
-pub fn Chunks.trim_records(edit self, max_rows: Int) {
-  claim @has_same_uses(old self)
-
-  var rows = 0
-  while rows < max_rows and @untrimmed_from is some(start) {
-    next = @records.all().from(start).limit(1).keys().first()
-    if next is some(id) { rows += @trim_record(id) }
-    @untrimmed_from = next.map(id => id + 1)
-  }
-}
-
-// Returns the number of teams that it listed.
-fn Chunks.trim_record(edit self, id: ChunkId) -> Size {
-  claim @has_same_uses(old self)
-
-  var chunk = @record(id)
-  listed = chunk.uses_by_team.size
-  if listed <= 2 { return listed }
-  spec was = chunk
-  for team in chunk.uses_by_team.keys()[2..] {
-    invariant @has_counted(id, chunk, old self, was, "", 0)
-
-    @unlist(id, edit chunk, team)
-  }
-
-  @records.put(id, chunk)
-  listed
-}
-
-fn Chunks.unlist(edit self, id: ChunkId, edit chunk: Chunk, team: Str) {
-  require chunk.uses_by_team.size > 2
-  claim @has_counted(id, chunk, old self, old chunk, team, 0)
-
-  uses = chunk.uses_by_team.swap_remove(team) else panic("a team is only unlisted once")
-  @add_unlisted(id, team, chunk.size, uses)
-}
-
-// Whether this differs from `before` only in where teams' uses are kept.
-pub spec fn Chunks.has_same_uses(self, before: Chunks) -> Bool {
-  identical(@contents, before.contents)
-    and (if before.is_valid() { @is_valid() })
-    and every id: ChunkId {
-      @uses_of(id) == before.uses_of(id)
-        and every team: Text { @uses_by(team, id) == before.uses_by(team, id) }
-    }
-}
-
 spec fn Chunks.unlisted_uses(self, team: Str, id: ChunkId) -> Int {
   @unlisted.row((id, team))?.uses else 0
 }
@@ -175,14 +125,30 @@ spec fn Chunks.has_counted(
   team: Str,
   more: Int,
 ) -> Bool {
-  chunk.uses == was.uses + more
-    and chunk.size == was.size
+  @changed_only_counts(id, chunk, before, was)
+    and chunk.uses == was.uses + more
+    and every user: Text {
+      @counted_uses(id, chunk, user)
+        == before.counted_uses(id, was, user) + if user == team { more } else { 0 }
+    }
+}
+
+// A team's uses, listed or not, given `chunk` as the record for `id`.
+spec fn Chunks.counted_uses(self, id: ChunkId, chunk: Chunk, team: Str) -> Int {
+  chunk.uses_by(team) + @unlisted_uses(team, id)
+}
+
+// Whether only this chunk's counts have changed, and they still agree with each other.
+spec fn Chunks.changed_only_counts(
+  self,
+  id: ChunkId,
+  chunk: Chunk,
+  before: Chunks,
+  was: Chunk,
+) -> Bool {
+  chunk.size == was.size
     and chunk.checksum == was.checksum
     and @has_same_unlisted_but(id, before)
-    and (every user: Text {
-      chunk.uses_by(user) + @unlisted_uses(user, id)
-        == was.uses_by(user) + before.unlisted_uses(user, id) + if user == team { more } else { 0 }
-    })
     and if was.lists_only_users() and before.agrees_with_unlisted(id, was) {
       chunk.lists_only_users() and @agrees_with_unlisted(id, chunk)
     }

@@ -1,5 +1,5 @@
 // Keeps one copy of each distinct chunk, for as long as something uses it.
-part chunk_laws, chunk_teams
+part chunk_teams, chunk_trimming, chunk_laws
 
 import sha256
 import server/saved_state { Tx }

@@ -108,6 +108,15 @@ proof fn others_stay_whole(before: Files, after: Files, id: Str) {
   }
 }
 
+// So does one that leaves every upload and file alone.
+proof fn same_bytes_stay_whole(before: Files, after: Files) {
+  claim if before.is_whole() and after.is_valid() and every id: Text {
+    after.has_same_pieces(id, before) and after.size_of(id) == before.size_of(id)
+  } {
+    after.is_whole()
+  }
+}
+
 proof fn next_piece_covers(before: Files, after: Files, id: Str, size: Size, bytes: [u8]) {
   claim if before.covers(id, size)
       and bytes.size > 0

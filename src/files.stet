@@ -5,7 +5,7 @@
 // This file has the tables, and each part has one job. Those whose names end in `laws` are never
 // run. They define the terms that the others' claims use, and prove facts about them.
 part file_uploads, file_copies, file_reads, file_trash, file_space, file_checks
-part file_pins, file_retention, file_places
+part file_pins, file_retention, file_places, file_trimming
 part file_laws, file_byte_laws, file_space_laws, file_due_laws
 
 import error
@@ -113,14 +113,4 @@ pub fn Files.get_or_404(self, id: Str) -> File { error.found(@get(id)) }
 // This is for an id that the store itself has just given, as from an index.
 fn Files.get_or_panic(self, id: Str) -> File {
   @finished.get(id) else panic("a listed file has a row")
-}
-
-pub fn Files.is_trimmed(self) -> Bool { @chunks.is_trimmed() }
-
-pub fn Files.trim_records(edit self, max_rows: Int) {
-  claim if (old self).is_whole() { @is_whole() and @keeps_bytes_of(old self) }
-
-  @chunks.trim_records(max_rows)
-  proof others_stay_whole(old self, self, "")
-  proof same_pieces_cover(old self, self, "", @size_of("") else 0)
 }

@@ -31,15 +31,16 @@ fn add_routes(edit router: http.Router<Text>) {
   teams.add_routes(edit router)
   uploads.add_routes(edit router)
   offers.add_routes(edit router)
-  intake.add_background_tasks(edit router)
   downloads.add_routes(edit router)
   listing.add_routes(edit router)
   deletions.add_routes(edit router)
   pins.add_routes(edit router)
   retention.add_routes(edit router)
   space.add_routes(edit router)
-  upgrades.add_routes(edit router)
   router.health("/healthz", () => true)
+
+  intake.add_background_tasks(edit router)
+  upgrades.add_background_task(edit router)
 }
 
 fn sign_in(request: http.SignInRequest) -> auth.SignIn<Text> {

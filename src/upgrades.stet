@@ -7,7 +7,7 @@ import ./state { database }
 
 const trim_batch_rows = 5000
 
-pub fn add_routes(edit router: http.Router<Text>) {
+pub fn add_background_task(edit router: http.Router<Text>) {
   router.background(() => {
     while not try_to_trim_records() and tasks.sleep(5s) is :woke {}
   })
