@@ -1,5 +1,13 @@
-// Counting each team's uses of a chunk, when there are more teams than its record lists.
+// Counting each team's uses of a chunk. The first teams are *listed* in the chunk's record. Once
+// that's full, each other team is *unlisted*, and has a row of its own in `Chunks.unlisted`. So the
+// work for a use doesn't grow with the number of teams.
+//
+// The methods of `Chunk` see only the listed teams, and those of `Chunks` see them all.
 part of chunks
+
+// It takes two teams to share a chunk, so this is the fewest that lets a record say whether it's
+// shared. For that, a record is kept full for as long as its chunk has an unlisted team.
+const max_listed_teams = 2
 
 // One team's uses of a chunk whose record doesn't list that team. `size` is the chunk's.
 data Unlisted { size: Size, uses: Size }
@@ -11,14 +19,36 @@ UnlistedIndexes is store.Indexes<(ChunkId, Text), Unlisted> {
   }
 }
 
-// Whether this team's uses belong in `Chunks.unlisted`.
-fn Chunk.leaves_out(self, team: Str) -> Bool { @is_shared() and not @uses_by_team.has(team) }
+fn Chunk.is_full(self) -> Bool { @uses_by_team.size >= max_listed_teams }
 
-// The caller saves `chunk`, which is the record for `id`.
+// Whether this team's uses belong in `Chunks.unlisted`.
+fn Chunk.leaves_out(self, team: Str) -> Bool { @is_full() and not @uses_by_team.has(team) }
+
+fn Chunk.add_listed_use(edit self, team: Str) {
+  claim @uses == old @uses + 1 and @size == old @size and @checksum == old @checksum
+  claim every user: Text {
+    @listed_uses(user) == (old self).listed_uses(user) + Int(user == team)
+  }
+
+  claim if (old self).lists_only_users() { @lists_only_users() }
+
+  @uses += 1
+  @uses_by_team.get_or_insert(team, 0) += 1
+}
+
+fn Chunk.remove_listed_use(edit self, team: Str) {
+  claim @uses == old @uses - 1 and @size == old @size
+
+  left = (@uses_by_team.get(team) else panic("a team only releases what it uses")) - 1
+  @uses -= 1
+  if left == 0 { _ = @uses_by_team.swap_remove(team) } else { @uses_by_team[team] = left }
+}
+
+// This and `remove_use` change `chunk`, which is the record for `id`, and the caller saves it.
 fn Chunks.add_use(edit self, id: ChunkId, edit chunk: Chunk, team: Str) {
   claim @has_counted(id, chunk, old self, old chunk, team, 1)
 
-  if not chunk.leaves_out(team) { return chunk.add_use(team) }
+  if not chunk.leaves_out(team) { return chunk.add_listed_use(team) }
   chunk.uses += 1
   @add_unlisted(id, team, chunk.size, 1)
 }
@@ -31,18 +61,18 @@ fn Chunks.remove_use(edit self, id: ChunkId, edit chunk: Chunk, team: Str) {
     return @add_unlisted(id, team, chunk.size, -1)
   }
 
-  was_shared = chunk.is_shared()
-  chunk.remove_use(team)
+  was_full = chunk.is_full()
+  chunk.remove_listed_use(team)
   prove chunk.uses_by_team.size >= (old chunk).uses_by_team.size - 1
   prove every user: Text {
-    chunk.uses_by(user) == (old chunk).uses_by(user) - Int(user == team)
+    chunk.listed_uses(user) == (old chunk).listed_uses(user) - Int(user == team)
   }
 
   prove every user: Text {
     if chunk.uses_by_team.has(user) { (old chunk).uses_by_team.has(user) }
   }
 
-  if was_shared and not chunk.is_shared() { @list_another_team(id, edit chunk) }
+  if was_full and not chunk.is_full() { @list_another_team(id, edit chunk) }
 }
 
 // Moves one of the chunk's unlisted teams, if it has any, into its record.
@@ -85,11 +115,17 @@ fn Chunks.record_for_release(self, id: ChunkId, releasing: [Str]) -> Chunk {
   chunk
 }
 
+spec fn Chunk.listed_uses(self, team: Str) -> Int { @uses_by_team.get(team) else 0 }
+
+spec fn Chunk.lists_only_users(self) -> Bool {
+  every _, count in @uses_by_team { count > 0 }
+}
+
 spec fn Chunks.unlisted_uses(self, team: Str, id: ChunkId) -> Int {
   @unlisted.row((id, team))?.uses else 0
 }
 
-// Whether `chunk` lists two teams if it has unlisted ones, and those are other teams that use it.
+// Whether `chunk` is full if it has unlisted teams, and those are other teams that use it.
 spec fn Chunks.agrees_with_unlisted(self, id: ChunkId, chunk: Chunk) -> Bool {
   every team: Text {
     if @unlisted.row((id, team)) is some(row) {
@@ -135,7 +171,7 @@ spec fn Chunks.has_counted(
 
 // A team's uses, listed or not, given `chunk` as the record for `id`.
 spec fn Chunks.counted_uses(self, id: ChunkId, chunk: Chunk, team: Str) -> Int {
-  chunk.uses_by(team) + @unlisted_uses(team, id)
+  chunk.listed_uses(team) + @unlisted_uses(team, id)
 }
 
 // Whether only this chunk's counts have changed, and they still agree with each other.

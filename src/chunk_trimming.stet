@@ -5,7 +5,7 @@ part of chunks
 
 pub fn Chunks.is_trimmed(self) -> Bool { @untrimmed_from is none }
 
-// Leaves two teams in each of the next records, until it has been through about `max_rows` rows.
+// Trims the next records, until it has been through about `max_rows` rows.
 pub fn Chunks.trim_records(edit self, max_rows: Int) {
   claim @has_same_uses(old self)
 
@@ -23,9 +23,9 @@ fn Chunks.trim_record(edit self, id: ChunkId) -> Size {
 
   var chunk = @record(id)
   listed = chunk.uses_by_team.size
-  if listed <= 2 { return listed }
+  if listed <= max_listed_teams { return listed }
   spec was = chunk
-  for team in chunk.uses_by_team.keys()[2..] {
+  for team in chunk.uses_by_team.keys()[max_listed_teams..] {
     invariant @has_same_counts(id, chunk, old self, was)
 
     @unlist(id, edit chunk, team)
@@ -36,7 +36,7 @@ fn Chunks.trim_record(edit self, id: ChunkId) -> Size {
 }
 
 fn Chunks.unlist(edit self, id: ChunkId, edit chunk: Chunk, team: Str) {
-  require chunk.uses_by_team.size > 2
+  require chunk.uses_by_team.size > max_listed_teams
   claim @has_same_counts(id, chunk, old self, old chunk)
 
   uses = chunk.uses_by_team.swap_remove(team) else panic("a team is only unlisted once")

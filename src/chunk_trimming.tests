@@ -1,7 +1,7 @@
 // Earlier builds listed every team in the record.
 fn Chunks.add_listed(edit self, team: Str, text: Str) {
   id = @find(content(text)) else @store_unused(content(text))
-  _ = @records.update(id, chunk => chunk.add_use(team))
+  _ = @records.update(id, chunk => chunk.add_listed_use(team))
 }
 
 test "a record that lists every team goes on working, whether or not it's trimmed" (

@@ -22,36 +22,11 @@ pub fn Content.of(take bytes: List<u8>) -> Content {
 // What's known of a chunk, apart from its bytes, which would otherwise be rewritten at each use. A
 // file that has the chunk in three places is three uses.
 //
-// `uses_by_team` lists two of its teams, which is enough to say that it's shared. Any more are in
-// `Chunks.unlisted`, so that the work for a use doesn't grow with the number of teams.
+// `uses` counts every team's uses, but `uses_by_team` lists only a few teams. See chunk_teams.stet.
 data Chunk { size: Size, checksum: Checksum, uses: Size = 0, uses_by_team: Map<Text, Int> = Map() }
 
-spec fn Chunk.uses_by(self, team: Str) -> Int { @uses_by_team.get(team) else 0 }
-
-spec fn Chunk.lists_only_users(self) -> Bool {
-  every _, count in @uses_by_team { count > 0 }
-}
-
-fn Chunk.add_use(edit self, team: Str) {
-  claim @uses == old @uses + 1 and @size == old @size and @checksum == old @checksum
-  claim every user: Text {
-    @uses_by(user) == (old self).uses_by(user) + Int(user == team)
-  }
-
-  claim if (old self).lists_only_users() { @lists_only_users() }
-
-  @uses += 1
-  @uses_by_team.get_or_insert(team, 0) += 1
-}
-
-fn Chunk.remove_use(edit self, team: Str) {
-  claim @uses == old @uses - 1 and @size == old @size
-
-  left = (@uses_by_team.get(team) else panic("a team only releases what it uses")) - 1
-  @uses -= 1
-  if left == 0 { _ = @uses_by_team.swap_remove(team) } else { @uses_by_team[team] = left }
-}
-
+// Whether more than one team uses the chunk. The saved indexes are built with this, so editing it
+// changes the saved layout.
 fn Chunk.is_shared(self) -> Bool {
   claim result == any one in @uses_by_team.keys() {
     any other in @uses_by_team.keys() { one != other }
@@ -84,7 +59,7 @@ pub type Chunks {
   next_id: ChunkId = 0,
   pub readonly stored_bytes: Int = 0,
 
-  // An earlier build may have listed more than two teams in the records from this one on.
+  // An earlier build may have listed too many teams in the records from this one on.
   untrimmed_from: ChunkId? = 0,
 }
 
@@ -101,7 +76,7 @@ pub spec fn Chunks.bytes_at(self, id: ChunkId) -> List<u8>? { @contents.row(id) 
 pub spec fn Chunks.uses_of(self, id: ChunkId) -> Int { @records.row(id)?.uses else 0 }
 
 pub spec fn Chunks.uses_by(self, team: Str, id: ChunkId) -> Int {
-  listed = if @records.row(id) is some(chunk) { chunk.uses_by(team) } else { 0 }
+  listed = if @records.row(id) is some(chunk) { chunk.listed_uses(team) } else { 0 }
   listed + @unlisted_uses(team, id)
 }
 
@@ -174,9 +149,7 @@ pub fn Chunks.add(edit self, team: Str, content: Content) -> ChunkId {
   }
 
   id = @find(content) else @store_unused(content)
-  var chunk = @record(id)
-  @add_use(id, edit chunk, team)
-  @records.put(id, chunk)
+  _ = @save_use(team, id)
   proof total_differs_at(old self, self, id, id_limit)
   id
 }
@@ -198,6 +171,11 @@ pub fn Chunks.reuse(edit self, team: Str, id: ChunkId) -> Size {
     }
   }
 
+  @save_use(team, id)
+}
+
+// Counts one more use of the chunk by `team`, and returns its size.
+fn Chunks.save_use(edit self, team: Str, id: ChunkId) -> Size {
   var chunk = @record(id)
   @add_use(id, edit chunk, team)
   @records.put(id, chunk)
@@ -331,7 +309,7 @@ fn Chunks.shares_after(self, teams: [Text], releases: [(Text, List<ChunkId>)]) -
     var chunk =
       @record_for_release(of_one_chunk[0].0, of_one_chunk.map(use => releases[use.1].0[..]))
     count_in(edit shares, chunk, -1)
-    for (_, at) in of_one_chunk { chunk.remove_use(releases[at].0) }
+    for (_, at) in of_one_chunk { chunk.remove_listed_use(releases[at].0) }
     count_in(edit shares, chunk, 1)
   }
 

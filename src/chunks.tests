@@ -101,7 +101,7 @@ test "a second copy of a chunk is refused, and a colliding chunk isn't" {
     uses_before.put(("a", 0), before.add("red", colliding("apple")))
     var after = copy before, uses = copy uses_before
     id = after.store_unused(colliding(text))
-    _ = after.records.update(id, chunk => chunk.add_use("red"))
+    _ = after.records.update(id, chunk => chunk.add_listed_use("red"))
     uses.put(("b", 0), id)
 
     var tx = saved_state.fake_tx("ann", Moment.epoch())
