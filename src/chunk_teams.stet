@@ -97,24 +97,6 @@ fn Chunks.add_unlisted(edit self, id: ChunkId, team: Str, size: Size, more_uses:
   }
 }
 
-// Returns the chunk's record, with each of the `releasing` teams listed in it. Any team that's
-// still left out shares the chunk afterward too, since two that are listed release nothing.
-fn Chunks.record_for_release(self, id: ChunkId, releasing: [Str]) -> Chunk {
-  var chunk = @record(id)
-  if not chunk.is_shared() { return chunk }
-  for ((_, team), row) in @unlisted.all().under(id).limit(releasing.size).to_list() {
-    chunk.uses_by_team[team] = row.uses
-  }
-
-  for team in releasing {
-    if chunk.leaves_out(team) and @unlisted.get((id, team)) is some(row) {
-      chunk.uses_by_team[team] = row.uses
-    }
-  }
-
-  chunk
-}
-
 spec fn Chunk.listed_uses(self, team: Str) -> Int { @uses_by_team.get(team) else 0 }
 
 spec fn Chunk.lists_only_users(self) -> Bool {

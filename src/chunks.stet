@@ -1,5 +1,5 @@
 // Keeps one copy of each distinct chunk, for as long as something uses it.
-part chunk_teams, chunk_trimming, chunk_laws
+part chunk_teams, chunk_shares, chunk_trimming, chunk_laws
 
 import sha256
 import server/saved_state { Tx }
@@ -263,57 +263,6 @@ pub fn Chunks.predict_release(self, ids: [ChunkId]) -> Int {
 
   proof order_is_ignored(self, counted, ids)
   freed
-}
-
-// The bytes of a team's distinct chunks, split by whether another team uses them too.
-pub data Share { exclusive_bytes: Int, shared_bytes: Int }
-
-pub data Usage { stored_bytes: Int, shares: Map<Text, Share> }
-
-// Counts the chunk in its teams' shares if `sign` is 1, and takes it out of them if that's -1.
-fn count_in(edit shares: Map<Text, Share>, chunk: Chunk, sign: Int) {
-  bytes = sign * chunk.size
-  for team, _ in chunk.uses_by_team {
-    edit share = shares.get(team) else panic("every team that uses a chunk is listed")
-    if chunk.is_shared() { share.shared_bytes += bytes } else { share.exclusive_bytes += bytes }
-  }
-}
-
-fn Chunks.share_of(self, team: Str) -> Share {
-  Share {
-    exclusive_bytes: @records.sum_by(it => it.exclusive, team),
-    shared_bytes: @records.sum_by(it => it.shared, team) + @unlisted.sum_by(it => it.shared, team),
-  }
-}
-
-// Returns the usage as it will be once each of `releases` has been made. Each is a team, and the
-// chunks that it's to release. `teams` has to list every team.
-pub fn Chunks.usage_after(self, teams: [Text], releases: [(Text, List<ChunkId>)]) -> Usage {
-  // The total leaves out just what those releases will free. The teams' shares are only tested.
-  claim result.stored_bytes == @stored_bytes - @freed_by(all_of(releases))
-
-  freed = @predict_release(releases.flat_map(release => release.1))
-  Usage { stored_bytes: @stored_bytes - freed, shares: @shares_after(teams, releases) }
-}
-
-fn Chunks.shares_after(self, teams: [Text], releases: [(Text, List<ChunkId>)]) -> Map<Text, Share> {
-  // There may be millions of chunks, so this sorts their uses, and holds one record at a time.
-  var uses = List<(ChunkId, Int)>()
-  for at, (_, ids) in releases {
-    for id in ids { uses.push((id, at)) }
-  }
-
-  uses.sort_by_int(use => use.0)
-  var shares = Map.of(teams, team => (team, @share_of(team)))
-  for of_one_chunk in uses.chunks_by(use => use.0) {
-    var chunk =
-      @record_for_release(of_one_chunk[0].0, of_one_chunk.map(use => releases[use.1].0[..]))
-    count_in(edit shares, chunk, -1)
-    for (_, at) in of_one_chunk { chunk.remove_listed_use(releases[at].0) }
-    count_in(edit shares, chunk, 1)
-  }
-
-  shares
 }
 
 pub fn Chunks.bytes_of(self, id: ChunkId) -> List<u8> {
