@@ -149,3 +149,25 @@ test "so do the boundaries of a repetitive export" {
   bytes = repetitive_rows(:zeros_and_ones, 10, 1, 400_000).flat_map(row => row)
   expect chunks_of(bytes).map(chunk => chunk.size) == [36128, 64671, 41156, 131072, 126973]
 }
+
+// Returns `size` bytes with no blank run, of which only the last window hits the pattern.
+fn stretch_of(size: Size) -> List<u8> {
+  concat(["0,".repeat(size).bytes[..size - 64], hit_bytes()])
+}
+
+fn first_size(bytes: [u8]) -> Int { chunks_of(concat([bytes, noise(7, 300_000)]))[0].size }
+
+test "so do the boundaries on each side of every limit" {
+  expect [131_071, 131_073, 262_144, 262_145].map(size => first_size(stretch_of(size)))
+    == [131_071, 131_072, 131_072, 65_535]
+
+  // Two equal rows, the second of which ends just before the least size, or at it.
+  row = stretch_of(1000)
+  expect [4095, 4096].map(end => first_size(concat([stretch_of(end - 2000), row, row])))
+    == [25_058, 4096]
+
+  // A blank run that ends or begins at the largest size, or misses it by a byte.
+  expect [65_535, 65_536, 131_072, 131_073].map(start => {
+    first_size(concat(["0,".repeat(start).bytes[..start], " ".repeat(65_536), stretch_of(300_000)]))
+  }) == [48_727, 131_072, 131_072, 65_535]
+}
