@@ -3,7 +3,7 @@
 // chunks near it.
 //
 // Repetitive content has so few distinct windows that it may never hit the pattern, or hit it all
-// the time. That's cut by a hash of a much wider window.
+// the time. That's cut by a hash of a much wider window. `choose_cut` says which content is which.
 //
 // Changing a constant here loses no data, but new uploads then share little with older ones.
 import random
@@ -19,10 +19,11 @@ const gear: List<u64> = gear_table()
 // those depend on the whole window.
 const pattern_bits = 14
 
-// A stretch with no hit is repetitive if it's longer than this. A shorter one is cut at the largest
-// size, so an edit disturbs the rest of it. Ordinary content has those too, and has to keep its
-// cuts.
+// A chunk's *stretch* runs from its start to the first hit that's `min_chunk_size` or more in, or
+// to the end of the bytes if there's none. Ordinary content can have a stretch as long as this.
 const max_stretch = 256 << 10
+
+// A run of one byte is blank if it's this long.
 const blank_size = 64 << 10
 
 // The wide window has to span a few rows, or each row would have the same least hash.
@@ -35,11 +36,10 @@ fn gear_table() -> List<u64> {
   List.filled_by(256, _ => rng.next())
 }
 
-// Returns the first offset from `least` on that ends a window which hits the pattern, or else the
-// size of `bytes`.
-fn next_hit(bytes: [u8], least: Size) -> Size {
+// Returns the first offset from `least` on that ends a window which hits the pattern.
+fn next_hit(bytes: [u8], least: Size) -> Size? {
   require least >= window_size
-  claim min(least, bytes.size) <= result <= bytes.size
+  claim if result is some(end) { least <= end <= bytes.size }
 
   var checksum: u64 = 0
   for at in least - window_size..bytes.size {
@@ -48,23 +48,51 @@ fn next_hit(bytes: [u8], least: Size) -> Size {
     if end >= least and checksum >> (64 - pattern_bits) == 0 { return end }
   }
 
-  bytes.size
+  none
 }
 
-// Returns the size of the chunk that `bytes` begins with. `hit` is the first that's far enough in.
-fn first_chunk_size(bytes: [u8], hit: Size) -> Size {
-  require min(min_chunk_size, bytes.size) <= hit <= bytes.size
+type Cut = at_stretch_end | at_largest_size | by_wide_hash
+
+// Says how to cut the chunk that `bytes` begins with, given the length of its stretch.
+fn choose_cut(bytes: [u8], stretch: Size) -> Cut {
+  require stretch <= bytes.size
+
+  // The last bytes of a file are never repetitive, since they're too few to matter.
+  if bytes.size < max_chunk_size { return :at_stretch_end }
+
+  // Repetitive content that hits all the time, going by the hits that come too soon for a cut.
+  if hits_repeat(bytes[..min_chunk_size - 1]) { return :by_wide_hash }
+
+  // Ordinary content.
+  if stretch <= max_chunk_size { return :at_stretch_end }
+
+  // Ordinary content that seldom hits. An edit moves this cut, but only until the stretch ends.
+  if stretch <= max_stretch { return :at_largest_size }
+
+  // A blank run is the same wherever it's cut, so it shares well as it is.
+  if is_blank_at_largest_size(bytes) { return :at_largest_size }
+
+  // Repetitive content that never hits.
+  :by_wide_hash
+}
+
+fn first_chunk_size(bytes: [u8], stretch: Size) -> Size {
+  require min(min_chunk_size, bytes.size) <= stretch <= bytes.size
   claim min(min_chunk_size, bytes.size) <= result <= min(max_chunk_size, bytes.size)
 
-  if bytes.size < max_chunk_size { return hit }
-  is_repetitive =
-    hits_repeat(bytes[..min_chunk_size]) or (hit > max_stretch and not is_blank(bytes))
-  if is_repetitive { repetitive_chunk_size(bytes) } else { min(hit, max_chunk_size) }
+  match choose_cut(bytes, stretch) {
+    :at_stretch_end => stretch
+    :at_largest_size => max_chunk_size
+    :by_wide_hash => repetitive_chunk_size(bytes)
+  }
 }
 
-// Whether a cut at the largest size would be next to a long run of one byte. Such a run is the same
-// wherever it's cut, so it shares well as it is.
-fn is_blank(bytes: [u8]) -> Bool {
+// Whether a blank run ends or begins where the largest chunk would end. That takes 192 KiB of
+// bytes. It's only asked about a stretch that's longer than `max_stretch`, which has more than
+// that.
+fn is_blank_at_largest_size(bytes: [u8]) -> Bool {
+  require bytes.size >= max_chunk_size + blank_size
+
   around_cut = bytes[max_chunk_size - blank_size..max_chunk_size + blank_size]
   around_cut.chunks(blank_size).any(side => side.all(byte => byte == side[0]))
 }
@@ -72,10 +100,10 @@ fn is_blank(bytes: [u8]) -> Bool {
 // Whether the bytes from one hit to the next ever come twice. Cutting at such hits would count off
 // the same number of rows each time, and one more row would move every cut after it.
 fn hits_repeat(bytes: [u8]) -> Bool {
-  var seen = Set<List<u8>>(), start = next_hit(bytes, window_size)
-  while start < bytes.size {
-    end = next_hit(bytes, start + 1)
-    if end < bytes.size and not seen.add(copy bytes[start..end]) { return true }
+  var start = next_hit(bytes, window_size) else return false
+  var seen = Set<List<u8>>()
+  while next_hit(bytes, start + 1) is some(end) {
+    if not seen.add(copy bytes[start..end]) { return true }
     start = end
   }
 
@@ -121,12 +149,23 @@ pub fn take_chunks(edit pending: List<u8>, has_ended: Bool) -> List<List<u8>> {
   claim every chunk in result { 1 <= chunk.size <= max_chunk_size }
   claim if has_ended { pending.is_empty() } else { pending.size <= max_stretch }
 
+  // With fewer bytes than this, `choose_cut` would take them for the last of the file.
   needed = if has_ended { 1 } else { max_chunk_size }
-  var chunks = List<List<u8>>(), start = 0, hit = 0
+  var chunks = List<List<u8>>(), start = 0, stretch_end = 0
   while pending.size - start >= needed {
-    if hit < start + min_chunk_size { hit = next_hit(pending, start + min_chunk_size) }
-    if not has_ended and hit == pending.size and hit - start <= max_stretch { break }
-    end = start + first_chunk_size(pending[start..], hit - start)
+    // A long stretch has several chunks. It had no hit before its end, so a new search from inside
+    // it would only find that end again, unless that's now too near to cut at.
+    if stretch_end < start + min_chunk_size {
+      stretch_end = next_hit(pending, start + min_chunk_size) else pending.size
+    }
+
+    // A stretch that reaches the end of `pending` may go on, so wait for the rest. Once it's past
+    // `max_stretch` there's no need, since `choose_cut` treats all such stretches alike.
+    stretch = stretch_end - start
+    may_go_on = not has_ended and stretch_end == pending.size
+    if may_go_on and stretch <= max_stretch { break }
+
+    end = start + first_chunk_size(pending[start..], stretch)
     chunks.push(copy pending[start..end])
     start = end
   }
