@@ -5,27 +5,17 @@ Usage: slow/retention.py PROGRAM
 
 It takes about five minutes. Every name and prefix is nearly as long as it may be.
 """
-import concurrent.futures, contextlib, datetime, os, shutil, statistics, subprocess, sys, tempfile, time
+import concurrent.futures, datetime, os, shutil, statistics, sys, tempfile, time
 
-from largest import MAX_FILES, PORT, call, timed
+sys.path.append(os.path.join(os.path.dirname(__file__), "..", "test"))
+from harness import add_team, call, log_in, running, sign_up, timed
 
+MAX_FILES = 100_000
 TEAM = "t" * 64
 FILES = f"/teams/{TEAM}/files"
 RULES = f"/admin/teams/{TEAM}/retention"
 STEM = "x" * 250
 SPARE = 200  # This leaves room for the uploads that are timed.
-
-
-@contextlib.contextmanager
-def server(program, folder):
-    settings = dict(PORT=str(PORT), DATA=folder, ADMIN_NAME="root", ADMIN_PASSWORD="root password")
-    process = subprocess.Popen([program], env=settings, stdout=subprocess.PIPE, stderr=subprocess.DEVNULL)
-    try:
-        process.stdout.readline()
-        yield process
-    finally:
-        process.kill()
-        process.wait()
 
 
 def policy(keep_last, keep_seconds=0):
@@ -34,7 +24,7 @@ def policy(keep_last, keep_seconds=0):
     return {"rules": [dict(prefix=p, keep_last=keep_last, keep_seconds=keep_seconds) for p in prefixes]}
 
 
-def upload(token):
+def add_file(token):
     return call(token, "POST", f"{FILES}?name={STEM}.csv", os.urandom(8), 201)
 
 
@@ -46,7 +36,7 @@ def upload_time(token, what):
     times = []
     for _ in range(SPARE // 5):
         started = time.monotonic()
-        upload(token)
+        add_file(token)
         times.append(time.monotonic() - started)
     print(f"an upload, {what}: {statistics.median(times) * 1000:.1f} ms", flush=True)
     return statistics.median(times)
@@ -65,14 +55,11 @@ def idle_cpu_seconds(process):
 
 def fill():
     """Returns the administrator's token, a member's, and the files."""
-    root = call(None, "POST", "/login", {"name": "root", "password": "root password"})["token"]
-    call(root, "PUT", f"/admin/teams/{TEAM}", {"quota_bytes": 1 << 30}, 201)
-    members = []
-    for name in ["ann", "al", "amy", "abe"]:
-        members.append(call(None, "POST", "/join", {"name": name, "password": "a long password"})["token"])
-        call(root, "PUT", f"/admin/teams/{TEAM}/members/{name}", None, 204)
+    root, names = log_in("root"), ["ann", "al", "amy", "abe"]
+    members = [sign_up(name) for name in names]
+    add_team(root, TEAM, 1 << 30, names)
     with timed("filling the team"), concurrent.futures.ThreadPoolExecutor(64) as pool:
-        files = list(pool.map(lambda number: upload(members[number % 4]), range(MAX_FILES - SPARE)))
+        files = list(pool.map(lambda number: add_file(members[number % 4]), range(MAX_FILES - SPARE)))
     return root, members[0], sorted(files, key=lambda file: (uploaded_at(file), file["id"]))
 
 
@@ -83,7 +70,7 @@ def uploaded_at(file):
 def set_rules_while_uploading(root, ann, rules):
     with timed("setting rules"), concurrent.futures.ThreadPoolExecutor() as pool:
         setting = pool.submit(call, root, "PUT", RULES, rules)
-        list(pool.map(upload, [ann] * 8))
+        list(pool.map(add_file, [ann] * 8))
         setting.result()
 
 
@@ -114,16 +101,16 @@ def rules_retire_all(_, root, ann, files):
 
 def backlog_goes(program, folder, root, ann, files, is_uploading):
     """Every file becomes due while the server is down."""
-    with server(program, folder):
+    with running(program, folder):
         keep_seconds = int(time.time() - uploaded_at(files[0])) + 10
         call(root, "PUT", RULES, policy(1, keep_seconds))
         assert file_count(ann) == len(files)
     time.sleep(uploaded_at(files[-1]) + keep_seconds - time.time())
     started = time.monotonic()
-    with timed("starting, and retiring all but one by age"), server(program, folder):
+    with timed("starting, and retiring all but one by age"), running(program, folder):
         if is_uploading:
             with timed("an upload meanwhile"):
-                upload(ann)
+                add_file(ann)
         while file_count(ann) > 1:
             assert time.monotonic() - started < 10
             time.sleep(0.1)
@@ -131,7 +118,7 @@ def backlog_goes(program, folder, root, ann, files, is_uploading):
 
 def main(program):
     with tempfile.TemporaryDirectory() as top:
-        with server(program, f"{top}/full"):
+        with running(program, f"{top}/full"):
             team = fill()
 
         def fresh_copy():
@@ -139,7 +126,7 @@ def main(program):
             return shutil.copytree(f"{top}/full", f"{top}/copy")
 
         for check in [uploads_stay_quick, rules_retire_all]:
-            with server(program, fresh_copy()) as process:
+            with running(program, fresh_copy()) as process:
                 check(process, *team)
         for is_uploading in [False, True]:
             backlog_goes(program, fresh_copy(), *team, is_uploading)

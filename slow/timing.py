@@ -6,35 +6,13 @@ Usage: slow/timing.py PROGRAM [TRIES]
 Each attack is tried on content that another team holds, and on new content. For each, this prints
 the median times, and how often the held content was the faster of a pair, which is 50% if the member
 learns nothing. It fails if any is outside 20% to 80%. Run it on a quiet machine.
+
+An attack that repeats a short request keeps one `Client`, since connecting would swamp what it times.
 """
-import concurrent.futures, hashlib, http.client, json, os, random, statistics, subprocess, sys, tempfile, time
+import concurrent.futures, os, random, statistics, sys, time
 
-PORT = int(os.environ.get("PORT", 8125))
-MIB = 1 << 20
-
-
-class Client:
-    def __init__(self, token=None):
-        self.token = token
-        self.connection = http.client.HTTPConnection("127.0.0.1", PORT, timeout=60)
-
-    def send(self, method, path, body=None, status=200):
-        headers = {"Authorization": f"Bearer {self.token}"} if self.token else {}
-        if isinstance(body, dict):
-            body, headers["Content-Type"] = json.dumps(body), "application/json"
-        self.connection.request(method, path, body, headers)
-        response = self.connection.getresponse()
-        text = response.read()
-        assert response.status == status, (path, response.status, text)
-        return text
-
-    def call(self, method, path, body=None, status=200):
-        text = self.send(method, path, body, status)
-        return json.loads(text) if text else None
-
-
-def upload(token, team, content):
-    return Client(token).call("POST", f"/teams/{team}/files?name=guess", content, 201)["id"]
+sys.path.append(os.path.join(os.path.dirname(__file__), "..", "test"))
+from harness import MIB, Client, call, digest_of, join, offer, server, upload
 
 
 def time_of(action):
@@ -86,7 +64,7 @@ def writes_beside_a_sweep(token, contents):
     time.sleep(0.1)
 
     def delete():
-        Client(token).call("DELETE", f"/teams/blue/files/{id}", status=204)
+        call(token, "DELETE", f"/teams/blue/files/{id}", status=204)
         time.sleep(0.1)
 
     return slowest_write_during(token, delete)
@@ -94,7 +72,7 @@ def writes_beside_a_sweep(token, contents):
 
 def download_times(token, content, count):
     client, path = Client(token), f"/teams/blue/files/{upload(token, 'blue', content)}"
-    return [time_of(lambda: client.send("GET", path)) for _ in range(count)]
+    return [time_of(lambda: client.read("GET", path)) for _ in range(count)]
 
 
 def first_download(token, contents):
@@ -106,18 +84,18 @@ def fastest_download(token, contents):
     return min(download_times(token, contents[0], 15))
 
 
-def offer(token, content, status):
-    body = {"sha256": hashlib.sha256(content).hexdigest()}
-    return time_of(lambda: Client(token).call("POST", "/teams/blue/known-files?name=guess", body, status))
+def offer_time(token, content, status):
+    digest = digest_of(content)
+    return time_of(lambda: offer(token, "blue", digest, status))
 
 
 def fastest_refused_offer(token, contents):
-    return min(offer(token, contents[0], 404) for _ in range(15))
+    return min(offer_time(token, contents[0], 404) for _ in range(15))
 
 
 def offer_after_an_upload(token, contents):
     upload(token, "blue", contents[0])
-    return offer(token, contents[0], 201)
+    return offer_time(token, contents[0], 201)
 
 
 # Each has the number of files that it uses, and their size.
@@ -160,30 +138,11 @@ def is_masked(holder, guesser, attack, count, size, tries):
     return 0.2 <= faster <= 0.8
 
 
-def join(root, name, team):
-    login = {"name": name, "password": f"{name} password"}
-    token = Client().call("POST", "/join", login)["token"]
-    root.call("PUT", f"/admin/teams/{team}", {"quota_bytes": 1 << 40}, 201)
-    root.call("PUT", f"/admin/teams/{team}/members/{name}", None, 204)
-    return token
-
-
 def main(program, tries="30"):
-    with tempfile.TemporaryDirectory() as folder:
-        settings = dict(PORT=str(PORT), DATA=folder, ADMIN_NAME="root", ADMIN_PASSWORD="root password")
-        server = subprocess.Popen(
-            [program], env=settings, stdout=subprocess.PIPE, stderr=subprocess.DEVNULL
-        )
-        try:
-            server.stdout.readline()
-            login = {"name": "root", "password": "root password"}
-            root = Client(Client().call("POST", "/login", login)["token"])
-            holder, guesser = join(root, "ann", "red"), join(root, "bo", "blue")
-            if not all([is_masked(holder, guesser, *attack, int(tries)) for attack in ATTACKS]):
-                sys.exit("a member can tell held content from new")
-        finally:
-            server.terminate()
-            server.wait()
+    with server(program) as root:
+        holder, guesser = join(root, "ann", "red", 1 << 40), join(root, "bo", "blue", 1 << 40)
+        if not all([is_masked(holder, guesser, *attack, int(tries)) for attack in ATTACKS]):
+            sys.exit("a member can tell held content from new")
 
 
 if __name__ == "__main__":

@@ -3,11 +3,11 @@
 
 Usage: slow/upgrade.py EARLIER_PROGRAM PROGRAM
 """
-import concurrent.futures, hashlib, sys, tempfile, time
+import concurrent.futures, os, sys, tempfile, time
 from random import Random
 
-from largest import FILES, OFFER, call, send, timed
-from retention import server
+sys.path.append(os.path.join(os.path.dirname(__file__), "..", "test"))
+from harness import add_team, call, digest_of, download, log_in, offer, running, sign_up, timed, upload
 
 HOLDERS = 1000
 CHUNK = Random(92).randbytes(4200)[:4188]
@@ -22,39 +22,32 @@ ORDINARY = [
 REPETITIVE = b"".join(Random(3).choices([b"paid,north\n", b"paid,south\n", b"cancelled,north\n"], k=500_000))
 
 
-def upload(token, content, path=FILES):
-    return call(token, "POST", f"{path}?name=export", content, 201)["id"]
-
-
 def fill():
     """Returns the administrator's token, Ann's, the holders' files and hers."""
-    root = call(None, "POST", "/login", {"name": "root", "password": "root password"})["token"]
-    ann = call(None, "POST", "/join", {"name": "ann", "password": "ann password"})["token"]
+    root, ann = log_in("root"), sign_up("ann")
 
-    def add_team(team):
-        call(root, "PUT", f"/admin/teams/{team}", {"quota_bytes": 1 << 40}, 201)
-        call(root, "PUT", f"/admin/teams/{team}/members/ann", None, 204)
-        return f"/teams/{team}/files"
+    def add_holder(number):
+        add_team(root, f"other-{number}", 1 << 40, ["ann"])
+        return upload(ann, f"other-{number}", HELD)
 
     with timed("filling"), concurrent.futures.ThreadPoolExecutor(2) as pool:
-        held = list(pool.map(lambda number: upload(ann, HELD, add_team(f"other-{number}")), range(HOLDERS)))
-    add_team("red")
-    return root, ann, held, {upload(ann, content): content for content in ORDINARY + [REPETITIVE]}
+        held = list(pool.map(add_holder, range(HOLDERS)))
+    add_team(root, "red", 1 << 40, ["ann"])
+    return root, ann, held, {upload(ann, "red", content): content for content in ORDINARY + [REPETITIVE]}
 
 
 def check(root, ann, held, files, usage):
     stored_bytes = lambda: call(root, "GET", "/admin/usage")["stored_bytes"]
     assert call(root, "GET", "/admin/usage") == usage
-    ids = [upload(ann, content) for content in ORDINARY + [HELD]]
+    ids = [upload(ann, "red", content) for content in ORDINARY + [HELD]]
     assert stored_bytes() == usage["stored_bytes"]
     with timed("an upload that 1,000 teams hold each chunk of"):
-        ids.append(upload(ann, CHUNK * 1000))
+        ids.append(upload(ann, "red", CHUNK * 1000))
 
     for id, content in files.items():
-        offered = call(ann, "POST", OFFER, {"sha256": hashlib.sha256(content).hexdigest()}, 201)["id"]
+        offered = offer(ann, "red", digest_of(content))["id"]
         for each in [id, offered]:
-            with send(ann, "GET", f"{FILES}/{each}") as download:
-                assert download.read() == content
+            assert download(ann, "red", each) == content
             ids.append(each)
 
     with timed("deleting and sweeping everything"):
@@ -67,11 +60,11 @@ def check(root, ann, held, files, usage):
 
 def main(earlier_program, program):
     with tempfile.TemporaryDirectory() as folder:
-        with server(earlier_program, folder):
+        with running(earlier_program, folder):
             filled = fill()
             usage = call(filled[0], "GET", "/admin/usage")
         started = time.monotonic()
-        with server(program, folder):
+        with running(program, folder):
             print(f"the first start: {time.monotonic() - started:.1f} s", flush=True)
             check(*filled, usage)
 

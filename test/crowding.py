@@ -4,7 +4,7 @@
 This needs the built server, since it's about memory.
 """
 import contextlib, os, resource, time
-from harness import MIB, begin, call, join, send, server, upload
+from harness import MIB, begin, begin_download, call, join, log_in, server, upload
 
 _, most_open_files = resource.getrlimit(resource.RLIMIT_NOFILE)
 resource.setrlimit(resource.RLIMIT_NOFILE, (most_open_files, most_open_files))
@@ -30,7 +30,7 @@ def crowd_out(stall):
         anns, bos = upload(ann, "red", content), upload(bo, "blue", bytes(30 * MIB))
 
         # Ann's download is under way throughout, and she makes other calls meanwhile.
-        with send(ann, "GET", f"/teams/red/files/{anns}") as download:
+        with begin_download(ann, "red", anns) as download:
             received = b""
             for _ in range(18):
                 for _ in range(100):
@@ -39,7 +39,7 @@ def crowd_out(stall):
                 upload(ann, "red", os.urandom(3 * MIB))
                 call(root, "GET", "/admin/usage")
             assert received + download.read() == content
-        call(None, "POST", "/login", {"name": "ann", "password": "ann password"})
+        log_in("ann")
 
 
 failures = {}

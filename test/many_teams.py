@@ -5,7 +5,7 @@ This needs the built server, since computing takes no time in a scene, and meets
 """
 import concurrent.futures
 from random import Random
-from harness import call, join, server, upload
+from harness import add_team, call, join, server, upload
 
 CHUNK = Random(92).randbytes(4200)[:4188]
 
@@ -13,8 +13,7 @@ with server() as root:
     ann, bo = join(root, "ann", "red", 1 << 30), join(root, "bo", "blue", 0)
 
     def add_holder(number):
-        call(root, "PUT", f"/admin/teams/other-{number}", {"quota_bytes": len(CHUNK)}, 201)
-        call(root, "PUT", f"/admin/teams/other-{number}/members/bo", None, 204)
+        add_team(root, f"other-{number}", len(CHUNK), ["bo"])
         upload(bo, f"other-{number}", CHUNK)
 
     for numbers in [range(1000), range(1000, 3000)]:

@@ -3,22 +3,21 @@
 
 This needs the built server, since computing takes no time in a scene, and meets no limit there.
 """
-import hashlib, os, time
-from harness import MIB, call, join, send, server, upload
+import os, time
+from harness import MIB, call, digest_of, download, join, offer, server, upload
 
 with server() as root:
     ann = join(root, "ann", "red", 1000 * MIB)
     content = os.urandom(256 * MIB)
-    offer = {"sha256": hashlib.sha256(content).hexdigest()}
+    digest = digest_of(content)
 
     began = time.monotonic()
     sent = upload(ann, "red", content)
     uploaded = time.monotonic()
-    offered = call(ann, "POST", "/teams/red/known-files?name=export", offer, 201)["id"]
+    offered = offer(ann, "red", digest)["id"]
     assert time.monotonic() - uploaded < uploaded - began
 
     call(ann, "DELETE", f"/teams/red/files/{sent}", status=204)
     while call(root, "GET", "/admin/usage")["reclaiming_bytes"] > 0:
         time.sleep(0.1)
-    with send(ann, "GET", f"/teams/red/files/{offered}") as download:
-        assert download.read() == content
+    assert download(ann, "red", offered) == content

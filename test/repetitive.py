@@ -1,7 +1,7 @@
 #!/usr/bin/env python3
 """One more row, or one less, adds little to what a large repetitive export has stored."""
 from random import Random
-from harness import call, join, send, server, upload
+from harness import call, download, join, server, upload
 
 
 def orders():
@@ -27,8 +27,7 @@ def growth(rows, size, edited_rows):
         ann = join(root, "ann", "red", 3 * size)
         upload(ann, "red", original)
         before = call(root, "GET", "/admin/usage")["stored_bytes"]
-        with send(ann, "GET", f"/teams/red/files/{upload(ann, 'red', edited)}") as download:
-            assert download.read() == edited
+        assert download(ann, "red", upload(ann, "red", edited)) == edited
         return call(root, "GET", "/admin/usage")["stored_bytes"] - before
 
 
