@@ -44,7 +44,7 @@ fn Chunks.shares_after(self, teams: [Text], releases: [(Text, List<ChunkId>)]) -
 fn Chunks.adjust_shares(self, edit shares: Map<Text, Share>, id: ChunkId, releasing: [Str]) {
   chunk = @record(id)
   leaving = @teams_leaving(id, chunk, releasing)
-  for team in leaving {
+  for team, _ in leaving {
     edit share = shares.get(team) else panic("every team has a share")
     edit bytes = if chunk.is_shared() { share.shared_bytes } else { share.exclusive_bytes }
     bytes -= chunk.size
@@ -57,28 +57,46 @@ fn Chunks.adjust_shares(self, edit shares: Map<Text, Share>, id: ChunkId, releas
   }
 }
 
-// Returns the teams that are releasing all of their uses of the chunk.
-fn Chunks.teams_leaving(self, id: ChunkId, chunk: Chunk, releasing: [Str]) -> Set<Text> {
-  var released = Map<Text, Int>(), leaving = Set<Text>()
+// Returns the teams that are releasing all of their uses of the chunk, and how many each has.
+fn Chunks.teams_leaving(self, id: ChunkId, chunk: Chunk, releasing: [Str]) -> Map<Text, Int> {
+  var released = Map<Text, Int>()
   for team in releasing { released.increment(team) }
-  for team, count in released {
+  released.retain((team, count) => {
     uses = chunk.uses_by_team.get(team)
       else @unlisted.get((id, team))?.uses
       else panic("a team only releases what it uses")
-    if count == uses { leaving.add(team) }
-  }
+    count == uses
+  })
 
-  leaving
+  released
 }
 
 // Returns the team, if any, that shares the chunk now, and has it to itself once `leaving` go.
-fn Chunks.team_left_alone(self, id: ChunkId, chunk: Chunk, leaving: Set<Text>) -> Text? {
-  if leaving.is_empty() or not chunk.is_shared() { return none }
+fn Chunks.team_left_alone(self, id: ChunkId, chunk: Chunk, leaving: Map<Text, Int>) -> Text? {
+  if leaving.is_empty() { return none }
+  uses_left = chunk.uses - leaving.values().sum()
+  if uses_left == 0 { return none }
 
-  // There may be thousands of teams, but among any `leaving.size + 2` of them, two are staying.
-  // The record lists at least two, so this reads enough of the rest.
-  unlisted_keys = @unlisted.all().under(id).limit(leaving.size).keys()
-  teams = chunk.uses_by_team.keys() + unlisted_keys.map(((_, team)) => team)
-  [team] = teams.filter(team => not leaving.has(team)) else return none
-  team
+  // There may be thousands of teams, but one that stays is alone just if it has all the uses left.
+  (team, uses) = @first_team_staying(id, chunk, leaving)
+  if uses == uses_left { team } else { none }
+}
+
+// Returns a team that uses the chunk and isn't leaving, and its number of uses.
+fn Chunks.first_team_staying(
+  self,
+  id: ChunkId,
+  chunk: Chunk,
+  leaving: Map<Text, Int>,
+) -> (Text, Int) {
+  for team, uses in chunk.uses_by_team {
+    if not leaving.has(team) { return (team, uses) }
+  }
+
+  for row in @unlisted.all().under(id) {
+    (_, team) = row.key()
+    if not leaving.has(team) { return (team, row.value().uses) }
+  }
+
+  panic("each use of a chunk is some team's")
 }
