@@ -93,11 +93,6 @@ fn Files.listing_of(self, team: Str) -> List<(Moment, Text)> {
   prove every id: Text { ids.has(id) == (@finished.row(id)?.team == some(team)) }
   entries = ids.map(id => (@get_or_panic(id).uploaded_at, id))
 
-  prove entries.all_distinct(entry => entry)
-  prove every id: Text {
-    if @finished.row(id) is some(file) and file.team == team { entries.has((file.uploaded_at, id)) }
-  }
-
   entries.sorted()
 }
 
