@@ -127,7 +127,7 @@ however many teams hold the content. The rule doesn't hold on a nearly full disk
 masked (see Known limits).
 
 **Files are their team's (6, 9).** It's proved of every route and job that only a team adds its
-files, and that only it or an administrator pins, unpins or deletes them, unless they're due. Only
+files, and that only it or an administrator pins or unpins them, or deletes one that isn't due. Only
 an administrator changes a team or its rules, or adds a member. The functions that list, download,
 delete, pin and unpin files and show rules are proved to refuse outsiders. All but the listing are
 proved to let members in, except to delete a pinned file or to unpin before the rules are ready. The
