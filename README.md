@@ -169,7 +169,7 @@ is that one team can't crowd out the others on disk or in memory.
   files, so clean up more than that in several groups.
 - For a team of 100,000 files, setting rules holds up other writers for 1 to 4 seconds, and having
   rules adds about a second to each start.
-- An offer of 16 GiB takes 35 to 75 seconds, against eight minutes to upload it. Nothing is sent
+- An offer of 16 GiB takes 35 to 80 seconds, against eight minutes to upload it. Nothing is sent
   meanwhile, so give the client and any proxy a timeout that allows for that.
 - Many refused offers of a large file can hold up their team's uploads, while what they copied is
   swept.
