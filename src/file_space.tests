@@ -81,3 +81,22 @@ test "a member's work on a chunk costs much the same, however many teams hold it
   (work, other_teams) = (each(ChunkWork.all), each(1, 2, 3, 300, 3000))
   expect cost_of(work, other_teams, "one ") <= 3 * cost_of(work, other_teams, "two ")
 }
+
+// Returns the bytes that the usage report allocates for the deleted copies of a file of 50 chunks.
+fn cost_of_usage(deleting_teams: Int, keeping_teams: Int) -> Int {
+  teams = List.filled_by(deleting_teams + keeping_teams, at => "team-{at.zero_pad(4)}")
+  texts = List.filled_by(50, number => "{number}")
+  var files = Files()
+  for team in teams { files.add(team, team, texts.map(text => text[..])) }
+
+  at_rest = sim.bytes_allocated(() => { _ = files.usage(teams) })
+  files.delete_all(Set.of(teams[..deleting_teams]), now)
+  sim.bytes_allocated(() => { _ = files.usage(teams) }) - at_rest
+}
+
+// space.tests counts the report's reads, which one long walk of every team would keep down too.
+test "a deletion adds much the same to the usage report's work, however many teams keep the content" {
+  set_time_limit(120s)
+  deleting = each(1, 2, 10)
+  expect cost_of_usage(deleting, keeping_teams: 300) <= 2 * cost_of_usage(deleting, keeping_teams: 10)
+}

@@ -1,13 +1,13 @@
 // What the usage report reads from the disk, which is where its time goes. These tests count the
 // reads, since a test's clock is simulated. slow/usage.py times the report.
-import system { FakeDisk }
+import system { FakeDisk, FakeEnv }
 import server/rules
 import server/saved_state
 import server/saved_state_disk
 import server/store { DiskReads }
 import ./chunks { Content }
 
-with Fs, Disk, FileInfo, FileControl = FakeDisk.new()
+with Env = FakeEnv {}, Fs, Disk, FileInfo, FileControl = FakeDisk.new()
 
 type Count = Int where 0 <= it <= 2
 
@@ -51,4 +51,19 @@ const few_reads = 8
 test "usage makes few reads for a chunk that all but the last of 200 teams give up" {
   holders = List.filled(199, Copies { trashed: 1 }) + [Copies { kept: 1 }]
   expect 0 < reads_per_chunk(holders) <= few_reads
+}
+
+type GroupSize = Int where 1 <= it <= 25
+
+// Each group is a run of teams, in the order of their names, that hold the content alike.
+type Groups = List<(GroupSize, Copies)> where it.size <= 4
+
+// Teams that give up a chunk can be read together, unless those that give up nothing lie between.
+test "usage makes few reads for a chunk, unless many teams give it up and many others don't" (
+  groups: Groups,
+) {
+  holders = groups.flat_map(((size, copies)) => List.filled(size, copies))
+  releasing = holders.count(copies => copies.trashed > 0)
+  others = holders.count(copies => copies.trashed == 0 and copies.kept > 0)
+  expect reads_per_chunk(holders) <= few_reads + min(releasing, others)
 }
