@@ -98,5 +98,6 @@ fn cost_of_usage(deleting_teams: Int, keeping_teams: Int) -> Int {
 test "a deletion adds much the same to the usage report's work, however many teams keep the content" {
   set_time_limit(120s)
   deleting = each(1, 2, 10)
-  expect cost_of_usage(deleting, keeping_teams: 300) <= 2 * cost_of_usage(deleting, keeping_teams: 10)
+  expect cost_of_usage(deleting, keeping_teams: 300)
+    <= 2 * cost_of_usage(deleting, keeping_teams: 10)
 }
