@@ -1,6 +1,10 @@
 // Each team's shared and exclusive bytes, for the usage report.
 part of chunks
 
+// Starting a walk of rows takes about as long as this many lookups. After that, walking past a row
+// takes about a third as long as looking it up.
+const lookups_per_walk = 5
+
 // The bytes of a team's distinct chunks, split by whether another team uses them too.
 pub data Share { exclusive_bytes: Int, shared_bytes: Int }
 
@@ -43,60 +47,48 @@ fn Chunks.shares_after(self, teams: [Text], releases: [(Text, List<ChunkId>)]) -
 // Changes `shares` as releasing these uses of the chunk will. `releasing` has each use's team.
 fn Chunks.adjust_shares(self, edit shares: Map<Text, Share>, id: ChunkId, releasing: [Str]) {
   chunk = @record(id)
-  leaving = @teams_leaving(id, chunk, releasing)
-  for team, _ in leaving {
+  total_left = chunk.uses - releasing.size
+  for team, left in @uses_left(id, chunk, releasing) {
     edit share = shares.get(team) else panic("every team has a share")
-    edit bytes = if chunk.is_shared() { share.shared_bytes } else { share.exclusive_bytes }
-    bytes -= chunk.size
-  }
-
-  if @team_left_alone(id, chunk, leaving) is some(team) {
-    edit share = shares.get(team) else panic("every team has a share")
-    share.shared_bytes -= chunk.size
-    share.exclusive_bytes += chunk.size
+    if left == 0 {
+      edit bytes = if chunk.is_shared() { share.shared_bytes } else { share.exclusive_bytes }
+      bytes -= chunk.size
+    } else if left == total_left and chunk.is_shared() {
+      // This team is left alone with the chunk.
+      share.shared_bytes -= chunk.size
+      share.exclusive_bytes += chunk.size
+    }
   }
 }
 
-// Returns the teams that are releasing all of their uses of the chunk, and how many each has.
-fn Chunks.teams_leaving(self, id: ChunkId, chunk: Chunk, releasing: [Str]) -> Map<Text, Int> {
-  var released = Map<Text, Int>()
-  for team in releasing { released.increment(team) }
-  released.retain((team, count) => {
-    uses = chunk.uses_by_team.get(team)
-      else @unlisted.get((id, team))?.uses
-      else panic("a team only releases what it uses")
-    count == uses
-  })
+// Returns some of the chunk's teams, and how many uses each will have left. It has every team
+// that's releasing, and at least one that stays, if any does. There may be thousands more, but
+// their shares can't change, since they neither leave nor are left alone.
+fn Chunks.uses_left(self, id: ChunkId, chunk: Chunk, releasing: [Str]) -> Map<Text, Int> {
+  if releasing.size == chunk.uses { return Map.of(releasing, team => (copy team, 0)) }
 
-  released
-}
-
-// Returns the team, if any, that shares the chunk now, and has it to itself once `leaving` go.
-fn Chunks.team_left_alone(self, id: ChunkId, chunk: Chunk, leaving: Map<Text, Int>) -> Text? {
-  if leaving.is_empty() { return none }
-  uses_left = chunk.uses - leaving.values().sum()
-  if uses_left == 0 { return none }
-
-  // There may be thousands of teams, but one that stays is alone just if it has all the uses left.
-  (team, uses) = @first_team_staying(id, chunk, leaving)
-  if uses == uses_left { team } else { none }
-}
-
-// Returns a team that uses the chunk and isn't leaving, and its number of uses.
-fn Chunks.first_team_staying(
-  self,
-  id: ChunkId,
-  chunk: Chunk,
-  leaving: Map<Text, Int>,
-) -> (Text, Int) {
-  for team, uses in chunk.uses_by_team {
-    if not leaving.has(team) { return (team, uses) }
+  // An unlisted team's count is negative until its row has been read.
+  var left = copy chunk.uses_by_team
+  for team in releasing { left.get_or_insert(team, 0) -= 1 }
+  if walk_start(left) is some(start) {
+    rows = @unlisted.all().under(id).from((id, start)).limit(releasing.size).to_list()
+    for ((_, team), row) in rows { left.get_or_insert(team, 0) += row.uses }
   }
 
-  for row in @unlisted.all().under(id) {
-    (_, team) = row.key()
-    if not leaving.has(team) { return (team, row.value().uses) }
+  for team, edit count in left {
+    if count >= 0 { continue }
+    count += @unlisted.get((id, team))?.uses else panic("a team only releases what it uses")
   }
 
-  panic("each use of a chunk is some team's")
+  left
+}
+
+// Returns the name from which to walk the unlisted teams, or none if lookups will be quicker.
+fn walk_start(left: Map<Text, Int>) -> Text? {
+  // If no listed team stays, the walk has to find one that does. It's sure to if it starts at the
+  // first row, since its limit is more than the number of unlisted teams that are leaving.
+  if left.all((_, count) => count <= 0) { return "" }
+
+  unread = left.filter_map((team, count) => if count < 0 { some(team[..]) } else { none })
+  if unread.size > lookups_per_walk { unread.min() } else { none }
 }
