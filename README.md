@@ -114,7 +114,8 @@ doesn't change it, and it's what the chunks really take once all that was delete
 crash has been swept. Each team's count of uses of a chunk is proved right too, as is whether that
 chunk is shared, and the upgrade of old data changes no count. Adding those up into each team's
 shared and exclusive bytes is only tested, as is putting any figure in a reply. So is that after a
-crash no upload is still running, counts against its team or keeps its chunks.
+crash no upload is still running, counts against its team or keeps its chunks, and that the usage
+report stays quick after a cleanup across many teams.
 
 **Members aren't told what other teams hold (5).** Each step that src/privacy.stet lists is proved
 to give a member the same reply, whichever chunks are stored. The proof compares two stores that
