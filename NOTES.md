@@ -44,7 +44,8 @@ None.
   may be blank or have slashes, so don't use it as a path. Files may be empty, and are never
   replaced.
 - An upload can't be resumed. One with any `Content-Range` header gets 400, even if its key has been
-  used.
+  used, and stores and retires nothing. Offers and downloads ignore that header, so an offer that
+  matches still gets 201, and a download gets 200 with the whole file.
 - A member runs 16 uploads and 16 downloads at once, and any more wait their turn. Past 256 open
   calls of any kind, they get 429. A transfer may take a day.
 - A transfer stops at its next batch once its member is removed. A download whose file is deleted
@@ -56,9 +57,9 @@ None.
 - An offer matches any of that team's own files, however old or large, and no other team's, even for
   someone who is in both. Deleted files and unfinished uploads don't count, and if the last match is
   deleted during the offer, it may get either reply. It needs room for its full size throughout, but
-  counts as one empty file until it ends, and it stops if its client hangs up. In every other way
-  it's an upload, and it takes no longer. A key works across both routes. A repeat or `key_reused`
-  comes before `send_it`, and that before a refusal for room.
+  counts as one empty file until it ends, and it stops if its client hangs up. It ignores
+  `Content-Range`. In every other way it's an upload, and it takes no longer. A key works across
+  both routes. A repeat or `key_reused` comes before `send_it`, and that before a refusal for room.
 
 ### Quotas and space
 - A quota counts each file at its full size, even if it's shared or pinned. Past it, an upload gets
@@ -78,7 +79,7 @@ None.
   frees.
 - A preview or a cleanup gets 404 if a file is missing, and 400 if one is listed twice.
 - Inserting or removing one row of a repetitive export adds at most 500,000 stored bytes, apart from
-  the cases in README.md.
+  the cases in README.md. Content that isn't repetitive is cut as earlier builds cut it.
 - The work for an upload, an offer or a sweep doesn't grow with the number of teams that hold its
   content.
 

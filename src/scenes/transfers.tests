@@ -4,8 +4,8 @@ import server/scenarios { power_loss, start, wait, write_bytes_until }
 import /src/main { with_server }
 import ./helpers {
   Interruption, crash, digest_of, download, head_of, interrupt, is_store_empty, join_team,
-  listed_names, log_in, noise, offer, policy, rule, set_rules, stored_bytes, try_upload, upload,
-  used_bytes,
+  listed_names, log_in, noise, offer, policy, rule, set_rules, stored_bytes, try_offer, try_upload,
+  upload, used_bytes,
 }
 
 type Mishap = client_hangs_up | member_is_removed | server_is_killed
@@ -135,6 +135,20 @@ test "a resumed upload is refused, and doesn't retire the good export" with scen
 
     _ = upload(retrying, "red", bytes, name: "whole")
     expect listed_names(ann, "red") == ["whole"]
+  })
+}
+
+test "a range that gets an upload refused makes no difference to an offer or a download"
+    with scenarios {
+  with_server(() => {
+    ann = join_team(log_in("root"), "ann", "red")
+    id = upload(ann, "red", "12345")
+    ranged = ann.with_header("content-range", "bytes 2-4/5")
+
+    offered = try_offer(ranged, "red", "12345")
+    expect offered.status() == 201 and offered.int_at("size") == 5
+    expect download(ranged, "red", id) == "12345".bytes
+    expect try_upload(ranged, "red", "345").status() == 400
   })
 }
 
